@@ -1,0 +1,66 @@
+// The papers that members recommend to the lab.
+import error
+import time { Date }
+import unicode
+import server/saved_state { Tx }
+import server/store
+
+const max_daily_posts_per_member = 500
+const max_daily_posts = 2_000
+
+pub type Title = Text
+  where it.size <= 1_000 and not unicode.trim(it).is_empty(),
+    "must be 1 to 1,000 bytes, and not blank"
+
+pub type Abstract = Text
+  where it.size <= 10_000 and not unicode.trim(it).is_empty(),
+    "must be 1 to 10,000 bytes, and not blank"
+
+pub type Author = Text
+  where it.size <= 200 and not unicode.trim(it).is_empty(), "must be 1 to 200 bytes, and not blank"
+
+pub type Authors = List<Author> where it.size <= 200
+
+pub type Link = Text
+  where it.size <= 2_000 and (it.starts_with("https://") or it.starts_with("http://")),
+    "must be an http or https address of up to 2,000 bytes"
+
+pub data Paper { title: Title, abstract: Abstract, authors: Authors, link: Link? = none }
+
+// A post keeps its poster's name, since it stays after they've left the lab.
+pub data Post { paper: Paper, poster_id: Text, poster_name: Text, day: Date }
+
+pub data PostIndexes { day: store.Index<Date>, poster_day: store.Index<(Text, Date)> }
+
+pub PostIndexes is store.Indexes<Text, Post> {
+  fn add_keys(edit self, _id: Text, post: Post) {
+    @day.add(post.day)
+    @poster_day.add((post.poster_id, post.day))
+  }
+}
+
+pub type Posts { by_id: store.Table<Text, Post, store.InMemory, PostIndexes> = store.Table() }
+pub Posts is store.Tables
+
+pub fn Posts.new() -> Posts { Posts {} }
+
+pub fn Posts.add(edit self, id: Str, take post: Post) {
+  if @by_id.count_by(it => it.poster_day, (post.poster_id, post.day))
+      >= max_daily_posts_per_member {
+    fail error.conflict("you've posted too much today", code: "too_many_posts")
+  }
+
+  if @by_id.count_by(it => it.day, post.day) >= max_daily_posts {
+    fail error.conflict("the lab has posted too much today", code: "too_many_posts")
+  }
+
+  @by_id.insert(id, post)
+}
+
+pub fn Posts.guard_rules(self, before: Posts, edit tx: Tx) {
+  Posts { by_id } = self
+  tx.guard_rule("a post never changes", by_id.all_old_rows(before.by_id, _ => false))
+
+  true_poster = by_id.all_new_values(before.by_id, post => post.poster_id, id => id == tx.user_id)
+  tx.guard_rule("nobody posts in another's name", true_poster)
+}

@@ -1,0 +1,39 @@
+fn post_by(poster: Str, day_of_month: Int = 1) -> Post {
+  Post {
+    paper: Paper { title: "Graphs", abstract: "On graphs.", authors: [] },
+    poster_id: poster,
+    poster_name: poster,
+    day: Date.of(2027, 3, day_of_month) else panic("no such day"),
+  }
+}
+
+// Returns whether the rules let `user_id` make this edit, when Ann has posted "first".
+fn is_allowed(user_id: Str, make_edit: fn(edit Posts)) -> Bool {
+  var before = Posts {}
+  before.by_id.insert("first", post_by("ann"))
+  var after = copy before, tx = saved_state.fake_tx(user_id, Moment.epoch())
+  make_edit(edit after)
+  after.guard_rules(before, edit tx)
+  tx.broken_rule is none
+}
+
+test "a post never changes" {
+  expect not is_allowed("ann", posts => posts.by_id.remove("first"))
+  expect not is_allowed("ann", posts => posts.by_id.put("first", post_by("ann", 2)))
+}
+
+test "nobody posts in another's name" {
+  expect is_allowed("bo", posts => posts.by_id.insert("second", post_by("bo")))
+  expect not is_allowed("bo", posts => posts.by_id.insert("second", post_by("ann")))
+}
+
+test "a member posts at most 500 a day, and the lab 2,000" {
+  var posts = Posts {}
+  for poster in ["ann", "bo", "cy", "di"] {
+    for i in 0..500 { posts.add("{poster}{i}", post_by(poster)) }
+    expect posts.add("extra", post_by(poster)) fails error.Error { status: 409, .. }
+  }
+
+  expect posts.add("extra", post_by("ed")) fails error.Error { status: 409, .. }
+  posts.add("tomorrow", post_by("ann", 2))
+}
