@@ -1,10 +1,14 @@
-// Signing up and logging in.
-import server/http { Anyone, NoLimit, Request, Response, SignedIn }
+// Inviting, joining and logging in.
+import json { Json }
+import server/account
+import server/http { Anyone, Created, NoLimit, Reply, Request, Response, SignedIn, Staff }
 import server/members
+import server/saved_state
 import server/verbs { Verbs }
 import ./state { database }
 
 pub fn add_routes(edit router: http.Router<Text>) {
+  router.write("POST /invitations", invite)
   router.write("POST /logout", log_out)
 
   // These hash a password, so they get a longer time limit.
@@ -14,9 +18,33 @@ pub fn add_routes(edit router: http.Router<Text>) {
   })
 }
 
-// server/members limits the rate of these two itself.
-fn join(_: Anyone<NoLimit>, request: Request) -> Response {
-  members.sign_up_by_name(request, database)
+data Invited is Json { invitation: Text, expires_at: Moment }
+
+fn invite(head: Staff<Text>, request: Request) -> Response {
+  database.write(request, head, (state, tx) => {
+    (invitation, expires_at) = state.invitations.issue(tx)
+    tx.mark_response_secret()
+    Created(Invited { invitation, expires_at }).respond()
+  })
+}
+
+data Join is Json { name: Text, password: account.Password, invitation: Text }
+
+// server/members limits the rate of joining and logging in.
+fn join(_: Anyone<NoLimit>, request: Request, form: Join) -> Response {
+  // This is checked first too, or a 409 would tell a stranger which names are taken.
+  database.state().invitations.check(form.invitation, Clock.now(), database.members())
+
+  login = members.Login(form.name, form.password)
+  members.sign_up_and_log_in(
+    request,
+    login,
+    database,
+    (saved_state.Draft { state, tx }, member) => {
+      state.invitations.redeem(form.invitation, tx)
+      member.to_member().to_response(201)
+    },
+  )
 }
 
 fn log_in(_: Anyone<NoLimit>, request: Request) -> Response {

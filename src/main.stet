@@ -2,6 +2,7 @@
 // that must always hold, and README.md says what checks each of them.
 
 import cores
+import error
 import settings
 import system
 import server/auth
@@ -10,6 +11,7 @@ import server/http
 import server/members
 import server/saved_state
 import ./accounts
+import ./invitations { head_role }
 import ./post_routes
 import ./state { database }
 
@@ -23,17 +25,26 @@ fn sign_in(request: http.SignInRequest) -> auth.SignIn<Text> {
   members.identify_caller(request, database.members())
 }
 
+// Everyone else joins by the head's invitation, so a lab can't start without one.
+fn add_head() {
+  members.add_admin_from_env("HEAD_NAME", "HEAD_PASSWORD", database, role: head_role)
+  if database.members().list(limit: 1).items.is_empty() {
+    fail error.other("the lab has no members, so set HEAD_NAME and HEAD_PASSWORD")
+  }
+}
+
 fn main() {
   system.private_file_modes()  // so that this machine's other users can't read what it saves
   host = settings.host("HOST") else "127.0.0.1"
   port = settings.port("PORT") else 8080
 
   // The largest post fits in this even if its JSON escapes every character.
-  http_config = http.Config { max_body: 400_000 }
+  http_config = http.Config { max_body: 400_000, staff_role: head_role }
 
   // Check the settings first, since opening the data may upgrade it, and that can't be undone.
   http_config.validate(host)
   with saved_state.Store = database.open() {
+    add_head()
     cores.each(config.core_count(port), _ => {
       http.serve(
         host,

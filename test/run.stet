@@ -13,7 +13,18 @@ data Posted is Json { id: Text }
 // Starts the server, and waits until it says that it's ready.
 fn start() -> exec.Child {
   program = settings.program("PROGRAM") else panic("PROGRAM isn't set")
-  options = exec.Start { output: :pipe, error: :inherit, overrides: exec.any_environment() }
+  head = [
+    exec.EnvVar { name: "HEAD_NAME", value: "head" },
+    exec.EnvVar { name: "HEAD_PASSWORD", value: "a long password" },
+  ]
+
+  options = exec.Start {
+    settings: head,
+    output: :pipe,
+    error: :inherit,
+    overrides: exec.any_environment(),
+  }
+
   :started(server) = exec.start(program, options) else panic("the server didn't start")
   if Exec.stream(server, :output)?.next() is none { panic("the server didn't start") }
   server
@@ -22,8 +33,8 @@ fn start() -> exec.Child {
 fn main() {
   url = settings.url("URL") else panic("URL isn't set")
   var api = web.Client { site: web.site(url) }, server = start()
-  login = Login { name: "ann", password: "a long password" }
-  token = api.post_json<Joined>("/join", json.encode(login)).token
+  login = Login { name: "head", password: "a long password" }
+  token = api.post_json<Joined>("/login", json.encode(login)).token
   api.auth = web.bearer_from_secret(copy token, url)
   draft = Draft { title: "Graphs", abstract: "On graphs.", authors: ["Ada Lovelace"] }
   _ = api.post_json<Posted>("/posts", json.encode(draft))
