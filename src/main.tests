@@ -62,6 +62,18 @@ test "a member can post a paper, and a stranger can't" {
   })
 }
 
+test "the whole lab can read a post, and a stranger can't" {
+  with_server(() => {
+    id = sign_up("ann").post("/posts", paper("Graphs", authors: ["Ada"]).finish()).text_at("id")
+    bo = sign_up("bo")
+    shown = bo.get("/posts/{id}")
+    expect shown.text_at("title") == "Graphs" and shown.text_at("authors.0") == "Ada"
+    expect shown.text_at("posted_by") == "ann"
+    expect bo.get("/posts/other").status() == 404
+    expect anonymous().get("/posts/{id}").status() == 401
+  })
+}
+
 test "a post with a bad field is refused" {
   with_server(() => {
     ann = sign_up("ann")

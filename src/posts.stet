@@ -4,6 +4,7 @@ import time { Date }
 import unicode
 import server/saved_state { Tx }
 import server/store
+import ./features { Feature }
 
 const max_daily_posts_per_member = 500
 const max_daily_posts = 2_000
@@ -27,8 +28,21 @@ pub type Link = Text
 
 pub data Paper { title: Title, abstract: Abstract, authors: Authors, link: Link? = none }
 
-// A post keeps its poster's name, since it stays after they've left the lab.
-pub data Post { paper: Paper, poster_id: Text, poster_name: Text, day: Date }
+// A post keeps its poster's name, since it stays after they've left the lab. It keeps its
+// features so that undoing a mark takes back just what was added, even if a later release splits
+// words differently.
+pub data Post {
+  paper: Paper,
+  features: Set<Feature>,
+  poster_id: Text,
+  poster_name: Text,
+  day: Date,
+}
+
+pub fn Post.new(paper: Paper, poster_id: Str, poster_name: Str, day: Date) -> Post {
+  found = features.of_paper(paper.title, paper.abstract, paper.authors.map(author => Text(author)))
+  Post { paper, features: found, poster_id, poster_name, day }
+}
 
 pub data PostIndexes { day: store.Index<Date>, poster_day: store.Index<(Text, Date)> }
 
@@ -43,6 +57,8 @@ pub type Posts { by_id: store.Table<Text, Post, store.InMemory, PostIndexes> = s
 pub Posts is store.Tables
 
 pub fn Posts.new() -> Posts { Posts {} }
+
+pub fn Posts.get(self, id: Str) -> Post? { @by_id.get(id) }
 
 pub fn Posts.add(edit self, id: Str, take post: Post) {
   if @by_id.count_by(it => it.poster_day, (post.poster_id, post.day))

@@ -1,10 +1,6 @@
 fn post_by(poster: Str, day_of_month: Int = 1) -> Post {
-  Post {
-    paper: Paper { title: "Graphs", abstract: "On graphs.", authors: [] },
-    poster_id: poster,
-    poster_name: poster,
-    day: Date.of(2027, 3, day_of_month) else panic("no such day"),
-  }
+  paper = Paper { title: "Graphs", abstract: "On graphs.", authors: [] }
+  Post(paper, poster, poster, Date.of(2027, 3, day_of_month) else panic("no such day"))
 }
 
 // Returns whether the rules let `user_id` make this edit, when Ann has posted "first".

@@ -1,0 +1,78 @@
+// What a filter sees of a paper: its distinct words, and its authors.
+import json { Json }
+import unicode
+
+// A longer run of letters is a sequence or a hash, which won't be seen again.
+const max_word_bytes = 100
+
+// These say nothing about a paper's subject, and would crowd out the words that do.
+const stop_words = Set.of(
+  """
+    about after all also an and any are as at be been being between both but by can could do does
+    each for from had has have here how however if in into is it its may more most no not of on only
+    or other our over such than that the their them then there these they this those through to us
+    using via was we were what when where which while who will with would
+    """.words()
+    .map(word => Text(word))
+)
+
+pub type Kind = word | author
+pub Kind is Json
+
+// `text` is in its plain spelling (see `runs`), so the same word always makes the same Feature.
+pub data Feature { kind: Kind, text: Text }
+
+fn is_part_of_word(c: Char) -> Bool {
+  unicode.is_letter(c)
+    or unicode.is_digit(c)
+    or unicode.category(c) is :nonspacing_mark | :spacing_mark
+}
+
+// Returns the runs of letters and digits, in lower case. Text that's pasted from a PDF has
+// ligatures and soft hyphens, which mustn't make a different word.
+fn runs(text: Str) -> List<Text> {
+  var visible = ""
+  for c in text.chars {
+    if not unicode.is_default_ignorable(c) { visible.push_char(c) }
+  }
+
+  plain = unicode.nfkc(unicode.fold_full(unicode.nfkd(visible)))
+  unicode
+    .split_where(plain, c => not is_part_of_word(c))
+    .filter_map(run => if run.is_empty() { none } else { Text(run) })
+}
+
+fn is_worth_counting(word: Str) -> Bool {
+  word.size <= max_word_bytes
+    and word.char_count() > 1
+    and not word.char_list().all(c => unicode.is_digit(c))
+    and not stop_words.has(word)
+}
+
+// Returns the spelling under which a word or an author is counted.
+pub fn spelling(text: Str) -> Text { runs(text).join(" ") }
+
+// Returns the feature that a reader means by `text`, or none if no paper could have it.
+pub fn named(kind: Kind, text: Str) -> Feature? {
+  plain = spelling(text)
+  is_counted = match kind {
+    :word => not plain.has(' ') and is_worth_counting(plain)
+    :author => not plain.is_empty()
+  }
+
+  if is_counted { Feature { kind, text: plain } } else { none }
+}
+
+// A word counts once for a paper, however often it's repeated.
+pub fn of_paper(title: Str, abstract: Str, authors: [Text]) -> Set<Feature> {
+  var found = Set<Feature>()
+  for word in runs("{title} {abstract}") {
+    if is_worth_counting(word) { found.add(Feature { kind: :word, text: word }) }
+  }
+
+  for author in authors {
+    if named(:author, author) is some(feature) { found.add(feature) }
+  }
+
+  found
+}

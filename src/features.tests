@@ -1,0 +1,34 @@
+fn words_in(abstract: Str) -> List<Text> { of_paper("", abstract, []).map(feature => feature.text) }
+
+expect words_in("Graph cuts, and GRAPH-based cuts.") == ["graph", "cuts", "based"]
+expect words_in("We show that x is 42 in p53 and 3D") == ["show", "p53", "3d"]
+expect words_in("e\u{fb03}cient ef\u{ad}ficient") == ["efficient"]
+expect words_in("Schr\u{f6}dinger SCHRO\u{308}DINGER") == ["schrödinger"]
+expect words_in("हिन्दी Ελληνικά") == ["हिन्दी", "ελληνικά"]
+expect words_in("a".repeat(101)) == []
+
+expect named(:word, " Graphs ") == Feature { kind: :word, text: "graphs" }
+expect named(:word, "the") is none
+expect named(:word, "two words") is none
+expect named(:author, "A.  Lovelace") == named(:author, "a lovelace")
+expect named(:author, "?") is none
+
+test "an author is apart from a word that's spelled the same" {
+  found = of_paper("Bayes", "nets", ["Bayes"]).map(feature => "{feature.kind.name} {feature.text}")
+  expect found == ["word bayes", "word nets", "author bayes"]
+}
+
+fn can_be_named(text: Str) -> Bool {
+  of_paper(text, "", [text]).all(feature => named(feature.kind, feature.text) == feature)
+}
+
+test "a reader can name any feature by the text that they're shown" (text: Text) {
+  expect can_be_named(text)
+}
+
+test "that holds for every character of the first two planes" {
+  set_time_limit(120s)
+  for code in 0..0x20000 {
+    if Char.of(u32(code)) is some(c) { expect can_be_named("x{c} {c}x") }
+  }
+}
