@@ -12,12 +12,14 @@ import server/members
 import server/saved_state
 import ./accounts
 import ./invitations { head_role }
+import ./mark_routes
 import ./post_routes
 import ./state { database }
 
 fn add_routes(edit router: http.Router<Text>) {
   accounts.add_routes(edit router)
   post_routes.add_routes(edit router)
+  mark_routes.add_routes(edit router)
   router.health("/healthz", () => true)
 }
 

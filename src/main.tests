@@ -5,6 +5,7 @@ import tasks
 import server/access_test { Customer }
 import server/request_search
 import server/scenarios { Reply, TestClient, anonymous, as_user, wait }
+import server/two_worlds
 
 with scenarios
 
@@ -86,6 +87,44 @@ test "a post with a bad field is refused" {
       reply = ann.post("/posts", body)
       expect reply.status() == 400 and reply.text_at("field") == field
     }
+  })
+}
+
+// Returns the new post's id.
+fn post(poster: TestClient, title: Str, authors: List<Text> = []) -> Text {
+  poster.post("/posts", paper(title, authors: authors).finish()).text_at("id")
+}
+
+fn mark(reader: TestClient, id: Str, verdict: Str) -> Int {
+  reader.put("/posts/{id}/mark", json.object().put("verdict", verdict).finish()).status()
+}
+
+test "a reader marks a post, changes their mind and undoes it" {
+  with_server(() => {
+    (ann, bo) = (sign_up("ann"), sign_up("bo"))
+    id = post(bo, "Graphs")
+    for verdict in ["useful", "unwanted"] {
+      expect mark(ann, id, verdict) == 204
+      marks = ann.get("/marks")
+      expect marks.int_at("marks.size") == 1 and marks.text_at("marks.0.verdict") == verdict
+    }
+
+    expect bo.get("/marks").int_at("marks.size") == 0
+    for _ in 0..2 { expect ann.delete("/posts/{id}/mark").status() == 204 }
+    expect ann.get("/marks").int_at("marks.size") == 0
+    expect mark(ann, "other", "useful") == 404 and mark(ann, id, "maybe") == 400
+  })
+}
+
+test "nobody else can tell that Ann has marked a post" {
+  two_worlds.run(with_server, worlds => {
+    (ann, bo) = (sign_up("ann"), sign_up("bo"))
+    id = post(bo, "Graphs")
+    _ = worlds.secretly(
+      owner: ann,
+      outsiders: [bo, log_in("head"), anonymous()],
+      () => ann.put("/posts/{id}/mark", `{"verdict":"unwanted"}`),
+    )
   })
 }
 

@@ -1,10 +1,16 @@
 // The stored data, and the rules that every change to it has to follow.
 import server/saved_state { Tx }
 import server/store
+import ./filters { Filters }
 import ./invitations { Invitations }
 import ./posts { Posts }
 
-pub type State { pub invitations: Invitations = Invitations(), pub posts: Posts = Posts() }
+pub type State {
+  pub invitations: Invitations = Invitations(),
+  pub posts: Posts = Posts(),
+  pub filters: Filters = Filters(),
+}
+
 pub State is store.Tables
 
 pub const database = saved_state.Database<State>.new()
@@ -14,8 +20,10 @@ pub State is saved_state.Stored {
 
   // This runs after every change, whichever route made it. If a rule is broken, nothing is saved.
   fn rules(before: State, after: State, edit tx: Tx) {
-    State { invitations, posts } = after  // A new table won't compile until it's listed here.
+    // A new table won't compile until it's listed here.
+    State { invitations, posts, filters } = after
     invitations.guard_rules(before.invitations, edit tx)
     posts.guard_rules(before.posts, edit tx)
+    filters.guard_rules(before.filters, edit tx)
   }
 }

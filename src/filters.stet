@@ -1,0 +1,88 @@
+// Each reader's marks, and the counts that those add up to.
+import server/saved_state { Tx }
+import server/store
+import ./counts { Counts, Verdict }
+import ./features { Feature }
+import ./readers { Reader }
+
+// What a reader's filter knows of one word or author, or of all posts together.
+pub data Tally { marked: Counts = Counts {} }
+
+// A table's key can't hold a case, so a feature is stored under its kind's name and its text.
+type TallyKey = (Text, Text, Text)
+
+fn tally_key(reader: Reader, feature: Feature) -> TallyKey {
+  (reader.id, feature.kind.name, feature.text)
+}
+
+// Every key begins with the reader's id. A blank tally has no row, so an undone mark leaves no
+// trace.
+pub type Filters {
+  marks: store.Table<(Text, Text), Verdict> = store.Table(),  // by reader and post
+  tallies: store.Table<TallyKey, Tally> = store.Table(),
+  totals: store.Table<Text, Tally> = store.Table(),
+}
+
+pub Filters is store.Tables
+
+pub fn Filters.new() -> Filters { Filters {} }
+
+pub fn Filters.mark(self, reader: Reader, post_id: Str) -> Verdict? {
+  @marks.get((reader.id, post_id))
+}
+
+pub fn Filters.marks_page(
+  self,
+  reader: Reader,
+  from: Str,
+  limit: Int,
+) -> store.Page<(Text, Verdict)> {
+  @marks.all().under(reader.id).reversed().page(from, limit, ((_, id), verdict) => (id, verdict))
+}
+
+pub fn Filters.tally(self, reader: Reader, feature: Feature) -> Tally {
+  @tallies.get(tally_key(reader, feature)) else Tally {}
+}
+
+pub fn Filters.total(self, reader: Reader) -> Tally { @totals.get(reader.id) else Tally {} }
+
+fn Filters.set_tally(edit self, reader: Reader, feature: Feature, tally: Tally) {
+  key = tally_key(reader, feature)
+  if tally == Tally {} { @tallies.remove(key) } else { @tallies.put(key, tally) }
+}
+
+fn Filters.set_total(edit self, reader: Reader, total: Tally) {
+  if total == Tally {} { @totals.remove(reader.id) } else { @totals.put(reader.id, total) }
+}
+
+fn Tally.remarked(self, from: Verdict?, to: Verdict?) -> Tally {
+  Tally { ..self, marked: @marked.remarked(from, to) }
+}
+
+// Gives the post this mark in place of any that it had. To undo a mark, pass none.
+pub fn Filters.set_mark(
+  edit self,
+  reader: Reader,
+  post_id: Str,
+  features: Set<Feature>,
+  to: Verdict?,
+) {
+  from = @mark(reader, post_id)
+  if from == to { return }
+
+  key = (reader.id, post_id)
+  if to is some(verdict) { @marks.put(key, verdict) } else { @marks.remove(key) }
+  @set_total(reader, @total(reader).remarked(from, to))
+  for feature in features {
+    @set_tally(reader, feature, @tally(reader, feature).remarked(from, to))
+  }
+}
+
+pub fn Filters.guard_rules(self, before: Filters, edit tx: Tx) {
+  Filters { marks, tallies, totals } = self
+  only_own = marks.all_changes(before.marks, ((owner, _), _, _) => owner == tx.user_id)
+    and tallies.all_changes(before.tallies, ((owner, _, _), _, _) => owner == tx.user_id)
+    and totals.all_changes(before.totals, (owner, _, _) => owner == tx.user_id)
+
+  tx.guard_rule("only a filter's reader changes it", only_own)
+}

@@ -1,0 +1,45 @@
+import ./readers
+
+fn tx_for(name: Str) -> Tx { saved_state.fake_tx(name, Moment.epoch()) }
+
+fn reader(name: Str) -> Reader { readers.of_change(tx_for(name)) }
+
+fn word(text: Str) -> Feature { Feature { kind: :word, text } }
+
+fn words(text: Str) -> Set<Feature> { Set.of(text.words().map(each_word => word(each_word))) }
+
+test "a changed mark moves its post's words to the other count" {
+  var filters = Filters {}
+  filters.set_mark(reader("ann"), "1", words("graph cuts"), :useful)
+  filters.set_mark(reader("ann"), "2", words("graph paper"), :useful)
+  filters.set_mark(reader("ann"), "2", words("graph paper"), :unwanted)
+  expect filters.tally(reader("ann"), word("graph")).marked == Counts { useful: 1, unwanted: 1 }
+  expect filters.tally(reader("ann"), word("paper")).marked == Counts { unwanted: 1 }
+  expect filters.total(reader("ann")).marked == Counts { useful: 1, unwanted: 1 }
+  expect filters.tally(reader("bo"), word("graph")) == Tally {}
+}
+
+test "undoing every mark leaves no rows" {
+  var filters = Filters {}
+  filters.set_mark(reader("ann"), "1", words("graph cuts"), :useful)
+  filters.set_mark(reader("ann"), "2", words("graph paper"), :unwanted)
+  filters.set_mark(reader("ann"), "1", words("graph cuts"), none)
+  filters.set_mark(reader("ann"), "2", words("graph paper"), none)
+  expect filters.marks.size() + filters.tallies.size() + filters.totals.size() == 0
+}
+
+// Returns whether the rules let `name` make this edit to empty filters.
+fn is_allowed(name: Str, make_edit: fn(edit Filters)) -> Bool {
+  var after = Filters {}, tx = tx_for(name)
+  make_edit(edit after)
+  after.guard_rules(Filters {}, edit tx)
+  tx.broken_rule is none
+}
+
+test "only a filter's reader changes it" {
+  one = Tally { marked: Counts { useful: 1 } }
+  expect is_allowed("ann", filters => filters.set_mark(reader("ann"), "1", words("graph"), :useful))
+  expect not is_allowed("bo", filters => filters.marks.put(("ann", "1"), :useful))
+  expect not is_allowed("bo", filters => filters.set_tally(reader("ann"), word("graph"), one))
+  expect not is_allowed("bo", filters => filters.set_total(reader("ann"), one))
+}

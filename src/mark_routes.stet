@@ -1,0 +1,50 @@
+// The routes by which a reader marks posts, and undoes those marks.
+import error
+import json { Json }
+import server/http { Request, Response, SignedIn }
+import server/verbs { Verbs }
+import ./counts { Verdict }
+import ./readers
+import ./state { database }
+
+pub fn add_routes(edit router: http.Router<Text>) {
+  router.write("PUT /posts/:id/mark", mark)
+  router.write("DELETE /posts/:id/mark", undo)
+  router.read("GET /marks", list)
+}
+
+data NewMark is Json { verdict: Verdict }
+
+fn mark(caller: SignedIn<Text>, request: Request, id: Str, new: NewMark) -> Response {
+  save_mark(caller, request, id, new.verdict)
+}
+
+fn undo(caller: SignedIn<Text>, request: Request, id: Str) -> Response {
+  save_mark(caller, request, id, none)
+}
+
+fn save_mark(caller: SignedIn<Text>, request: Request, id: Str, verdict: Verdict?) -> Response {
+  database.write(request, caller, (state, tx) => {
+    post = error.found(state.posts.get(id))
+    state.filters.set_mark(readers.of_change(tx), id, post.features, verdict)
+    http.empty(204)
+  })
+}
+
+pub type PageSize = Int where 1 <= it <= 1_000
+
+data Paging is http.Query { from: Text = "", limit: PageSize = 100 }
+data MarkView is Json { id: Text, title: Text, verdict: Verdict }
+data MarkList is Json { marks: List<MarkView>, next: Text? }
+
+fn list(caller: SignedIn<Text>, request: Request, paging: Paging) -> MarkList {
+  database.read(request, state => {
+    page = state.filters.marks_page(readers.of_caller(caller), paging.from, paging.limit)
+    marks = page.items.map(((id, verdict)) => {
+      post = state.posts.get(id) else panic("a post is never removed")
+      MarkView { id, title: post.paper.title, verdict }
+    })
+
+    MarkList { marks, next: page.next }
+  })
+}
