@@ -4,9 +4,13 @@ import server/store
 import ./counts { Counts, Verdict }
 import ./features { Feature }
 import ./readers { Reader }
+import ./scoring { Evidence, Score }
 
 // What a reader's filter knows of one word or author, or of all posts together.
 pub data Tally { marked: Counts = Counts {} }
+
+// The counts that posts are scored by.
+pub fn Tally.counts(self) -> Counts { @marked }
 
 // A table's key can't hold a case, so a feature is stored under its kind's name and its text.
 type TallyKey = (Text, Text, Text)
@@ -45,6 +49,21 @@ pub fn Filters.tally(self, reader: Reader, feature: Feature) -> Tally {
 }
 
 pub fn Filters.total(self, reader: Reader) -> Tally { @totals.get(reader.id) else Tally {} }
+
+pub fn Filters.score(self, reader: Reader, features: Set<Feature>) -> Score {
+  totals = @total(reader).counts()
+  evidence = features.map(feature => {
+    seen = @tally(reader, feature).counts()
+    Evidence {
+      kind: feature.kind,
+      text: feature.text,
+      counts: seen,
+      points: scoring.word_points(seen, totals),
+    }
+  })
+
+  scoring.score(scoring.base_points(totals), evidence)
+}
 
 fn Filters.set_tally(edit self, reader: Reader, feature: Feature, tally: Tally) {
   key = tally_key(reader, feature)

@@ -116,6 +116,24 @@ test "a reader marks a post, changes their mind and undoes it" {
   })
 }
 
+fn points(reader: TestClient, id: Str) -> Int { reader.get("/posts/{id}").int_at("score.points") }
+
+test "each reader's marks score new posts by their words and authors" {
+  with_server(() => {
+    (ann, bo) = (sign_up("ann"), sign_up("bo"))
+    (graphs, cells) = (post(bo, "Graph cuts", ["Ada"]), post(bo, "Yeast cells", ["Max"]))
+    expect mark(ann, graphs, "useful") == 204 and mark(ann, cells, "unwanted") == 204
+    expect mark(bo, graphs, "unwanted") == 204 and mark(bo, cells, "useful") == 204
+
+    new = post(bo, "Graph cuts in yeast", ["Ada", "Sam"])
+    shown = ann.get("/posts/{new}")
+    expect shown.int_at("score.points") == 69 + 69 - 69 + 69 and points(bo, new) == -138
+    expect shown.int_at("score.decided_by.size") == 4
+    expect shown.json_at("score.decided_by.3")
+      == `{"kind":"author","text":"ada","counts":{"useful":1,"unwanted":0},"points":69}`
+  })
+}
+
 test "nobody else can tell that Ann has marked a post" {
   two_worlds.run(with_server, worlds => {
     (ann, bo) = (sign_up("ann"), sign_up("bo"))

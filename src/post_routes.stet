@@ -4,7 +4,10 @@ import json { Json }
 import time { Date }
 import server/http { Created, Reply, Request, Response, SignedIn }
 import server/verbs { Verbs }
+import ./counts { Verdict }
 import ./posts { Abstract, Authors, Link, Paper, Post, Title }
+import ./readers
+import ./scoring { Score }
 import ./state { database }
 
 pub fn add_routes(edit router: http.Router<Text>) {
@@ -33,12 +36,25 @@ data PostView is Json {
   link: Text?,
   posted_by: Text,
   day: Date,
+  mark: Verdict?,
+  score: Score,
 }
 
-fn show(_: SignedIn<Text>, request: Request, id: Str) -> PostView {
+fn show(caller: SignedIn<Text>, request: Request, id: Str) -> PostView {
   database.read(request, state => {
     post = error.found(state.posts.get(id))
     Paper { title, abstract, authors, link } = post.paper
-    PostView { id, title, abstract, authors, link, posted_by: post.poster_name, day: post.day }
+    reader = readers.of_caller(caller)
+    PostView {
+      id,
+      title,
+      abstract,
+      authors,
+      link,
+      posted_by: post.poster_name,
+      day: post.day,
+      mark: state.filters.mark(reader, id),
+      score: state.filters.score(reader, post.features),
+    }
   })
 }

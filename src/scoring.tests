@@ -1,0 +1,40 @@
+// With as many useful marks as unwanted ones, this is Laplace's rule: 100 ln((3 + 1) / (1 + 1)).
+expect word_points(Counts { useful: 3, unwanted: 1 }, Counts { useful: 9, unwanted: 9 }) == 69
+expect word_points(Counts { unwanted: 1 }, Counts { useful: 9, unwanted: 89 }) == -44
+expect base_points(Counts {}) == 0
+expect base_points(Counts { useful: 1, unwanted: 7 }) == -139
+
+test "a word that was never seen says nothing" (totals: Counts) {
+  expect word_points(Counts {}, totals) == 0
+}
+
+test "a word seen under only one verdict never argues for the other" (seen: Size, totals: Counts) {
+  expect word_points(Counts { useful: seen }, totals) >= 0
+  expect word_points(Counts { unwanted: seen }, totals) <= 0
+}
+
+test "a word that's in more useful posts is worth no less" (
+  word: Counts,
+  more: Size,
+  totals: Counts,
+) {
+  better = Counts { ..word, useful: max(word.useful, more) }
+  expect word_points(better, totals) >= word_points(word, totals)
+}
+
+test "the largest counts fit" {
+  word = Counts { useful: each(0, 1, 1 << 56), unwanted: each(0, 1, 1 << 56) }
+  totals = Counts { useful: each(0, 1, 1 << 56), unwanted: each(0, 1, 1 << 56) }
+  expect word_points(word, totals).abs() < 10_000 and base_points(totals).abs() < 10_000
+}
+
+fn worth(points: Points) -> Evidence {
+  Evidence { kind: :word, text: "", counts: Counts {}, points }
+}
+
+test "only the fifteen strongest words count, either way" {
+  scored = score(7, List.filled_by(20, i => worth(if i % 2 == 0 { i } else { -i })))
+  expect scored.decided_by.map(item => item.points.abs()) == List.filled_by(15, i => 19 - i)
+  expect scored.points == 7 - 12
+  expect score(0, [worth(0)]).decided_by.is_empty()
+}
