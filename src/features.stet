@@ -5,6 +5,9 @@ import unicode
 // A longer run of letters is a sequence or a hash, which won't be seen again.
 const max_word_bytes = 100
 
+// No author's name is this long, even once its ligatures are spelled out. It fits a table's key.
+const max_author_bytes = 4_000
+
 // These say nothing about a paper's subject, and would crowd out the words that do.
 const stop_words = Set.of(
   """
@@ -57,7 +60,7 @@ pub fn named(kind: Kind, text: Str) -> Feature? {
   plain = spelling(text)
   is_counted = match kind {
     :word => not plain.has(' ') and is_worth_counting(plain)
-    :author => not plain.is_empty()
+    :author => 1 <= plain.size <= max_author_bytes
   }
 
   if is_counted { Feature { kind, text: plain } } else { none }

@@ -2,7 +2,7 @@
 import server/saved_state { Tx }
 import server/store
 import ./counts { Counts, Verdict }
-import ./features { Feature }
+import ./features { Feature, Kind }
 import ./readers { Reader }
 import ./scoring { Evidence, Score }
 
@@ -17,6 +17,10 @@ type TallyKey = (Text, Text, Text)
 
 fn tally_key(reader: Reader, feature: Feature) -> TallyKey {
   (reader.id, feature.kind.name, feature.text)
+}
+
+fn stored_feature(kind_name: Str, text: Str) -> Feature {
+  Feature { kind: Kind.from_name(kind_name) else panic("a key has a kind's name"), text }
 }
 
 // Every key begins with the reader's id. A blank tally has no row, so an undone mark leaves no
@@ -46,6 +50,26 @@ pub fn Filters.marks_page(
 
 pub fn Filters.tally(self, reader: Reader, feature: Feature) -> Tally {
   @tallies.get(tally_key(reader, feature)) else Tally {}
+}
+
+pub fn Filters.all_tallies(self, reader: Reader) -> List<(Feature, Tally)> {
+  @tallies.all()
+    .under(reader.id)
+    .to_list()
+    .map((((_, kind, text), tally)) => (stored_feature(kind, text), tally))
+}
+
+// Lists the features of `start`'s kind that begin with its text, in alphabetical order.
+pub fn Filters.tallies_page(
+  self,
+  reader: Reader,
+  start: Feature,
+  from: Str,
+  limit: Int,
+) -> store.Page<(Feature, Tally)> {
+  @tallies.all()
+    .with_prefix(tally_key(reader, start))
+    .page(from, limit, ((_, kind, text), tally) => (stored_feature(kind, text), tally))
 }
 
 pub fn Filters.total(self, reader: Reader) -> Tally { @totals.get(reader.id) else Tally {} }

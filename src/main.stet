@@ -11,6 +11,7 @@ import server/http
 import server/members
 import server/saved_state
 import ./accounts
+import ./filter_routes
 import ./invitations { head_role }
 import ./mark_routes
 import ./post_routes
@@ -20,6 +21,7 @@ fn add_routes(edit router: http.Router<Text>) {
   accounts.add_routes(edit router)
   post_routes.add_routes(edit router)
   mark_routes.add_routes(edit router)
+  filter_routes.add_routes(edit router)
   router.health("/healthz", () => true)
 }
 

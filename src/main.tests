@@ -4,7 +4,7 @@ import json
 import tasks
 import server/access_test { Customer }
 import server/request_search
-import server/scenarios { Reply, TestClient, anonymous, as_user, wait }
+import server/scenarios { Reply, TestClient, anonymous, as_user, kill, start, wait }
 import server/two_worlds
 
 with scenarios
@@ -131,6 +131,54 @@ test "each reader's marks score new posts by their words and authors" {
     expect shown.int_at("score.decided_by.size") == 4
     expect shown.json_at("score.decided_by.3")
       == `{"kind":"author","text":"ada","counts":{"useful":1,"unwanted":0},"points":69}`
+  })
+}
+
+test "a reader can inspect their counts" {
+  with_server(() => {
+    ann = sign_up("ann")
+    expect mark(ann, post(ann, "Graph grammars", ["Ada Lovelace"]), "useful") == 204
+    expect mark(ann, post(ann, "Yeast grammars"), "unwanted") == 204
+
+    summary = ann.get("/filter")
+    expect summary.json_at("counts") == `{"useful":1,"unwanted":1}`
+    expect summary.int_at("most_useful.size") == 2
+      and summary.text_at("most_unwanted.0.text") == "yeast"
+    expect ann.get("/filter/word/Grammars").json_at("counts") == `{"useful":1,"unwanted":1}`
+    expect ann.get("/filter/author/Ada%20Lovelace").int_at("points") == 69
+    expect ann.get("/filter/word/unseen").int_at("points") == 0
+    expect ann.get("/filter/word/the").status() == 404
+
+    // This ligature fits in an address, but spelled out it's longer than a table's key.
+    long = "%EF%B7%BA".repeat(400)
+    expect ann.get("/filter/author/{long}").status() == 404
+    expect ann.get("/filter/word?prefix={long}").int_at("items.size") == 0
+
+    first = ann.get("/filter/word?prefix=Gra&limit=1")
+    second = ann.get("/filter/word?prefix=Gra&limit=1&from={first.text_at("next")}")
+    expect first.text_at("items.0.text") == "grammars" and second.text_at("items.0.text") == "graph"
+    expect not second.contains("next")
+  })
+}
+
+// Everything that a reader can see of their filter.
+fn whole_filter(reader: TestClient) -> List<Text> {
+  ["/filter", "/filter/word", "/filter/author", "/marks"].map(path => reader.get(path).body)
+}
+
+test "undoing a mark restores all that a reader can see, even after a restart" {
+  with_server(() => {
+    ann = sign_up("ann")
+    (first, second) = (post(ann, "Graph cuts", ["Ada"]), post(ann, "Graph paper", ["Ada", "Max"]))
+    expect mark(ann, first, "useful") == 204
+    before = whole_filter(ann)
+    for verdict in ["useful", "useful", "unwanted"] { expect mark(ann, second, verdict) == 204 }
+    expect whole_filter(ann) != before
+
+    kill()
+    start([])
+    expect ann.delete("/posts/{second}/mark").status() == 204
+    expect whole_filter(ann) == before
   })
 }
 

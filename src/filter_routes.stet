@@ -1,0 +1,83 @@
+// The routes by which a reader inspects their filter.
+import error
+import json { Json }
+import server/http { Request, SignedIn }
+import server/verbs { Verbs }
+import ./counts { Counts }
+import ./features { Feature, Kind }
+import ./filters { Tally }
+import ./mark_routes { PageSize }
+import ./readers
+import ./scoring { Points }
+import ./state { database }
+
+const strongest_shown = 20
+
+pub fn add_routes(edit router: http.Router<Text>) {
+  router.read("GET /filter", summarize)
+  router.read("GET /filter/:kind", list)
+  router.read("GET /filter/:kind/:text", show)
+}
+
+data TallyView is Json { kind: Kind, text: Text, counts: Counts, points: Points }
+
+fn view(feature: Feature, tally: Tally, total: Tally) -> TallyView {
+  TallyView {
+    kind: feature.kind,
+    text: feature.text,
+    counts: tally.counts(),
+    points: scoring.word_points(tally.counts(), total.counts()),
+  }
+}
+
+data Summary is Json {
+  counts: Counts,
+  base_points: Points,
+  most_useful: List<TallyView>,
+  most_unwanted: List<TallyView>,
+}
+
+fn summarize(caller: SignedIn<Text>, request: Request) -> Summary {
+  database.read(request, state => {
+    reader = readers.of_caller(caller)
+    total = state.filters.total(reader)
+    var views =
+      state.filters.all_tallies(reader).map(((feature, tally)) => view(feature, tally, total))
+    views.sort_by_int(item => item.points)
+    Summary {
+      counts: total.counts(),
+      base_points: scoring.base_points(total.counts()),
+      most_useful: views.last_items(strongest_shown).reversed().filter(item => item.points > 0),
+      most_unwanted: views.first_items(strongest_shown).filter(item => item.points < 0),
+    }
+  })
+}
+
+data Search is http.Query { prefix: Text = "", from: Text = "", limit: PageSize = 100 }
+data TallyList is Json { items: List<TallyView>, next: Text? }
+
+fn list(caller: SignedIn<Text>, request: Request, kind: Kind, search: Search) -> TallyList {
+  database.read(request, state => {
+    reader = readers.of_caller(caller)
+    total = state.filters.total(reader)
+    start = Feature { kind, text: features.spelling(search.prefix) }
+    page = state.filters.tallies_page(reader, start, search.from, search.limit)
+    TallyList {
+      items: page.items.map(((feature, tally)) => view(feature, tally, total)),
+      next: page.next,
+    }
+  })
+}
+
+fn feature_named(kind: Kind, text: Str) -> Feature {
+  features.named(kind, text)
+    else fail error.new(404, "filters don't count that", code: "not_counted")
+}
+
+fn show(caller: SignedIn<Text>, request: Request, kind: Kind, text: Str) -> TallyView {
+  feature = feature_named(kind, text)
+  database.read(request, state => {
+    reader = readers.of_caller(caller)
+    view(feature, state.filters.tally(reader, feature), state.filters.total(reader))
+  })
+}
