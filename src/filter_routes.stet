@@ -1,7 +1,7 @@
-// The routes by which a reader inspects their filter.
+// The routes by which a reader inspects and corrects their filter.
 import error
 import json { Json }
-import server/http { Request, SignedIn }
+import server/http { Request, Response, SignedIn }
 import server/verbs { Verbs }
 import ./counts { Counts }
 import ./features { Feature, Kind }
@@ -17,9 +17,19 @@ pub fn add_routes(edit router: http.Router<Text>) {
   router.read("GET /filter", summarize)
   router.read("GET /filter/:kind", list)
   router.read("GET /filter/:kind/:text", show)
+  router.write("PUT /filter/:kind/:text/correction", correct)
+  router.write("DELETE /filter/:kind/:text/correction", withdraw)
+  router.read("GET /corrections", list_corrections)
 }
 
-data TallyView is Json { kind: Kind, text: Text, counts: Counts, points: Points }
+data TallyView is Json {
+  kind: Kind,
+  text: Text,
+  counts: Counts,
+  points: Points,
+  marked: Counts,
+  correction: Counts?,
+}
 
 fn view(feature: Feature, tally: Tally, total: Tally) -> TallyView {
   TallyView {
@@ -27,6 +37,8 @@ fn view(feature: Feature, tally: Tally, total: Tally) -> TallyView {
     text: feature.text,
     counts: tally.counts(),
     points: scoring.word_points(tally.counts(), total.counts()),
+    marked: tally.marked,
+    correction: tally.correction,
   }
 }
 
@@ -79,5 +91,51 @@ fn show(caller: SignedIn<Text>, request: Request, kind: Kind, text: Str) -> Tall
   database.read(request, state => {
     reader = readers.of_caller(caller)
     view(feature, state.filters.tally(reader, feature), state.filters.total(reader))
+  })
+}
+
+type CorrectedCount = Int where 0 <= it <= 1_000_000_000
+data Correction is Json { useful: CorrectedCount, unwanted: CorrectedCount }
+
+fn correct(
+  caller: SignedIn<Text>,
+  request: Request,
+  kind: Kind,
+  text: Str,
+  new: Correction,
+) -> Response {
+  correction = Counts { useful: new.useful, unwanted: new.unwanted }
+  save_correction(caller, request, feature_named(kind, text), correction)
+}
+
+fn withdraw(caller: SignedIn<Text>, request: Request, kind: Kind, text: Str) -> Response {
+  save_correction(caller, request, feature_named(kind, text), none)
+}
+
+fn save_correction(
+  caller: SignedIn<Text>,
+  request: Request,
+  feature: Feature,
+  correction: Counts?,
+) -> Response {
+  database.write(request, caller, (state, tx) => {
+    reader = readers.of_change(tx)
+    state.filters.correct(reader, feature, correction)
+    http.json_of(
+      200,
+      view(feature, state.filters.tally(reader, feature), state.filters.total(reader)),
+    )
+  })
+}
+
+fn list_corrections(caller: SignedIn<Text>, request: Request) -> TallyList {
+  database.read(request, state => {
+    reader = readers.of_caller(caller)
+    total = state.filters.total(reader)
+    corrected = state.filters.corrected_tallies(reader)
+    TallyList {
+      items: corrected.map(((feature, tally)) => view(feature, tally, total)),
+      next: none,
+    }
   })
 }

@@ -1,4 +1,5 @@
 // Each reader's marks, and the counts that those add up to.
+import error
 import server/saved_state { Tx }
 import server/store
 import ./counts { Counts, Verdict }
@@ -6,11 +7,14 @@ import ./features { Feature, Kind }
 import ./readers { Reader }
 import ./scoring { Evidence, Score }
 
-// What a reader's filter knows of one word or author, or of all posts together.
-pub data Tally { marked: Counts = Counts {} }
+const max_corrections = 10_000
+
+// What a reader's filter knows of one word or author, or of all posts together. Marks are still
+// counted under a correction, so neither has to know about the other to be undone.
+pub data Tally { marked: Counts = Counts {}, correction: Counts? = none }
 
 // The counts that posts are scored by.
-pub fn Tally.counts(self) -> Counts { @marked }
+pub fn Tally.counts(self) -> Counts { @correction else @marked }
 
 // A table's key can't hold a case, so a feature is stored under its kind's name and its text.
 type TallyKey = (Text, Text, Text)
@@ -23,11 +27,19 @@ fn stored_feature(kind_name: Str, text: Str) -> Feature {
   Feature { kind: Kind.from_name(kind_name) else panic("a key has a kind's name"), text }
 }
 
+data TallyIndexes { corrected_by: store.Index<Text> }
+
+TallyIndexes is store.Indexes<TallyKey, Tally> {
+  fn add_keys(edit self, key: TallyKey, tally: Tally) {
+    if tally.correction is not none { @corrected_by.add(key.0) }
+  }
+}
+
 // Every key begins with the reader's id. A blank tally has no row, so an undone mark leaves no
 // trace.
 pub type Filters {
   marks: store.Table<(Text, Text), Verdict> = store.Table(),  // by reader and post
-  tallies: store.Table<TallyKey, Tally> = store.Table(),
+  tallies: store.Table<TallyKey, Tally, store.InMemory, TallyIndexes> = store.Table(),
   totals: store.Table<Text, Tally> = store.Table(),
 }
 
@@ -52,11 +64,12 @@ pub fn Filters.tally(self, reader: Reader, feature: Feature) -> Tally {
   @tallies.get(tally_key(reader, feature)) else Tally {}
 }
 
+fn with_features(rows: [(TallyKey, Tally)]) -> List<(Feature, Tally)> {
+  rows.map((((_, kind, text), tally)) => (stored_feature(kind, text), tally))
+}
+
 pub fn Filters.all_tallies(self, reader: Reader) -> List<(Feature, Tally)> {
-  @tallies.all()
-    .under(reader.id)
-    .to_list()
-    .map((((_, kind, text), tally)) => (stored_feature(kind, text), tally))
+  with_features(@tallies.all().under(reader.id).to_list())
 }
 
 // Lists the features of `start`'s kind that begin with its text, in alphabetical order.
@@ -70,6 +83,10 @@ pub fn Filters.tallies_page(
   @tallies.all()
     .with_prefix(tally_key(reader, start))
     .page(from, limit, ((_, kind, text), tally) => (stored_feature(kind, text), tally))
+}
+
+pub fn Filters.corrected_tallies(self, reader: Reader) -> List<(Feature, Tally)> {
+  with_features(@tallies.all_with_key(it => it.corrected_by, reader.id).to_list())
 }
 
 pub fn Filters.total(self, reader: Reader) -> Tally { @totals.get(reader.id) else Tally {} }
@@ -119,6 +136,17 @@ pub fn Filters.set_mark(
   for feature in features {
     @set_tally(reader, feature, @tally(reader, feature).remarked(from, to))
   }
+}
+
+// Scores the feature by these counts in place of its own. To withdraw a correction, pass none.
+pub fn Filters.correct(edit self, reader: Reader, feature: Feature, correction: Counts?) {
+  tally = @tally(reader, feature)
+  is_new = correction is not none and tally.correction is none
+  if is_new and @tallies.count_by(it => it.corrected_by, reader.id) >= max_corrections {
+    fail error.conflict("you have too many corrections", code: "too_many_corrections")
+  }
+
+  @set_tally(reader, feature, Tally { ..tally, correction })
 }
 
 pub fn Filters.guard_rules(self, before: Filters, edit tx: Tx) {

@@ -28,6 +28,17 @@ test "undoing every mark leaves no rows" {
   expect filters.marks.size() + filters.tallies.size() + filters.totals.size() == 0
 }
 
+test "a reader has at most 10,000 corrections, and can still change those" {
+  var filters = Filters {}
+  ann = reader("ann")
+  for i in 0..10_000 { filters.correct(ann, word("w{i}"), Counts {}) }
+  expect filters.correct(ann, word("more"), Counts {}) fails error.Error { status: 409, .. }
+  filters.correct(reader("bo"), word("more"), Counts {})
+  filters.correct(ann, word("w0"), Counts { useful: 1 })
+  filters.correct(ann, word("w0"), none)
+  filters.correct(ann, word("more"), Counts {})
+}
+
 // Returns whether the rules let `name` make this edit to empty filters.
 fn is_allowed(name: Str, make_edit: fn(edit Filters)) -> Bool {
   var after = Filters {}, tx = tx_for(name)

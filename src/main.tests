@@ -182,6 +182,30 @@ test "undoing a mark restores all that a reader can see, even after a restart" {
   })
 }
 
+test "a correction stands in for a word's counts until it's withdrawn" {
+  with_server(() => {
+    ann = sign_up("ann")
+    (liked, disliked, new) = (post(ann, "Graph"), post(ann, "Yeast"), post(ann, "Graph theory"))
+    expect mark(ann, liked, "useful") == 204 and mark(ann, disliked, "unwanted") == 204
+    before = whole_filter(ann)
+    expect points(ann, new) == 69
+
+    corrected = ann.put("/filter/word/Graph/correction", `{"useful":0,"unwanted":9}`)
+    expect corrected.int_at("points") == -230 and corrected.int_at("marked.useful") == 1
+    expect points(ann, new) == -230
+    expect ann.get("/corrections").text_at("items.0.text") == "graph"
+
+    // The mark that the word came from can be undone and made again underneath it.
+    expect ann.delete("/posts/{liked}/mark").status() == 204
+    expect ann.get("/filter/word/graph").json_at("counts") == `{"useful":0,"unwanted":9}`
+    expect mark(ann, liked, "useful") == 204
+
+    expect ann.delete("/filter/word/graph/correction").status() == 200
+    expect whole_filter(ann) == before and ann.get("/corrections").int_at("items.size") == 0
+    expect ann.put("/filter/word/graph/correction", `{"useful":-1,"unwanted":0}`).status() == 400
+  })
+}
+
 test "nobody else can tell that Ann has marked a post" {
   two_worlds.run(with_server, worlds => {
     (ann, bo) = (sign_up("ann"), sign_up("bo"))
