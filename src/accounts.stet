@@ -5,6 +5,7 @@ import server/http { Anyone, Created, NoLimit, Reply, Request, Response, SignedI
 import server/members
 import server/saved_state
 import server/verbs { Verbs }
+import ./readers
 import ./state { database }
 
 pub fn add_routes(edit router: http.Router<Text>) {
@@ -42,6 +43,7 @@ fn join(_: Anyone<NoLimit>, request: Request, form: Join) -> Response {
     database,
     (saved_state.Draft { state, tx }, member) => {
       state.invitations.redeem(form.invitation, tx)
+      state.filters.start(readers.of_change(tx))
       member.to_member().to_response(201)
     },
   )

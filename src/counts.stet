@@ -7,6 +7,12 @@ pub Verdict is Json
 pub data Counts { useful: Size = 0, unwanted: Size = 0 }
 pub Counts is Json
 
+pub fn Counts.sum(self) -> Int { @useful + @unwanted }
+
+pub fn Counts.plus(self, other: Counts) -> Counts {
+  Counts { useful: @useful + other.useful, unwanted: @unwanted + other.unwanted }
+}
+
 // Returns the counts after one post's mark has changed. None stands for a post with no mark.
 pub fn Counts.remarked(self, from: Verdict?, to: Verdict?) -> Counts {
   Counts {

@@ -25,6 +25,11 @@ pub Kind is Json
 // `text` is in its plain spelling (see `runs`), so the same word always makes the same Feature.
 pub data Feature { kind: Kind, text: Text }
 
+// A table's key can't hold a case, so a feature is stored under its kind's name and its text.
+pub fn from_key(kind_name: Str, text: Str) -> Feature {
+  Feature { kind: Kind.from_name(kind_name) else panic("a key has a kind's name"), text }
+}
+
 fn is_part_of_word(c: Char) -> Bool {
   unicode.is_letter(c)
     or unicode.is_digit(c)

@@ -27,6 +27,7 @@ data TallyView is Json {
   text: Text,
   counts: Counts,
   points: Points,
+  from_lab: Counts,
   marked: Counts,
   correction: Counts?,
 }
@@ -37,6 +38,7 @@ fn view(feature: Feature, tally: Tally, total: Tally) -> TallyView {
     text: feature.text,
     counts: tally.counts(),
     points: scoring.word_points(tally.counts(), total.counts()),
+    from_lab: tally.from_lab,
     marked: tally.marked,
     correction: tally.correction,
   }
@@ -44,6 +46,8 @@ fn view(feature: Feature, tally: Tally, total: Tally) -> TallyView {
 
 data Summary is Json {
   counts: Counts,
+  from_lab: Counts,
+  marked: Counts,
   base_points: Points,
   most_useful: List<TallyView>,
   most_unwanted: List<TallyView>,
@@ -58,6 +62,8 @@ fn summarize(caller: SignedIn<Text>, request: Request) -> Summary {
     views.sort_by_int(item => item.points)
     Summary {
       counts: total.counts(),
+      from_lab: total.from_lab,
+      marked: total.marked,
       base_points: scoring.base_points(total.counts()),
       most_useful: views.last_items(strongest_shown).reversed().filter(item => item.points > 0),
       most_unwanted: views.first_items(strongest_shown).filter(item => item.points < 0),

@@ -3,7 +3,8 @@ import error
 import server/saved_state { Tx }
 import server/store
 import ./counts { Counts, Verdict }
-import ./features { Feature, Kind }
+import ./features { Feature }
+import ./pool { Pool }
 import ./readers { Reader }
 import ./scoring { Evidence, Score }
 
@@ -11,20 +12,19 @@ const max_corrections = 10_000
 
 // What a reader's filter knows of one word or author, or of all posts together. Marks are still
 // counted under a correction, so neither has to know about the other to be undone.
-pub data Tally { marked: Counts = Counts {}, correction: Counts? = none }
+pub data Tally {
+  from_lab: Counts = Counts {},  // what the reader started from
+  marked: Counts = Counts {},
+  correction: Counts? = none,
+}
 
 // The counts that posts are scored by.
-pub fn Tally.counts(self) -> Counts { @correction else @marked }
+pub fn Tally.counts(self) -> Counts { @correction else @from_lab.plus(@marked) }
 
-// A table's key can't hold a case, so a feature is stored under its kind's name and its text.
-type TallyKey = (Text, Text, Text)
+type TallyKey = (Text, Text, Text)  // the reader, the feature's kind and its text
 
 fn tally_key(reader: Reader, feature: Feature) -> TallyKey {
   (reader.id, feature.kind.name, feature.text)
-}
-
-fn stored_feature(kind_name: Str, text: Str) -> Feature {
-  Feature { kind: Kind.from_name(kind_name) else panic("a key has a kind's name"), text }
 }
 
 data TallyIndexes { corrected_by: store.Index<Text> }
@@ -35,12 +35,13 @@ TallyIndexes is store.Indexes<TallyKey, Tally> {
   }
 }
 
-// Every key begins with the reader's id. A blank tally has no row, so an undone mark leaves no
-// trace.
+// The key of each row but the pool's begins with the reader's id. A blank tally has no row, so an
+// undone mark leaves no trace.
 pub type Filters {
   marks: store.Table<(Text, Text), Verdict> = store.Table(),  // by reader and post
   tallies: store.Table<TallyKey, Tally, store.InMemory, TallyIndexes> = store.Table(),
   totals: store.Table<Text, Tally> = store.Table(),
+  pool: Pool = Pool(),
 }
 
 pub Filters is store.Tables
@@ -65,7 +66,7 @@ pub fn Filters.tally(self, reader: Reader, feature: Feature) -> Tally {
 }
 
 fn with_features(rows: [(TallyKey, Tally)]) -> List<(Feature, Tally)> {
-  rows.map((((_, kind, text), tally)) => (stored_feature(kind, text), tally))
+  rows.map((((_, kind, text), tally)) => (features.from_key(kind, text), tally))
 }
 
 pub fn Filters.all_tallies(self, reader: Reader) -> List<(Feature, Tally)> {
@@ -82,7 +83,7 @@ pub fn Filters.tallies_page(
 ) -> store.Page<(Feature, Tally)> {
   @tallies.all()
     .with_prefix(tally_key(reader, start))
-    .page(from, limit, ((_, kind, text), tally) => (stored_feature(kind, text), tally))
+    .page(from, limit, ((_, kind, text), tally) => (features.from_key(kind, text), tally))
 }
 
 pub fn Filters.corrected_tallies(self, reader: Reader) -> List<(Feature, Tally)> {
@@ -91,9 +92,9 @@ pub fn Filters.corrected_tallies(self, reader: Reader) -> List<(Feature, Tally)>
 
 pub fn Filters.total(self, reader: Reader) -> Tally { @totals.get(reader.id) else Tally {} }
 
-pub fn Filters.score(self, reader: Reader, features: Set<Feature>) -> Score {
+pub fn Filters.score(self, reader: Reader, found: Set<Feature>) -> Score {
   totals = @total(reader).counts()
-  evidence = features.map(feature => {
+  evidence = found.map(feature => {
     seen = @tally(reader, feature).counts()
     Evidence {
       kind: feature.kind,
@@ -115,6 +116,14 @@ fn Filters.set_total(edit self, reader: Reader, total: Tally) {
   if total == Tally {} { @totals.remove(reader.id) } else { @totals.put(reader.id, total) }
 }
 
+// Gives a newcomer their copy of the lab's pooled counts.
+pub fn Filters.start(edit self, reader: Reader) {
+  @set_total(reader, Tally { ..@total(reader), from_lab: @pool.starting_total() })
+  for (feature, from_lab) in @pool.starting_counts() {
+    @set_tally(reader, feature, Tally { ..@tally(reader, feature), from_lab })
+  }
+}
+
 fn Tally.remarked(self, from: Verdict?, to: Verdict?) -> Tally {
   Tally { ..self, marked: @marked.remarked(from, to) }
 }
@@ -124,7 +133,7 @@ pub fn Filters.set_mark(
   edit self,
   reader: Reader,
   post_id: Str,
-  features: Set<Feature>,
+  found: Set<Feature>,
   to: Verdict?,
 ) {
   from = @mark(reader, post_id)
@@ -132,8 +141,9 @@ pub fn Filters.set_mark(
 
   key = (reader.id, post_id)
   if to is some(verdict) { @marks.put(key, verdict) } else { @marks.remove(key) }
+  @pool.remark(found, from, to)
   @set_total(reader, @total(reader).remarked(from, to))
-  for feature in features {
+  for feature in found {
     @set_tally(reader, feature, @tally(reader, feature).remarked(from, to))
   }
 }
@@ -150,10 +160,17 @@ pub fn Filters.correct(edit self, reader: Reader, feature: Feature, correction: 
 }
 
 pub fn Filters.guard_rules(self, before: Filters, edit tx: Tx) {
-  Filters { marks, tallies, totals } = self
+  Filters { marks, tallies, totals, pool } = self
   only_own = marks.all_changes(before.marks, ((owner, _), _, _) => owner == tx.user_id)
     and tallies.all_changes(before.tallies, ((owner, _, _), _, _) => owner == tx.user_id)
     and totals.all_changes(before.totals, (owner, _, _) => owner == tx.user_id)
 
   tx.guard_rule("only a filter's reader changes it", only_own)
+
+  useful_change =
+    marks.total_change(before.marks, verdict => if verdict is :useful { 1 } else { 0 })
+  adds_up = pool.total.useful - before.pool.total.useful == useful_change
+    and pool.total.sum() - before.pool.total.sum() == marks.size() - before.marks.size()
+
+  tx.guard_rule("the pool's total counts each mark once", adds_up)
 }

@@ -39,18 +39,29 @@ test "a reader has at most 10,000 corrections, and can still change those" {
   filters.correct(ann, word("more"), Counts {})
 }
 
-// Returns whether the rules let `name` make this edit to empty filters.
-fn is_allowed(name: Str, make_edit: fn(edit Filters)) -> Bool {
+// Returns the rule that `name` would break by making this edit to empty filters.
+fn rule_broken(name: Str, make_edit: fn(edit Filters)) -> Text? {
   var after = Filters {}, tx = tx_for(name)
   make_edit(edit after)
   after.guard_rules(Filters {}, edit tx)
-  tx.broken_rule is none
+  tx.broken_rule.map(failure => "{failure.text()}")
 }
 
 test "only a filter's reader changes it" {
-  one = Tally { marked: Counts { useful: 1 } }
-  expect is_allowed("ann", filters => filters.set_mark(reader("ann"), "1", words("graph"), :useful))
-  expect not is_allowed("bo", filters => filters.marks.put(("ann", "1"), :useful))
-  expect not is_allowed("bo", filters => filters.set_tally(reader("ann"), word("graph"), one))
-  expect not is_allowed("bo", filters => filters.set_total(reader("ann"), one))
+  (ann, one) = (reader("ann"), Tally { marked: Counts { useful: 1 } })
+  rule = "only a filter's reader changes it"
+  expect rule_broken("ann", filters => filters.set_mark(ann, "1", words("graph"), :useful)) is none
+  expect rule_broken("bo", filters => filters.marks.put(("ann", "1"), :useful)) == rule
+  expect rule_broken("bo", filters => filters.set_tally(ann, word("graph"), one)) == rule
+  expect rule_broken("bo", filters => filters.set_total(ann, one)) == rule
+}
+
+test "the pool's total counts each mark once" {
+  rule = "the pool's total counts each mark once"
+  expect rule_broken("ann", filters => filters.marks.put(("ann", "1"), :unwanted)) == rule
+  expect rule_broken("ann", filters => filters.pool.remark(words("graph"), none, :useful)) == rule
+  expect rule == rule_broken("ann", filters => {
+    filters.marks.put(("ann", "1"), :unwanted)
+    filters.pool.remark(words("graph"), none, :useful)
+  })
 }

@@ -15,6 +15,7 @@ import ./filter_routes
 import ./invitations { head_role }
 import ./mark_routes
 import ./post_routes
+import ./readers
 import ./state { database }
 
 fn add_routes(edit router: http.Router<Text>) {
@@ -31,7 +32,10 @@ fn sign_in(request: http.SignInRequest) -> auth.SignIn<Text> {
 
 // Everyone else joins by the head's invitation, so a lab can't start without one.
 fn add_head() {
-  members.add_admin_from_env("HEAD_NAME", "HEAD_PASSWORD", database, role: head_role)
+  members.add_admin_from_env_with("HEAD_NAME", "HEAD_PASSWORD", database, head_role, (draft, _) => {
+    draft.state.filters.start(readers.of_change(draft.tx))
+  })
+
   if database.members().list(limit: 1).items.is_empty() {
     fail error.other("the lab has no members, so set HEAD_NAME and HEAD_PASSWORD")
   }

@@ -206,6 +206,41 @@ test "a correction stands in for a word's counts until it's withdrawn" {
   })
 }
 
+test "a newcomer starts from the lab's marks, and then goes their own way" {
+  with_server(() => {
+    (ann, bo) = (sign_up("ann"), sign_up("bo"))
+    (graphs, cells, new) = (post(bo, "Graph"), post(bo, "Yeast"), post(bo, "Graph theory"))
+    for reader in [ann, bo] {
+      expect mark(reader, graphs, "useful") == 204 and mark(reader, cells, "unwanted") == 204
+    }
+
+    // Neither a correction nor an undone mark is pooled.
+    expect ann.put("/filter/word/graph/correction", `{"useful":0,"unwanted":9}`).status() == 200
+    expect mark(bo, new, "unwanted") == 204 and bo.delete("/posts/{new}/mark").status() == 204
+
+    cy = sign_up("cy")
+    expect cy.get("/filter").json_at("counts") == `{"useful":2,"unwanted":2}`
+    expect cy.get("/filter/word/graph").json_at("from_lab") == `{"useful":2,"unwanted":0}`
+    expect points(cy, new) == 110
+
+    at_first = whole_filter(cy)
+    expect mark(ann, graphs, "unwanted") == 204 and whole_filter(cy) == at_first
+    expect mark(cy, graphs, "unwanted") == 204
+    expect cy.get("/filter/word/graph").json_at("counts") == `{"useful":2,"unwanted":1}`
+    expect cy.delete("/posts/{graphs}/mark").status() == 204 and whole_filter(cy) == at_first
+  })
+}
+
+test "a new head starts from the lab's marks too" {
+  with_server(() => {
+    ann = sign_up("ann")
+    expect mark(ann, post(ann, "Graph"), "useful") == 204
+    kill()
+    start(["HEAD_NAME=next", "HEAD_PASSWORD=next password"])
+    expect log_in("next").get("/filter/word/graph").int_at("from_lab.useful") == 1
+  })
+}
+
 test "nobody else can tell that Ann has marked a post" {
   two_worlds.run(with_server, worlds => {
     (ann, bo) = (sign_up("ann"), sign_up("bo"))
