@@ -14,6 +14,7 @@ import ./accounts
 import ./filter_routes
 import ./invitations { head_role }
 import ./mark_routes
+import ./page_routes
 import ./post_routes
 import ./readers
 import ./state { database }
@@ -23,6 +24,7 @@ fn add_routes(edit router: http.Router<Text>) {
   post_routes.add_routes(edit router)
   mark_routes.add_routes(edit router)
   filter_routes.add_routes(edit router)
+  page_routes.add_routes(edit router)
   router.health("/healthz", () => true)
 }
 

@@ -241,6 +241,38 @@ test "a new head starts from the lab's marks too" {
   })
 }
 
+fn titles(page: Reply, section: Str) -> List<Text> {
+  List.filled_by(page.int_at("{section}.size"), i => page.text_at("{section}.{i}.title"))
+}
+
+// Teaches the reader's filter to be sure that graph cuts are useful, and yeast cells unwanted.
+fn train(reader: TestClient) {
+  for _ in 0..3 {
+    expect mark(reader, post(reader, "Graph cuts"), "useful") == 204
+    expect mark(reader, post(reader, "Yeast cells"), "unwanted") == 204
+  }
+}
+
+test "a day's page separates likely reads from the rest, and says why" {
+  with_server(() => {
+    ann = sign_up("ann")
+    train(ann)
+    wait(24h)
+    for title in ["More yeast cells", "Faster graph cuts", "Dark matter"] { _ = post(ann, title) }
+
+    page = ann.get("/pages/today")
+    expect page.text_at("day") == "2027-03-02" and page.body == ann.get("/pages/2027-03-02").body
+    expect titles(page, "likely") == ["Faster graph cuts"]
+    expect titles(page, "uncertain") == ["Dark matter"]
+    expect titles(page, "rest") == ["More yeast cells"]
+    expect page.text_at("rest.0.score.decided_by.0.text") == "yeast"
+
+    expect titles(ann.get("/pages/2027-03-01"), "likely").size == 3
+    expect titles(ann.get("/pages/9999-12-31"), "rest").is_empty()
+    expect ann.get("/pages/2027-02-30").status() == 404
+  })
+}
+
 test "nobody else can tell that Ann has marked a post" {
   two_worlds.run(with_server, worlds => {
     (ann, bo) = (sign_up("ann"), sign_up("bo"))

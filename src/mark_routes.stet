@@ -41,8 +41,7 @@ fn list(caller: SignedIn<Text>, request: Request, paging: Paging) -> MarkList {
   database.read(request, state => {
     page = state.filters.marks_page(readers.of_caller(caller), paging.from, paging.limit)
     marks = page.items.map(((id, verdict)) => {
-      post = state.posts.get(id) else panic("a post is never removed")
-      MarkView { id, title: post.paper.title, verdict }
+      MarkView { id, title: state.posts.existing(id).paper.title, verdict }
     })
 
     MarkList { marks, next: page.next }

@@ -1,0 +1,40 @@
+// How scored posts are shared among a page's sections.
+import ./counts { Verdict }
+import ./scoring { Score }
+
+const max_uncertain = 3
+
+// Within this many points of 0, the filter gives a post between a 10% and a 90% chance.
+const uncertain_points = 220
+
+// Naive Bayes is surer than it should be. So however sure it is, one unmarked post in this many is
+// still offered to learn from, up to `max_uncertain`.
+const posts_per_uncertain = 5
+
+pub data Entry { id: Text, score: Score, mark: Verdict? = none }
+
+pub data Page { likely: List<Entry>, uncertain: List<Entry>, rest: List<Entry> }
+
+// A reader's own mark on a post overrules their filter.
+fn Entry.is_likely(self) -> Bool {
+  if @mark is some(verdict) { verdict is :useful } else { @score.points > 0 }
+}
+
+fn uncertain_count(unmarked: [Entry]) -> Size {
+  close_calls = unmarked.count(entry => entry.score.points.abs() <= uncertain_points)
+  min(max_uncertain, max(close_calls, unmarked.size / posts_per_uncertain))
+}
+
+// The uncertain posts come least certain first, and the others highest score first.
+pub fn arrange(entries: [Entry]) -> Page {
+  unmarked =
+    entries.filter(entry => entry.mark is none).sorted_by(entry => entry.score.points.abs())
+  marked = entries.filter(entry => entry.mark is not none)
+  offered = uncertain_count(unmarked)
+  settled = (unmarked[offered..] + marked).sorted_by(entry => -entry.score.points)
+  Page {
+    likely: settled.filter(entry => entry.is_likely()),
+    uncertain: unmarked[..offered],
+    rest: settled.filter(entry => not entry.is_likely()),
+  }
+}
