@@ -5,12 +5,15 @@ import ./readers { Reader }
 import ./state { State }
 
 pub fn page_for(state: State, reader: Reader, day: Date) -> Page {
-  entries = state.posts.ids_on(day).map(id => {
+  var ids = state.pins.due_on(reader, day)
+  ids.extend(state.posts.ids_on(day))
+  entries = ids.keys().sorted().map(id => {
     post = state.posts.existing(id)
     Entry {
       id,
       score: state.filters.score(reader, post.features),
       mark: state.filters.mark(reader, id),
+      pin: state.pins.pin(reader, id),
     }
   })
 

@@ -273,6 +273,54 @@ test "a day's page separates likely reads from the rest, and says why" {
   })
 }
 
+fn pinned(reader: TestClient, day: Str = "today") -> List<Text> {
+  titles(reader.get("/pages/{day}"), "pinned")
+}
+
+test "a mention is pinned whatever the filter thinks, and stays until it's opened" {
+  with_server(() => {
+    (ann, bo) = (sign_up("ann"), sign_up("bo"))
+    train(ann)
+    body = paper("Yeast cells again").put("mentions", ["Ann", "ann"]).finish()
+    id = bo.post("/posts", body).text_at("id")
+    expect mark(ann, id, "unwanted") == 204 and points(ann, id) < 0
+    expect ann.get("/pages/today").text_at("pinned.0.pin") == "mention"
+    expect pinned(bo).is_empty() and pinned(ann, "2027-02-28").is_empty()
+
+    wait(72h)
+    expect bo.post("/posts/{id}/open", "").status() == 200
+    expect pinned(ann) == ["Yeast cells again"]
+    expect ann.post("/posts/{id}/open", "").json_at("is_opened") == "true"
+    expect pinned(ann).is_empty() and pinned(ann, "2027-03-01") == ["Yeast cells again"]
+  })
+}
+
+test "a post that mentions someone unknown is refused" {
+  with_server(() => {
+    ann = sign_up("ann")
+    reply = ann.post("/posts", paper("Graphs").put("mentions", ["ann", "boo"]).finish())
+    expect reply.status() == 400 and reply.text_at("field") == "mentions[1]"
+    expect not ann.get("/pages/today").contains("Graphs")
+  })
+}
+
+test "leaving posts unopened teaches the filter nothing, and nor does opening them" {
+  with_server(() => {
+    ann = sign_up("ann")
+    train(ann)
+    before = whole_filter(ann)
+    for _ in 0..10 {
+      (_, opened) = (post(ann, "Graph theory"), post(ann, "Dark matter"))
+      expect ann.get("/pages/today").contains("Graph theory")
+      expect ann.post("/posts/{opened}/open", "").status() == 200
+      wait(48h)
+    }
+
+    expect whole_filter(ann) == before
+    expect sign_up("bo").get("/filter").json_at("counts") == `{"useful":3,"unwanted":3}`
+  })
+}
+
 test "nobody else can tell that Ann has marked a post" {
   two_worlds.run(with_server, worlds => {
     (ann, bo) = (sign_up("ann"), sign_up("bo"))

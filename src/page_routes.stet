@@ -6,10 +6,11 @@ import server/verbs { Verbs }
 import ./counts { Verdict }
 import ./feed
 import ./pages { Entry }
-import ./posts { Authors, Posts }
-import ./readers
+import ./pins { Pin }
+import ./posts { Authors }
+import ./readers { Reader }
 import ./scoring { Score }
-import ./state { database }
+import ./state { database, State }
 
 const authors_shown = 5
 
@@ -23,25 +24,32 @@ data EntryView is Json {
   title: Text,
   first_authors: Authors,
   posted_by: Text,
+  day: Date,
+  pin: Pin?,
+  is_opened: Bool,
   mark: Verdict?,
   score: Score,
 }
 
 data PageView is Json {
   day: Date,
+  pinned: List<EntryView>,
   likely: List<EntryView>,
   uncertain: List<EntryView>,
   rest: List<EntryView>,
 }
 
-fn views(posts: Posts, entries: [Entry]) -> List<EntryView> {
+fn views(state: State, reader: Reader, entries: [Entry]) -> List<EntryView> {
   entries.map(entry => {
-    post = posts.existing(entry.id)
+    post = state.posts.existing(entry.id)
     EntryView {
       id: entry.id,
       title: post.paper.title,
       first_authors: post.paper.authors.first_items(authors_shown),
       posted_by: post.poster_name,
+      day: post.day,
+      pin: entry.pin,
+      is_opened: state.pins.is_opened(reader, entry.id),
       mark: entry.mark,
       score: entry.score,
     }
@@ -54,12 +62,14 @@ fn show_today(caller: SignedIn<Text>, request: Request) -> PageView {
 
 fn show(caller: SignedIn<Text>, request: Request, day: Date) -> PageView {
   database.read(request, state => {
-    page = feed.page_for(state, readers.of_caller(caller), day)
+    reader = readers.of_caller(caller)
+    page = feed.page_for(state, reader, day)
     PageView {
       day,
-      likely: views(state.posts, page.likely),
-      uncertain: views(state.posts, page.uncertain),
-      rest: views(state.posts, page.rest),
+      pinned: views(state, reader, page.pinned),
+      likely: views(state, reader, page.likely),
+      uncertain: views(state, reader, page.uncertain),
+      rest: views(state, reader, page.rest),
     }
   })
 }

@@ -1,5 +1,6 @@
 // How scored posts are shared among a page's sections.
 import ./counts { Verdict }
+import ./pins { Pin }
 import ./scoring { Score }
 
 const max_uncertain = 3
@@ -11,9 +12,14 @@ const uncertain_points = 220
 // still offered to learn from, up to `max_uncertain`.
 const posts_per_uncertain = 5
 
-pub data Entry { id: Text, score: Score, mark: Verdict? = none }
+pub data Entry { id: Text, score: Score, mark: Verdict? = none, pin: Pin? = none }
 
-pub data Page { likely: List<Entry>, uncertain: List<Entry>, rest: List<Entry> }
+pub data Page {
+  pinned: List<Entry>,
+  likely: List<Entry>,
+  uncertain: List<Entry>,
+  rest: List<Entry>,
+}
 
 // A reader's own mark on a post overrules their filter.
 fn Entry.is_likely(self) -> Bool {
@@ -25,14 +31,17 @@ fn uncertain_count(unmarked: [Entry]) -> Size {
   min(max_uncertain, max(close_calls, unmarked.size / posts_per_uncertain))
 }
 
-// The uncertain posts come least certain first, and the others highest score first.
+// Pinned posts keep their order. The uncertain ones come least certain first, and the others
+// highest score first.
 pub fn arrange(entries: [Entry]) -> Page {
+  filtered = entries.filter(entry => entry.pin is none)
   unmarked =
-    entries.filter(entry => entry.mark is none).sorted_by(entry => entry.score.points.abs())
-  marked = entries.filter(entry => entry.mark is not none)
+    filtered.filter(entry => entry.mark is none).sorted_by(entry => entry.score.points.abs())
+  marked = filtered.filter(entry => entry.mark is not none)
   offered = uncertain_count(unmarked)
   settled = (unmarked[offered..] + marked).sorted_by(entry => -entry.score.points)
   Page {
+    pinned: entries.filter(entry => entry.pin is not none),
     likely: settled.filter(entry => entry.is_likely()),
     uncertain: unmarked[..offered],
     rest: settled.filter(entry => not entry.is_likely()),

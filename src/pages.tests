@@ -26,3 +26,9 @@ expect layout_of([-900, -800, -700, -600, -500]) == " | -500 | -600 -700 -800 -9
 
 // There's nothing more to learn from a post that's marked.
 expect layout([scored(-5, :useful), scored(5, :unwanted)]) == "-5 |  | 5"
+
+test "a pinned post is in no other section, and doesn't use up an uncertain place" {
+  pinned = Entry { ..scored(each(-900, 0, 900), each(none, :useful, :unwanted)), pin: :mention }
+  entries = [pinned, scored(1), scored(2), scored(3)]
+  expect arrange(entries).pinned == [pinned] and layout(entries) == " | 1 2 3 | "
+}

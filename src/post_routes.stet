@@ -5,17 +5,28 @@ import time { Date }
 import server/http { Created, Reply, Request, Response, SignedIn }
 import server/verbs { Verbs }
 import ./counts { Verdict }
+import ./pins { Pin }
 import ./posts { Abstract, Authors, Link, Paper, Post, Title }
-import ./readers
+import ./readers { Reader }
 import ./scoring { Score }
-import ./state { database }
+import ./state { database, State }
 
 pub fn add_routes(edit router: http.Router<Text>) {
   router.write("POST /posts", create)
   router.read("GET /posts/:id", show)
+  router.write("POST /posts/:id/open", open)
 }
 
-data NewPost is Json { title: Title, abstract: Abstract, authors: Authors, link: Link? = none }
+type Mentions = List<Text> where it.size <= 1_000
+
+data NewPost is Json {
+  title: Title,
+  abstract: Abstract,
+  authors: Authors,
+  link: Link? = none,
+  mentions: Mentions = [],  // members' names
+}
+
 data Posted is Json { id: Text, day: Date }
 
 fn create(caller: SignedIn<Text>, request: Request, new: NewPost) -> Response {
@@ -24,6 +35,12 @@ fn create(caller: SignedIn<Text>, request: Request, new: NewPost) -> Response {
     poster = tx.members.get(tx.user_id) else panic("a signed-in caller is a member")
     (id, day) = (tx.new_id(), time.date(tx.now))
     state.posts.add(id, Post(paper, poster.id, poster.name, day))
+    for i, name in new.mentions {
+      // A misspelled name is refused, or its owner would silently miss the post.
+      member = error.check_field("mentions[{i}]", tx.members.by_name(name), "isn't in the lab")
+      state.pins.mention(member.id, id, day)
+    }
+
     Created(Posted { id, day }).respond()
   })
 }
@@ -36,25 +53,40 @@ data PostView is Json {
   link: Text?,
   posted_by: Text,
   day: Date,
+  pin: Pin?,
+  is_opened: Bool,
   mark: Verdict?,
   score: Score,
 }
 
+fn view(state: State, reader: Reader, id: Str) -> PostView {
+  post = error.found(state.posts.get(id))
+  Paper { title, abstract, authors, link } = post.paper
+  PostView {
+    id,
+    title,
+    abstract,
+    authors,
+    link,
+    posted_by: post.poster_name,
+    day: post.day,
+    pin: state.pins.pin(reader, id),
+    is_opened: state.pins.is_opened(reader, id),
+    mark: state.filters.mark(reader, id),
+    score: state.filters.score(reader, post.features),
+  }
+}
+
+// This doesn't count as opening the post, since a client may fetch what its reader never sees.
 fn show(caller: SignedIn<Text>, request: Request, id: Str) -> PostView {
-  database.read(request, state => {
-    post = error.found(state.posts.get(id))
-    Paper { title, abstract, authors, link } = post.paper
-    reader = readers.of_caller(caller)
-    PostView {
-      id,
-      title,
-      abstract,
-      authors,
-      link,
-      posted_by: post.poster_name,
-      day: post.day,
-      mark: state.filters.mark(reader, id),
-      score: state.filters.score(reader, post.features),
-    }
+  database.read(request, state => view(state, readers.of_caller(caller), id))
+}
+
+fn open(caller: SignedIn<Text>, request: Request, id: Str) -> Response {
+  database.write(request, caller, (state, tx) => {
+    reader = readers.of_change(tx)
+    _ = error.found(state.posts.get(id))
+    state.pins.open(reader, id)
+    http.json_of(200, view(state, reader, id))
   })
 }
