@@ -295,6 +295,43 @@ test "a mention is pinned whatever the filter thinks, and stays until it's opene
   })
 }
 
+test "required reading is pinned for everyone, even a newcomer, until the head drops it" {
+  with_server(() => {
+    (ann, head) = (sign_up("ann"), log_in("head"))
+    train(ann)
+    id = post(ann, "Yeast cells again")
+    expect ann.put("/posts/{id}/required", "").status() == 403 and pinned(ann).is_empty()
+    expect head.put("/posts/other/required", "").status() == 404
+    expect head.put("/posts/{id}/required", "").status() == 204
+    expect mark(ann, id, "unwanted") == 204 and points(ann, id) < 0
+    expect ann.get("/pages/today").text_at("pinned.0.pin") == "required"
+
+    wait(72h)
+    bo = sign_up("bo")
+    expect pinned(ann) == ["Yeast cells again"] and pinned(bo) == ["Yeast cells again"]
+    expect ann.delete("/posts/{id}/required").status() == 403
+    expect head.delete("/posts/{id}/required").status() == 204
+    expect pinned(bo).is_empty()
+  })
+}
+
+test "an old post that becomes required comes back, even for a reader who had opened it" {
+  with_server(() => {
+    (ann, head) = (sign_up("ann"), log_in("head"))
+    id = post(ann, "Graphs")
+    expect ann.post("/posts/{id}/open", "").status() == 200
+    wait(72h)
+    expect head.put("/posts/{id}/required", "").status() == 204 and pinned(ann) == ["Graphs"]
+    wait(72h)
+    expect pinned(ann) == ["Graphs"]
+
+    expect ann.post("/posts/{id}/open", "").status() == 200
+    expect head.put("/posts/{id}/required", "").status() == 204
+    expect pinned(ann).is_empty()
+    expect pinned(ann, "2027-03-01") == ["Graphs"] and pinned(ann, "2027-03-04") == ["Graphs"]
+  })
+}
+
 test "a post that mentions someone unknown is refused" {
   with_server(() => {
     ann = sign_up("ann")
@@ -335,7 +372,11 @@ test "nobody else can tell that Ann has marked a post" {
 
 // Each member is a customer, whose own data the others mustn't reach.
 fn set_up_customer(name: Str) -> Customer {
-  Customer { people: [sign_up(name)], staff: [log_in("head")], staff_only: ["POST /invitations"] }
+  Customer {
+    people: [sign_up(name)],
+    staff: [log_in("head")],
+    staff_only: ["POST /invitations", "/posts/:id/required"],
+  }
 }
 
 test "no sequence of requests breaks a rule, panics or gets a 500" (seed: request_search.Seed) {

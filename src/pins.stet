@@ -4,15 +4,19 @@ import json { Json }
 import time { Date }
 import server/saved_state { Tx }
 import server/store
+import ./invitations { head_role }
 import ./readers { Reader }
 
-pub type Pin = mention
+pub type Pin = required | mention
 pub Pin is Json
 
-data Opening {}
+// `required_at` is what `Pins.required` had for the post when the reader last opened it. So if the
+// head requires a post that they opened earlier, it comes back.
+data Opening { required_at: Moment? = none }
 
 pub type Pins {
-  mentions: store.Table<(Text, Text), Date> = store.Table(),     // by member and post, with its day
+  mentions: store.Table<(Text, Text), Date> = store.Table(),  // by member and post, with its day
+  required: store.Table<Text, Moment> = store.Table(),  // by post, with when it was required
   openings: store.Table<(Text, Text), Opening> = store.Table(),  // by reader and post
 }
 
@@ -24,8 +28,15 @@ pub fn Pins.mention(edit self, member_id: Str, post_id: Str, day: Date) {
   @mentions.put((member_id, post_id), day)
 }
 
+// Repeating this changes nothing, so it doesn't bring the post back for those who have opened it.
+pub fn Pins.add_required(edit self, post_id: Str, now: Moment) {
+  if not @required.has(post_id) { @required.put(post_id, now) }
+}
+
+pub fn Pins.remove_required(edit self, post_id: Str) { @required.remove(post_id) }
+
 pub fn Pins.open(edit self, reader: Reader, post_id: Str) {
-  @openings.put((reader.id, post_id), Opening {})
+  @openings.put((reader.id, post_id), Opening { required_at: @required.get(post_id) })
 }
 
 pub fn Pins.is_opened(self, reader: Reader, post_id: Str) -> Bool {
@@ -34,23 +45,36 @@ pub fn Pins.is_opened(self, reader: Reader, post_id: Str) -> Bool {
 
 // Returns why the post is pinned for this reader, on any page that has it.
 pub fn Pins.pin(self, reader: Reader, post_id: Str) -> Pin? {
+  if @required.has(post_id) { return :required }
   if @mentions.has((reader.id, post_id)) { :mention } else { none }
+}
+
+fn is_due(day: Date, pinned_on: Date, is_opened: Bool) -> Bool {
+  pinned_on == day or (pinned_on < day and not is_opened)
 }
 
 // Returns the pinned posts that belong on this day's page, whichever day they were posted on.
 pub fn Pins.due_on(self, reader: Reader, day: Date) -> Set<Text> {
   var due = Set<Text>()
   for ((_, id), since) in @mentions.all().under(reader.id).to_list() {
-    if since == day or (since < day and not @is_opened(reader, id)) { due.add(id) }
+    if is_due(day, since, @is_opened(reader, id)) { due.add(id) }
+  }
+
+  for (id, at) in @required.all().to_list() {
+    opened_since = @openings.get((reader.id, id)) == Opening { required_at: at }
+    if is_due(day, time.date(at), opened_since) { due.add(id) }
   }
 
   due
 }
 
 pub fn Pins.guard_rules(self, before: Pins, edit tx: Tx) {
-  Pins { mentions, openings } = self
+  Pins { mentions, required, openings } = self
   mentions_stay = mentions.all_old_rows(before.mentions, _ => false)
   tx.guard_rule("a mention is never taken back", mentions_stay)
+
+  by_head = required.all_changes(before.required, (_, _, _) => tx.role >= head_role)
+  tx.guard_rule("only the lab head sets the required reading", by_head)
 
   own_openings = openings.all_changes(before.openings, ((owner, _), _, _) => owner == tx.user_id)
   tx.guard_rule("nobody opens a post for someone else", own_openings)

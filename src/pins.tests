@@ -1,13 +1,16 @@
 import ./readers
 
-fn tx_for(name: Str) -> Tx { saved_state.fake_tx(name, Moment.epoch()) }
+fn tx_for(name: Str) -> Tx {
+  saved_state.fake_tx(name, Moment.epoch(), role: if name == "head" { head_role } else { 0 })
+}
 
 fn reader(name: Str) -> Reader { readers.of_change(tx_for(name)) }
 
-// Returns whether the rules let `name` make this edit, when post 1 mentions Ann.
+// Returns whether the rules let `name` make this edit, when post 1 is required and mentions Ann.
 fn is_allowed(name: Str, make_edit: fn(edit Pins)) -> Bool {
   var before = Pins {}
   before.mention("ann", "1", time.date(Moment.epoch()))
+  before.add_required("1", Moment.epoch())
   var after = copy before, tx = tx_for(name)
   make_edit(edit after)
   after.guard_rules(before, edit tx)
@@ -21,4 +24,10 @@ test "a mention is never taken back" {
 test "nobody opens a post for someone else" {
   expect is_allowed("ann", pins => pins.open(reader("ann"), "1"))
   expect not is_allowed("bo", pins => pins.open(reader("ann"), "1"))
+}
+
+test "only the lab head sets the required reading" {
+  name = each("head", "ann")
+  expect is_allowed(name, pins => pins.add_required("2", Moment.epoch())) == (name == "head")
+  expect is_allowed(name, pins => pins.remove_required("1")) == (name == "head")
 }

@@ -2,7 +2,7 @@
 import error
 import json { Json }
 import time { Date }
-import server/http { Created, Reply, Request, Response, SignedIn }
+import server/http { Created, Reply, Request, Response, SignedIn, Staff }
 import server/verbs { Verbs }
 import ./counts { Verdict }
 import ./pins { Pin }
@@ -15,6 +15,8 @@ pub fn add_routes(edit router: http.Router<Text>) {
   router.write("POST /posts", create)
   router.read("GET /posts/:id", show)
   router.write("POST /posts/:id/open", open)
+  router.write("PUT /posts/:id/required", add_required)
+  router.write("DELETE /posts/:id/required", remove_required)
 }
 
 type Mentions = List<Text> where it.size <= 1_000
@@ -88,5 +90,21 @@ fn open(caller: SignedIn<Text>, request: Request, id: Str) -> Response {
     _ = error.found(state.posts.get(id))
     state.pins.open(reader, id)
     http.json_of(200, view(state, reader, id))
+  })
+}
+
+fn add_required(head: Staff<Text>, request: Request, id: Str) -> Response {
+  database.write(request, head, (state, tx) => {
+    _ = error.found(state.posts.get(id))
+    state.pins.add_required(id, tx.now)
+    http.empty(204)
+  })
+}
+
+fn remove_required(head: Staff<Text>, request: Request, id: Str) -> Response {
+  database.write(request, head, (state, _) => {
+    _ = error.found(state.posts.get(id))
+    state.pins.remove_required(id)
+    http.empty(204)
   })
 }
