@@ -1,21 +1,30 @@
-// Inviting, joining and logging in.
+// Inviting, joining, logging in and leaving.
+import error
 import json { Json }
 import server/account
 import server/http { Anyone, Created, NoLimit, Reply, Request, Response, SignedIn, Staff }
 import server/members
 import server/saved_state
 import server/verbs { Verbs }
+import ./invitations { head_role }
 import ./readers
-import ./state { database }
+import ./state { database, State }
 
 pub fn add_routes(edit router: http.Router<Text>) {
   router.write("POST /invitations", invite)
   router.write("POST /logout", log_out)
+  router.read("GET /members", list)
+  router.write("DELETE /members/:name", remove)
 
   // These hash a password, so they get a longer time limit.
   router.with(members.slow, group => {
     group.write("POST /join", join)
     group.write("POST /login", log_in)
+    group.write("DELETE /me", leave)
+  })
+
+  database.background(edit router, operator => {
+    members.clean_up_removed(operator, database, State.forget_member)
   })
 }
 
@@ -55,4 +64,28 @@ fn log_in(_: Anyone<NoLimit>, request: Request) -> Response {
 
 fn log_out(caller: SignedIn<Text>, request: Request) -> Response {
   members.log_out(request, caller, database)
+}
+
+data MemberView is Json { name: Text, is_head: Bool }
+data MemberList is Json { members: List<MemberView> }
+
+fn list(_: SignedIn<Text>) -> MemberList {
+  lab = database.members().list().items
+  MemberList {
+    members: lab.map(member => MemberView { name: member.name, is_head: member.role >= head_role }),
+  }
+}
+
+fn remove(head: Staff<Text>, request: Request, name: Str) -> Response {
+  database.write(request, head, (_, tx) => {
+    member = error.found(tx.members.by_name(name))
+    members.remove_account(edit tx, member.id, members.as_staff(head), database)
+    http.empty(204)
+  })
+}
+
+// Ten minutes after logging in, a member has to send their password to do this.
+fn leave(caller: SignedIn<Text>, request: Request) -> Response {
+  password = account.password_if_sent(request)
+  members.delete_account(request, caller, password, database, password_grace: 600s)
 }

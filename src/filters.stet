@@ -159,6 +159,14 @@ pub fn Filters.correct(edit self, reader: Reader, feature: Feature, correction: 
   @set_tally(reader, feature, Tally { ..tally, correction })
 }
 
+// Deletes up to `limit` of a removed member's tallies, and returns whether there were any.
+pub fn Filters.forget(edit self, reader: Reader, limit: Int) -> Bool {
+  require @marks.count_under(reader.id) == 0
+
+  @totals.remove(reader.id)
+  not @tallies.remove_range(:under(reader.id), limit).is_empty()
+}
+
 pub fn Filters.guard_rules(self, before: Filters, edit tx: Tx) {
   Filters { marks, tallies, totals, pool } = self
   only_own = marks.all_changes(before.marks, ((owner, _), _, _) => owner == tx.user_id)

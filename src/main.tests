@@ -358,6 +358,33 @@ test "leaving posts unopened teaches the filter nothing, and nor does opening th
   })
 }
 
+test "a removed member is shut out and their marks leave the pool, but their posts stay" {
+  with_server(() => {
+    (ann, bo, head) = (sign_up("ann"), sign_up("bo"), log_in("head"))
+    id = ann.post("/posts", paper("Graphs").put("mentions", ["ann"]).finish()).text_at("id")
+    expect mark(ann, id, "useful") == 204 and mark(bo, id, "unwanted") == 204
+    expect bo.delete("/members/ann").status() == 403
+    expect head.delete("/members/ann").status() == 204
+    expect ann.get("/pages/today").status() == 401
+
+    wait(1m)
+    expect sign_up("cy").get("/filter/word/graphs").json_at("counts") == `{"useful":0,"unwanted":1}`
+    expect bo.get("/posts/{id}").text_at("posted_by") == "ann"
+    expect bo.get("/members").int_at("members.size") == 3
+
+    // Whoever takes the name next gets nothing of hers.
+    expect pinned(sign_up("ann")).is_empty()
+  })
+}
+
+test "a head's invitations lapse when they leave" {
+  with_server(() => {
+    code = invite()
+    expect log_in("head").delete("/me").status() == 204
+    expect join("ann", code).status() == 403
+  })
+}
+
 test "nobody else can tell that Ann has marked a post" {
   two_worlds.run(with_server, worlds => {
     (ann, bo) = (sign_up("ann"), sign_up("bo"))
@@ -375,7 +402,7 @@ fn set_up_customer(name: Str) -> Customer {
   Customer {
     people: [sign_up(name)],
     staff: [log_in("head")],
-    staff_only: ["POST /invitations", "/posts/:id/required"],
+    staff_only: ["POST /invitations", "/posts/:id/required", "DELETE /members/:name"],
   }
 }
 

@@ -68,10 +68,19 @@ pub fn Pins.due_on(self, reader: Reader, day: Date) -> Set<Text> {
   due
 }
 
+// Deletes up to `limit` of a removed member's rows, and returns whether there were any.
+pub fn Pins.forget(edit self, reader: Reader, limit: Int) -> Bool {
+  not @mentions.remove_range(:under(reader.id), limit).is_empty()
+    or not @openings.remove_range(:under(reader.id), limit).is_empty()
+}
+
 pub fn Pins.guard_rules(self, before: Pins, edit tx: Tx) {
   Pins { mentions, required, openings } = self
-  mentions_stay = mentions.all_old_rows(before.mentions, _ => false)
-  tx.guard_rule("a mention is never taken back", mentions_stay)
+  mentions_stay = mentions.all_changes(before.mentions, ((owner, _), earlier, _) => {
+    earlier is none or (owner == tx.user_id and tx.members.get(owner) is none)
+  })
+
+  tx.guard_rule("a mention stays for as long as its member does", mentions_stay)
 
   by_head = required.all_changes(before.required, (_, _, _) => tx.role >= head_role)
   tx.guard_rule("only the lab head sets the required reading", by_head)

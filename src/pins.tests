@@ -17,7 +17,7 @@ fn is_allowed(name: Str, make_edit: fn(edit Pins)) -> Bool {
   tx.broken_rule is none
 }
 
-test "a mention is never taken back" {
+test "a mention stays for as long as its member does" {
   expect not is_allowed("bo", pins => pins.mentions.remove(("ann", "1")))
 }
 

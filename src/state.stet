@@ -5,6 +5,7 @@ import ./filters { Filters }
 import ./invitations { Invitations }
 import ./pins { Pins }
 import ./posts { Posts }
+import ./readers
 
 pub type State {
   pub invitations: Invitations = Invitations(),
@@ -16,6 +17,28 @@ pub type State {
 pub State is store.Tables
 
 pub const database = saved_state.Database<State>.new()
+
+// Other writers wait for a change, so a removed member's rows go about this many at a time.
+const rows_per_batch = 2_000
+
+// Deletes some of a removed member's data, and returns false once none was left. Their posts stay.
+// The library calls this as that member.
+pub fn State.forget_member(edit self, edit tx: Tx, _member_id: Str) -> Bool {
+  // A new table won't compile until it's listed here.
+  State { invitations: _, posts: _, filters: _, pins: _ } = self
+  reader = readers.of_change(tx)
+
+  // Their marks are undone first, which takes them out of the pool.
+  var rows = 0
+  while rows < rows_per_batch {
+    (id, _) = @filters.marks_page(reader, "", 1).items.first() else break
+    post = @posts.existing(id)
+    @filters.set_mark(reader, id, post.features, none)
+    rows += 2 * (post.features.size + 1)
+  }
+
+  rows > 0 or @filters.forget(reader, rows_per_batch) or @pins.forget(reader, rows_per_batch)
+}
 
 pub State is saved_state.Stored {
   keeps_members = true

@@ -1,0 +1,33 @@
+import time
+import ./counts { Counts }
+import ./features { Feature }
+import ./posts { Paper, Post }
+
+test "a removed member's data is deleted in batches, and nobody else's is" {
+  var state = State {}, tx = saved_state.fake_tx("ann", Moment.epoch())
+  (ann, bo) = (readers.of_change(tx), readers.of_change(saved_state.fake_tx("bo", Moment.epoch())))
+  (day, graph) = (time.date(Moment.epoch()), Feature { kind: :word, text: "graph" })
+  for n in 0..30 {
+    abstract = List.filled_by(100, i => "w{n}x{i}").join(" ")
+    post = Post(Paper { title: "Graph", abstract, authors: [] }, "bo", "bo", day)
+    state.posts.add("{n}", post)
+    for reader in [ann, bo] {
+      state.filters.set_mark(reader, "{n}", post.features, :useful)
+      state.pins.mention(reader.id, "{n}", day)
+      state.pins.open(reader, "{n}")
+    }
+  }
+
+  state.filters.start(ann)
+  state.filters.correct(ann, graph, Counts {})
+
+  var batches = 0
+  while state.forget_member(edit tx, "ann") { batches += 1 }
+  expect batches > 4
+  expect state.filters.all_tallies(ann).is_empty()
+    and state.filters.total(ann).counts() == Counts {}
+  expect state.filters.mark(ann, "0") is none
+  expect state.pins.due_on(ann, day).is_empty() and not state.pins.is_opened(ann, "0")
+  expect state.filters.tally(bo, graph).counts() == Counts { useful: 30 }
+  expect state.pins.due_on(bo, day).size == 30 and state.pins.is_opened(bo, "0")
+}
