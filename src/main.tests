@@ -6,6 +6,7 @@ import server/access_test { Customer }
 import server/request_search
 import server/scenarios { Reply, TestClient, anonymous, as_user, kill, start, wait }
 import server/two_worlds
+import ./model { Model, ModelMark, ModelPost, Word }
 
 with scenarios
 
@@ -394,6 +395,125 @@ test "nobody else can tell that Ann has marked a post" {
       outsiders: [bo, log_in("head"), anonymous()],
       () => ann.put("/posts/{id}/mark", `{"verdict":"unwanted"}`),
     )
+  })
+}
+
+type Member = Int where 0 <= it <= 2
+type Which = Int where 0 <= it <= 3  // one of the latest posts
+type Few = Int where 0 <= it <= 9
+
+type Action =
+  | post(List<Word>, Member?)
+  | mark(Member, Which, Bool)
+  | undo(Member, Which)
+  | correct(Member, Word, Few, Few)
+  | withdraw(Member, Word)
+  | open(Member, Which)
+  | set_required(Which, Bool)
+  | replace(Member)
+  | next_day
+  | crash
+
+type Actions = List<Action> where it.size <= 20
+
+// The server's side of a Model.
+data Lab { head: TestClient, members: List<TestClient>, ids: List<Text> = [] }
+
+fn Lab.act(edit self, edit model: Model, action: Action) {
+  latest = @ids.size - 1
+  match action {
+    :post(words, mentioned) => {
+      names: List<Text> = if mentioned is some(member) { ["member{member}"] } else { [] }
+      body =
+        paper("A", Word.all.filter(word => words.has(word)).map(word => word.name).join(" ") + ".")
+      @ids.push(@head.post("/posts", body.put("mentions", names).finish()).text_at("id"))
+      model.posts.push(ModelPost { words, day: model.day, mentioned })
+    }
+    :mark(member, which, is_useful) => {
+      verdict = if is_useful { "useful" } else { "unwanted" }
+      expect mark(@members[member], @ids[latest - which], verdict) == 204
+      model.undo(member, latest - which)
+      model.marks.push(ModelMark { member, post: latest - which, is_useful })
+    }
+    :undo(member, which) => {
+      expect @members[member].delete("/posts/{@ids[latest - which]}/mark").status() == 204
+      model.undo(member, latest - which)
+    }
+    :correct(member, word, useful, unwanted) => {
+      body = json.object().put("useful", useful).put("unwanted", unwanted).finish()
+      expect @members[member].put("/filter/word/{word.name}/correction", body).status() == 200
+      model.corrections[(member, word)] = (useful, unwanted)
+    }
+    :withdraw(member, word) => {
+      expect @members[member].delete("/filter/word/{word.name}/correction").status() == 200
+      model.corrections.swap_remove((member, word))
+    }
+    :open(member, which) => {
+      expect @members[member].post("/posts/{@ids[latest - which]}/open", "").status() == 200
+      model.posts[latest - which].opened_by.add(member)
+      model.posts[latest - which].opened_since_required.add(member)
+    }
+    :set_required(which, is_required) => {
+      method = if is_required { "PUT" } else { "DELETE" }
+      expect @head.call(method, "/posts/{@ids[latest - which]}/required", "").status() == 204
+      if is_required {
+        model.require_reading(latest - which)
+      } else {
+        model.posts[latest - which].required_on = none
+      }
+    }
+    :replace(member) => {
+      expect @head.delete("/members/member{member}").status() == 204
+      wait(1m)
+      @members[member] = sign_up("member{member}")
+      model.replace_member(member)
+    }
+    :next_day => {
+      wait(24h)
+      model.day += 1
+    }
+    :crash => {
+      kill()
+      start([])
+    }
+  }
+}
+
+fn Lab.expect_same(self, model: Model, member: Int) {
+  for word in Word.all {
+    shown = @members[member].get("/filter/word/{word.name}")
+    expect (shown.int_at("counts.useful"), shown.int_at("counts.unwanted"))
+      == model.counts(member, word)
+  }
+
+  page = @members[member].get("/pages/today")
+  var seen = List<Int>()
+  for section in ["pinned", "likely", "uncertain", "rest"] {
+    for i in 0..page.int_at("{section}.size") {
+      at = @ids.find(page.text_at("{section}.{i}.id")) else panic("an unknown post")
+      expect model.sections(member, at).has(section)
+      expect page.int_at("{section}.{i}.score.points") == model.points(member, at)
+      seen.push(at)
+    }
+  }
+
+  due = List.filled_by(@ids.size, at => at).filter(at => not model.sections(member, at).is_empty())
+  expect seen.sorted() == due
+}
+
+test "the server agrees with a plain model of the lab" (actions: Actions) {
+  set_time_limit(5m)
+  with_server(() => {
+    var lab = Lab { head: log_in("head"), members: List.filled_by(3, i => sign_up("member{i}")) }
+    var model = Model {}
+    lab.act(edit model, :post([:graph], 0))
+    lab.act(edit model, :post([:graph, :yeast], none))
+    lab.act(edit model, :post([:yeast, :quark], 1))
+    lab.act(edit model, :post([:graph, :quark], none))
+    for action in actions {
+      lab.act(edit model, action)
+      for member in 0..3 { lab.expect_same(model, member) }
+    }
   })
 }
 

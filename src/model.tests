@@ -1,0 +1,89 @@
+// A slow, plain lab to compare the server with. It keeps only what people did, recounts from that
+// whenever it's asked, and calls none of the server's code. Members and posts are numbered from 0.
+
+pub type Word = graph | yeast | quark
+
+pub data ModelPost {
+  words: List<Word>,
+  day: Int,
+  mentioned: Int?,
+  required_on: Int? = none,
+  opened_by: Set<Int> = Set(),
+  opened_since_required: Set<Int> = Set(),
+}
+
+pub data ModelMark { member: Int, post: Int, is_useful: Bool }
+
+pub data Model {
+  day: Int = 0,
+  posts: List<ModelPost> = [],
+  marks: List<ModelMark> = [],
+  marks_on_joining: Map<Int, List<ModelMark>> = Map(),
+  corrections: Map<(Int, Word), (Int, Int)> = Map(),
+}
+
+pub fn Model.undo(edit self, member: Int, post: Int) {
+  @marks.retain(mark => mark.member != member or mark.post != post)
+}
+
+pub fn Model.require_reading(edit self, post: Int) {
+  if @posts[post].required_on is none {
+    @posts[post].required_on = @day
+    @posts[post].opened_since_required = Set()
+  }
+}
+
+// The member leaves, and a newcomer takes their number.
+pub fn Model.replace_member(edit self, member: Int) {
+  @marks.retain(mark => mark.member != member)
+  @marks_on_joining[member] = @marks
+  @corrections.retain((key, _) => key.0 != member)
+  for edit post in @posts {
+    if post.mentioned == member { post.mentioned = none }
+    post.opened_by.swap_remove(member)
+    post.opened_since_required.swap_remove(member)
+  }
+}
+
+fn Model.lessons(self, member: Int) -> List<ModelMark> {
+  (@marks_on_joining.get(member) else []) + @marks.filter(mark => mark.member == member)
+}
+
+fn split(marks: [ModelMark]) -> (Int, Int) {
+  (marks.count(mark => mark.is_useful), marks.count(mark => not mark.is_useful))
+}
+
+pub fn Model.counts(self, member: Int, word: Word) -> (Int, Int) {
+  @corrections.get((member, word))
+    else split(@lessons(member).filter(mark => @posts[mark.post].words.has(word)))
+}
+
+// The formula in README.md.
+pub fn Model.points(self, member: Int, post: Int) -> Int {
+  (useful, unwanted) = split(@lessons(member))
+  (big_u, big_w) = (F64(useful + 1), F64(unwanted + 1))
+  var ratios: List<F64> = [big_u / big_w]
+  for word in Word.all.filter(word => @posts[post].words.has(word)) {
+    (u, w) = @counts(member, word)
+    ratios.push((F64(u) * (big_u + big_w) / big_u + 2.0) / (F64(w) * (big_u + big_w) / big_w + 2.0))
+  }
+
+  ratios.sum(ratio => (100.0 * ratio.ln()).round().to_int() else panic("not a number"))
+}
+
+// Returns the sections of today's page that may have the post, which is none if it isn't there.
+pub fn Model.sections(self, member: Int, at: Int) -> List<Text> {
+  post = @posts[at]
+  is_new = post.day == @day
+  if post.mentioned == member and (is_new or not post.opened_by.has(member)) { return ["pinned"] }
+  if post.required_on is some(day) {
+    if is_new or day == @day or not post.opened_since_required.has(member) { return ["pinned"] }
+  }
+
+  if not is_new { return [] }
+  if @marks.first_where(mark => mark.member == member and mark.post == at) is some(mark) {
+    return if mark.is_useful { ["likely"] } else { ["rest"] }
+  }
+
+  if @points(member, at) > 0 { ["likely", "uncertain"] } else { ["rest", "uncertain"] }
+}
