@@ -386,15 +386,83 @@ test "a head's invitations lapse when they leave" {
   })
 }
 
-test "nobody else can tell that Ann has marked a post" {
+test "nobody else can tell that Ann has marked, opened or corrected anything" {
+  secret = each("mark", "open", "correct")
   two_worlds.run(with_server, worlds => {
     (ann, bo) = (sign_up("ann"), sign_up("bo"))
     id = post(bo, "Graphs")
+    worlds.also_get(["/filter/word/graphs", "/pages/2027-03-01"])
     _ = worlds.secretly(
       owner: ann,
       outsiders: [bo, log_in("head"), anonymous()],
-      () => ann.put("/posts/{id}/mark", `{"verdict":"unwanted"}`),
+      () => match secret {
+        "mark" => ann.put("/posts/{id}/mark", `{"verdict":"unwanted"}`)
+        "open" => ann.post("/posts/{id}/open", "")
+        else => ann.put("/filter/word/graphs/correction", `{"useful":2,"unwanted":1}`)
+      },
     )
+  })
+}
+
+test "marks that are made and undone at the same time all add up" {
+  with_server(() => {
+    readers = [sign_up("ann"), sign_up("bo")]
+    ids = [post(readers[0], "Graph cuts"), post(readers[0], "Graph paper")]
+
+    // Each reader marks the first post twice, and marks and undoes the second.
+    statuses = simulate(only: [], () => tasks.map_index(8, i => {
+      reader = readers[i % 2]
+      match i / 2 {
+        0 | 1 => mark(reader, ids[0], "useful")
+        2 => mark(reader, ids[1], "useful")
+        else => reader.delete("/posts/{ids[1]}/mark").status()
+      }
+    }))
+
+    expect statuses.all(status => status == 204)
+    var pooled = 0
+    for reader in readers {
+      marks = reader.get("/marks").int_at("marks.size")
+      expect marks >= 1 and reader.get("/filter/word/graph").int_at("counts.useful") == marks
+      pooled += marks
+    }
+
+    expect sign_up("cy").get("/filter/word/graph").int_at("counts.useful") == pooled
+  })
+}
+
+// This runs many times, with a crash, a power loss, a full disk or a failed sync at each write.
+test "whatever fails, a mark is counted in full or not at all, and is kept once acknowledged" {
+  with_server(() => {
+    ann = sign_up("ann")
+    ids = List.filled_by(3, i => post(ann, "Graph number{i}"))
+    before = whole_filter(ann)
+    replies = simulate(
+      () => tasks.map_index(3, i => ann.put("/posts/{ids[i]}/mark", `{"verdict":"useful"}`))
+    )
+
+    (marks, newcomer) = (ann.get("/marks"), sign_up("bo"))
+    for i, id in ids {
+      if replies[i].end is :status(204) { expect marks.contains(id) }
+      for reader in [ann, newcomer] {
+        counted = reader.get("/filter/word/number{i}").int_at("counts.useful")
+        expect counted == if marks.contains(id) { 1 } else { 0 }
+      }
+    }
+
+    for id in ids { expect ann.delete("/posts/{id}/mark").status() == 204 }
+    expect whole_filter(ann) == before
+  })
+}
+
+test "whatever fails, a retried post is saved once, along with its mention" {
+  with_server(() => {
+    (ann, bo) = (sign_up("ann").with_header("idempotency-key", "k"), sign_up("bo"))
+    body = paper("Graphs").put("mentions", ["bo"]).finish()
+    _ = simulate(() => ann.post("/posts", body))
+    expect ann.post("/posts", body).status() == 201
+    page = bo.get("/pages/today")
+    expect titles(page, "pinned") == ["Graphs"] and titles(page, "uncertain").is_empty()
   })
 }
 
@@ -517,13 +585,24 @@ test "the server agrees with a plain model of the lab" (actions: Actions) {
   })
 }
 
-// Each member is a customer, whose own data the others mustn't reach.
+// The lab shares its posts, so each member is a customer only for their own marks and counts.
 fn set_up_customer(name: Str) -> Customer {
+  (member, head) = (sign_up(name), log_in("head"))
+  id = member.post("/posts", paper("Graphs", authors: ["Ada"]).put("mentions", [name]).finish())
+    .text_at("id")
+  expect mark(member, id, "useful") == 204
+  expect member.put("/filter/word/graphs/correction", `{"useful":2,"unwanted":1}`).status() == 200
+  expect head.put("/posts/{id}/required", "").status() == 204
   Customer {
-    people: [sign_up(name)],
-    staff: [log_in("head")],
+    people: [member],
+    staff: [head],
     staff_only: ["POST /invitations", "/posts/:id/required", "DELETE /members/:name"],
   }
+}
+
+test "each route refuses strangers, and the head's refuse other members" {
+  set_time_limit(5m)
+  access_test.run(with_server, set_up_customer, [:shared("/*")])
 }
 
 test "no sequence of requests breaks a rule, panics or gets a 500" (seed: request_search.Seed) {
