@@ -57,9 +57,8 @@ fn summarize(caller: SignedIn<Text>, request: Request) -> Summary {
   database.read(request, state => {
     reader = readers.of_caller(caller)
     total = state.filters.total(reader)
-    var views =
-      state.filters.all_tallies(reader).map(((feature, tally)) => view(feature, tally, total))
-    views.sort_by_int(item => item.points)
+    extremes = state.filters.extremes(reader, strongest_shown)
+    views = extremes.map(((feature, tally)) => view(feature, tally, total))
     Summary {
       counts: total.counts(),
       from_lab: total.from_lab,

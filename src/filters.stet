@@ -65,12 +65,25 @@ pub fn Filters.tally(self, reader: Reader, feature: Feature) -> Tally {
   @tallies.get(tally_key(reader, feature)) else Tally {}
 }
 
-fn with_features(rows: [(TallyKey, Tally)]) -> List<(Feature, Tally)> {
-  rows.map((((_, kind, text), tally)) => (features.from_key(kind, text), tally))
+// Returns the `n` features with the fewest points and the `n` with the most, in rising order.
+pub fn Filters.extremes(self, reader: Reader, n: Size) -> List<(Feature, Tally)> {
+  totals = @total(reader).counts()
+  var kept = List<(Feature, Tally)>()
+  for row in @tallies.all().under(reader.id) {
+    (_, kind, text) = row.key()
+    kept.push((features.from_key(kind, text), row.value()))
+
+    // A reader's whole vocabulary may not fit in one request's memory.
+    if kept.size > 10 * n { keep_extremes(edit kept, n, totals) }
+  }
+
+  keep_extremes(edit kept, n, totals)
+  kept
 }
 
-pub fn Filters.all_tallies(self, reader: Reader) -> List<(Feature, Tally)> {
-  with_features(@tallies.all().under(reader.id).to_list())
+fn keep_extremes(edit kept: List<(Feature, Tally)>, n: Size, totals: Counts) {
+  kept.sort_by_int(((_, tally)) => scoring.word_points(tally.counts(), totals))
+  if kept.size > 2 * n { kept.remove_range(n, kept.size - n) }
 }
 
 // Lists the features of `start`'s kind that begin with its text, in alphabetical order.
@@ -87,7 +100,8 @@ pub fn Filters.tallies_page(
 }
 
 pub fn Filters.corrected_tallies(self, reader: Reader) -> List<(Feature, Tally)> {
-  with_features(@tallies.all_with_key(it => it.corrected_by, reader.id).to_list())
+  rows = @tallies.all_with_key(it => it.corrected_by, reader.id).to_list()
+  rows.map((((_, kind, text), tally)) => (features.from_key(kind, text), tally))
 }
 
 pub fn Filters.total(self, reader: Reader) -> Tally { @totals.get(reader.id) else Tally {} }

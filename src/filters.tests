@@ -39,6 +39,17 @@ test "a reader has at most 10,000 corrections, and can still change those" {
   filters.correct(ann, word("more"), Counts {})
 }
 
+test "the strongest words either way are found among many" {
+  var filters = Filters {}
+  for i in 0..100 {
+    useful = (i * 37) % 100
+    filters.correct(reader("ann"), word("w{i}"), Counts { useful, unwanted: 99 - useful })
+  }
+
+  extremes = filters.extremes(reader("ann"), 2)
+  expect extremes.map(((_, tally)) => tally.counts().useful) == [0, 1, 98, 99]
+}
+
 // Returns the rule that `name` would break by making this edit to empty filters.
 fn rule_broken(name: Str, make_edit: fn(edit Filters)) -> Text? {
   var after = Filters {}, tx = tx_for(name)

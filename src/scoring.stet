@@ -42,10 +42,8 @@ pub fn word_points(word: Counts, totals: Counts) -> Points {
 pub fn score(base: Points, take evidence: List<Evidence>) -> Score {
   evidence.retain(item => item.points != 0)
   evidence.sort_by(item => -item.points.abs())
-  evidence.truncate(max_reasons)
-  Score {
-    points: base + evidence.sum(item => item.points),
-    base_points: base,
-    decided_by: evidence,
-  }
+
+  // This is a copy, since a truncated list would keep room for every word of every post on a page.
+  decided_by = copy evidence.first_items(max_reasons)
+  Score { points: base + decided_by.sum(item => item.points), base_points: base, decided_by }
 }

@@ -24,7 +24,7 @@ test "a removed member's data is deleted in batches, and nobody else's is" {
   var batches = 0
   while state.forget_member(edit tx, "ann") { batches += 1 }
   expect batches > 4
-  expect state.filters.all_tallies(ann).is_empty()
+  expect state.filters.extremes(ann, 1).is_empty()
     and state.filters.total(ann).counts() == Counts {}
   expect state.filters.mark(ann, "0") is none
   expect state.pins.due_on(ann, day).is_empty() and not state.pins.is_opened(ann, "0")

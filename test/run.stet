@@ -1,4 +1,4 @@
-// A short check of the built server, on real sockets and files.
+// Runs the built server on real sockets and files, with a full day of the largest posts.
 import exec
 import json { Json }
 import settings
@@ -6,16 +6,33 @@ import unix
 import web
 
 data Login is Json { name: Text, password: Text }
+data Join is Json { name: Text, password: Text, invitation: Text }
+data Invited is Json { invitation: Text }
 data Joined is Json { token: Text }
-data Draft is Json { title: Text, abstract: Text, authors: List<Text> }
-data Posted is Json { id: Text }
+data Draft is Json { title: Text, abstract: Text, authors: List<Text>, mentions: List<Text> }
+data Posted is Json { id: Text, day: Text }
+data Entry is Json { id: Text }
+
+data Page is Json {
+  pinned: List<Entry>,
+  likely: List<Entry>,
+  uncertain: List<Entry>,
+  rest: List<Entry>,
+}
+
+data Counts is Json { useful: Int, unwanted: Int }
+data Summary is Json { counts: Counts }
+
+const password = "a long password"
+const posts_in_a_day = 2_000
+const marked_posts = 100
 
 // Starts the server, and waits until it says that it's ready.
 fn start() -> exec.Child {
   program = settings.program("PROGRAM") else panic("PROGRAM isn't set")
   head = [
     exec.EnvVar { name: "HEAD_NAME", value: "head" },
-    exec.EnvVar { name: "HEAD_PASSWORD", value: "a long password" },
+    exec.EnvVar { name: "HEAD_PASSWORD", value: password },
   ]
 
   options = exec.Start {
@@ -30,14 +47,68 @@ fn start() -> exec.Child {
   server
 }
 
+fn client(url: Url, token: Text) -> web.Client {
+  web.Client { site: web.site(url), auth: web.bearer_from_secret(copy token, url) }
+}
+
+fn join(url: Url, head: web.Client, name: Str) -> web.Client {
+  invitation = head.post_json<Invited>("/invitations", "\{}").invitation
+  stranger = web.Client { site: web.site(url) }
+  client(
+    url,
+    stranger.post_json<Joined>("/join", json.encode(Join { name, password, invitation })).token,
+  )
+}
+
+// Returns distinct words of three characters, which fill four bytes each.
+fn words(first: Int, count: Size) -> Text {
+  List.filled_by(count, i => "{(13_000 + first + i).to_radix(36, 3)} ").join("")
+}
+
+fn largest_post(number: Int) -> Draft {
+  Draft {
+    title: words(number, 250),
+    abstract: words(number + 250, 2_500),
+    authors: List.filled_by(200, i => "{number} {i} ".pad_end(200, 'x')),
+    mentions: if number == 0 { ["head"] } else { [] },
+  }
+}
+
+fn expect_all_marks(reader: web.Client) {
+  counts = reader.get_json<Summary>("/filter").counts
+  if counts != Counts { useful: 50, unwanted: 50 } { panic("marks are lost") }
+}
+
 fn main() {
   url = settings.url("URL") else panic("URL isn't set")
-  var api = web.Client { site: web.site(url) }, server = start()
-  login = Login { name: "head", password: "a long password" }
-  token = api.post_json<Joined>("/login", json.encode(login)).token
-  api.auth = web.bearer_from_secret(copy token, url)
-  draft = Draft { title: "Graphs", abstract: "On graphs.", authors: ["Ada Lovelace"] }
-  _ = api.post_json<Posted>("/posts", json.encode(draft))
+  var server = start()
+  login = json.encode(Login { name: "head", password })
+  head = client(url, web.Client { site: web.site(url) }.post_json<Joined>("/login", login).token)
+  posters = List.filled_by(4, i => join(url, head, "member{i}"))
+  posts = List.filled_by(posts_in_a_day, i => {
+    posters[i % 4].post_json<Posted>("/posts", json.encode(largest_post(i)))
+  })
+
+  for i, post in posts.first_items(marked_posts) {
+    verdict = json.object().put("verdict", if i < marked_posts / 2 { "useful" } else { "unwanted" })
+    _ = head.request("/posts/{post.id}/mark", web.Request {
+      method: "PUT",
+      body: :json(verdict.finish()),
+    })
+  }
+
+  // All of that is really on the disk.
+  _ = exec.stop(server, :kill, 0s)
+  server = start()
+  expect_all_marks(head)
+  expect_all_marks(join(url, head, "newcomer"))
+
+  // Midnight may have passed while it was posting.
+  day = posts[0].day
+  page = head.get_json<Page>("/pages/{day}")
+  shown = page.pinned.size + page.likely.size + page.uncertain.size + page.rest.size
+  if shown != posts.count(post => post.day == day) { panic("posts are missing from the page") }
+  if page.pinned != [Entry { id: posts[0].id }] { panic("the mention isn't pinned") }
 
   // On Windows, :term is a kill.
   stopped = exec.stop(server, :term, 10s)
