@@ -7,6 +7,10 @@ import server/store
 import ./invitations { head_role }
 import ./readers { Reader }
 
+// A page carries over only the latest unopened mentions, and older ones follow as those are opened.
+// Otherwise a backlog could grow until the page was too large to send.
+const max_carried_mentions = 200
+
 pub type Pin = required | mention
 pub Pin is Json
 
@@ -49,20 +53,20 @@ pub fn Pins.pin(self, reader: Reader, post_id: Str) -> Pin? {
   if @mentions.has((reader.id, post_id)) { :mention } else { none }
 }
 
-fn is_due(day: Date, pinned_on: Date, is_opened: Bool) -> Bool {
-  pinned_on == day or (pinned_on < day and not is_opened)
-}
-
-// Returns the pinned posts that belong on this day's page, whichever day they were posted on.
+// Returns the pinned posts that belong on this day's page even if they weren't posted on it.
 pub fn Pins.due_on(self, reader: Reader, day: Date) -> Set<Text> {
-  var due = Set<Text>()
-  for ((_, id), since) in @mentions.all().under(reader.id).to_list() {
-    if is_due(day, since, @is_opened(reader, id)) { due.add(id) }
+  var due = Set<Text>(), carried = 0
+  for ((_, id), posted_on) in @mentions.all().under(reader.id).reversed().to_list() {
+    if carried == max_carried_mentions { break }
+    if posted_on < day and not @is_opened(reader, id) {
+      due.add(id)
+      carried += 1
+    }
   }
 
   for (id, at) in @required.all().to_list() {
     opened_since = @openings.get((reader.id, id)) == Opening { required_at: at }
-    if is_due(day, time.date(at), opened_since) { due.add(id) }
+    if time.date(at) == day or (time.date(at) < day and not opened_since) { due.add(id) }
   }
 
   due

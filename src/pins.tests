@@ -6,6 +6,17 @@ fn tx_for(name: Str) -> Tx {
 
 fn reader(name: Str) -> Reader { readers.of_change(tx_for(name)) }
 
+test "a backlog of mentions is carried over 200 at a time, latest first" {
+  var pins = Pins {}
+  (first_day, next_day) = (time.date(Moment.epoch()), time.date(Moment.epoch() + 24h))
+  for i in 0..=200 { pins.mention("ann", i.zero_pad(3), first_day) }
+  due = pins.due_on(reader("ann"), next_day)
+  expect due.size == 200 and not due.has("000")
+
+  pins.open(reader("ann"), "200")
+  expect pins.due_on(reader("ann"), next_day).has("000")
+}
+
 // Returns whether the rules let `name` make this edit, when post 1 is required and mentions Ann.
 fn is_allowed(name: Str, make_edit: fn(edit Pins)) -> Bool {
   var before = Pins {}

@@ -37,6 +37,7 @@ pub fn State.forget_member(edit self, edit tx: Tx, _member_id: Str) -> Bool {
     rows += 2 * (post.features.size + 1)
   }
 
+  // allow(slow-guard): the store counts the marks without visiting them
   rows > 0 or @filters.forget(reader, rows_per_batch) or @pins.forget(reader, rows_per_batch)
 }
 

@@ -27,7 +27,9 @@ test "a removed member's data is deleted in batches, and nobody else's is" {
   expect state.filters.extremes(ann, 1).is_empty()
     and state.filters.total(ann).counts() == Counts {}
   expect state.filters.mark(ann, "0") is none
-  expect state.pins.due_on(ann, day).is_empty() and not state.pins.is_opened(ann, "0")
   expect state.filters.tally(bo, graph).counts() == Counts { useful: 30 }
-  expect state.pins.due_on(bo, day).size == 30 and state.pins.is_opened(bo, "0")
+  for n in 0..30 {
+    expect state.pins.pin(ann, "{n}") is none and not state.pins.is_opened(ann, "{n}")
+    expect state.pins.pin(bo, "{n}") == :mention and state.pins.is_opened(bo, "{n}")
+  }
 }
