@@ -21,6 +21,20 @@ pub fn Counts.remarked(self, from: Verdict?, to: Verdict?) -> Counts {
   }
 }
 
+// Says that one post has left the count for `from`, and joined the count for `to`.
+pub spec fn is_moved(before: Counts, after: Counts, from: Verdict?, to: Verdict?) -> Bool {
+  (useful, unwanted) = (after.useful - before.useful, after.unwanted - before.unwanted)
+  match (from, to) {
+    (none, some(:useful)) => useful == 1 and unwanted == 0
+    (none, some(:unwanted)) => useful == 0 and unwanted == 1
+    (some(:useful), none) => useful == -1 and unwanted == 0
+    (some(:unwanted), none) => useful == 0 and unwanted == -1
+    (some(:useful), some(:unwanted)) => useful == -1 and unwanted == 1
+    (some(:unwanted), some(:useful)) => useful == 1 and unwanted == -1
+    else => after == before
+  }
+}
+
 fn one_if(condition: Bool) -> Int {
   if condition { 1 } else { 0 }
 }

@@ -2,7 +2,7 @@
 import error
 import server/saved_state { Tx }
 import server/store
-import ./counts { Counts, Verdict }
+import ./counts { Counts, Verdict, is_moved }
 import ./features { Feature }
 import ./pool { Pool }
 import ./readers { Reader }
@@ -142,6 +142,12 @@ fn Tally.remarked(self, from: Verdict?, to: Verdict?) -> Tally {
   Tally { ..self, marked: @marked.remarked(from, to) }
 }
 
+spec fn is_remarked(before: Tally, after: Tally, from: Verdict?, to: Verdict?) -> Bool {
+  is_moved(before.marked, after.marked, from, to)
+    and after.from_lab == before.from_lab
+    and after.correction == before.correction
+}
+
 // Gives the post this mark in place of any that it had. To undo a mark, pass none.
 pub fn Filters.set_mark(
   edit self,
@@ -150,6 +156,36 @@ pub fn Filters.set_mark(
   found: Set<Feature>,
   to: Verdict?,
 ) {
+  spec was = (old self).mark(reader, post_id)
+
+  // Only this one mark changes.
+  claim every anyone: Reader, id: Text {
+    @mark(anyone, id)
+      == if anyone.id == reader.id and id == post_id { to } else { (old self).mark(anyone, id) }
+  }
+
+  // The reader's total, and their counts for the post's features, move by one. No others move.
+  claim every anyone: Reader {
+    (before, after) = ((old self).total(anyone), @total(anyone))
+    if anyone.id == reader.id { is_remarked(before, after, was, to) } else { after == before }
+  }
+
+  claim every anyone: Reader, any_feature: Feature {
+    (before, after) = ((old self).tally(anyone, any_feature), @tally(anyone, any_feature))
+    if anyone.id == reader.id and found.has(any_feature) {
+      is_remarked(before, after, was, to)
+    } else {
+      after == before
+    }
+  }
+
+  // The pool moves with them.
+  claim is_moved(old @pool.total, @pool.total, was, to)
+  claim every any_feature: Feature {
+    (before, after) = ((old @pool).counts(any_feature), @pool.counts(any_feature))
+    if found.has(any_feature) { is_moved(before, after, was, to) } else { after == before }
+  }
+
   from = @mark(reader, post_id)
   if from == to { return }
 
@@ -158,8 +194,50 @@ pub fn Filters.set_mark(
   @pool.remark(found, from, to)
   @set_total(reader, @total(reader).remarked(from, to))
   for feature in found {
+    invariant every anyone: Reader, any_feature: Feature {
+      (before, after) = ((old self).tally(anyone, any_feature), @tally(anyone, any_feature))
+      is_done = anyone.id == reader.id and found.has(any_feature) and not _rest.has(any_feature)
+      if is_done { is_remarked(before, after, from, to) } else { after == before }
+    }
+
     @set_tally(reader, feature, @tally(reader, feature).remarked(from, to))
   }
+}
+
+// Nothing calls this, which is here for its claim: if a mark is made, changed and then undone,
+// every count is as if it had never been made, even though anyone's mark of another post came
+// between.
+pub fn undoing_leaves_no_trace(
+  start: Filters,
+  reader: Reader,
+  post_id: Str,
+  found: Set<Feature>,
+  first: Verdict,
+  second: Verdict,
+  other_reader: Reader,
+  other_id: Str,
+  other_found: Set<Feature>,
+  other_mark: Verdict?,
+) -> ProofOnly<Bool> {
+  require start.mark(reader, post_id) is none
+  require other_reader.id != reader.id or other_id != post_id
+  claim result
+
+  var undone = copy start, never_marked = copy start
+
+  // allow(lost-edit): the copies are only compared
+  undone.set_mark(reader, post_id, found, first)
+  undone.set_mark(other_reader, other_id, other_found, other_mark)
+  undone.set_mark(reader, post_id, found, second)
+  undone.set_mark(reader, post_id, found, none)
+
+  // allow(lost-edit): as above
+  never_marked.set_mark(other_reader, other_id, other_found, other_mark)
+  proof_only(
+    undone.total(reader) == never_marked.total(reader) and every feature: Feature {
+      undone.tally(reader, feature) == never_marked.tally(reader, feature)
+    },
+  )
 }
 
 // Scores the feature by these counts in place of its own. To withdraw a correction, pass none.

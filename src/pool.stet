@@ -1,6 +1,6 @@
 // The lab's pooled counts, which are the sum of its members' marks. Newcomers start from a copy.
 import server/store
-import ./counts { Counts, Verdict }
+import ./counts { Counts, Verdict, is_moved }
 import ./features { Feature }
 
 // A larger pool is scaled down to this many marks, or a newcomer's own would never outweigh it.
@@ -36,6 +36,12 @@ fn Pool.set_counts(edit self, feature: Feature, seen: Counts) {
 
 // Follows a change in one member's mark of a post that has these features.
 pub fn Pool.remark(edit self, found: Set<Feature>, from: Verdict?, to: Verdict?) {
+  claim is_moved(old @total, @total, from, to)
+  claim every any_feature: Feature {
+    (before, after) = ((old self).counts(any_feature), @counts(any_feature))
+    if found.has(any_feature) { is_moved(before, after, from, to) } else { after == before }
+  }
+
   @total = @total.remarked(from, to)
   for feature in found { @set_counts(feature, @counts(feature).remarked(from, to)) }
 }
