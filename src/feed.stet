@@ -4,18 +4,63 @@ import ./pages { Entry, Page }
 import ./readers { Reader }
 import ./state { State }
 
-pub fn page_for(state: State, reader: Reader, day: Date) -> Page {
+fn entry_for(state: State, reader: Reader, id: Str) -> Entry {
+  claim result.id == id
+  claim (result.pin is not none) == state.pins.must_show(reader, id)
+
+  Entry {
+    id,
+    score: state.filters.score(reader, state.posts.existing(id).features),
+    mark: state.filters.mark(reader, id),
+    pin: state.pins.pin(reader, id),
+  }
+}
+
+// Returns the posts that the page has, oldest first.
+fn ids_for(state: State, reader: Reader, day: Date) -> List<Text> {
+  claim every id: Text {
+    if state.posts.is_from(id, day) or state.pins.is_still_required(reader, id, day) {
+      result.has(id)
+    }
+  }
+
   var ids = state.pins.due_on(reader, day)
   ids.extend(state.posts.ids_on(day))
-  entries = ids.keys().sorted().map(id => {
-    post = state.posts.existing(id)
-    Entry {
-      id,
-      score: state.filters.score(reader, post.features),
-      mark: state.filters.mark(reader, id),
-      pin: state.pins.pin(reader, id),
+  ids.keys().sorted()
+}
+
+pub fn page_for(state: State, reader: Reader, day: Date) -> Page {
+  // Each of the day's posts is on the page, and is pinned if it's required or mentions the reader.
+  claim every id: Text {
+    if state.posts.is_from(id, day) {
+      any entry in result.all() { entry.id == id }
     }
-  })
+  }
+
+  claim every id: Text {
+    if state.posts.is_from(id, day) and state.pins.must_show(reader, id) {
+      any entry in result.pinned { entry.id == id }
+    }
+  }
+
+  // So is older required reading that the reader has never opened.
+  claim every id: Text {
+    if state.pins.is_still_required(reader, id, day) {
+      any entry in result.pinned { entry.id == id }
+    }
+  }
+
+  ids = ids_for(state, reader, day)
+  var entries = List<Entry>()
+  for at, id in ids {
+    invariant entries.size == at
+    invariant every i in 0..at {
+      entries[i].id == ids[i]
+        and (entries[i].pin is not none) == state.pins.must_show(reader, ids[i])
+    }
+
+    entries.push(entry_for(state, reader, id))
+  }
 
   pages.arrange(entries)
 }

@@ -107,6 +107,14 @@ pub fn Filters.corrected_tallies(self, reader: Reader) -> List<(Feature, Tally)>
 pub fn Filters.total(self, reader: Reader) -> Tally { @totals.get(reader.id) else Tally {} }
 
 pub fn Filters.score(self, reader: Reader, found: Set<Feature>) -> Score {
+  // Each word that's shown is one of the post's, and has this reader's counts.
+  claim every item in result.decided_by {
+    feature = Feature { kind: item.kind, text: item.text }
+    found.has(feature) and item.counts == @tally(reader, feature).counts()
+  }
+
+  claim result.points == result.base_points + result.decided_by.sum(item => item.points)
+
   totals = @total(reader).counts()
   evidence = found.map(feature => {
     seen = @tally(reader, feature).counts()

@@ -12,12 +12,21 @@ import server/members
 import server/saved_state
 import ./accounts
 import ./filter_routes
+import ./filters
 import ./invitations { head_role }
 import ./mark_routes
 import ./page_routes
 import ./post_routes
 import ./readers
 import ./state { database }
+
+// Only a reader's own mark, or their leaving, moves their marked counts and the pool. So nothing is
+// learned from a post that's shown, opened or left unopened.
+claim never uses filters.Filters.set_mark except [
+  mark_routes.mark,
+  mark_routes.undo,
+  state.State.forget_member,
+]
 
 fn add_routes(edit router: http.Router<Text>) {
   accounts.add_routes(edit router)

@@ -21,6 +21,8 @@ pub data Page {
   rest: List<Entry>,
 }
 
+pub spec fn Page.all(self) -> [Entry] { @pinned + @likely + @uncertain + @rest }
+
 // A reader's own mark on a post overrules their filter.
 fn Entry.is_likely(self) -> Bool {
   if @mark is some(verdict) { verdict is :useful } else { @score.points > 0 }
@@ -34,6 +36,24 @@ fn uncertain_count(unmarked: [Entry]) -> Size {
 // Pinned posts keep their order. The uncertain ones come least certain first, and the others
 // highest score first.
 pub fn arrange(entries: [Entry]) -> Page {
+  // Each entry is in exactly one section, and a pinned one is never left to the filter.
+  claim is_permutation(result.all(), entries)
+  claim every entry in entries {
+    if entry.pin is not none { result.pinned.has(entry) }
+  }
+
+  // A post that the filter or the reader favors is never put with the rest, nor the other way
+  // round.
+  claim every entry in result.rest {
+    entry.mark == :unwanted or (entry.mark is none and entry.score.points <= 0)
+  }
+
+  claim every entry in result.likely {
+    entry.mark == :useful or (entry.mark is none and entry.score.points > 0)
+  }
+
+  claim result.uncertain.size <= 3 and every entry in result.uncertain { entry.mark is none }
+
   filtered = entries.filter(entry => entry.pin is none)
   unmarked =
     filtered.filter(entry => entry.mark is none).sorted_by(entry => entry.score.points.abs())

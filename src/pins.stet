@@ -47,6 +47,16 @@ pub fn Pins.is_opened(self, reader: Reader, post_id: Str) -> Bool {
   @openings.has((reader.id, post_id))
 }
 
+pub spec fn Pins.must_show(self, reader: Reader, post_id: Str) -> Bool {
+  @required.row(post_id) is not none or @mentions.row((reader.id, post_id)) is not none
+}
+
+pub spec fn Pins.is_still_required(self, reader: Reader, post_id: Str, day: Date) -> Bool {
+  @required.row(post_id) is some(at)
+    and time.date(at) <= day
+    and @openings.row((reader.id, post_id)) is none
+}
+
 // Returns why the post is pinned for this reader, on any page that has it.
 pub fn Pins.pin(self, reader: Reader, post_id: Str) -> Pin? {
   if @required.has(post_id) { return :required }
@@ -55,6 +65,10 @@ pub fn Pins.pin(self, reader: Reader, post_id: Str) -> Pin? {
 
 // Returns the pinned posts that belong on this day's page even if they weren't posted on it.
 pub fn Pins.due_on(self, reader: Reader, day: Date) -> Set<Text> {
+  claim every id: Text {
+    if @is_still_required(reader, id, day) { result.has(id) }
+  }
+
   var due = Set<Text>(), carried = 0
   for ((_, id), posted_on) in @mentions.all().under(reader.id).reversed().to_list() {
     if carried == max_carried_mentions { break }

@@ -60,12 +60,18 @@ pub fn Posts.new() -> Posts { Posts {} }
 
 pub fn Posts.get(self, id: Str) -> Post? { @by_id.get(id) }
 
+pub spec fn Posts.is_from(self, id: Str, day: Date) -> Bool { @by_id.row(id)?.day == day }
+
 // Returns a post whose id was stored, or came from an index.
 pub fn Posts.existing(self, id: Str) -> Post {
   @by_id.get(id) else panic("a post is never removed")
 }
 
-pub fn Posts.ids_on(self, day: Date) -> List<Text> { @by_id.all_with_key(it => it.day, day).keys() }
+pub fn Posts.ids_on(self, day: Date) -> List<Text> {
+  claim every id: Text { result.has(id) == @is_from(id, day) }
+
+  @by_id.all_with_key(it => it.day, day).keys()
+}
 
 pub fn Posts.add(edit self, id: Str, take post: Post) {
   if @by_id.count_by(it => it.poster_day, (post.poster_id, post.day))

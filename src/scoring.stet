@@ -40,6 +40,18 @@ pub fn word_points(word: Counts, totals: Counts) -> Points {
 }
 
 pub fn score(base: Points, take evidence: List<Evidence>) -> Score {
+  // The words that are shown account for the whole score.
+  claim result.base_points == base
+  claim result.points == base + result.decided_by.sum(item => item.points)
+  claim every item in result.decided_by { (old evidence).has(item) }
+
+  // They're the strongest ones.
+  claim result.decided_by.size == min(15, (old evidence).count(item => item.points != 0))
+  claim every item in old evidence {
+    result.decided_by.has(item)
+      or every shown in result.decided_by { item.points.abs() <= shown.points.abs() }
+  }
+
   evidence.retain(item => item.points != 0)
   evidence.sort_by(item => -item.points.abs())
 
