@@ -18,3 +18,30 @@
 5. The words shown with a post are the ones that decided its score.
 6. A newcomer starts from the lab's pooled counts, which are the sum of its members' marks.
 7. Nobody outside the lab reads its posts, and nobody else reads my marks.
+
+## Other rules
+- A newcomer gets the pool's 10,000 commonest words and authors. A pool of over 200 marks is scaled
+  down to 200, so that their own marks can outweigh it, and a word that rounds to 0 is left out.
+- Only marks are pooled. Corrections, and what a member started from, aren't.
+- A correction holds until it's withdrawn. Marks are still counted beneath it in the meantime.
+- A word counts once for a post, from its title or its abstract. Case and punctuation are ignored,
+  and so are common English words, single characters, plain numbers and words of over 100 bytes.
+  Words aren't stemmed, and text that has no spaces isn't split.
+- Authors are matched by spelling, so "A. Lovelace" and "Ada Lovelace" are two people.
+- Only `mentions` makes a mention, and not an @name in the text. An unknown name refuses the post.
+- Only opening a pinned post stops it from coming back. Marking it doesn't, and nor does `GET`. It
+  always stays on the page of the day that it was posted.
+- A page carries over the latest 200 unopened mentions. Older ones follow as those are opened.
+- A post that's required later is also on that day's page, and comes back until it's opened again.
+  Newcomers get all of the required reading.
+- A post is uncertain if it's within 220 points of 0. If too few are, the closest are still offered,
+  one for every five unmarked posts that aren't pinned.
+- Any day's page is sorted by the reader's filter as it is now.
+- Posts can't be edited or deleted, and stay when their poster leaves. A member who leaves has their
+  marks taken out of the pool shortly afterward, but not out of copies that newcomers already have.
+- A head can leave, which ends their unused invitations, but another head can't remove them.
+- Passwords can't be changed or reset. The head can remove a member and invite them again, which
+  loses their marks.
+- A member may post 500 times a day, and the lab 2,000. A reader may have 10,000 corrections. A post
+  may have 1,000 bytes of title, 10,000 of abstract, 2,000 of link, 200 authors of 200 bytes each
+  and 1,000 mentions. A page shows the first five authors.
