@@ -115,6 +115,17 @@ pub fn Filters.score(self, reader: Reader, found: Set<Feature>) -> Score {
 
   claim result.points == result.base_points + result.decided_by.sum(item => item.points)
 
+  // A word that says something is left out only for 15 others that say at least as much.
+  claim every feature in found {
+    points = scoring.word_points(@tally(reader, feature).counts(), @total(reader).counts())
+    points == 0
+      or (any item in result.decided_by {
+        item.kind == feature.kind and item.text == feature.text and item.points == points
+      })
+      or (result.decided_by.size == 15
+        and every item in result.decided_by { points.abs() <= item.points.abs() })
+  }
+
   totals = @total(reader).counts()
   evidence = found.map(feature => {
     seen = @tally(reader, feature).counts()
