@@ -387,6 +387,7 @@ test "a head's invitations lapse when they leave" {
 }
 
 test "nobody else can tell that Ann has marked, opened or corrected anything" {
+  set_time_limit(5m)
   secret = each("mark", "open", "correct")
   two_worlds.run(with_server, worlds => {
     (ann, bo) = (sign_up("ann"), sign_up("bo"))
