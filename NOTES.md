@@ -40,6 +40,8 @@
 - Posts can't be edited or deleted, and stay when their poster leaves. A member who leaves has their
   marks taken out of the pool shortly afterward, but not out of copies that newcomers already have.
 - A head can leave, which ends their unused invitations, but another head can't remove them.
+- The last member may leave too. The empty lab keeps its posts, and restarts with its old
+  `HEAD_NAME`, but nobody can get in until it's given a new one. With none, it refuses to start.
 - Passwords can't be changed or reset. The head can remove a member and invite them again, which
   loses their marks.
 - A member may post 500 times a day, and the lab 2,000. A reader may have 10,000 corrections. A post

@@ -41,15 +41,19 @@ fn sign_in(request: http.SignInRequest) -> auth.SignIn<Text> {
   members.identify_caller(request, database.members())
 }
 
-// Everyone else joins by the head's invitation, so a lab can't start without one.
+// Everyone else joins by the head's invitation, so an empty lab can't start unless one is named.
 fn add_head() {
   members.add_admin_from_env_with("HEAD_NAME", "HEAD_PASSWORD", database, head_role, (draft, _) => {
     draft.state.filters.start(readers.of_change(draft.tx))
   })
 
-  if database.members().list(limit: 1).items.is_empty() {
+  if not database.members().list(limit: 1).items.is_empty() { return }
+  if not settings.has("HEAD_NAME") {
     fail error.other("the lab has no members, so set HEAD_NAME and HEAD_PASSWORD")
   }
+
+  // That head was added once, and everyone has since left. The settings are right, so keep serving.
+  Log.line("the lab has no members, so restart with a HEAD_NAME that hasn't been used")
 }
 
 fn main() {

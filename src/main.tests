@@ -4,7 +4,7 @@ import json
 import tasks
 import server/access_test { Customer }
 import server/request_search
-import server/scenarios { Reply, TestClient, anonymous, as_user, kill, start, wait }
+import server/scenarios { Reply, TestClient, anonymous, as_user, checkpoint, kill, start, wait }
 import server/two_worlds
 import ./model { Model, ModelMark, ModelPost, Word }
 
@@ -383,6 +383,31 @@ test "a head's invitations lapse when they leave" {
     code = invite()
     expect log_in("head").delete("/me").status() == 204
     expect join("ann", code).status() == 403
+  })
+}
+
+test "a lab that everyone has left still restarts, and a new head finds its posts" {
+  with_server(() => {
+    head = log_in("head")
+    id = post(head, "Graphs")
+    expect head.delete("/me").status() == 204
+
+    since = checkpoint()
+    kill()
+    start([])
+    expect anonymous().get("/healthz").status() == 200 and since.was_logged("has no members")
+
+    // The old password doesn't bring back a head who has left.
+    expect anonymous().post("/login", `{"name":"head","password":"head password"}`).status() == 401
+    start(["HEAD_NAME=next", "HEAD_PASSWORD=next password"])
+    expect log_in("next").get("/posts/{id}").text_at("title") == "Graphs"
+  })
+}
+
+test "a new lab doesn't start without a head" {
+  scenarios.run(main, autostart: false, () => {
+    refusal = scenarios.run_command("")
+    expect refusal.exit_code == 1 and refusal.stderr.contains("set HEAD_NAME and HEAD_PASSWORD")
   })
 }
 
