@@ -6,7 +6,7 @@ import server/access_test { Customer }
 import server/request_search
 import server/scenarios { Reply, TestClient, anonymous, as_user, checkpoint, kill, start, wait }
 import server/two_worlds
-import ./model { Model, ModelMark, ModelPost, Word }
+import ./model { Model, ModelMark, ModelPost, Term }
 
 with scenarios
 
@@ -497,11 +497,11 @@ type Which = Int where 0 <= it <= 3  // one of the latest posts
 type Few = Int where 0 <= it <= 9
 
 type Action =
-  | post(List<Word>, Member?)
+  | post(List<Term>, List<Member>)
   | mark(Member, Which, Bool)
   | undo(Member, Which)
-  | correct(Member, Word, Few, Few)
-  | withdraw(Member, Word)
+  | correct(Member, Term, Few, Few)
+  | withdraw(Member, Term)
   | open(Member, Which)
   | set_required(Which, Bool)
   | replace(Member)
@@ -513,15 +513,25 @@ type Actions = List<Action> where it.size <= 20
 // The server's side of a Model.
 data Lab { head: TestClient, members: List<TestClient>, ids: List<Text> = [] }
 
+fn Lab.new() -> Lab {
+  Lab { head: log_in("head"), members: List.filled_by(3, i => sign_up("member{i}")) }
+}
+
+fn spellings(terms: [Term], kind: Str) -> List<Text> {
+  terms.filter(term => term.kind == kind).map(term => Text(term.spelling))
+}
+
+fn path_of(term: Term) -> Text { "/filter/{term.kind}/{term.spelling}" }
+
 fn Lab.act(edit self, edit model: Model, action: Action) {
   latest = @ids.size - 1
   match action {
-    :post(words, mentioned) => {
-      names: List<Text> = if mentioned is some(member) { ["member{member}"] } else { [] }
-      body =
-        paper("A", Word.all.filter(word => words.has(word)).map(word => word.name).join(" ") + ".")
-      @ids.push(@head.post("/posts", body.put("mentions", names).finish()).text_at("id"))
-      model.posts.push(ModelPost { words, day: model.day, mentioned })
+    :post(terms, mentioned) => {
+      body = paper("A", spellings(terms, "word").join(" ") + ".", spellings(terms, "author"))
+        .put("mentions", mentioned.map(member => "member{member}"))
+      @ids.push(@head.post("/posts", body.finish()).text_at("id"))
+      mentions = mentioned.map(member => Int(member))
+      model.posts.push(ModelPost { terms, day: model.day, mentioned: mentions })
     }
     :mark(member, which, is_useful) => {
       verdict = if is_useful { "useful" } else { "unwanted" }
@@ -533,14 +543,14 @@ fn Lab.act(edit self, edit model: Model, action: Action) {
       expect @members[member].delete("/posts/{@ids[latest - which]}/mark").status() == 204
       model.undo(member, latest - which)
     }
-    :correct(member, word, useful, unwanted) => {
+    :correct(member, term, useful, unwanted) => {
       body = json.object().put("useful", useful).put("unwanted", unwanted).finish()
-      expect @members[member].put("/filter/word/{word.name}/correction", body).status() == 200
-      model.corrections[(member, word)] = (useful, unwanted)
+      expect @members[member].put("{path_of(term)}/correction", body).status() == 200
+      model.corrections[(member, term)] = (useful, unwanted)
     }
-    :withdraw(member, word) => {
-      expect @members[member].delete("/filter/word/{word.name}/correction").status() == 200
-      model.corrections.swap_remove((member, word))
+    :withdraw(member, term) => {
+      expect @members[member].delete("{path_of(term)}/correction").status() == 200
+      model.corrections.swap_remove((member, term))
     }
     :open(member, which) => {
       expect @members[member].post("/posts/{@ids[latest - which]}/open", "").status() == 200
@@ -573,11 +583,14 @@ fn Lab.act(edit self, edit model: Model, action: Action) {
   }
 }
 
+fn counts_in(reply: Reply) -> (Int, Int) {
+  (reply.int_at("counts.useful"), reply.int_at("counts.unwanted"))
+}
+
 fn Lab.expect_same(self, model: Model, member: Int) {
-  for word in Word.all {
-    shown = @members[member].get("/filter/word/{word.name}")
-    expect (shown.int_at("counts.useful"), shown.int_at("counts.unwanted"))
-      == model.counts(member, word)
+  expect counts_in(@members[member].get("/filter")) == model.learned(member, none)
+  for term in Term.all {
+    expect counts_in(@members[member].get(path_of(term))) == model.counts(member, term)
   }
 
   page = @members[member].get("/pages/today")
@@ -598,15 +611,34 @@ fn Lab.expect_same(self, model: Model, member: Int) {
 test "the server agrees with a plain model of the lab" (actions: Actions) {
   set_time_limit(5m)
   with_server(() => {
-    var lab = Lab { head: log_in("head"), members: List.filled_by(3, i => sign_up("member{i}")) }
-    var model = Model {}
-    lab.act(edit model, :post([:graph], 0))
-    lab.act(edit model, :post([:graph, :yeast], none))
-    lab.act(edit model, :post([:yeast, :quark], 1))
-    lab.act(edit model, :post([:graph, :quark], none))
+    var lab = Lab(), model = Model {}
+    lab.act(edit model, :post([:graph, :ada], [0]))
+    lab.act(edit model, :post([:graph, :yeast, :dr_quark], []))
+    lab.act(edit model, :post([:yeast, :quark, :ada], [1]))
+    lab.act(edit model, :post([:graph, :quark], []))
     for action in actions {
       lab.act(edit model, action)
       for member in 0..3 { lab.expect_same(model, member) }
+    }
+  })
+}
+
+// Generated actions never make this many marks.
+test "newcomers agree with the model as the pool grows past 200 marks" {
+  set_time_limit(2m)
+  with_server(() => {
+    var lab = Lab(), model = Model {}
+    for n in 1..=400 {
+      terms = Term.all.filter(term => n % (Int(term) + 2) == 0)
+      lab.act(edit model, :post(terms, []))
+      lab.act(edit model, :mark(n % 2, 0, n % 7 < 3))
+      if n is 1 | 199 | 200 | 201 | 333 | 400 {
+        lab.act(edit model, :next_day)
+        lab.act(edit model, :replace(2))
+        lab.act(edit model, :post(Term.all, []))
+        lab.act(edit model, :mark(2, 0, true))
+        for member in 0..3 { lab.expect_same(model, member) }
+      }
     }
   })
 }

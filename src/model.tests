@@ -1,12 +1,19 @@
 // A slow, plain lab to compare the server with. It keeps only what people did, recounts from that
 // whenever it's asked, and calls none of the server's code. Members and posts are numbered from 0.
 
-pub type Word = graph | yeast | quark
+// The words and authors that a post can have. One author is spelled like a word.
+pub table Term | kind: Str | spelling: Str {
+  graph        | "word"    | "graph"
+  yeast        | "word"    | "yeast"
+  quark        | "word"    | "quark"
+  ada          | "author"  | "ada"
+  dr_quark     | "author"  | "quark"
+}
 
 pub data ModelPost {
-  words: List<Word>,
+  terms: List<Term>,
   day: Int,
-  mentioned: Int?,
+  mentioned: List<Int>,
   required_on: Int? = none,
   opened_by: Set<Int> = Set(),
   opened_since_required: Set<Int> = Set(),
@@ -19,7 +26,7 @@ pub data Model {
   posts: List<ModelPost> = [],
   marks: List<ModelMark> = [],
   marks_on_joining: Map<Int, List<ModelMark>> = Map(),
-  corrections: Map<(Int, Word), (Int, Int)> = Map(),
+  corrections: Map<(Int, Term), (Int, Int)> = Map(),
 }
 
 pub fn Model.undo(edit self, member: Int, post: Int) {
@@ -39,32 +46,47 @@ pub fn Model.replace_member(edit self, member: Int) {
   @marks_on_joining[member] = @marks
   @corrections.retain((key, _) => key.0 != member)
   for edit post in @posts {
-    if post.mentioned == member { post.mentioned = none }
+    post.mentioned.retain(other => other != member)
     post.opened_by.swap_remove(member)
     post.opened_since_required.swap_remove(member)
   }
 }
 
-fn Model.lessons(self, member: Int) -> List<ModelMark> {
-  (@marks_on_joining.get(member) else []) + @marks.filter(mark => mark.member == member)
+// Counts the useful and the unwanted marks on posts that have the term, or with none, on any post.
+fn Model.split(self, marks: [ModelMark], term: Term?) -> (Int, Int) {
+  counted = marks.filter(mark => if term is some(wanted) {
+    @posts[mark.post].terms.has(wanted)
+  } else {
+    true
+  })
+
+  (counted.count(mark => mark.is_useful), counted.count(mark => not mark.is_useful))
 }
 
-fn split(marks: [ModelMark]) -> (Int, Int) {
-  (marks.count(mark => mark.is_useful), marks.count(mark => not mark.is_useful))
+// A pool of over 200 marks is scaled down to 200.
+fn share_of(count: Int, pool_size: Int) -> Int {
+  (F64(count * 200) / F64(max(pool_size, 200))).round().to_int() else panic("not a number")
 }
 
-pub fn Model.counts(self, member: Int, word: Word) -> (Int, Int) {
-  @corrections.get((member, word))
-    else split(@lessons(member).filter(mark => @posts[mark.post].words.has(word)))
+// What the member started from, plus their own marks.
+pub fn Model.learned(self, member: Int, term: Term?) -> (Int, Int) {
+  pool = @marks_on_joining.get(member) else []
+  (lab_useful, lab_unwanted) = @split(pool, term)
+  (useful, unwanted) = @split(@marks.filter(mark => mark.member == member), term)
+  (share_of(lab_useful, pool.size) + useful, share_of(lab_unwanted, pool.size) + unwanted)
+}
+
+pub fn Model.counts(self, member: Int, term: Term) -> (Int, Int) {
+  @corrections.get((member, term)) else @learned(member, term)
 }
 
 // The formula in README.md.
 pub fn Model.points(self, member: Int, post: Int) -> Int {
-  (useful, unwanted) = split(@lessons(member))
+  (useful, unwanted) = @learned(member, none)
   (big_u, big_w) = (F64(useful + 1), F64(unwanted + 1))
   var ratios: List<F64> = [big_u / big_w]
-  for word in Word.all.filter(word => @posts[post].words.has(word)) {
-    (u, w) = @counts(member, word)
+  for term in Term.all.filter(term => @posts[post].terms.has(term)) {
+    (u, w) = @counts(member, term)
     ratios.push((F64(u) * (big_u + big_w) / big_u + 2.0) / (F64(w) * (big_u + big_w) / big_w + 2.0))
   }
 
@@ -75,7 +97,7 @@ pub fn Model.points(self, member: Int, post: Int) -> Int {
 pub fn Model.sections(self, member: Int, at: Int) -> List<Text> {
   post = @posts[at]
   is_new = post.day == @day
-  if post.mentioned == member and (is_new or not post.opened_by.has(member)) { return ["pinned"] }
+  if post.mentioned.has(member) and (is_new or not post.opened_by.has(member)) { return ["pinned"] }
   if post.required_on is some(day) {
     if is_new or day == @day or not post.opened_since_required.has(member) { return ["pinned"] }
   }
