@@ -296,6 +296,21 @@ test "a mention is pinned whatever the filter thinks, and stays until it's opene
   })
 }
 
+test "each of a post's 1,000 mentions counts, and nobody else gets it" {
+  with_server(() => {
+    (ann, named) = (sign_up("ann"), List.filled_by(5, i => sign_up("member{i}")))
+    names = List.filled_by(1_000, i => if i == 999 { "member4" } else { "member{i % 4}" })
+    expect ann.post("/posts", paper("Cuts").put("mentions", names + ["ann"]).finish()).status()
+      == 400
+    expect ann.post("/posts", paper("Graphs").put("mentions", names).finish()).status() == 201
+    wait(24h)
+    for day in ["2027-03-01", "today"] {
+      for member in named { expect pinned(member, day) == ["Graphs"] }
+      expect pinned(ann, day).is_empty()
+    }
+  })
+}
+
 test "required reading is pinned for everyone, even a newcomer, until the head drops it" {
   with_server(() => {
     (ann, head) = (sign_up("ann"), log_in("head"))

@@ -47,6 +47,11 @@ pub fn Pins.is_opened(self, reader: Reader, post_id: Str) -> Bool {
   @openings.has((reader.id, post_id))
 }
 
+// The day of the post, if it mentions this member.
+pub spec fn Pins.mentioned_on(self, member_id: Str, post_id: Str) -> Date? {
+  @mentions.row((member_id, post_id))
+}
+
 pub spec fn Pins.must_show(self, reader: Reader, post_id: Str) -> Bool {
   @required.row(post_id) is not none or @mentions.row((reader.id, post_id)) is not none
 }

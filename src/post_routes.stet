@@ -3,6 +3,7 @@ import error
 import json { Json }
 import time { Date }
 import server/http { Created, Reply, Request, Response, SignedIn, Staff }
+import server/saved_state { Tx }
 import server/verbs { Verbs }
 import ./counts { Verdict }
 import ./pins { Pin }
@@ -32,19 +33,37 @@ data NewPost is Json {
 data Posted is Json { id: Text, day: Date }
 
 fn create(caller: SignedIn<Text>, request: Request, new: NewPost) -> Response {
-  paper = Paper { title: new.title, abstract: new.abstract, authors: new.authors, link: new.link }
-  database.write(request, caller, (state, tx) => {
-    poster = tx.members.get(tx.user_id) else panic("a signed-in caller is a member")
-    (id, day) = (tx.new_id(), time.date(tx.now))
-    state.posts.add(id, Post(paper, poster.id, poster.name, day))
-    for i, name in new.mentions {
-      // A misspelled name is refused, or its owner would silently miss the post.
-      member = error.check_field("mentions[{i}]", tx.members.by_name(name), "isn't in the lab")
-      state.pins.mention(member.id, id, day)
-    }
+  database.write(
+    request,
+    caller,
+    (state, tx) => Created(save_post(edit state, edit tx, new)).respond(),
+  )
+}
 
-    Created(Posted { id, day }).respond()
-  })
+fn save_post(edit state: State, edit tx: Tx, new: NewPost) -> Posted {
+  // The post is today's, and mentions everyone that it names.
+  claim if succeeds {
+    result.day == time.date(tx.now) and state.posts.is_from(result.id, result.day)
+  }
+
+  claim if succeeds {
+    every name in new.mentions {
+      tx.members.by_name(name) is some(member)
+        and state.pins.mentioned_on(member.id, result.id) == result.day
+    }
+  }
+
+  paper = Paper { title: new.title, abstract: new.abstract, authors: new.authors, link: new.link }
+  poster = tx.members.get(tx.user_id) else panic("a signed-in caller is a member")
+  (id, day) = (tx.new_id(), time.date(tx.now))
+  state.posts.add(id, Post(paper, poster.id, poster.name, day))
+  for i, name in new.mentions {
+    // A misspelled name is refused, or its owner would silently miss the post.
+    member = error.check_field("mentions[{i}]", tx.members.by_name(name), "isn't in the lab")
+    state.pins.mention(member.id, id, day)
+  }
+
+  Posted { id, day }
 }
 
 data PostView is Json {
