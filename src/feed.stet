@@ -19,9 +19,7 @@ fn entry_for(state: State, reader: Reader, id: Str) -> Entry {
 // Returns the posts that the page has, oldest first.
 fn ids_for(state: State, reader: Reader, day: Date) -> List<Text> {
   claim every id: Text {
-    if state.posts.is_from(id, day) or state.pins.is_still_required(reader, id, day) {
-      result.has(id)
-    }
+    if state.posts.is_from(id, day) or state.pins.is_due(reader, id, day) { result.has(id) }
   }
 
   var ids = state.pins.due_on(reader, day)
@@ -43,9 +41,10 @@ pub fn page_for(state: State, reader: Reader, day: Date) -> Page {
     }
   }
 
-  // So is older required reading that the reader has never opened.
+  // So is required reading that they haven't opened since it was required, and each of their
+  // latest 200 unopened mentions from earlier days.
   claim every id: Text {
-    if state.pins.is_still_required(reader, id, day) {
+    if state.pins.is_due(reader, id, day) {
       any entry in result.pinned { entry.id == id }
     }
   }

@@ -34,12 +34,30 @@ pub fn Pins.mention(edit self, member_id: Str, post_id: Str, day: Date) {
 
 // Repeating this changes nothing, so it doesn't bring the post back for those who have opened it.
 pub fn Pins.add_required(edit self, post_id: Str, now: Moment) {
+  // From today on, a newly required post is due even for a reader who had opened it. That leaves
+  // out one who opened it when it had been required at this very instant, and was then dropped.
+  claim every reader: Reader, day: Date {
+    is_same_instant = @openings.row((reader.id, post_id))?.required_at == now
+    if (old @required).row(post_id) is none and time.date(now) <= day and not is_same_instant {
+      @is_due(reader, post_id, day)
+    }
+  }
+
   if not @required.has(post_id) { @required.put(post_id, now) }
 }
 
 pub fn Pins.remove_required(edit self, post_id: Str) { @required.remove(post_id) }
 
 pub fn Pins.open(edit self, reader: Reader, post_id: Str) {
+  // It stops coming back for this reader, and no other post does, for anyone.
+  claim every day: Date { not @is_waiting(reader, post_id, day) }
+  claim every anyone: Reader, id: Text, day: Date {
+    if anyone.id != reader.id or id != post_id {
+      @is_waiting(anyone, id, day) == (old self).is_waiting(anyone, id, day)
+        and @is_still_required(anyone, id, day) == (old self).is_still_required(anyone, id, day)
+    }
+  }
+
   @openings.put((reader.id, post_id), Opening { required_at: @required.get(post_id) })
 }
 
@@ -56,10 +74,31 @@ pub spec fn Pins.must_show(self, reader: Reader, post_id: Str) -> Bool {
   @required.row(post_id) is not none or @mentions.row((reader.id, post_id)) is not none
 }
 
+// It was required on this day, or was required earlier and hasn't been opened since.
 pub spec fn Pins.is_still_required(self, reader: Reader, post_id: Str, day: Date) -> Bool {
-  @required.row(post_id) is some(at)
-    and time.date(at) <= day
+  at = @required.row(post_id) else return false
+  is_opened_since = @openings.row((reader.id, post_id))?.required_at == at
+  time.date(at) == day or (time.date(at) < day and not is_opened_since)
+}
+
+// It's from an earlier day, mentions the reader, and they've never opened it.
+pub spec fn Pins.is_waiting(self, reader: Reader, post_id: Str, day: Date) -> Bool {
+  @mentioned_on(reader.id, post_id) is some(posted_on)
+    and posted_on < day
     and @openings.row((reader.id, post_id)) is none
+}
+
+// At least 200 later mentions are waiting too. Ids rise with time.
+spec fn Pins.is_queued(self, reader: Reader, post_id: Str, day: Date) -> Bool {
+  any ahead: Set<Text> {
+    ahead.size >= 200 and every id in ahead { id > post_id and @is_waiting(reader, id, day) }
+  }
+}
+
+// It has to be pinned on this day's page, whichever day it was posted on.
+pub spec fn Pins.is_due(self, reader: Reader, post_id: Str, day: Date) -> Bool {
+  @is_still_required(reader, post_id, day)
+    or (@is_waiting(reader, post_id, day) and not @is_queued(reader, post_id, day))
 }
 
 // Returns why the post is pinned for this reader, on any page that has it.
@@ -68,21 +107,58 @@ pub fn Pins.pin(self, reader: Reader, post_id: Str) -> Pin? {
   if @mentions.has((reader.id, post_id)) { :mention } else { none }
 }
 
-// Returns the pinned posts that belong on this day's page even if they weren't posted on it.
-pub fn Pins.due_on(self, reader: Reader, day: Date) -> Set<Text> {
+fn Pins.carried_mentions(self, reader: Reader, day: Date) -> Set<Text> {
+  claim every id in result { @is_waiting(reader, id, day) }
   claim every id: Text {
-    if @is_still_required(reader, id, day) { result.has(id) }
-  }
-
-  var due = Set<Text>(), carried = 0
-  for ((_, id), posted_on) in @mentions.all().under(reader.id).reversed().to_list() {
-    if carried == max_carried_mentions { break }
-    if posted_on < day and not @is_opened(reader, id) {
-      due.add(id)
-      carried += 1
+    if @is_waiting(reader, id, day) and not result.has(id) {
+      result.size == 200 and every later in result { later > id }
     }
   }
 
+  mentions = @mentions.all().under(reader.id).to_list()
+  prove every (key, _) in mentions { key.0 == reader.id }
+  prove every j in 0..mentions.size {
+    every i in 0..j { mentions[i].0 < mentions[j].0 }
+  }
+
+  prove every j in 0..mentions.size {
+    every i in 0..j { mentions[i].0.1 < mentions[j].0.1 }
+  }
+
+  var carried = Set<Text>()
+  for at, ((_, id), posted_on) in reverse mentions {
+    invariant every later in carried {
+      every i in 0..at { later > mentions[i].0.1 }
+    }
+
+    invariant every i in at..mentions.size {
+      if @is_waiting(reader, mentions[i].0.1, day) { carried.has(mentions[i].0.1) }
+    }
+
+    if carried.size == max_carried_mentions { break }
+    if posted_on < day and not @is_opened(reader, id) { carried.add(id) }
+  }
+
+  prove every id: Text {
+    if @is_waiting(reader, id, day) {
+      any i in 0..mentions.size { mentions[i].0.1 == id }
+    }
+  }
+
+  carried
+}
+
+// Returns the pinned posts that belong on this day's page even if they weren't posted on it.
+pub fn Pins.due_on(self, reader: Reader, day: Date) -> Set<Text> {
+  claim every id: Text {
+    if @is_due(reader, id, day) { result.has(id) }
+  }
+
+  claim every id in result {
+    @is_still_required(reader, id, day) or @is_waiting(reader, id, day)
+  }
+
+  var due = @carried_mentions(reader, day)
   for (id, at) in @required.all().to_list() {
     opened_since = @openings.get((reader.id, id)) == Opening { required_at: at }
     if time.date(at) == day or (time.date(at) < day and not opened_since) { due.add(id) }
