@@ -4,9 +4,16 @@ import ./pages { Entry, Page }
 import ./readers { Reader }
 import ./state { State }
 
+// The entry has this reader's own score, mark and pin for its post.
+pub spec fn is_for(entry: Entry, state: State, reader: Reader) -> Bool {
+  state.posts.get(entry.id) is some(post)
+    and entry.score == state.filters.score(reader, post.features)
+    and entry.mark == state.filters.mark(reader, entry.id)
+    and (entry.pin is not none) == state.pins.must_show(reader, entry.id)
+}
+
 fn entry_for(state: State, reader: Reader, id: Str) -> Entry {
-  claim result.id == id
-  claim (result.pin is not none) == state.pins.must_show(reader, id)
+  claim result.id == id and is_for(result, state, reader)
 
   Entry {
     id,
@@ -16,11 +23,20 @@ fn entry_for(state: State, reader: Reader, id: Str) -> Entry {
   }
 }
 
+spec fn may_show(state: State, reader: Reader, id: Str, day: Date) -> Bool {
+  state.posts.is_from(id, day)
+    or state.pins.is_still_required(reader, id, day)
+    or state.pins.is_waiting(reader, id, day)
+}
+
 // Returns the posts that the page has, oldest first.
 fn ids_for(state: State, reader: Reader, day: Date) -> List<Text> {
   claim every id: Text {
     if state.posts.is_from(id, day) or state.pins.is_due(reader, id, day) { result.has(id) }
   }
+
+  claim every id in result { may_show(state, reader, id, day) }
+  claim every id: Text { result.count_of(id) <= 1 }
 
   var ids = state.pins.due_on(reader, day)
   ids.extend(state.posts.ids_on(day))
@@ -49,13 +65,17 @@ pub fn page_for(state: State, reader: Reader, day: Date) -> Page {
     }
   }
 
+  // It has no other post, has none twice, and scores each by this reader's filter.
+  claim every entry in result.all() { may_show(state, reader, entry.id, day) }
+  claim every id: Text { result.all().count(entry => entry.id == id) <= 1 }
+  claim every entry in result.all() { is_for(entry, state, reader) }
+
   ids = ids_for(state, reader, day)
   var entries = List<Entry>()
   for at, id in ids {
     invariant entries.size == at
     invariant every i in 0..at {
-      entries[i].id == ids[i]
-        and (entries[i].pin is not none) == state.pins.must_show(reader, ids[i])
+      entries[i].id == ids[i] and is_for(entries[i], state, reader)
     }
 
     entries.push(entry_for(state, reader, id))

@@ -110,9 +110,14 @@ pub fn Filters.score(self, reader: Reader, found: Set<Feature>) -> Score {
   // Each word that's shown is one of the post's, and has this reader's counts.
   claim every item in result.decided_by {
     feature = Feature { kind: item.kind, text: item.text }
-    found.has(feature) and item.counts == @tally(reader, feature).counts()
+    found.has(feature)
+      and item.counts == @tally(reader, feature).counts()
+      and item.points == scoring.word_points(item.counts, @total(reader).counts())
   }
 
+  // None is counted twice, and nothing else moves the score from the reader's base.
+  claim every feature: Feature { scoring.times_listed(result.decided_by, feature) <= 1 }
+  claim result.base_points == scoring.base_points(@total(reader).counts())
   claim result.points == result.base_points + result.decided_by.sum(item => item.points)
 
   // A word that says something is left out only for 15 others that say at least as much.
@@ -137,6 +142,13 @@ pub fn Filters.score(self, reader: Reader, found: Set<Feature>) -> Score {
     }
   })
 
+  prove every j in 0..evidence.size {
+    every i in 0..j {
+      evidence[i].kind != evidence[j].kind or evidence[i].text != evidence[j].text
+    }
+  }
+
+  prove every feature: Feature { scoring.times_listed(evidence, feature) <= 1 }
   scoring.score(scoring.base_points(totals), evidence)
 }
 

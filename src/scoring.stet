@@ -2,7 +2,7 @@
 // post's score is a plain sum that its reader can check by hand.
 import json { Json }
 import ./counts { Counts }
-import ./features { Kind }
+import ./features { Feature, Kind }
 
 // Only this many of a post's words and authors count. That keeps the explanation complete, and a
 // long tail of weak words from drowning a few telling ones.
@@ -19,6 +19,10 @@ pub type Points = Int where -10_000 <= it <= 10_000
 // One word or author, and what it says. Positive points mean useful.
 pub data Evidence { kind: Kind, text: Text, counts: Counts, points: Points }
 pub Evidence is Json
+
+pub spec fn times_listed(evidence: [Evidence], feature: Feature) -> Int {
+  evidence.count(item => item.kind == feature.kind and item.text == feature.text)
+}
 
 pub data Score { points: Int, base_points: Points, decided_by: List<Evidence> }
 pub Score is Json
@@ -44,6 +48,9 @@ pub fn score(base: Points, take evidence: List<Evidence>) -> Score {
   claim result.base_points == base
   claim result.points == base + result.decided_by.sum(item => item.points)
   claim every item in result.decided_by { (old evidence).has(item) }
+  claim every feature: Feature {
+    times_listed(result.decided_by, feature) <= times_listed(old evidence, feature)
+  }
 
   // They're the strongest ones.
   claim result.decided_by.size == min(15, (old evidence).count(item => item.points != 0))
