@@ -39,7 +39,17 @@ data PageView is Json {
   rest: List<EntryView>,
 }
 
+// The section has these entries, in this order, each under its own post's title.
+spec fn shows(section: [EntryView], entries: [Entry], state: State) -> Bool {
+  section.size == entries.size and every i, shown in section {
+    Entry { id: shown.id, score: shown.score, mark: shown.mark, pin: shown.pin } == entries[i]
+      and state.posts.get(shown.id)?.paper.title == shown.title
+  }
+}
+
 fn views(state: State, reader: Reader, entries: [Entry]) -> List<EntryView> {
+  claim shows(result, entries, state)
+
   entries.map(entry => {
     post = state.posts.existing(entry.id)
     EntryView {
@@ -61,15 +71,23 @@ fn show_today(caller: SignedIn<Text>, request: Request) -> PageView {
 }
 
 fn show(caller: SignedIn<Text>, request: Request, day: Date) -> PageView {
-  database.read(request, state => {
-    reader = readers.of_caller(caller)
-    page = feed.page_for(state, reader, day)
-    PageView {
-      day,
-      pinned: views(state, reader, page.pinned),
-      likely: views(state, reader, page.likely),
-      uncertain: views(state, reader, page.uncertain),
-      rest: views(state, reader, page.rest),
-    }
-  })
+  database.read(request, state => page_view(state, readers.of_caller(caller), day))
+}
+
+fn page_view(state: State, reader: Reader, day: Date) -> PageView {
+  // The reply has the page that `page_for`'s claims describe.
+  spec expected = feed.page_for(state, reader, day)
+  claim shows(result.pinned, expected.pinned, state)
+    and shows(result.likely, expected.likely, state)
+    and shows(result.uncertain, expected.uncertain, state)
+    and shows(result.rest, expected.rest, state)
+
+  page = feed.page_for(state, reader, day)
+  PageView {
+    day,
+    pinned: views(state, reader, page.pinned),
+    likely: views(state, reader, page.likely),
+    uncertain: views(state, reader, page.uncertain),
+    rest: views(state, reader, page.rest),
+  }
 }

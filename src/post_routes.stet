@@ -81,6 +81,13 @@ data PostView is Json {
 }
 
 fn view(state: State, reader: Reader, id: Str) -> PostView {
+  // Any post can be shown, and has this reader's own score and mark.
+  claim fails == (state.posts.get(id) is none)
+  claim if succeeds and state.posts.get(id) is some(shown) {
+    result.score == state.filters.score(reader, shown.features)
+      and result.mark == state.filters.mark(reader, id)
+  }
+
   post = error.found(state.posts.get(id))
   Paper { title, abstract, authors, link } = post.paper
   PostView {
