@@ -23,9 +23,11 @@ pub fn add_routes(edit router: http.Router<Text>) {
     group.write("DELETE /me", leave)
   })
 
-  database.background(edit router, operator => {
-    members.clean_up_removed(operator, database, State.forget_member)
-  })
+  database.background(edit router, operator => clean_up(operator))
+}
+
+fn clean_up(operator: saved_state.Operator) {
+  members.clean_up_removed(operator, database, State.forget_member)
 }
 
 data Invited is Json { invitation: Text, expires_at: Moment }

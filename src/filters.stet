@@ -19,7 +19,17 @@ pub data Tally {
 }
 
 // The counts that posts are scored by.
-pub fn Tally.counts(self) -> Counts { @correction else @from_lab.plus(@marked) }
+pub fn Tally.counts(self) -> Counts {
+  // The claims on scores call this, so only this one would notice a mistake in it.
+  claim if @correction is some(correction) {
+    result == correction
+  } else {
+    result.useful == @from_lab.useful + @marked.useful
+      and result.unwanted == @from_lab.unwanted + @marked.unwanted
+  }
+
+  @correction else @from_lab.plus(@marked)
+}
 
 type TallyKey = (Text, Text, Text)  // the reader, the feature's kind and its text
 
@@ -161,8 +171,23 @@ fn Filters.set_total(edit self, reader: Reader, total: Tally) {
   if total == Tally {} { @totals.remove(reader.id) } else { @totals.put(reader.id, total) }
 }
 
+spec fn is_started(before: Tally, after: Tally, is_newcomer: Bool) -> Bool {
+  after == if is_newcomer { Tally { ..before, from_lab: after.from_lab } } else { before }
+}
+
 // Gives a newcomer their copy of the lab's pooled counts.
 pub fn Filters.start(edit self, reader: Reader) {
+  // It changes what this reader starts from, and nothing else.
+  claim identical(@marks, old @marks) and identical(@pool, old @pool)
+  claim every anyone: Reader {
+    is_started((old self).total(anyone), @total(anyone), anyone.id == reader.id)
+  }
+
+  claim every anyone: Reader, any_feature: Feature {
+    (before, after) = ((old self).tally(anyone, any_feature), @tally(anyone, any_feature))
+    is_started(before, after, anyone.id == reader.id)
+  }
+
   @set_total(reader, Tally { ..@total(reader), from_lab: @pool.starting_total() })
   for (feature, from_lab) in @pool.starting_counts() {
     @set_tally(reader, feature, Tally { ..@tally(reader, feature), from_lab })
@@ -273,6 +298,21 @@ pub fn undoing_leaves_no_trace(
 
 // Scores the feature by these counts in place of its own. To withdraw a correction, pass none.
 pub fn Filters.correct(edit self, reader: Reader, feature: Feature, correction: Counts?) {
+  // It sets this one correction, and changes nothing else.
+  claim identical(self, Filters { ..old self, tallies: @tallies })
+  claim every anyone: Reader, any_feature: Feature {
+    (before, after) = ((old self).tally(anyone, any_feature), @tally(anyone, any_feature))
+    is_this_one = succeeds and anyone.id == reader.id and any_feature == feature
+    after == if is_this_one { Tally { ..before, correction } } else { before }
+  }
+
+  // Only a new correction can be refused, and only to a reader who has 10,000.
+  claim if fails {
+    correction is not none
+      and @tally(reader, feature).correction is none
+      and @tallies.count_by(it => it.corrected_by, reader.id) >= 10_000
+  }
+
   tally = @tally(reader, feature)
   is_new = correction is not none and tally.correction is none
   if is_new and @tallies.count_by(it => it.corrected_by, reader.id) >= max_corrections {
@@ -285,6 +325,15 @@ pub fn Filters.correct(edit self, reader: Reader, feature: Feature, correction: 
 // Deletes up to `limit` of a removed member's tallies, and returns whether there were any.
 pub fn Filters.forget(edit self, reader: Reader, limit: Int) -> Bool {
   require @marks.count_under(reader.id) == 0
+
+  // Nobody else's filter changes.
+  claim identical(@marks, old @marks) and identical(@pool, old @pool)
+  claim every anyone: Reader, any_feature: Feature {
+    if anyone.id != reader.id {
+      @total(anyone) == (old self).total(anyone)
+        and @tally(anyone, any_feature) == (old self).tally(anyone, any_feature)
+    }
+  }
 
   @totals.remove(reader.id)
   not @tallies.remove_range(:under(reader.id), limit).is_empty()

@@ -16,6 +16,7 @@ import ./filters
 import ./invitations { head_role }
 import ./mark_routes
 import ./page_routes
+import ./pins
 import ./post_routes
 import ./readers
 import ./state { database }
@@ -27,6 +28,18 @@ claim never uses filters.Filters.set_mark except [
   mark_routes.undo,
   state.State.forget_member,
 ]
+
+// The rest of a filter changes only as its reader joins, makes a correction or leaves.
+claim never uses filters.Filters.start except [accounts.join, add_head]
+claim never uses filters.Filters.correct except [filter_routes.correct, filter_routes.withdraw]
+claim never uses filters.Filters.forget except [state.State.forget_member]
+claim never uses state.State.forget_member except [accounts.clean_up]
+
+// Showing or marking a post doesn't count as opening it, and only the head's route drops required
+// reading. So nothing else stops a pinned post from coming back.
+claim never uses pins.Pins.forget except [state.State.forget_member]
+claim never uses pins.Pins.open except [post_routes.open]
+claim never uses pins.Pins.remove_required except [post_routes.remove_required]
 
 fn add_routes(edit router: http.Router<Text>) {
   accounts.add_routes(edit router)
