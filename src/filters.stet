@@ -188,6 +188,17 @@ pub fn Filters.start(edit self, reader: Reader) {
     is_started(before, after, anyone.id == reader.id)
   }
 
+  // They start from the pool's total, and from its counts for each word and author that it lists.
+  claim @pool.is_copy(@total(reader).from_lab, @pool.total)
+  claim every (feature, _) in @pool.starting_counts() {
+    @pool.is_copy(@tally(reader, feature).from_lab, @pool.counts(feature))
+  }
+
+  claim every feature: Feature {
+    @tally(reader, feature) == (old self).tally(reader, feature)
+      or @pool.is_copy(@tally(reader, feature).from_lab, @pool.counts(feature))
+  }
+
   @set_total(reader, Tally { ..@total(reader), from_lab: @pool.starting_total() })
   for (feature, from_lab) in @pool.starting_counts() {
     @set_tally(reader, feature, Tally { ..@tally(reader, feature), from_lab })

@@ -46,13 +46,30 @@ pub fn Pool.remark(edit self, found: Set<Feature>, from: Verdict?, to: Verdict?)
   for feature in found { @set_counts(feature, @counts(feature).remarked(from, to)) }
 }
 
+// Says that `share` is `count`, or in a pool of over 200 marks, the nearest whole number to its
+// part of 200. A half rounds up.
+spec fn is_share(share: Int, count: Int, pooled_marks: Int) -> Bool {
+  if pooled_marks <= 200 { return share == count }
+  -pooled_marks < 2 * (share * pooled_marks - count * 200) <= pooled_marks
+}
+
+pub spec fn Pool.is_copy(self, copied: Counts, pooled: Counts) -> Bool {
+  pooled_marks = @total.useful + @total.unwanted
+  is_share(copied.useful, pooled.useful, pooled_marks)
+    and is_share(copied.unwanted, pooled.unwanted, pooled_marks)
+}
+
 // Scales one count from a pool of `pooled_marks`, to the nearest whole number.
 fn starting_count(count: Size, pooled_marks: Int) -> Size {
+  claim is_share(result, count, pooled_marks)
+
   if pooled_marks <= max_starting_marks { return count }
   Int((i128(count) * max_starting_marks * 2 + pooled_marks) / (i128(pooled_marks) * 2))
 }
 
 fn Pool.scaled(self, seen: Counts) -> Counts {
+  claim @is_copy(result, seen)
+
   Counts {
     useful: starting_count(seen.useful, @total.sum()),
     unwanted: starting_count(seen.unwanted, @total.sum()),
@@ -63,6 +80,17 @@ pub fn Pool.starting_total(self) -> Counts { @scaled(@total) }
 
 // Returns a newcomer's counts for the features that the lab has seen most.
 pub fn Pool.starting_counts(self) -> List<(Feature, Counts)> {
-  commonest = @by_feature.all_by(it => it.sightings).reversed().limit(max_starting_features)
-  commonest.to_list().map((((kind, text), seen)) => (features.from_key(kind, text), @scaled(seen)))
+  claim every (feature, copied) in result { @is_copy(copied, @counts(feature)) }
+
+  // A feature is left out only for 10,000 others that were seen at least as often.
+  claim every feature: Feature {
+    @counts(feature) == Counts {}
+      or (any (listed, _) in result { listed == feature })
+      or (result.size == 10_000
+        and every (listed, _) in result { @counts(listed).sum() >= @counts(feature).sum() })
+  }
+
+  commonest =
+    @by_feature.all_by(it => it.sightings).reversed().limit(max_starting_features).to_list()
+  commonest.map((((kind, text), seen)) => (features.from_key(kind, text), @scaled(seen)))
 }
