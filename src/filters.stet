@@ -1,10 +1,13 @@
 // Each reader's marks, and the counts that those add up to.
+part filter_sums
+
 import error
 import server/saved_state { Tx }
 import server/store
 import ./counts { Counts, Verdict, is_moved }
 import ./features { Feature }
 import ./pool { Pool }
+import ./posts { Posts }
 import ./readers { Reader }
 import ./scoring { Evidence, Score }
 
@@ -199,6 +202,10 @@ pub fn Filters.start(edit self, reader: Reader) {
       or @pool.is_copy(@tally(reader, feature).from_lab, @pool.counts(feature))
   }
 
+  claim every posts: Posts {
+    if (old self).adds_up(posts) { @adds_up(posts) }
+  }
+
   @set_total(reader, Tally { ..@total(reader), from_lab: @pool.starting_total() })
   for (feature, from_lab) in @pool.starting_counts() {
     @set_tally(reader, feature, Tally { ..@tally(reader, feature), from_lab })
@@ -251,6 +258,11 @@ pub fn Filters.set_mark(
   claim every any_feature: Feature {
     (before, after) = ((old @pool).counts(any_feature), @pool.counts(any_feature))
     if found.has(any_feature) { is_moved(before, after, was, to) } else { after == before }
+  }
+
+  // Counts stay the sum of the marks, as long as `found` is this post's features.
+  claim every posts: Posts {
+    if (old self).adds_up(posts) and posts.has_just(post_id, found) { @adds_up(posts) }
   }
 
   from = @mark(reader, post_id)
@@ -324,6 +336,10 @@ pub fn Filters.correct(edit self, reader: Reader, feature: Feature, correction: 
       and @tallies.count_by(it => it.corrected_by, reader.id) >= 10_000
   }
 
+  claim every posts: Posts {
+    if (old self).adds_up(posts) { @adds_up(posts) }
+  }
+
   tally = @tally(reader, feature)
   is_new = correction is not none and tally.correction is none
   if is_new and @tallies.count_by(it => it.corrected_by, reader.id) >= max_corrections {
@@ -344,6 +360,10 @@ pub fn Filters.forget(edit self, reader: Reader, limit: Int) -> Bool {
       @total(anyone) == (old self).total(anyone)
         and @tally(anyone, any_feature) == (old self).tally(anyone, any_feature)
     }
+  }
+
+  claim every posts: Posts {
+    if (old self).adds_up(posts) { @adds_up(posts) }
   }
 
   @totals.remove(reader.id)

@@ -6,6 +6,7 @@ import server/http { Created, Reply, Request, Response, SignedIn, Staff }
 import server/saved_state { Tx }
 import server/verbs { Verbs }
 import ./counts { Verdict }
+import ./filters
 import ./pins { Pin }
 import ./posts { Abstract, Authors, Link, Paper, Post, Title }
 import ./readers { Reader }
@@ -53,6 +54,8 @@ fn save_post(edit state: State, edit tx: Tx, new: NewPost) -> Posted {
     }
   }
 
+  claim if succeeds and (old state).adds_up() { state.adds_up() }
+
   paper = Paper { title: new.title, abstract: new.abstract, authors: new.authors, link: new.link }
   poster = tx.members.get(tx.user_id) else panic("a signed-in caller is a member")
   (id, day) = (tx.new_id(), time.date(tx.now))
@@ -63,6 +66,7 @@ fn save_post(edit state: State, edit tx: Tx, new: NewPost) -> Posted {
     state.pins.mention(member.id, id, day)
   }
 
+  proof filters.new_posts_add_nothing(state.filters, (old state).posts, state.posts)
   Posted { id, day }
 }
 

@@ -60,6 +60,23 @@ pub fn Posts.new() -> Posts { Posts {} }
 
 pub fn Posts.get(self, id: Str) -> Post? { @by_id.get(id) }
 
+pub spec fn Posts.has(self, id: Str) -> Bool { @by_id.row(id) is not none }
+
+pub spec fn Posts.has_feature(self, id: Str, feature: Feature) -> Bool {
+  @by_id.row(id) is some(post) and post.features.has(feature)
+}
+
+pub spec fn Posts.has_just(self, id: Str, found: Set<Feature>) -> Bool {
+  @has(id) and every feature: Feature { @has_feature(id, feature) == found.has(feature) }
+}
+
+// It has each of the earlier posts, unchanged.
+pub spec fn Posts.keeps(self, earlier: Posts) -> Bool {
+  every id: Text {
+    not earlier.has(id) or identical(@by_id.row(id), earlier.by_id.row(id))
+  }
+}
+
 pub spec fn Posts.is_from(self, id: Str, day: Date) -> Bool { @by_id.row(id)?.day == day }
 
 // Returns a post whose id was stored, or came from an index.

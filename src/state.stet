@@ -41,6 +41,11 @@ pub fn State.forget_member(edit self, edit tx: Tx, _member_id: Str) -> Bool {
   rows > 0 or @filters.forget(reader, rows_per_batch) or @pins.forget(reader, rows_per_batch)
 }
 
+// Each reader's marked counts, and the pool's, are the sum of the marks that stand.
+pub spec fn State.adds_up(self) -> Bool { @filters.adds_up(@posts) }
+
+pub proof fn new_state_adds_up() { claim State {}.adds_up() }
+
 pub State is saved_state.Stored {
   keeps_members = true
 
@@ -52,5 +57,10 @@ pub State is saved_state.Stored {
     posts.guard_rules(before.posts, edit tx)
     filters.guard_rules(before.filters, edit tx)
     pins.guard_rules(before.pins, edit tx)
+
+    // This is proved for every route and job, and never runs.
+    if not tx.skips_proof {
+      proved require if before.adds_up() { after.adds_up() }
+    }
   }
 }
