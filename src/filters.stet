@@ -376,12 +376,14 @@ pub fn Filters.guard_rules(self, before: Filters, edit tx: Tx) {
     and tallies.all_changes(before.tallies, ((owner, _, _), _, _) => owner == tx.user_id)
     and totals.all_changes(before.totals, (owner, _, _) => owner == tx.user_id)
 
-  tx.guard_rule("only a filter's reader changes it", only_own)
+  kept_only_own = tx.keeps_rule("only a filter's reader changes it", only_own)
+  proved require kept_only_own
 
   useful_change =
     marks.total_change(before.marks, verdict => if verdict is :useful { 1 } else { 0 })
   adds_up = pool.total.useful - before.pool.total.useful == useful_change
     and pool.total.sum() - before.pool.total.sum() == marks.size() - before.marks.size()
 
-  tx.guard_rule("the pool's total counts each mark once", adds_up)
+  kept_adds_up = tx.keeps_rule("the pool's total counts each mark once", adds_up)
+  proved require kept_adds_up
 }

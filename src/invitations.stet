@@ -49,5 +49,6 @@ pub fn Invitations.redeem(edit self, code: Str, tx: Tx) {
 pub fn Invitations.guard_rules(self, before: Invitations, edit tx: Tx) {
   Invitations { by_hash } = self
   by_head = by_hash.all_changes(before.by_hash, (_, _, new) => new is none or tx.role >= head_role)
-  tx.guard_rule("only the lab head invites", by_head)
+  kept_by_head = tx.keeps_rule("only the lab head invites", by_head)
+  proved require kept_by_head
 }

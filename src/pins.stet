@@ -29,6 +29,9 @@ pub Pins is store.Tables
 pub fn Pins.new() -> Pins { Pins {} }
 
 pub fn Pins.mention(edit self, member_id: Str, post_id: Str, day: Date) {
+  // A post may name someone twice, but it has only one day.
+  require (@mentions.get((member_id, post_id)) else day) == day
+
   @mentions.put((member_id, post_id), day)
 }
 
@@ -179,11 +182,15 @@ pub fn Pins.guard_rules(self, before: Pins, edit tx: Tx) {
     earlier is none or (owner == tx.user_id and tx.members.get(owner) is none)
   })
 
-  tx.guard_rule("a mention stays for as long as its member does", mentions_stay)
+  kept_mentions_stay =
+    tx.keeps_rule("a mention stays for as long as its member does", mentions_stay)
+  proved require kept_mentions_stay
 
   by_head = required.all_changes(before.required, (_, _, _) => tx.role >= head_role)
-  tx.guard_rule("only the lab head sets the required reading", by_head)
+  kept_by_head = tx.keeps_rule("only the lab head sets the required reading", by_head)
+  proved require kept_by_head
 
   own_openings = openings.all_changes(before.openings, ((owner, _), _, _) => owner == tx.user_id)
-  tx.guard_rule("nobody opens a post for someone else", own_openings)
+  kept_own_openings = tx.keeps_rule("nobody opens a post for someone else", own_openings)
+  proved require kept_own_openings
 }

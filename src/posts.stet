@@ -105,8 +105,11 @@ pub fn Posts.add(edit self, id: Str, take post: Post) {
 
 pub fn Posts.guard_rules(self, before: Posts, edit tx: Tx) {
   Posts { by_id } = self
-  tx.guard_rule("a post never changes", by_id.all_old_rows(before.by_id, _ => false))
+  unchanged = by_id.all_old_rows(before.by_id, _ => false)
+  kept_unchanged = tx.keeps_rule("a post never changes", unchanged)
+  proved require kept_unchanged
 
   true_poster = by_id.all_new_values(before.by_id, post => post.poster_id, id => id == tx.user_id)
-  tx.guard_rule("nobody posts in another's name", true_poster)
+  kept_true_poster = tx.keeps_rule("nobody posts in another's name", true_poster)
+  proved require kept_true_poster
 }

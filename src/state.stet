@@ -24,6 +24,11 @@ const rows_per_batch = 2_000
 // Deletes some of a removed member's data, and returns false once none was left. Their posts stay.
 // The library calls this as that member.
 pub fn State.forget_member(edit self, edit tx: Tx, _member_id: Str) -> Bool {
+  require tx.members.get(tx.user_id) is none
+
+  // It goes on until none of their marks is left in the pool.
+  claim result or every id: Text { @filters.mark(readers.of_change(tx), id) is none }
+
   // A new table won't compile until it's listed here.
   State { invitations: _, posts: _, filters: _, pins: _ } = self
   reader = readers.of_change(tx)
