@@ -12,7 +12,7 @@ pub spec fn is_for(entry: Entry, state: State, reader: Reader) -> Bool {
     and (entry.pin is not none) == state.pins.must_show(reader, entry.id)
 }
 
-fn entry_for(state: State, reader: Reader, id: Str) -> Entry {
+pub fn entry_for(state: State, reader: Reader, id: Str) -> Entry {
   claim result.id == id and is_for(result, state, reader)
 
   Entry {

@@ -7,9 +7,9 @@ import ./counts { Counts }
 import ./features { Feature, Kind }
 import ./filters { Tally }
 import ./mark_routes { PageSize }
-import ./readers
+import ./readers { Reader }
 import ./scoring { Points }
-import ./state { database }
+import ./state { database, State }
 
 const strongest_shown = 20
 
@@ -22,7 +22,7 @@ pub fn add_routes(edit router: http.Router<Text>) {
   router.read("GET /corrections", list_corrections)
 }
 
-data TallyView is Json {
+pub data TallyView is Json {
   kind: Kind,
   text: Text,
   counts: Counts,
@@ -93,10 +93,11 @@ fn feature_named(kind: Kind, text: Str) -> Feature {
 
 fn show(caller: SignedIn<Text>, request: Request, kind: Kind, text: Str) -> TallyView {
   feature = feature_named(kind, text)
-  database.read(request, state => {
-    reader = readers.of_caller(caller)
-    view(feature, state.filters.tally(reader, feature), state.filters.total(reader))
-  })
+  database.read(request, state => tally_view(state, readers.of_caller(caller), feature))
+}
+
+pub fn tally_view(state: State, reader: Reader, feature: Feature) -> TallyView {
+  view(feature, state.filters.tally(reader, feature), state.filters.total(reader))
 }
 
 type CorrectedCount = Int where 0 <= it <= 1_000_000_000
@@ -126,10 +127,7 @@ fn save_correction(
   database.write(request, caller, (state, tx) => {
     reader = readers.of_change(tx)
     state.filters.correct(reader, feature, correction)
-    http.json_of(
-      200,
-      view(feature, state.filters.tally(reader, feature), state.filters.total(reader)),
-    )
+    http.json_of(200, tally_view(state, reader, feature))
   })
 }
 

@@ -18,6 +18,7 @@ import ./mark_routes
 import ./page_routes
 import ./pins
 import ./post_routes
+import ./privacy
 import ./readers
 import ./state { database }
 

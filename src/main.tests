@@ -431,8 +431,14 @@ test "nobody else can tell that Ann has marked, opened or corrected anything" {
   secret = each("mark", "open", "correct")
   two_worlds.run(with_server, worlds => {
     (ann, bo) = (sign_up("ann"), sign_up("bo"))
-    id = post(bo, "Graphs")
-    worlds.also_get(["/filter/word/graphs", "/pages/2027-03-01"])
+    id = bo.post("/posts", paper("Graphs").put("mentions", ["ann", "bo"]).finish()).text_at("id")
+
+    // Bo has rows of his own beside hers, and a mention that's carried over to the next day.
+    expect mark(bo, id, "useful") == 204
+    expect bo.put("/filter/author/ada/correction", `{"useful":1,"unwanted":3}`).status() == 200
+    worlds.also_get([
+      "/filter/word/graphs", "/filter/word", "/pages/2027-03-01", "/pages/2027-03-02",
+    ])
     _ = worlds.secretly(
       owner: ann,
       outsiders: [bo, log_in("head"), anonymous()],

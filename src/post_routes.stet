@@ -70,7 +70,7 @@ fn save_post(edit state: State, edit tx: Tx, new: NewPost) -> Posted {
   Posted { id, day }
 }
 
-data PostView is Json {
+pub data PostView is Json {
   id: Text,
   title: Text,
   abstract: Text,
@@ -84,7 +84,7 @@ data PostView is Json {
   score: Score,
 }
 
-fn view(state: State, reader: Reader, id: Str) -> PostView {
+pub fn view(state: State, reader: Reader, id: Str) -> PostView {
   // Any post can be shown, and has this reader's own score and mark.
   claim fails == (state.posts.get(id) is none)
   claim if succeeds and state.posts.get(id) is some(shown) {
