@@ -54,6 +54,7 @@ test "the strongest words either way are found among many" {
 fn rule_broken(name: Str, make_edit: fn(edit Filters)) -> Text? {
   var after = Filters {}, tx = tx_for(name)
   make_edit(edit after)
+  tx.skip_proof()  // This may break a rule on purpose.
   after.guard_rules(Filters {}, edit tx)
   tx.broken_rule.map(failure => "{failure.text()}")
 }

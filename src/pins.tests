@@ -24,6 +24,7 @@ fn is_allowed(name: Str, make_edit: fn(edit Pins)) -> Bool {
   before.add_required("1", Moment.epoch())
   var after = copy before, tx = tx_for(name)
   make_edit(edit after)
+  tx.skip_proof()  // This may break a rule on purpose.
   after.guard_rules(before, edit tx)
   tx.broken_rule is none
 }

@@ -9,6 +9,7 @@ fn is_allowed(user_id: Str, make_edit: fn(edit Posts)) -> Bool {
   before.by_id.insert("first", post_by("ann"))
   var after = copy before, tx = saved_state.fake_tx(user_id, Moment.epoch())
   make_edit(edit after)
+  tx.skip_proof()  // This may break a rule on purpose.
   after.guard_rules(before, edit tx)
   tx.broken_rule is none
 }
