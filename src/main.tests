@@ -232,6 +232,47 @@ test "a newcomer starts from the lab's marks, and then goes their own way" {
   })
 }
 
+test "the counts that a reader inspects are the ones that score their posts" {
+  with_server(() => {
+    ann = sign_up("ann")
+    for title in ["Graph cuts", "Graph paper"] {
+      expect mark(ann, post(ann, title), "useful") == 204
+    }
+
+    (bo, id) = (sign_up("bo"), post(ann, "Graph"))
+    expect mark(bo, id, "unwanted") == 204
+    expect bo.put("/filter/word/cuts/correction", `{"useful":9,"unwanted":0}`).status() == 200
+
+    (summary, scored) = (bo.get("/filter"), bo.get("/posts/{id}"))
+    expect summary.json_at("from_lab") == `{"useful":2,"unwanted":0}`
+    expect summary.json_at("marked") == `{"useful":0,"unwanted":1}`
+    expect summary.int_at("base_points") == 41 and scored.int_at("score.base_points") == 41
+    expect List.filled_by(
+      summary.int_at("most_useful.size"),
+      i => summary.text_at("most_useful.{i}.text"),
+    ) == ["cuts", "paper", "graph"]
+
+    // 100 ln((2 * 5/3 + 2) / (1 * 5/2 + 2))
+    expect bo.get("/filter/word/graph").int_at("points") == 17
+    expect scored.int_at("score.decided_by.0.points") == 17
+    corrected = bo.get("/filter/word/cuts")
+    expect corrected.json_at("correction") == `{"useful":9,"unwanted":0}`
+    expect corrected.json_at("from_lab") == `{"useful":1,"unwanted":0}`
+    expect bo.get("/corrections").json_at("items.0") == corrected.body
+  })
+}
+
+test "a reader can page through all of their marks, latest post first" {
+  with_server(() => {
+    ann = sign_up("ann")
+    for title in ["One", "Two", "Three"] { expect mark(ann, post(ann, title), "useful") == 204 }
+    first = ann.get("/marks?limit=2")
+    second = ann.get("/marks?limit=2&from={first.text_at("next")}")
+    expect titles(first, "marks") == ["Three", "Two"] and titles(second, "marks") == ["One"]
+    expect not second.contains("next")
+  })
+}
+
 test "a new head starts from the lab's marks too" {
   with_server(() => {
     ann = sign_up("ann")
@@ -345,6 +386,33 @@ test "an old post that becomes required comes back, even for a reader who had op
     expect head.put("/posts/{id}/required", "").status() == 204
     expect pinned(ann).is_empty()
     expect pinned(ann, "2027-03-01") == ["Graphs"] and pinned(ann, "2027-03-04") == ["Graphs"]
+  })
+}
+
+test "a post and its entry on a later page say what was posted, and why it's pinned" {
+  with_server(() => {
+    (ann, bo) = (sign_up("ann"), sign_up("bo"))
+    authors = List.filled_by(6, i => "Author {i}")
+    body = paper("Graphs", "On graphs.", authors).put("link", "https://example.com/1")
+    id = bo.post("/posts", body.put("mentions", ["ann"]).finish()).text_at("id")
+    wait(24h)
+    shown = ann.get("/posts/{id}")
+    expect shown.text_at("abstract") == "On graphs."
+      and shown.json_at("authors") == json.encode(authors)
+    expect shown.text_at("link") == "https://example.com/1" and shown.text_at("day") == "2027-03-01"
+    expect shown.text_at("pin") == "mention" and shown.json_at("is_opened") == "false"
+
+    page = ann.get("/pages/today")
+    expect page.json_at("pinned.0.first_authors") == json.encode(authors[..5])
+    expect page.text_at("pinned.0.posted_by") == "bo"
+      and page.text_at("pinned.0.day") == "2027-03-01"
+    expect page.json_at("pinned.0.is_opened") == "false"
+
+    expect ann.post("/posts/{id}/open", "").status() == 200
+    expect log_in("head").put("/posts/{id}/required", "").status() == 204
+    later = ann.get("/pages/today")
+    expect later.text_at("pinned.0.pin") == "required"
+      and later.json_at("pinned.0.is_opened") == "true"
   })
 }
 
