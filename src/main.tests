@@ -469,6 +469,33 @@ test "a head's invitations lapse when they leave" {
   })
 }
 
+test "logging out ends a session, and an old session can't close the account by itself" {
+  with_server(() => {
+    (ann, spare) = (sign_up("ann"), log_in("ann"))
+    expect spare.post("/logout", "").status() == 204 and spare.get("/marks").status() == 401
+    wait(11m)
+    expect ann.delete("/me").status() == 403
+    expect ann.call("DELETE", "/me", `{"password":"a wrong guess"}`).status() == 403
+    expect ann.get("/marks").status() == 200
+    expect ann.call("DELETE", "/me", `{"password":"ann password"}`).status() == 204
+    expect ann.get("/marks").status() == 401
+  })
+}
+
+test "the heads are listed, and one can't remove another" {
+  with_server(() => {
+    _ = sign_up("ann")
+    start(["HEAD_NAME=next", "HEAD_PASSWORD=next password"])
+    expect log_in("next").delete("/members/head").status() == 403
+    lab = log_in("head").get("/members")
+    listed = List.filled_by(lab.int_at("members.size"), i => {
+      "{lab.text_at("members.{i}.name")} {lab.json_at("members.{i}.is_head")}"
+    })
+
+    expect listed.sorted() == ["ann false", "head true", "next true"]
+  })
+}
+
 test "a lab that everyone has left still restarts, and a new head finds its posts" {
   with_server(() => {
     head = log_in("head")
@@ -543,6 +570,53 @@ test "marks that are made and undone at the same time all add up" {
     }
 
     expect sign_up("cy").get("/filter/word/graph").int_at("counts.useful") == pooled
+  })
+}
+
+fn counts_in(reply: Reply) -> (Int, Int) {
+  (reply.int_at("counts.useful"), reply.int_at("counts.unwanted"))
+}
+
+test "a mark that races its reader's removal doesn't stay in the pool" {
+  with_server(() => {
+    (ann, head) = (sign_up("ann"), log_in("head"))
+    id = post(ann, "Graph")
+    expect mark(head, id, "unwanted") == 204
+    statuses = simulate(only: [], () => tasks.map_index(2, i => {
+      if i == 0 { mark(ann, id, "useful") } else { head.delete("/members/ann").status() }
+    }))
+
+    expect statuses[0] is 204 | 401 | 403 and statuses[1] == 204
+    wait(1m)
+    bo = sign_up("bo")
+    for path in ["/filter", "/filter/word/graph"] { expect counts_in(bo.get(path)) == (0, 1) }
+  })
+}
+
+test "whatever fails, a member either stays with all of their marks or leaves the pool" {
+  with_server(() => {
+    (ann, head) = (sign_up("ann"), log_in("head"))
+
+    // Each of these posts fills one of the batches in which she's deleted.
+    abstract = List.filled_by(1_000, i => "w{i}").join(" ")
+    for _ in 0..2 {
+      id = ann.post("/posts", paper("Graph", abstract).finish()).text_at("id")
+      expect mark(ann, id, "useful") == 204
+    }
+
+    removal = simulate(() => {
+      reply = head.delete("/members/ann")
+      wait(1s)
+      reply
+    })
+
+    wait(10m)
+    has_left = ann.get("/marks").status() == 401
+    if removal.end is :status(204) { expect has_left }
+    bo = sign_up("bo")
+    for path in ["/filter", "/filter/word/graph", "/filter/word/w999"] {
+      expect counts_in(bo.get(path)) == (if has_left { 0 } else { 2 }, 0)
+    }
   })
 }
 
@@ -670,10 +744,6 @@ fn Lab.act(edit self, edit model: Model, action: Action) {
       start([])
     }
   }
-}
-
-fn counts_in(reply: Reply) -> (Int, Int) {
-  (reply.int_at("counts.useful"), reply.int_at("counts.unwanted"))
 }
 
 fn Lab.expect_same(self, model: Model, member: Int) {
