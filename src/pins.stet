@@ -5,6 +5,7 @@ import time { Date }
 import server/saved_state { Tx }
 import server/store
 import ./invitations { head_role }
+import ./posts { Posts }
 import ./readers { Reader }
 
 // A page carries over only the latest unopened mentions, and older ones follow as those are opened.
@@ -102,6 +103,14 @@ spec fn Pins.is_queued(self, reader: Reader, post_id: Str, day: Date) -> Bool {
 pub spec fn Pins.is_due(self, reader: Reader, post_id: Str, day: Date) -> Bool {
   @is_still_required(reader, post_id, day)
     or (@is_waiting(reader, post_id, day) and not @is_queued(reader, post_id, day))
+}
+
+// Each pin is on a post, and each mention has its post's day. A pin on nothing would make a whole
+// page panic, and a mention with a later day would be missing from the pages in between.
+pub spec fn Pins.match_posts(self, posts: Posts) -> Bool {
+  (every id: Text { @required.row(id) is none or posts.has(id) }) and every key: (Text, Text) {
+    if @mentions.row(key) is some(day) { posts.is_from(key.1, day) }
+  }
 }
 
 // Returns why the post is pinned for this reader, on any page that has it.

@@ -49,7 +49,9 @@ pub fn State.forget_member(edit self, edit tx: Tx, _member_id: Str) -> Bool {
 // Each reader's marked counts, and the pool's, are the sum of the marks that stand.
 pub spec fn State.adds_up(self) -> Bool { @filters.adds_up(@posts) }
 
-pub proof fn new_state_adds_up() { claim State {}.adds_up() }
+pub spec fn State.pins_match_posts(self) -> Bool { @pins.match_posts(@posts) }
+
+pub proof fn new_state_is_valid() { claim State {}.adds_up() and State {}.pins_match_posts() }
 
 pub State is saved_state.Stored {
   keeps_members = true
@@ -63,9 +65,10 @@ pub State is saved_state.Stored {
     filters.guard_rules(before.filters, edit tx)
     pins.guard_rules(before.pins, edit tx)
 
-    // This is proved for every route and job, and never runs.
+    // These are proved for every route and job, and never run.
     if not tx.skips_proof {
       proved require if before.adds_up() { after.adds_up() }
+      proved require if before.pins_match_posts() { after.pins_match_posts() }
     }
   }
 }
