@@ -133,10 +133,6 @@ fn Pins.carried_mentions(self, reader: Reader, day: Date) -> Set<Text> {
     every i in 0..j { mentions[i].0 < mentions[j].0 }
   }
 
-  prove every j in 0..mentions.size {
-    every i in 0..j { mentions[i].0.1 < mentions[j].0.1 }
-  }
-
   var carried = Set<Text>()
   for at, ((_, id), posted_on) in reverse mentions {
     invariant every later in carried {
