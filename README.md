@@ -60,22 +60,56 @@ Let U and W be your useful and unwanted totals, each plus one, and N be U + W. A
 listed in `decided_by`.
 
 ## What's proved, and what isn't
-Proved, taking the store's word for its tables:
-- Making, changing or undoing a mark moves that reader's and the pool's totals, and their counts for
-  the post's words and authors, by exactly one. It moves no other count, correction or mark. So
-  undoing a mark restores the reader's counts, even if another mark came between.
-- Only marking, undoing and a member's leaving can set a mark. Showing, opening or ignoring a post
-  can't.
-- A day's page has each of that day's posts. Those that are required, or have a stored mention of
-  the reader, are pinned whatever they score, and so is older required reading that they've never
-  opened. Sharing posts among the sections loses and repeats none.
-- A score is its base points plus the points of the words that are shown. Those are the post's
-  strongest, and are shown with the reader's own counts.
+The numbers are those of the rules in NOTES.md. The proofs take the store's word for its tables, and
+are about calls that return, so they don't rule out a panic or a request that runs out of memory.
 
-Checked on every change: only a filter's reader changes it, a post never changes, a mention stays
-while its member does, only the head invites or requires, and the pool's total follows the marks.
+### Proved for every route and job
+- A reader's marked counts, and the pool's, are the sum of the marks that stand, in total and for
+  each word and author. So undoing a mark restores them, whatever came between (1, 6).
+- Every mark and pin is on a post, and a mention has its post's day (3).
+- Only a filter's reader changes it, a post never changes and has its true poster, a mention stays
+  while its member does, nobody opens a post for another, and only the head invites or requires.
 
-Only tested: splitting text into words, the formula for points, a newcomer's copy of the pool,
-corrections, the choice of uncertain posts, storing a post's mentions, carrying over mentions and
-opened posts, the JSON that's sent, who may read what, and recovery from crashes. The tests compare
-the server with a plain model, and run a full day of the largest posts through the built program.
+The first two hold of a new lab and are kept by every change, but nothing recounts data that's
+already saved. The last line, and that the pool's total follows the marks, are also checked on every
+change.
+
+### Proved of the functions that the routes call
+- **Marks (1, 2).** Making, changing or undoing one moves that reader's and the pool's totals, and
+  their counts for the post's words and authors, by exactly one. It moves nothing else.
+- **Corrections (2).** One changes only that reader's correction for that word or author, and is
+  refused only if it's new and they have 10,000. It stands in for `from_lab` plus `marked`.
+- **Newcomers (6).** They start from the pool's total, and its counts for the 10,000 commonest words
+  and authors, scaled down if it has over 200 marks. That changes no mark, correction or other filter.
+- **Leaving (2, 6).** Deleting a member's data doesn't finish while one of their marks stands.
+- **Mentions (3).** A new post mentions every member that it names.
+- **Pages (3, 4).** A day's page has each of that day's posts, and no post twice. Those that are
+  required or mention the reader are pinned, whatever they score. So are the reader's latest 200
+  unopened mentions from earlier days, and any post that was required that day, or earlier and not
+  opened since. It has nothing from another day but unopened mentions and that required reading.
+- **Opening (3).** Opening a post stops no other from coming back, for anyone. One that's required
+  after it was opened does come back, unless it was required, opened, dropped and required again at
+  one reading of the clock.
+- **Scores (5).** A post has this reader's own score and mark, on a page or by itself. A score is
+  their base points plus the points of the words that are shown. Those are the post's strongest, each
+  once, with the reader's own counts.
+- **Privacy (7).** Another reader's mark, correction or opening makes no difference to a post as
+  you're shown it, to its score, mark and pin on your page, or to your counts for one word or author.
+  That includes the refusal of an unknown post. It doesn't include the copy of the pool that you get
+  on joining, which is meant to depend on earlier marks, or how long a reply takes.
+
+The compiler checks who calls those functions. Only marking, undoing and leaving set a mark, only
+joining copies the pool, only the two correction routes correct, and only `POST /posts/ID/open` opens
+a post. So showing or ignoring a post teaches a filter nothing (2).
+
+### Only tested
+- That each handler passes on its own caller, day and body, that a valid request is accepted, and the
+  JSON that's sent.
+- Splitting text into words, the formula for points, and the choice of uncertain posts.
+- That post ids rise with time, which is what makes a mention one of the latest.
+- That strangers are refused, and that lists, the filter's summary and whole pages show nothing of
+  another reader's (7). A test runs the server with and without a secret, and compares its replies.
+- That a leaver's data is deleted soon, and races, crashes and restarts.
+
+The tests also compare the server with a plain model, which has words, authors and pools of up to 400
+marks, and run a full day of the largest posts through the built program.
