@@ -83,6 +83,7 @@ test "a post with a bad field is refused" {
       ("title", paper(" ").finish()),
       ("abstract", paper("Graphs", "a".repeat(10_001)).finish()),
       ("authors[0]", paper("Graphs", authors: [""]).finish()),
+      ("authors", paper("Graphs", authors: List.filled_by(201, _ => "Ada")).finish()),
       ("link", paper("Graphs").put("link", "javascript:alert(1)").finish()),
     ] {
       reply = ann.post("/posts", body)
@@ -659,8 +660,12 @@ type Member = Int where 0 <= it <= 2
 type Which = Int where 0 <= it <= 3  // one of the latest posts
 type Few = Int where 0 <= it <= 9
 
+// The server refuses a post with more authors or mentions than these.
+type Terms = List<Term> where it.size <= 200
+type Mentioned = List<Member> where it.size <= 1_000
+
 type Action =
-  | post(List<Term>, List<Member>)
+  | post(Terms, Mentioned)
   | mark(Member, Which, Bool)
   | undo(Member, Which)
   | correct(Member, Term, Few, Few)
