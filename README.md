@@ -80,7 +80,8 @@ change.
 - **Corrections (2).** One changes only that reader's correction for that word or author, and is
   refused only if it's new and they have 10,000. It stands in for `from_lab` plus `marked`.
 - **Newcomers (6).** They start from the pool's total, and its counts for the 10,000 commonest words
-  and authors, scaled down if it has over 200 marks. That changes no mark, correction or other filter.
+  and authors, scaled down if it has over 200 marks. That changes no mark, correction or other
+  filter.
 - **Leaving (2, 6).** Deleting a member's data doesn't finish while one of their marks stands.
 - **Mentions (3).** A new post mentions every member that it names.
 - **Pages (3, 4).** A day's page has each of that day's posts, and no post twice. Those that are
@@ -91,25 +92,25 @@ change.
   after it was opened does come back, unless it was required, opened, dropped and required again at
   one reading of the clock.
 - **Scores (5).** A post has this reader's own score and mark, on a page or by itself. A score is
-  their base points plus the points of the words that are shown. Those are the post's strongest, each
-  once, with the reader's own counts.
+  their base points plus the points of the words that are shown. Those are the post's strongest,
+  each once, with the reader's own counts.
 - **Privacy (7).** Another reader's mark, correction or opening makes no difference to a post as
-  you're shown it, to its score, mark and pin on your page, or to your counts for one word or author.
-  That includes the refusal of an unknown post. It doesn't include the copy of the pool that you get
-  on joining, which is meant to depend on earlier marks, or how long a reply takes.
+  you're shown it, to its score, mark and pin on your page, or to your counts for one word or
+  author. That includes the refusal of an unknown post. It doesn't include the copy of the pool that
+  you get on joining, which is meant to depend on earlier marks, or how long a reply takes.
 
 The compiler checks who calls those functions. Only marking, undoing and leaving set a mark, only
-joining copies the pool, only the two correction routes correct, and only `POST /posts/ID/open` opens
-a post. So showing or ignoring a post teaches a filter nothing (2).
+joining copies the pool, only the two correction routes correct, and only `POST /posts/ID/open`
+opens a post. So showing or ignoring a post teaches a filter nothing (2).
 
 ### Only tested
-- That each handler passes on its own caller, day and body, that a valid request is accepted, and the
-  JSON that's sent.
+- That each handler passes on its own caller, day and body, that a valid request is accepted, and
+  the JSON that's sent.
 - Splitting text into words, the formula for points, and the choice of uncertain posts.
 - That post ids rise with time, which is what makes a mention one of the latest.
 - That strangers are refused, and that lists, the filter's summary and whole pages show nothing of
   another reader's (7). A test runs the server with and without a secret, and compares its replies.
 - That a leaver's data is deleted soon, and races, crashes and restarts.
 
-The tests also compare the server with a plain model, which has words, authors and pools of up to 400
-marks, and run a full day of the largest posts through the built program.
+The tests also compare the server with a plain model, which has words, authors and pools of up to
+400 marks, and run a full day of the largest posts through the built program.
