@@ -390,6 +390,23 @@ test "an old post that becomes required comes back, even for a reader who had op
   })
 }
 
+test "a post that's required again comes back, even if the clock hasn't moved" {
+  with_server(() => {
+    (ann, head) = (sign_up("ann"), log_in("head"))
+    id = post(ann, "Graphs")
+
+    // The store's time stands still until the clock has caught up.
+    scenarios.move_clock(-30s)
+    expect head.put("/posts/{id}/required", "").status() == 204
+    expect ann.post("/posts/{id}/open", "").status() == 200
+    expect head.delete("/posts/{id}/required").status() == 204
+    expect head.put("/posts/{id}/required", "").status() == 204
+    wait(24h)
+    expect pinned(ann) == ["Graphs"]
+    expect ann.post("/posts/{id}/open", "").status() == 200 and pinned(ann).is_empty()
+  })
+}
+
 test "a post and its entry on a later page say what was posted, and why it's pinned" {
   with_server(() => {
     (ann, bo) = (sign_up("ann"), sign_up("bo"))
