@@ -38,11 +38,9 @@ pub fn Pins.mention(edit self, member_id: Str, post_id: Str, day: Date) {
 
 // Repeating this changes nothing, so it doesn't bring the post back for those who have opened it.
 pub fn Pins.add_required(edit self, post_id: Str, now: Moment) {
-  // From today on, a newly required post is due even for a reader who had opened it. That leaves
-  // out one who opened it when it had been required at this very instant, and was then dropped.
+  // From today on, a newly required post is due even for a reader who had opened it.
   claim every reader: Reader, day: Date {
-    is_same_instant = @openings.row((reader.id, post_id))?.required_at == now
-    if (old @required).row(post_id) is none and time.date(now) <= day and not is_same_instant {
+    if (old @required).row(post_id) is none and time.date(now) <= day {
       @is_due(reader, post_id, day)
     }
   }
