@@ -15,13 +15,14 @@ const max_carried_mentions = 200
 pub type Pin = required | mention
 pub Pin is Json
 
-// `required_at` is what `Pins.required` had for the post when the reader last opened it. So if the
-// head requires a post that they opened earlier, it comes back.
-data Opening { required_at: Moment? = none }
+// What `Pins.required` and `Pins.rounds` had for the post when the reader last opened it. So if the
+// head requires a post that they opened earlier, it comes back, even if the clock hasn't moved.
+data Opening { required_at: Moment? = none, round: Size = 0 }
 
 pub type Pins {
   mentions: store.Table<(Text, Text), Date> = store.Table(),  // by member and post, with its day
   required: store.Table<Text, Moment> = store.Table(),  // by post, with when it was required
+  rounds: store.Table<Text, Size> = store.Table(),  // by post, and rises each time it's required
   openings: store.Table<(Text, Text), Opening> = store.Table(),  // by reader and post
 }
 
@@ -36,16 +37,28 @@ pub fn Pins.mention(edit self, member_id: Str, post_id: Str, day: Date) {
   @mentions.put((member_id, post_id), day)
 }
 
+fn Pins.round(self, post_id: Str) -> Size { @rounds.get(post_id) else 0 }
+
+// Nobody has opened a post in a round that's still to come.
+pub spec fn Pins.openings_are_past(self) -> Bool {
+  every key: (Text, Text) {
+    if @openings.row(key) is some(opening) { opening.round <= @round(key.1) }
+  }
+}
+
 // Repeating this changes nothing, so it doesn't bring the post back for those who have opened it.
 pub fn Pins.add_required(edit self, post_id: Str, now: Moment) {
   // From today on, a newly required post is due even for a reader who had opened it.
   claim every reader: Reader, day: Date {
-    if (old @required).row(post_id) is none and time.date(now) <= day {
+    is_new = (old @required).row(post_id) is none
+    if (old self).openings_are_past() and is_new and time.date(now) <= day {
       @is_due(reader, post_id, day)
     }
   }
 
-  if not @required.has(post_id) { @required.put(post_id, now) }
+  if @required.has(post_id) { return }
+  @required.put(post_id, now)
+  @rounds.put(post_id, @round(post_id) + 1)
 }
 
 pub fn Pins.remove_required(edit self, post_id: Str) { @required.remove(post_id) }
@@ -60,7 +73,8 @@ pub fn Pins.open(edit self, reader: Reader, post_id: Str) {
     }
   }
 
-  @openings.put((reader.id, post_id), Opening { required_at: @required.get(post_id) })
+  opening = Opening { required_at: @required.get(post_id), round: @round(post_id) }
+  @openings.put((reader.id, post_id), opening)
 }
 
 pub fn Pins.is_opened(self, reader: Reader, post_id: Str) -> Bool {
@@ -79,7 +93,10 @@ pub spec fn Pins.must_show(self, reader: Reader, post_id: Str) -> Bool {
 // It was required on this day, or was required earlier and hasn't been opened since.
 pub spec fn Pins.is_still_required(self, reader: Reader, post_id: Str, day: Date) -> Bool {
   at = @required.row(post_id) else return false
-  is_opened_since = @openings.row((reader.id, post_id))?.required_at == at
+  is_opened_since = @openings.row((reader.id, post_id)) is some(opening)
+    and opening.required_at == at
+    and opening.round == @round(post_id)
+
   time.date(at) == day or (time.date(at) < day and not is_opened_since)
 }
 
@@ -166,7 +183,7 @@ pub fn Pins.due_on(self, reader: Reader, day: Date) -> Set<Text> {
 
   var due = @carried_mentions(reader, day)
   for (id, at) in @required.all().to_list() {
-    opened_since = @openings.get((reader.id, id)) == Opening { required_at: at }
+    opened_since = @openings.get((reader.id, id)) == Opening { required_at: at, round: @round(id) }
     if time.date(at) == day or (time.date(at) < day and not opened_since) { due.add(id) }
   }
 
@@ -180,7 +197,7 @@ pub fn Pins.forget(edit self, reader: Reader, limit: Int) -> Bool {
 }
 
 pub fn Pins.guard_rules(self, before: Pins, edit tx: Tx) {
-  Pins { mentions, required, openings } = self
+  Pins { mentions, required, rounds, openings } = self
   mentions_stay = mentions.all_changes(before.mentions, ((owner, _), earlier, _) => {
     earlier is none or (owner == tx.user_id and tx.members.get(owner) is none)
   })
@@ -190,6 +207,8 @@ pub fn Pins.guard_rules(self, before: Pins, edit tx: Tx) {
   proved require kept_mentions_stay
 
   by_head = required.all_changes(before.required, (_, _, _) => tx.role >= head_role)
+    and rounds.all_changes(before.rounds, (_, _, _) => tx.role >= head_role)
+
   kept_by_head = tx.keeps_rule("only the lab head sets the required reading", by_head)
   proved require kept_by_head
 

@@ -55,7 +55,7 @@ fn save_post(edit state: State, edit tx: Tx, new: NewPost) -> Posted {
   }
 
   claim if succeeds and (old state).adds_up() { state.adds_up() }
-  claim if succeeds and (old state).pins_match_posts() { state.pins_match_posts() }
+  claim if succeeds and (old state).has_valid_pins() { state.has_valid_pins() }
 
   paper = Paper { title: new.title, abstract: new.abstract, authors: new.authors, link: new.link }
   poster = tx.members.get(tx.user_id) else panic("a signed-in caller is a member")

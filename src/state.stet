@@ -49,9 +49,11 @@ pub fn State.forget_member(edit self, edit tx: Tx, _member_id: Str) -> Bool {
 // Each reader's marked counts, and the pool's, are the sum of the marks that stand.
 pub spec fn State.adds_up(self) -> Bool { @filters.adds_up(@posts) }
 
-pub spec fn State.pins_match_posts(self) -> Bool { @pins.match_posts(@posts) }
+pub spec fn State.has_valid_pins(self) -> Bool {
+  @pins.match_posts(@posts) and @pins.openings_are_past()
+}
 
-pub proof fn new_state_is_valid() { claim State {}.adds_up() and State {}.pins_match_posts() }
+pub proof fn new_state_is_valid() { claim State {}.adds_up() and State {}.has_valid_pins() }
 
 pub State is saved_state.Stored {
   keeps_members = true
@@ -68,7 +70,7 @@ pub State is saved_state.Stored {
     // These are proved for every route and job, and never run.
     if not tx.skips_proof {
       proved require if before.adds_up() { after.adds_up() }
-      proved require if before.pins_match_posts() { after.pins_match_posts() }
+      proved require if before.has_valid_pins() { after.has_valid_pins() }
     }
   }
 }
