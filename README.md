@@ -88,8 +88,8 @@ change.
   required or mention the reader are pinned, whatever they score. So are the reader's latest 200
   unopened mentions from earlier days, and any post that was required that day, or earlier and not
   opened since. It has nothing from another day but unopened mentions and that required reading.
-- **Opening (3).** Opening a post stops no other from coming back, for anyone. One that's required
-  after it was opened does come back.
+- **Coming back (3).** Opening, requiring or dropping a post stops no other from coming back, for
+  anyone. One that's required after it was opened does come back.
 - **Scores (5).** A post has this reader's own score and mark, on a page or by itself. A score is
   their base points plus the points of the words that are shown. Those are the post's strongest,
   each once, with the reader's own counts.

@@ -46,6 +46,14 @@ pub spec fn Pins.openings_are_past(self) -> Bool {
   }
 }
 
+// Each other post is as much required reading as it was earlier, for everyone.
+spec fn Pins.changes_only(self, post_id: Str, earlier: Pins) -> Bool {
+  every reader: Reader, id: Text, day: Date {
+    id == post_id
+      or @is_still_required(reader, id, day) == earlier.is_still_required(reader, id, day)
+  }
+}
+
 // Repeating this changes nothing, so it doesn't bring the post back for those who have opened it.
 pub fn Pins.add_required(edit self, post_id: Str, now: Moment) {
   // From today on, a newly required post is due even for a reader who had opened it.
@@ -56,12 +64,18 @@ pub fn Pins.add_required(edit self, post_id: Str, now: Moment) {
     }
   }
 
+  claim @changes_only(post_id, old self)
+
   if @required.has(post_id) { return }
   @required.put(post_id, now)
   @rounds.put(post_id, @round(post_id) + 1)
 }
 
-pub fn Pins.remove_required(edit self, post_id: Str) { @required.remove(post_id) }
+pub fn Pins.remove_required(edit self, post_id: Str) {
+  claim @changes_only(post_id, old self)
+
+  @required.remove(post_id)
+}
 
 pub fn Pins.open(edit self, reader: Reader, post_id: Str) {
   // It stops coming back for this reader, and no other post does, for anyone.
