@@ -1,4 +1,5 @@
 // Runs the built server on real sockets and files, with a full day of the largest posts.
+import error
 import exec
 import json { Json }
 import settings
@@ -28,7 +29,7 @@ const posts_in_a_day = 2_000
 const marked_posts = 100
 
 // Starts the server, and waits until it says that it's ready.
-fn start() -> exec.Child {
+fn start(more_settings: [exec.EnvVar] = []) -> exec.Child {
   program = settings.program("PROGRAM") else panic("PROGRAM isn't set")
   head = [
     exec.EnvVar { name: "HEAD_NAME", value: "head" },
@@ -36,7 +37,7 @@ fn start() -> exec.Child {
   ]
 
   options = exec.Start {
-    settings: head,
+    settings: head + more_settings,
     output: :pipe,
     error: :inherit,
     overrides: exec.any_environment(),
@@ -49,6 +50,11 @@ fn start() -> exec.Child {
 
 fn client(url: Url, token: Text) -> web.Client {
   web.Client { site: web.site(url), auth: web.bearer_from_secret(copy token, url) }
+}
+
+fn log_in_head(url: Url) -> web.Client {
+  login = json.encode(Login { name: "head", password })
+  client(url, web.Client { site: web.site(url) }.post_json<Joined>("/login", login).token)
 }
 
 fn join(url: Url, head: web.Client, name: Str) -> web.Client {
@@ -79,11 +85,19 @@ fn expect_all_marks(reader: web.Client) {
   if counts != Counts { useful: 50, unwanted: 50 } { panic("marks are lost") }
 }
 
-fn main() {
-  url = settings.url("URL") else panic("URL isn't set")
+// The first post mentions the head.
+fn expect_whole_page(head: web.Client, posts: [Posted]) {
+  // Midnight may have passed while it was posting.
+  day = posts[0].day
+  page = head.get_json<Page>("/pages/{day}")
+  shown = page.pinned.size + page.likely.size + page.uncertain.size + page.rest.size
+  if shown != posts.count(post => post.day == day) { panic("posts are missing from the page") }
+  if page.pinned != [Entry { id: posts[0].id }] { panic("the mention isn't pinned") }
+}
+
+fn try_a_full_day(url: Url) {
   var server = start()
-  login = json.encode(Login { name: "head", password })
-  head = client(url, web.Client { site: web.site(url) }.post_json<Joined>("/login", login).token)
+  head = log_in_head(url)
   posters = List.filled_by(4, i => join(url, head, "member{i}"))
   posts = List.filled_by(posts_in_a_day, i => {
     posters[i % 4].post_json<Posted>("/posts", json.encode(largest_post(i)))
@@ -102,17 +116,40 @@ fn main() {
   server = start()
   expect_all_marks(head)
   expect_all_marks(join(url, head, "newcomer"))
-
-  // Midnight may have passed while it was posting.
-  day = posts[0].day
-  page = head.get_json<Page>("/pages/{day}")
-  shown = page.pinned.size + page.likely.size + page.uncertain.size + page.rest.size
-  if shown != posts.count(post => post.day == day) { panic("posts are missing from the page") }
-  if page.pinned != [Entry { id: posts[0].id }] { panic("the mention isn't pinned") }
+  expect_whole_page(head, posts)
 
   // On Windows, :term is a kill.
   stopped = exec.stop(server, :term, 10s)
   if stopped is not :exited(0) and Process.system() is not :windows {
     panic("the server didn't stop cleanly")
   }
+}
+
+// About 1,000 of the largest posts fill this much memory. They can still be read.
+fn try_a_full_store(url: Url) {
+  server = start([
+    exec.EnvVar { name: "DATA", value: "full" },
+    exec.EnvVar { name: "STET_MEMORY", value: "500M" },
+  ])
+
+  head = log_in_head(url)
+  posters = List.filled_by(4, i => join(url, head, "member{i}"))
+  var posts = List<Posted>()
+  loop {
+    (poster, draft) = (posters[posts.size % 4], json.encode(largest_post(posts.size)))
+    posted = poster.post_json<Posted>("/posts", draft) catch error.Error { code: "507", .. } {
+      break
+    }
+
+    posts.push(posted)
+  }
+
+  expect_whole_page(head, posts)
+  _ = exec.stop(server, :kill, 0s)
+}
+
+fn main() {
+  url = settings.url("URL") else panic("URL isn't set")
+  try_a_full_day(url)
+  try_a_full_store(url)
 }
