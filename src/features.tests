@@ -6,11 +6,14 @@ expect words_in("e\u{fb03}cient ef\u{ad}ficient") == ["efficient"]
 expect words_in("Schr\u{f6}dinger SCHRO\u{308}DINGER") == ["schrödinger"]
 expect words_in("हिन्दी Ελληνικά") == ["हिन्दी", "ελληνικά"]
 expect words_in("a".repeat(101)) == []
+expect words_in("Matrigel™ and Matrigel®") == ["matrigel"]
+expect words_in("Moore´s ´law´") == ["moore", "law"]
 
 expect named(:word, " Graphs ") == Feature { kind: :word, text: "graphs" }
 expect named(:word, "the") is none
 expect named(:word, "two words") is none
 expect named(:author, "A.  Lovelace") == named(:author, "a lovelace")
+expect named(:author, "O´Brien") == named(:author, "O'Brien")
 expect named(:author, "?") is none
 
 test "an author is apart from a word that's spelled the same" {
