@@ -35,3 +35,17 @@ test "that holds for every character of the first two planes" {
     if Char.of(u32(code)) is some(c) { expect can_be_named("x{c} {c}x") }
   }
 }
+
+test "punctuation and symbols end a word, and add nothing to it" {
+  set_time_limit(120s)
+  for code in 0..0x20000 {
+    c = Char.of(u32(code)) else continue
+
+    // A few symbols are only a way to draw one letter, such as a circled one.
+    is_drawn_letter = unicode.nfkc("{c}").char_list() is [plain] and unicode.is_letter(plain)
+    if unicode.is_punctuation_or_symbol(c) and not is_drawn_letter {
+      expect words_in("graph{c}cuts") == ["graph", "cuts"]
+      expect named(:author, "Ada{c}Lovelace{c}") == named(:author, "Ada Lovelace")
+    }
+  }
+}
