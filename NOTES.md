@@ -24,9 +24,10 @@
   down to 200, so that their own marks can outweigh it, and a word that rounds to 0 is left out.
 - Only marks are pooled. Corrections, and what a member started from, aren't.
 - A correction holds until it's withdrawn. Marks are still counted beneath it in the meantime.
-- A word counts once for a post, from its title or its abstract. Case and punctuation are ignored,
-  and so are common English words, single characters, plain numbers and words of over 100 bytes.
-  Words aren't stemmed, and text that has no spaces isn't split.
+- A word counts once for a post, from its title or its abstract. Case, punctuation and symbols such
+  as ™ are ignored, and so are common English words, single characters, plain numbers and words of
+  over 100 bytes. Words aren't stemmed, and text that has no spaces isn't split. A post keeps the
+  words that were found when it was posted.
 - Authors are matched by spelling, so "A. Lovelace" and "Ada Lovelace" are two people.
 - Only `mentions` makes a mention, and not an @name in the text. An unknown name refuses the post.
 - Only opening a pinned post stops it from coming back. Marking it doesn't, and nor does `GET`. It

@@ -36,12 +36,19 @@ fn is_part_of_word(c: Char) -> Bool {
     or unicode.category(c) is :nonspacing_mark | :spacing_mark
 }
 
+// Normalizing would spell these out, as "TM" for ™ or a space and an accent for ´, and join that
+// to the word beside them.
+fn is_compound_symbol(c: Char) -> Bool {
+  unicode.is_punctuation_or_symbol(c) and unicode.nfkc("{c}").char_count() > 1
+}
+
 // Returns the runs of letters and digits, in lower case. Text that's pasted from a PDF has
 // ligatures and soft hyphens, which mustn't make a different word.
 fn runs(text: Str) -> List<Text> {
   var visible = ""
   for c in text.chars {
-    if not unicode.is_default_ignorable(c) { visible.push_char(c) }
+    if unicode.is_default_ignorable(c) { continue }
+    visible.push_char(if is_compound_symbol(c) { ' ' } else { c })
   }
 
   plain = unicode.nfkc(unicode.fold_full(unicode.nfkd(visible)))

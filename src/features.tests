@@ -8,6 +8,7 @@ expect words_in("हिन्दी Ελληνικά") == ["हिन्दी",
 expect words_in("a".repeat(101)) == []
 expect words_in("Matrigel™ and Matrigel®") == ["matrigel"]
 expect words_in("Moore´s ´law´") == ["moore", "law"]
+expect words_in("CO₂ \u{2f08}\u{2f2f}") == ["co2", "人工"]  // A PDF may have radicals for letters.
 
 expect named(:word, " Graphs ") == Feature { kind: :word, text: "graphs" }
 expect named(:word, "the") is none
