@@ -67,8 +67,9 @@ are about calls that return, so they don't rule out a panic or a request that ru
 - A reader's marked counts, and the pool's, are the sum of the marks that stand, in total and for
   each word and author. So undoing a mark restores them, whatever came between (1, 6).
 - Every mark and pin is on a post, and a mention has its post's day (3).
-- Only a filter's reader changes it, a post never changes and has its true poster, a mention stays
-  while its member does, nobody opens a post for another, and only the head invites or requires.
+- Only a filter's reader changes it, a post never changes and is saved under its poster's id, a
+  mention stays while its member does, nobody opens a post for another, and only the head invites or
+  requires.
 
 The first two hold of a new lab and are kept by every change, but nothing recounts data that's
 already saved. The last line, and that the pool's total follows the marks, are also checked on every
@@ -77,8 +78,8 @@ change.
 ### Proved of the functions that the routes call
 - **Marks (1, 2).** Making, changing or undoing one moves that reader's and the pool's totals, and
   their counts for the post's words and authors, by exactly one. It moves nothing else.
-- **Corrections (2).** One changes only that reader's correction for that word or author, and is
-  refused only if it's new and they have 10,000. It stands in for `from_lab` plus `marked`.
+- **Corrections (2).** One changes only that reader's correction for that word or author. It stands
+  in for `from_lab` plus `marked`. Changing or withdrawing one is never refused.
 - **Newcomers (6).** They start from the pool's total, and its counts for the 10,000 commonest words
   and authors, scaled down if it has over 200 marks. That changes no mark, correction or other
   filter.
@@ -103,8 +104,10 @@ joining copies the pool, only the two correction routes correct, and only `POST 
 opens a post. So showing or ignoring a post teaches a filter nothing (2).
 
 ### Only tested
-- That each handler passes on its own caller, day and body, that a valid request is accepted, and
-  the JSON that's sent.
+- That each handler does call those functions, with its own caller, day and body. So it's only
+  tested that everyone who joins gets the copy of the pool.
+- That a valid request is accepted, how the limits on posts and corrections are counted, and the
+  JSON that's sent, including the name in `posted_by`.
 - Splitting text into words, the formula for points, and the choice of uncertain posts.
 - That post ids rise with time, which is what makes a mention one of the latest.
 - That strangers are refused, and that lists, the filter's summary and whole pages show nothing of
@@ -112,4 +115,5 @@ opens a post. So showing or ignoring a post teaches a filter nothing (2).
 - That a leaver's data is deleted soon, and races, crashes and restarts.
 
 The tests also compare the server with a plain model, which has words, authors and pools of up to
-400 marks, and run a full day of the largest posts through the built program.
+400 marks. They run a full day of the largest posts through the built program, and read a page from
+a store that's full.
