@@ -7,7 +7,27 @@
 - **Is a skip a mark?** SPEC.md speaks of "keeps and skips", but also says that an unopened post
   never counts as unwanted. So a skip is taken to be an explicit "unwanted" mark, and nothing else.
 - **May a newcomer see the pooled counts?** They can inspect all that they start from. It names no
-  reader, but in a lab of two it shows what the other member marked before they joined.
+  reader, but in a lab of two it shows what the other member marked before they joined. In any lab,
+  the head can join twice under spare names, and compare the copies to see how a post was marked in
+  between. Pooling only the words that several members have marked would hide more, and teach less.
+- **Should a newcomer get the whole pool?** SPEC.md doesn't ask for it to be scaled or cut, and both
+  lose rare words and authors. In a pool of 100 useful and 900 unwanted marks, a word in 2 useful
+  and 3 unwanted posts is worth 141 points, but rounds to -44 for a newcomer. Authors lose ties for
+  the last of the 10,000 places, which left a newcomer 11 of 889 in one trial. An exact copy would
+  keep them all, but take longer to join, and to outweigh with one's own marks.
+- **May later mentions push an unopened one off today's page?** SPEC.md says that mentions "always
+  appear". One stays on its own day's page, but 200 later ones hide it from the following days', and
+  nothing says that more are waiting. With no cap, one member could add 500 a day to every page.
+- **Should word order break ties for the 15 deciding words?** The earliest words win, and authors
+  come last. Ties are common while a reader has few marks, and the same words in two orders scored
+  1,035 and -1,035. Counting every tied word would be fair, but make the explanation longer.
+- **Who removes a head who has left the lab?** Nobody can, and no password can be reset, so a former
+  head, or whoever has their password, can go on reading posts and inviting people.
+- **Should old posts ever be deleted?** They all stay in memory, and one member's 500 a day can take
+  190 MB. Once the store is full, pages can be read and marks undone, but posting and opening get
+  507 until the server is given more memory.
+- **May a newcomer take a former member's name?** They can, which is how a lost password is
+  replaced. But the former member's posts then look like theirs.
 
 ## Rules that must always hold
 1. Undoing a mark puts my counts back exactly, whatever I've done in between.
