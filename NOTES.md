@@ -24,8 +24,8 @@
 - **Who removes a head who has left the lab?** Nobody can, and no password can be reset, so a former
   head, or whoever has their password, can go on reading posts and inviting people.
 - **Should old posts ever be deleted?** They all stay in memory, and one member's 500 a day can take
-  190 MB. Once the store is full, pages can be read and marks undone, but posting and opening get
-  507 until the server is given more memory.
+  190 MB. Once the store is full, marks can be undone and most pages read. But posting and opening
+  get 507, and a page of several megabytes may get 503, until the server is given more memory.
 - **May a newcomer take a former member's name?** They can, which is how a lost password is
   replaced. But the former member's posts then look like theirs.
 

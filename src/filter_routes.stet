@@ -7,6 +7,7 @@ import ./counts { Counts }
 import ./features { Feature, Kind }
 import ./filters { Tally }
 import ./mark_routes { PageSize }
+import ./page_routes { long_read }
 import ./readers { Reader }
 import ./scoring { Points }
 import ./state { database, State }
@@ -14,12 +15,14 @@ import ./state { database, State }
 const strongest_shown = 20
 
 pub fn add_routes(edit router: http.Router<Text>) {
-  router.read("GET /filter", summarize)
   router.read("GET /filter/:kind", list)
   router.read("GET /filter/:kind/:text", show)
   router.write("PUT /filter/:kind/:text/correction", correct)
   router.write("DELETE /filter/:kind/:text/correction", withdraw)
-  router.read("GET /corrections", list_corrections)
+  router.with(long_read, group => {
+    group.read("GET /filter", summarize)
+    group.read("GET /corrections", list_corrections)
+  })
 }
 
 pub data TallyView is Json {

@@ -44,16 +44,10 @@ claim never uses pins.Pins.remove_required except [post_routes.remove_required]
 
 fn add_routes(edit router: http.Router<Text>) {
   accounts.add_routes(edit router)
-
-  // A busy day's page or a large filter can take seconds to read. Without this, such a read is
-  // stopped at its CPU limit whenever the store is full.
-  router.with(http.Options { slow: :cut }, group => {
-    post_routes.add_routes(edit group)
-    mark_routes.add_routes(edit group)
-    filter_routes.add_routes(edit group)
-    page_routes.add_routes(edit group)
-  })
-
+  post_routes.add_routes(edit router)
+  mark_routes.add_routes(edit router)
+  filter_routes.add_routes(edit router)
+  page_routes.add_routes(edit router)
   router.health("/healthz", () => true)
 }
 

@@ -14,9 +14,15 @@ import ./state { database, State }
 
 const authors_shown = 5
 
+// For a read that can take seconds. This is the usual time limit, but a route that doesn't set one
+// is also stopped at its CPU limit whenever the store is full.
+pub const long_read = http.Options { time_limit: 30s }
+
 pub fn add_routes(edit router: http.Router<Text>) {
-  router.read("GET /pages/today", show_today)
-  router.read("GET /pages/:day", show)
+  router.with(long_read, group => {
+    group.read("GET /pages/today", show_today)
+    group.read("GET /pages/:day", show)
+  })
 }
 
 data EntryView is Json {

@@ -125,18 +125,20 @@ fn try_a_full_day(url: Url) {
   }
 }
 
-// About 1,000 of the largest posts fill this much memory. They can still be read.
+// About 1,000 of the longest abstracts fill this much memory. Their page is slow to score, but
+// small, since a server that's this full answers 503 to a read that needs much more.
 fn try_a_full_store(url: Url) {
   server = start([
     exec.EnvVar { name: "DATA", value: "full" },
-    exec.EnvVar { name: "STET_MEMORY", value: "500M" },
+    exec.EnvVar { name: "STET_MEMORY", value: "300M" },
   ])
 
   head = log_in_head(url)
   posters = List.filled_by(4, i => join(url, head, "member{i}"))
   var posts = List<Posted>()
   loop {
-    (poster, draft) = (posters[posts.size % 4], json.encode(largest_post(posts.size)))
+    poster = posters[posts.size % 4]
+    draft = json.encode(Draft { ..largest_post(posts.size), title: "Short", authors: [] })
     posted = poster.post_json<Posted>("/posts", draft) catch error.Error { code: "507", .. } {
       break
     }
