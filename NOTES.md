@@ -1,15 +1,6 @@
 # Notes
 
 ## Open questions
-- **Do newcomers keep following the lab?** SPEC.md says that they "start from" the pooled counts, so
-  they get a copy when they join, and colleagues' later marks don't reach them. Members who join
-  before anything is marked start from nothing.
-- **Is a skip a mark?** SPEC.md speaks of "keeps and skips", but also says that an unopened post
-  never counts as unwanted. So a skip is taken to be an explicit "unwanted" mark, and nothing else.
-- **May a newcomer see the pooled counts?** They can inspect all that they start from. It names no
-  reader, but in a lab of two it shows what the other member marked before they joined. In any lab,
-  the head can join twice under spare names, and compare the copies to see how a post was marked in
-  between. Pooling only the words that several members have marked would hide more, and teach less.
 - **Should a newcomer get the whole pool?** SPEC.md doesn't ask for it to be scaled or cut, and both
   lose rare words and authors. In a pool of 100 useful and 900 unwanted marks, a word in 2 useful
   and 3 unwanted posts is worth 141 points, but rounds to -44 for a newcomer. Authors lose ties for
@@ -23,11 +14,6 @@
   1,035 and -1,035. Counting every tied word would be fair, but make the explanation longer.
 - **Who removes a head who has left the lab?** Nobody can, and no password can be reset, so a former
   head, or whoever has their password, can go on reading posts and inviting people.
-- **Should old posts ever be deleted?** They all stay in memory, and one member's 500 a day can take
-  190 MB. Once the store is full, marks can be undone and most pages read. But posting and opening
-  get 507, and a page of several megabytes may get 503, until the server is given more memory.
-- **May a newcomer take a former member's name?** They can, which is how a lost password is
-  replaced. But the former member's posts then look like theirs.
 
 ## Rules that must always hold
 1. Undoing a mark puts my counts back exactly, whatever I've done in between.
@@ -37,11 +23,15 @@
 4. Each of a day's posts is on that day's page, once.
 5. The words shown with a post are the ones that decided its score.
 6. A newcomer starts from the lab's pooled counts, which are the sum of its members' marks.
-7. Nobody outside the lab reads its posts, and nobody else reads my marks.
+7. Nobody outside the lab reads its posts, and nobody else reads my marks. The one exception is
+   that a newcomer may inspect all of the pooled counts that they start from, whatever those reveal.
 
 ## Other rules
 - A newcomer gets the pool's 10,000 commonest words and authors. A pool of over 200 marks is scaled
   down to 200, so that their own marks can outweigh it, and a word that rounds to 0 is left out.
+- A newcomer's copy is taken once, when they join, so colleagues' later marks don't reach them.
+  Members who join before anything is marked start from nothing.
+- A skip is an explicit "unwanted" mark, and nothing else.
 - Only marks are pooled. Corrections, and what a member started from, aren't.
 - A correction holds until it's withdrawn. Marks are still counted beneath it in the meantime.
 - A word counts once for a post, from its title or its abstract. Case, punctuation and symbols such
@@ -58,8 +48,11 @@
 - A post is uncertain if it's within 220 points of 0. If too few are, the closest are still offered,
   one for every five unmarked posts that aren't pinned.
 - Any day's page is sorted by the reader's filter as it is now.
-- Posts can't be edited or deleted, and stay when their poster leaves. A member who leaves has their
-  marks taken out of the pool shortly afterward, but not out of copies that newcomers already have.
+- Posts can't be edited or deleted, even to make room, and stay when their poster leaves.
+- A member who leaves has their marks taken out of the pool shortly afterward, but not out of copies
+  that newcomers already have.
+- A newcomer may take a former member's name. They get nothing else of that member's, whose posts
+  still show the name.
 - A head can leave, which ends their unused invitations, but another head can't remove them.
 - The last member may leave too. The empty lab keeps its posts, and restarts with its old
   `HEAD_NAME`, but nobody can get in until it's given a new one. With none, it refuses to start.

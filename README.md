@@ -26,6 +26,15 @@ The head logs in, and invites Ann, who posts a paper, marks it and looks at what
     curl $U/filter/author/Ada%20Lovelace --oauth2-bearer $ANN
     curl -X PUT $U/filter/word/graph/correction --oauth2-bearer $ANN --json '{"useful": 0, "unwanted": 5}'
 
+### When the store is full
+All the data is kept in memory, and posts are never deleted to make room. One member's 500 a day can
+take 190 MB. The store is full once three quarters of the server's memory limit is in use. Posting,
+marking, correcting and opening then get 507, and joining or a page of several megabytes may get
+503. Members can still log in, undo marks, and read posts and most pages.
+
+To give it more memory, restart it with a larger `STET_MEMORY`, as in `STET_MEMORY=4G tmp/main`.
+Without that setting, the limit is the container's, or else all of the machine's memory.
+
 ## Routes
 All but joining, logging in and `GET /healthz` need a bearer token. `KIND` is `word` or `author`. A
 list that has more returns `next`, which you pass back as `?from=`, with an optional `limit`.
@@ -58,6 +67,12 @@ Let U and W be your useful and unwanted totals, each plus one, and N be U + W. A
 100 ln(U / W) `base_points`. A word or author that was in u useful posts and w unwanted ones is worth
 100 ln((uN/U + 2) / (wN/W + 2)) points. The post's 15 strongest are added to its score, and are all
 listed in `decided_by`.
+
+## What a newcomer can see
+A newcomer starts from a copy of the lab's pooled counts, and may inspect all of it. It names no
+reader, but **it can reveal people's marks**. In a lab of two, it shows what the other member has
+marked. In any lab, a head can join twice under spare names, and compare the two copies to see how a
+post was marked in between.
 
 ## What's proved, and what isn't
 The numbers are those of the rules in NOTES.md. The proofs take the store's word for its tables, and
