@@ -233,6 +233,67 @@ test "a newcomer starts from the lab's marks, and then goes their own way" {
   })
 }
 
+test "a newcomer gets a large pool's counts exactly, even for a rare word or author" {
+  set_time_limit(2m)
+  with_server(() => {
+    (ann, head) = (sign_up("ann"), log_in("head"))
+    for n in 0..1_000 {
+      title = if n is 0 | 1 | 100 | 101 | 102 { "rare" } else { "A" }
+      id = post(
+        if n < 500 { ann } else { head },
+        title,
+        if n is 2 | 3 { ["Ada Lovelace"] } else { [] },
+      )
+      expect mark(ann, id, if n < 100 { "useful" } else { "unwanted" }) == 204
+    }
+
+    bo = sign_up("bo")
+    summary = bo.get("/filter")
+    expect summary.json_at("from_lab") == `{"useful":100,"unwanted":900}`
+    expect summary.int_at("base_points") == -219
+    (word, author) = (bo.get("/filter/word/rare"), bo.get("/filter/author/Ada%20Lovelace"))
+    expect word.json_at("from_lab") == `{"useful":2,"unwanted":3}` and word.int_at("points") == 141
+    expect author.json_at("from_lab") == `{"useful":2,"unwanted":0}`
+    expect author.int_at("points") == 239
+
+    id = post(bo, "rare")
+    expect mark(bo, id, "unwanted") == 204
+    marked = bo.get("/filter/word/rare")
+    expect counts_in(marked) == (2, 4) and marked.int_at("points") == 122
+    expect bo.delete("/posts/{id}/mark").status() == 204
+    expect bo.get("/filter/word/rare").int_at("points") == 141
+  })
+}
+
+fn word_count(reader: TestClient) -> Int {
+  var count = 0, from = ""
+  loop {
+    page = reader.get("/filter/word?limit=1000&from={from}")
+    count += page.int_at("items.size")
+    if not page.contains(`"next":`) { return count }
+    from = page.text_at("next")
+  }
+}
+
+test "a newcomer's 10,000 words don't crowd out an author" {
+  set_time_limit(2m)
+  with_server(() => {
+    ann = sign_up("ann")
+    for n in 0..11 {
+      abstract = List.filled_by(1_000, i => "w{n}x{i}").join(" ")
+      body = paper("A", abstract, if n == 0 { ["Ada Lovelace"] } else { [] })
+      id = ann.post("/posts", body.finish()).text_at("id")
+      expect mark(ann, id, if n < 5 { "useful" } else { "unwanted" }) == 204
+    }
+
+    bo = sign_up("bo")
+    expect word_count(bo) == 10_000
+    author = bo.get("/filter/author/Ada%20Lovelace")
+    expect author.json_at("from_lab") == `{"useful":1,"unwanted":0}`
+      and author.int_at("points") == 73
+  })
+}
+
 test "the counts that a reader inspects are the ones that score their posts" {
   with_server(() => {
     ann = sign_up("ann")
