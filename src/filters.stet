@@ -191,15 +191,15 @@ pub fn Filters.start(edit self, reader: Reader) {
     is_started(before, after, anyone.id == reader.id)
   }
 
-  // They start from the pool's total, and from its counts for each word and author that it lists.
-  claim @pool.is_copy(@total(reader).from_lab, @pool.total)
+  // They get exactly the pool's total, and its counts for each word and author that it lists.
+  claim @total(reader).from_lab == @pool.total
   claim every (feature, _) in @pool.starting_counts() {
-    @pool.is_copy(@tally(reader, feature).from_lab, @pool.counts(feature))
+    @tally(reader, feature).from_lab == @pool.counts(feature)
   }
 
   claim every feature: Feature {
     @tally(reader, feature) == (old self).tally(reader, feature)
-      or @pool.is_copy(@tally(reader, feature).from_lab, @pool.counts(feature))
+      or @tally(reader, feature).from_lab == @pool.counts(feature)
   }
 
   claim every posts: Posts {

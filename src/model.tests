@@ -63,17 +63,12 @@ fn Model.split(self, marks: [ModelMark], term: Term?) -> (Int, Int) {
   (counted.count(mark => mark.is_useful), counted.count(mark => not mark.is_useful))
 }
 
-// A pool of over 200 marks is scaled down to 200.
-fn share_of(count: Int, pool_size: Int) -> Int {
-  (F64(count * 200) / F64(max(pool_size, 200))).round().to_int() else panic("not a number")
-}
-
 // What the member started from, plus their own marks.
 pub fn Model.learned(self, member: Int, term: Term?) -> (Int, Int) {
   pool = @marks_on_joining.get(member) else []
   (lab_useful, lab_unwanted) = @split(pool, term)
   (useful, unwanted) = @split(@marks.filter(mark => mark.member == member), term)
-  (share_of(lab_useful, pool.size) + useful, share_of(lab_unwanted, pool.size) + unwanted)
+  (lab_useful + useful, lab_unwanted + unwanted)
 }
 
 pub fn Model.counts(self, member: Int, term: Term) -> (Int, Int) {

@@ -80,14 +80,16 @@ pub fn Pool.starting_total(self) -> Counts { @scaled(@total) }
 
 // Returns a newcomer's counts for the features that the lab has seen most.
 pub fn Pool.starting_counts(self) -> List<(Feature, Counts)> {
-  claim every (feature, copied) in result { @is_copy(copied, @counts(feature)) }
+  claim every (feature, copied) in result { copied == @counts(feature) }
 
-  // A feature is left out only for 10,000 others that were seen at least as often.
+  // A feature is left out only for 10,000 others of its own kind that were seen at least as often.
   claim every feature: Feature {
     @counts(feature) == Counts {}
       or (any (listed, _) in result { listed == feature })
-      or (result.size == 10_000
-        and every (listed, _) in result { @counts(listed).sum() >= @counts(feature).sum() })
+      or (result.count(((listed, _)) => listed.kind == feature.kind) == 10_000
+        and every (listed, _) in result {
+          listed.kind != feature.kind or @counts(listed).sum() >= @counts(feature).sum()
+        })
   }
 
   commonest =
