@@ -1,11 +1,6 @@
 # Notes
 
 ## Open questions
-- **Should a newcomer get the whole pool?** SPEC.md doesn't ask for it to be scaled or cut, and both
-  lose rare words and authors. In a pool of 100 useful and 900 unwanted marks, a word in 2 useful
-  and 3 unwanted posts is worth 141 points, but rounds to -44 for a newcomer. Authors lose ties for
-  the last of the 10,000 places, which left a newcomer 11 of 889 in one trial. An exact copy would
-  keep them all, but take longer to join, and to outweigh with one's own marks.
 - **May later mentions push an unopened one off today's page?** SPEC.md says that mentions "always
   appear". One stays on its own day's page, but 200 later ones hide it from the following days', and
   nothing says that more are waiting. With no cap, one member could add 500 a day to every page.
@@ -22,13 +17,15 @@
 3. A post that mentions me, or that the lab head requires, is on my page, whatever my filter thinks.
 4. Each of a day's posts is on that day's page, once.
 5. The words shown with a post are the ones that decided its score.
-6. A newcomer starts from the lab's pooled counts, which are the sum of its members' marks.
+6. A newcomer starts from the lab's pooled counts, which are the sum of its members' marks. Their
+   counts for any word or author that they get are exactly the pool's at the time that they joined.
 7. Nobody outside the lab reads its posts, and nobody else reads my marks. The one exception is
    that a newcomer may inspect all of the pooled counts that they start from, whatever those reveal.
 
 ## Other rules
-- A newcomer gets the pool's 10,000 commonest words and authors. A pool of over 200 marks is scaled
-  down to 200, so that their own marks can outweigh it, and a word that rounds to 0 is left out.
+- A newcomer, or a new head, gets the pool's total, its 10,000 commonest words and, apart from
+  those, its 10,000 commonest authors. Ties for the last places may go either way.
+- Those who joined while copies were scaled down to 200 marks keep what they started from.
 - A newcomer's copy is taken once, when they join, so colleagues' later marks don't reach them.
   Members who join before anything is marked start from nothing.
 - A skip is an explicit "unwanted" mark, and nothing else.

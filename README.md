@@ -95,8 +95,8 @@ change.
   their counts for the post's words and authors, by exactly one. It moves nothing else.
 - **Corrections (2).** One changes only that reader's correction for that word or author. It stands
   in for `from_lab` plus `marked`. Changing or withdrawing one is never refused.
-- **Newcomers (6).** They start from the pool's total, and its counts for the 10,000 commonest words
-  and authors, scaled down if it has over 200 marks. That changes no mark, correction or other
+- **Newcomers (6).** They get exactly the pool's total, and exactly its counts for the 10,000
+  commonest words and the 10,000 commonest authors. That changes no mark, correction or other
   filter.
 - **Leaving (2, 6).** Deleting a member's data doesn't finish while one of their marks stands.
 - **Mentions (3).** A new post mentions every member that it names.

@@ -193,7 +193,7 @@ pub fn Filters.start(edit self, reader: Reader) {
 
   // They get exactly the pool's total, and its counts for each word and author that it lists.
   claim @total(reader).from_lab == @pool.total
-  claim every (feature, _) in @pool.starting_counts() {
+  claim every (feature, _) in @pool.starting_counts(:word) + @pool.starting_counts(:author) {
     @tally(reader, feature).from_lab == @pool.counts(feature)
   }
 
@@ -206,8 +206,8 @@ pub fn Filters.start(edit self, reader: Reader) {
     if (old self).adds_up(posts) { @adds_up(posts) }
   }
 
-  @set_total(reader, Tally { ..@total(reader), from_lab: @pool.starting_total() })
-  for (feature, from_lab) in @pool.starting_counts() {
+  @set_total(reader, Tally { ..@total(reader), from_lab: @pool.total })
+  for (feature, from_lab) in @pool.starting_counts(:word) + @pool.starting_counts(:author) {
     @set_tally(reader, feature, Tally { ..@tally(reader, feature), from_lab })
   }
 }

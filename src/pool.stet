@@ -1,18 +1,16 @@
 // The lab's pooled counts, which are the sum of its members' marks. Newcomers start from a copy.
 import server/store
 import ./counts { Counts, Verdict, is_moved }
-import ./features { Feature }
+import ./features { Feature, Kind }
 
-// A larger pool is scaled down to this many marks, or a newcomer's own would never outweigh it.
-const max_starting_marks = 200
+// A newcomer's copy is saved in the change that adds them, which other writers wait for. Words and
+// authors each have this many places, since an author is seen far less often than a word.
+const max_starting_per_kind = 10_000
 
-// A newcomer's copy is saved in the change that adds them, which other writers wait for.
-const max_starting_features = 10_000
-
-data PoolIndexes { sightings: store.Index<Int> }
+data PoolIndexes { sightings: store.Index<(Text, Int)> }  // by kind, and then by how often
 
 PoolIndexes is store.Indexes<(Text, Text), Counts> {
-  fn add_keys(edit self, _key: (Text, Text), seen: Counts) { @sightings.add(seen.sum()) }
+  fn add_keys(edit self, key: (Text, Text), seen: Counts) { @sightings.add((key.0, seen.sum())) }
 }
 
 // A feature that's in no marked post has no row.
@@ -46,53 +44,20 @@ pub fn Pool.remark(edit self, found: Set<Feature>, from: Verdict?, to: Verdict?)
   for feature in found { @set_counts(feature, @counts(feature).remarked(from, to)) }
 }
 
-// Says that `share` is `count`, or in a pool of over 200 marks, the nearest whole number to its
-// part of 200. A half rounds up.
-spec fn is_share(share: Int, count: Int, pooled_marks: Int) -> Bool {
-  if pooled_marks <= 200 { return share == count }
-  -pooled_marks < 2 * (share * pooled_marks - count * 200) <= pooled_marks
-}
-
-pub spec fn Pool.is_copy(self, copied: Counts, pooled: Counts) -> Bool {
-  pooled_marks = @total.useful + @total.unwanted
-  is_share(copied.useful, pooled.useful, pooled_marks)
-    and is_share(copied.unwanted, pooled.unwanted, pooled_marks)
-}
-
-// Scales one count from a pool of `pooled_marks`, to the nearest whole number.
-fn starting_count(count: Size, pooled_marks: Int) -> Size {
-  claim is_share(result, count, pooled_marks)
-
-  if pooled_marks <= max_starting_marks { return count }
-  Int((i128(count) * max_starting_marks * 2 + pooled_marks) / (i128(pooled_marks) * 2))
-}
-
-fn Pool.scaled(self, seen: Counts) -> Counts {
-  claim @is_copy(result, seen)
-
-  Counts {
-    useful: starting_count(seen.useful, @total.sum()),
-    unwanted: starting_count(seen.unwanted, @total.sum()),
-  }
-}
-
-pub fn Pool.starting_total(self) -> Counts { @scaled(@total) }
-
-// Returns a newcomer's counts for the features that the lab has seen most.
-pub fn Pool.starting_counts(self) -> List<(Feature, Counts)> {
-  claim every (feature, copied) in result { copied == @counts(feature) }
+// Returns a newcomer's counts for the words, or the authors, that the lab has seen most.
+pub fn Pool.starting_counts(self, kind: Kind) -> List<(Feature, Counts)> {
+  claim every (feature, copied) in result { feature.kind == kind and copied == @counts(feature) }
 
   // A feature is left out only for 10,000 others of its own kind that were seen at least as often.
   claim every feature: Feature {
-    @counts(feature) == Counts {}
+    feature.kind != kind
+      or @counts(feature) == Counts {}
       or (any (listed, _) in result { listed == feature })
-      or (result.count(((listed, _)) => listed.kind == feature.kind) == 10_000
-        and every (listed, _) in result {
-          listed.kind != feature.kind or @counts(listed).sum() >= @counts(feature).sum()
-        })
+      or (result.size == 10_000
+        and every (listed, _) in result { @counts(listed).sum() >= @counts(feature).sum() })
   }
 
-  commonest =
-    @by_feature.all_by(it => it.sightings).reversed().limit(max_starting_features).to_list()
-  commonest.map((((kind, text), seen)) => (features.from_key(kind, text), @scaled(seen)))
+  of_kind = @by_feature.all_by(it => it.sightings).under(kind.name)
+  commonest = of_kind.reversed().limit(max_starting_per_kind).to_list()
+  commonest.map((((_, text), seen)) => (Feature { kind, text }, seen))
 }

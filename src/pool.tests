@@ -1,36 +1,36 @@
 fn word(text: Str) -> Feature { Feature { kind: :word, text } }
 
-fn Pool.start_of(self, text: Str) -> Counts? { Map.of_pairs(@starting_counts()).get(word(text)) }
+fn Pool.start_of(self, text: Str) -> Counts? {
+  Map.of_pairs(@starting_counts(:word)).get(word(text))
+}
 
-test "a pool of up to 200 marks is copied as it is" {
+test "a pool of any size is copied as it is" {
   var pool = Pool {}
-  for _ in 0..199 { pool.remark(Set.of([word("graph")]), none, :useful) }
+  marks = each(199, 2_000)
+  for _ in 0..marks { pool.remark(Set.of([word("graph")]), none, :useful) }
   pool.remark(Set.of([word("yeast")]), none, :unwanted)
-  expect pool.starting_total() == Counts { useful: 199, unwanted: 1 }
-  expect pool.start_of("graph") == Counts { useful: 199 }
+  expect pool.total == Counts { useful: marks, unwanted: 1 }
+  expect pool.start_of("graph") == Counts { useful: marks }
   expect pool.start_of("yeast") == Counts { unwanted: 1 }
 }
 
-test "a larger pool keeps its proportions, and is worth 200 marks" {
+test "a newcomer gets the 10,000 commonest words, and apart from those, authors" {
   var pool = Pool {}
-  for _ in 0..500 { pool.remark(Set.of([word("graph")]), none, :useful) }
-  for _ in 0..1_495 { pool.remark(Set.of([word("yeast")]), none, :unwanted) }
-  for _ in 0..5 { pool.remark(Set.of([word("rare")]), none, :unwanted) }
-  expect pool.starting_total() == Counts { useful: 50, unwanted: 150 }
-  expect pool.start_of("graph") == Counts { useful: 50 }
-  expect pool.start_of("rare") == Counts { unwanted: 1 }
-}
+  for kind in Kind.all {
+    pool.remark(Set.of(List.filled_by(10_005, i => Feature { kind, text: "w{i}" })), none, :useful)
+    pool.remark(Set.of([Feature { kind, text: "w0" }]), none, :unwanted)
+  }
 
-test "a newcomer gets the 10,000 commonest features" {
-  var pool = Pool {}
-  pool.remark(Set.of(List.filled_by(10_005, i => word("w{i}"))), none, :useful)
-  pool.remark(Set.of([word("w0")]), none, :useful)
-  expect pool.starting_counts().size == 10_000 and pool.start_of("w0") == Counts { useful: 2 }
+  for kind in Kind.all {
+    copied = Map.of_pairs(pool.starting_counts(kind))
+    expect copied.size == 10_000 and copied.all((feature, _) => feature.kind == kind)
+    expect copied.get(Feature { kind, text: "w0" }) == Counts { useful: 1, unwanted: 1 }
+  }
 }
 
 test "an undone mark leaves the pool" {
   var pool = Pool {}
   pool.remark(Set.of([word("graph")]), none, :useful)
   pool.remark(Set.of([word("graph")]), :useful, none)
-  expect pool.total == Counts {} and pool.starting_counts().is_empty()
+  expect pool.total == Counts {} and pool.starting_counts(:word).is_empty()
 }
