@@ -399,6 +399,23 @@ test "a mention is pinned whatever the filter thinks, and stays until it's opene
   })
 }
 
+test "all of 201 unopened mentions are on the next day's page, earliest first" {
+  set_time_limit(2m)
+  with_server(() => {
+    (ann, bo) = (sign_up("ann"), sign_up("bo"))
+    posted = List.filled_by(201, i => "Paper {i}")
+    ids = posted.map(title => {
+      bo.post("/posts", paper(title).put("mentions", ["ann"]).finish()).text_at("id")
+    })
+
+    wait(24h)
+    expect pinned(ann) == posted
+    expect ann.post("/posts/{ids[1]}/open", "").status() == 200
+    expect pinned(ann) == posted.filter(title => title != "Paper 1")
+    expect pinned(ann, "2027-03-01") == posted
+  })
+}
+
 test "each of a post's 1,000 mentions counts, and nobody else gets it" {
   with_server(() => {
     (ann, named) = (sign_up("ann"), List.filled_by(5, i => sign_up("member{i}")))
