@@ -58,9 +58,21 @@ pub fn page_for(state: State, reader: Reader, day: Date) -> Page {
   }
 
   // So is required reading that they haven't opened since it was required, and each of their
-  // latest 200 unopened mentions from earlier days.
+  // unopened mentions from earlier days.
   claim every id: Text {
     if state.pins.is_due(reader, id, day) {
+      any entry in result.pinned { entry.id == id }
+    }
+  }
+
+  // Whatever else is on it, a mention is there from the day it's posted until it's opened.
+  claim every id: Text, posted_on: Date {
+    is_mention = state.pins.mentioned_on(reader.id, id) is not none
+    is_posted = state.posts.is_from(id, posted_on) and posted_on <= day
+    if state.has_valid_pins()
+        and is_mention
+        and is_posted
+        and not state.pins.is_opened(reader, id) {
       any entry in result.pinned { entry.id == id }
     }
   }

@@ -121,17 +121,9 @@ pub spec fn Pins.is_waiting(self, reader: Reader, post_id: Str, day: Date) -> Bo
     and @openings.row((reader.id, post_id)) is none
 }
 
-// At least 200 later mentions are waiting too. Ids rise with time.
-spec fn Pins.is_queued(self, reader: Reader, post_id: Str, day: Date) -> Bool {
-  any ahead: Set<Text> {
-    ahead.size >= 200 and every id in ahead { id > post_id and @is_waiting(reader, id, day) }
-  }
-}
-
 // It has to be pinned on this day's page, whichever day it was posted on.
 pub spec fn Pins.is_due(self, reader: Reader, post_id: Str, day: Date) -> Bool {
-  @is_still_required(reader, post_id, day)
-    or (@is_waiting(reader, post_id, day) and not @is_queued(reader, post_id, day))
+  @is_still_required(reader, post_id, day) or @is_waiting(reader, post_id, day)
 }
 
 // Each pin is on a post, and each mention has its post's day. A pin on nothing would make a whole
