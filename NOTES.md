@@ -1,9 +1,6 @@
 # Notes
 
 ## Open questions
-- **May later mentions push an unopened one off today's page?** SPEC.md says that mentions "always
-  appear". One stays on its own day's page, but 200 later ones hide it from the following days', and
-  nothing says that more are waiting. With no cap, one member could add 500 a day to every page.
 - **Should word order break ties for the 15 deciding words?** The earliest words win, and authors
   come last. Ties are common while a reader has few marks, and the same words in two orders scored
   1,035 and -1,035. Counting every tied word would be fair, but make the explanation longer.
@@ -15,6 +12,7 @@
 2. Only my own marks and corrections change my filter. A post that I leave unopened never counts
    as unwanted.
 3. A post that mentions me, or that the lab head requires, is on my page, whatever my filter thinks.
+   One that mentions me is on every day's page of mine, from the day it's posted until I open it.
 4. Each of a day's posts is on that day's page, once.
 5. The words shown with a post are the ones that decided its score.
 6. A newcomer starts from the lab's pooled counts, which are the sum of its members' marks. Their
@@ -39,7 +37,7 @@
 - Only `mentions` makes a mention, and not an @name in the text. An unknown name refuses the post.
 - Only opening a pinned post stops it from coming back. Marking it doesn't, and nor does `GET`. It
   always stays on the page of the day that it was posted.
-- A page carries over the latest 200 unopened mentions. Older ones follow as those are opened.
+- A page carries over every unopened mention, with no cap. Pinned posts come earliest first.
 - A post that's required later is also on that day's page, and comes back until it's opened again.
   Newcomers get all of the required reading.
 - A post is uncertain if it's within 220 points of 0. If too few are, the closest are still offered,

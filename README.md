@@ -101,7 +101,7 @@ change.
 - **Leaving (2, 6).** Deleting a member's data doesn't finish while one of their marks stands.
 - **Mentions (3).** A new post mentions every member that it names.
 - **Pages (3, 4).** A day's page has each of that day's posts, and no post twice. Those that are
-  required or mention the reader are pinned, whatever they score. So are the reader's latest 200
+  required or mention the reader are pinned, whatever they score. So are all of the reader's
   unopened mentions from earlier days, and any post that was required that day, or earlier and not
   opened since. It has nothing from another day but unopened mentions and that required reading.
 - **Coming back (3).** Opening, requiring or dropping a post stops no other from coming back, for
@@ -124,7 +124,7 @@ opens a post. So showing or ignoring a post teaches a filter nothing (2).
 - That a valid request is accepted, how the limits on posts and corrections are counted, and the
   JSON that's sent, including the name in `posted_by`.
 - Splitting text into words, the formula for points, and the choice of uncertain posts.
-- That post ids rise with time, which is what makes a mention one of the latest.
+- That pinned posts come earliest first.
 - That strangers are refused, and that lists, the filter's summary and whole pages show nothing of
   another reader's (7). A test runs the server with and without a secret, and compares its replies.
 - That a leaver's data is deleted soon, and races, crashes and restarts.

@@ -8,10 +8,6 @@ import ./invitations { head_role }
 import ./posts { Posts }
 import ./readers { Reader }
 
-// A page carries over only the latest unopened mentions, and older ones follow as those are opened.
-// Otherwise a backlog could grow until the page was too large to send.
-const max_carried_mentions = 200
-
 pub type Pin = required | mention
 pub Pin is Json
 
@@ -143,28 +139,18 @@ pub fn Pins.pin(self, reader: Reader, post_id: Str) -> Pin? {
 fn Pins.carried_mentions(self, reader: Reader, day: Date) -> Set<Text> {
   claim every id in result { @is_waiting(reader, id, day) }
   claim every id: Text {
-    if @is_waiting(reader, id, day) and not result.has(id) {
-      result.size == 200 and every later in result { later > id }
-    }
+    if @is_waiting(reader, id, day) { result.has(id) }
   }
 
   mentions = @mentions.all().under(reader.id).to_list()
   prove every (key, _) in mentions { key.0 == reader.id }
-  prove every j in 0..mentions.size {
-    every i in 0..j { mentions[i].0 < mentions[j].0 }
-  }
 
   var carried = Set<Text>()
-  for at, ((_, id), posted_on) in reverse mentions {
-    invariant every later in carried {
-      every i in 0..at { later > mentions[i].0.1 }
-    }
-
-    invariant every i in at..mentions.size {
+  for at, ((_, id), posted_on) in mentions {
+    invariant every i in 0..at {
       if @is_waiting(reader, mentions[i].0.1, day) { carried.has(mentions[i].0.1) }
     }
 
-    if carried.size == max_carried_mentions { break }
     if posted_on < day and not @is_opened(reader, id) { carried.add(id) }
   }
 

@@ -6,15 +6,15 @@ fn tx_for(name: Str) -> Tx {
 
 fn reader(name: Str) -> Reader { readers.of_change(tx_for(name)) }
 
-test "a backlog of mentions is carried over 200 at a time, latest first" {
+test "a backlog of mentions is carried over whole" {
   var pins = Pins {}
   (first_day, next_day) = (time.date(Moment.epoch()), time.date(Moment.epoch() + 24h))
-  for i in 0..=200 { pins.mention("ann", i.zero_pad(3), first_day) }
-  due = pins.due_on(reader("ann"), next_day)
-  expect due.size == 200 and not due.has("000")
+  for i in 0..20_000 { pins.mention("ann", "{i}", first_day) }
+  expect pins.due_on(reader("ann"), next_day).size == 20_000
 
   pins.open(reader("ann"), "200")
-  expect pins.due_on(reader("ann"), next_day).has("000")
+  due = pins.due_on(reader("ann"), next_day)
+  expect due.size == 19_999 and not due.has("200")
 }
 
 // Returns whether the rules let `name` make this edit, when post 1 is required and mentions Ann.

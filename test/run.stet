@@ -76,7 +76,7 @@ fn largest_post(number: Int) -> Draft {
     title: words(number, 250),
     abstract: words(number + 250, 2_500),
     authors: List.filled_by(200, i => "{number} {i} ".pad_end(200, 'x')),
-    mentions: if number == 0 { ["head"] } else { [] },
+    mentions: if number == 0 { ["head", "member0"] } else { ["member0"] },
   }
 }
 
@@ -93,6 +93,12 @@ fn expect_whole_page(head: web.Client, posts: [Posted]) {
   shown = page.pinned.size + page.likely.size + page.uncertain.size + page.rest.size
   if shown != posts.count(post => post.day == day) { panic("posts are missing from the page") }
   if page.pinned != [Entry { id: posts[0].id }] { panic("the mention isn't pinned") }
+}
+
+// Every post mentions this reader, who has opened none.
+fn expect_whole_backlog(reader: web.Client, posts: [Posted]) {
+  pinned = reader.get_json<Page>("/pages/9999-12-31").pinned
+  if pinned != posts.map(post => Entry { id: post.id }) { panic("a later page lacks mentions") }
 }
 
 fn try_a_full_day(url: Url) {
@@ -117,6 +123,7 @@ fn try_a_full_day(url: Url) {
   expect_all_marks(head)
   expect_all_marks(join(url, head, "newcomer"))
   expect_whole_page(head, posts)
+  expect_whole_backlog(posters[0], posts)
 
   // On Windows, :term is a kill.
   stopped = exec.stop(server, :term, 10s)
