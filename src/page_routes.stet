@@ -1,7 +1,7 @@
 // The routes for daily pages. A day runs from midnight to midnight in UTC.
 import json { Json }
 import time { Date }
-import server/http { Request, SignedIn }
+import server/http { Request, Response, SignedIn }
 import server/verbs { Verbs }
 import ./counts { Verdict }
 import ./feed
@@ -72,12 +72,16 @@ fn views(state: State, reader: Reader, entries: [Entry]) -> List<EntryView> {
   })
 }
 
-fn show_today(caller: SignedIn<Text>, request: Request) -> PageView {
+fn show_today(caller: SignedIn<Text>, request: Request) -> Response {
   show(caller, request, time.date(Clock.now()))
 }
 
-fn show(caller: SignedIn<Text>, request: Request, day: Date) -> PageView {
-  database.read(request, state => page_view(state, readers.of_caller(caller), day))
+fn show(caller: SignedIn<Text>, request: Request, day: Date) -> Response {
+  // Outside the read, writing the JSON for a long backlog of mentions would pass the CPU limit.
+  database.read(
+    request,
+    state => http.json_of(200, page_view(state, readers.of_caller(caller), day)),
+  )
 }
 
 fn page_view(state: State, reader: Reader, day: Date) -> PageView {
