@@ -136,6 +136,47 @@ test "each reader's marks score new posts by their words and authors" {
   })
 }
 
+// Returns the words from a01 to a15, or the same with another letter.
+fn fifteen(letter: Str) -> List<Text> { List.filled_by(15, i => "{letter}{(i + 1).zero_pad(2)}") }
+
+// Returns a reader to whom each a-word and Ada Lovelace are worth 69, and each b-word -69.
+fn reader_with_ties() -> TestClient {
+  ann = sign_up("ann")
+  expect mark(ann, post(ann, fifteen("a").join(" "), ["Ada Lovelace"]), "useful") == 204
+  expect mark(ann, post(ann, fifteen("b").join(" ")), "unwanted") == 204
+  ann
+}
+
+fn reasons(shown: Reply) -> List<Text> {
+  List.filled_by(shown.int_at("score.decided_by.size"), i => {
+    at = "score.decided_by.{i}"
+    "{shown.text_at("{at}.kind")} {shown.text_at("{at}.text")} {shown.int_at("{at}.points")}"
+  })
+}
+
+test "tied words take turns, whichever order the post has them in" {
+  with_server(() => {
+    ann = reader_with_ties()
+    (a, b) = (fifteen("a"), fifteen("b"))
+    expected =
+      List.filled_by(15, i => if i % 2 == 0 { "word {a[i / 2]} 69" } else { "word {b[i / 2]} -69" })
+    for words in [a + b, b + a, (a + b).reversed()] {
+      shown = ann.get("/posts/{post(ann, words.join(" "))}")
+      expect shown.int_at("score.points") == 69 and reasons(shown) == expected
+    }
+  })
+}
+
+test "an author who ties with fifteen words counts" {
+  with_server(() => {
+    ann = reader_with_ties()
+    shown = ann.get("/posts/{post(ann, fifteen("b").reversed().join(" "), ["Ada Lovelace"])}")
+    expect shown.int_at("score.points") == -897
+    expect reasons(shown)
+      == ["author ada lovelace 69"] + fifteen("b")[..14].map(word => "word {word} -69")
+  })
+}
+
 test "a reader can inspect their counts" {
   with_server(() => {
     ann = sign_up("ann")
