@@ -165,6 +165,13 @@ pub fn Filters.score(self, reader: Reader, found: Set<Feature>) -> Score {
   scoring.score(scoring.base_points(totals), evidence)
 }
 
+// Two posts with the same words and authors get the same score and the same explanation. Sets are
+// equal whatever order their items are in.
+pub proof fn order_is_ignored(filters: Filters, reader: Reader, a: Set<Feature>, b: Set<Feature>) {
+  require a == b
+  claim filters.score(reader, a) == filters.score(reader, b)
+}
+
 fn Filters.set_tally(edit self, reader: Reader, feature: Feature, tally: Tally) {
   key = tally_key(reader, feature)
   if tally == Tally {} { @tallies.remove(key) } else { @tallies.put(key, tally) }

@@ -1,3 +1,5 @@
+import random
+
 // With as many useful marks as unwanted ones, this is Laplace's rule: 100 ln((3 + 1) / (1 + 1)).
 expect word_points(Counts { useful: 3, unwanted: 1 }, Counts { useful: 9, unwanted: 9 }) == 69
 expect word_points(Counts { unwanted: 1 }, Counts { useful: 9, unwanted: 89 }) == -44
@@ -37,4 +39,39 @@ test "only the fifteen strongest words count, either way" {
   expect scored.decided_by.map(item => item.points.abs()) == List.filled_by(15, i => 19 - i)
   expect scored.points == 7 - 12
   expect score(0, [worth(0)]).decided_by.is_empty()
+}
+
+// The ranking in README.md, a strength at a time.
+fn plainly_ranked(evidence: [Evidence]) -> List<Evidence> {
+  by_text = evidence.sorted_by(item => item.text.bytes)
+  listed = by_text.filter(item => item.kind is :author) + by_text.filter(item => item.kind is :word)
+  var ranked = List<Evidence>()
+  for strength in reverse 1..=3 {
+    positive = listed.filter(item => item.points == strength)
+    negative = listed.filter(item => item.points == -strength)
+    for turn in 0..listed.size {
+      if turn < positive.size { ranked.push(positive[turn]) }
+      if turn < negative.size { ranked.push(negative[turn]) }
+    }
+  }
+
+  ranked
+}
+
+type FewPoints = Int where -3 <= it <= 3
+
+// Every text is both a word and an author, and there are enough that some are left out.
+test "ties are ranked by turns, kind and text, in whatever order they come" (
+  points: [FewPoints; 24],
+  seed: u64,
+) {
+  texts = ["a", "a b", "a1", "a10", "a2", "ab", "b", "z", "é", "ω", "\u{fa0e}", "\u{20000}"]
+  var evidence = List.filled_by(24, i => {
+    Evidence { ..worth(points[i]), kind: Kind.all[i % 2], text: texts[i / 2] }
+  })
+
+  expected = plainly_ranked(evidence)
+  var rng = random.new(seed)
+  rng.shuffle(edit evidence)
+  expect score(0, evidence).decided_by == expected.first_items(15)
 }
