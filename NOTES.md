@@ -1,9 +1,6 @@
 # Notes
 
 ## Open questions
-- **Should word order break ties for the 15 deciding words?** The earliest words win, and authors
-  come last. Ties are common while a reader has few marks, and the same words in two orders scored
-  1,035 and -1,035. Counting every tied word would be fair, but make the explanation longer.
 - **Who removes a head who has left the lab?** Nobody can, and no password can be reset, so a former
   head, or whoever has their password, can go on reading posts and inviting people.
 
@@ -14,7 +11,8 @@
 3. A post that mentions me, or that the lab head requires, is on my page, whatever my filter thinks.
    One that mentions me is on every day's page of mine, from the day it's posted until I open it.
 4. Each of a day's posts is on that day's page, once.
-5. The words shown with a post are the ones that decided its score.
+5. The words shown with a post are the ones that decided its score. Two posts with the same words
+   and authors, in any order, get the same score and the same explanation from my filter.
 6. A newcomer starts from the lab's pooled counts, which are the sum of its members' marks. Their
    counts for any word or author that they get are exactly the pool's at the time that they joined.
 7. Nobody outside the lab reads its posts, and nobody else reads my marks. The one exception is

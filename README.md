@@ -66,7 +66,10 @@ list that has more returns `next`, which you pass back as `?from=`, with an opti
 Let U and W be your useful and unwanted totals, each plus one, and N be U + W. A post starts with
 100 ln(U / W) `base_points`. A word or author that was in u useful posts and w unwanted ones is worth
 100 ln((uN/U + 2) / (wN/W + 2)) points. The post's 15 strongest are added to its score, and are all
-listed in `decided_by`.
+listed in `decided_by`, strongest first. Among those of equal strength, a positive one and a
+negative one take turns, positive first, until one sign runs out and the rest follow. Within a sign,
+authors come before words, and each go in the byte order of their `text`. That ranking also chooses
+the 15.
 
 ## What a newcomer can see
 A newcomer starts from a copy of the lab's pooled counts, and may inspect all of it. It names no
@@ -108,7 +111,8 @@ change.
   anyone. One that's required after it was opened does come back.
 - **Scores (5).** A post has this reader's own score and mark, on a page or by itself. A score is
   their base points plus the points of the words that are shown. Those are the post's strongest,
-  each once, with the reader's own counts.
+  each once, with the reader's own counts. The order of its words and authors makes no difference to
+  its score or to what's shown.
 - **Privacy (7).** Another reader's mark, correction or opening makes no difference to a post as
   you're shown it, to its score, mark and pin on your page, or to your counts for one word or
   author. That includes the refusal of an unknown post. It doesn't include the copy of the pool that
@@ -123,7 +127,8 @@ opens a post. So showing or ignoring a post teaches a filter nothing (2).
   tested that everyone who joins gets the copy of the pool.
 - That a valid request is accepted, how the limits on posts and corrections are counted, and the
   JSON that's sent, including the name in `posted_by`.
-- Splitting text into words, the formula for points, and the choice of uncertain posts.
+- Splitting text into words, the formula for points, that ties are ranked as described above, and
+  the choice of uncertain posts.
 - That pinned posts come earliest first.
 - That strangers are refused, and that lists, the filter's summary and whole pages show nothing of
   another reader's (7). A test runs the server with and without a secret, and compares its replies.

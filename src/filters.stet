@@ -119,6 +119,19 @@ pub fn Filters.corrected_tallies(self, reader: Reader) -> List<(Feature, Tally)>
 
 pub fn Filters.total(self, reader: Reader) -> Tally { @totals.get(reader.id) else Tally {} }
 
+fn Filters.evidence(self, reader: Reader, found: Set<Feature>) -> List<Evidence> {
+  totals = @total(reader).counts()
+  found.map(feature => {
+    seen = @tally(reader, feature).counts()
+    Evidence {
+      kind: feature.kind,
+      text: feature.text,
+      counts: seen,
+      points: scoring.word_points(seen, totals),
+    }
+  })
+}
+
 pub fn Filters.score(self, reader: Reader, found: Set<Feature>) -> Score {
   // Each word that's shown is one of the post's, and has this reader's counts.
   claim every item in result.decided_by {
@@ -144,17 +157,7 @@ pub fn Filters.score(self, reader: Reader, found: Set<Feature>) -> Score {
         and every item in result.decided_by { points.abs() <= item.points.abs() })
   }
 
-  totals = @total(reader).counts()
-  evidence = found.map(feature => {
-    seen = @tally(reader, feature).counts()
-    Evidence {
-      kind: feature.kind,
-      text: feature.text,
-      counts: seen,
-      points: scoring.word_points(seen, totals),
-    }
-  })
-
+  evidence = @evidence(reader, found)
   prove every j in 0..evidence.size {
     every i in 0..j {
       evidence[i].kind != evidence[j].kind or evidence[i].text != evidence[j].text
@@ -162,14 +165,30 @@ pub fn Filters.score(self, reader: Reader, found: Set<Feature>) -> Score {
   }
 
   prove every feature: Feature { scoring.times_listed(evidence, feature) <= 1 }
-  scoring.score(scoring.base_points(totals), evidence)
+  scoring.score(scoring.base_points(@total(reader).counts()), evidence)
 }
 
-// Two posts with the same words and authors get the same score and the same explanation. Sets are
-// equal whatever order their items are in.
-pub proof fn order_is_ignored(filters: Filters, reader: Reader, a: Set<Feature>, b: Set<Feature>) {
+// Nothing calls this, which is here for its claim: two posts with the same words and authors get
+// the same score and the same explanation. Sets are equal whatever order their items are in.
+pub fn order_is_ignored(
+  filters: Filters,
+  reader: Reader,
+  a: Set<Feature>,
+  b: Set<Feature>,
+) -> Bool {
   require a == b
-  claim filters.score(reader, a) == filters.score(reader, b)
+  claim result
+
+  (first, second) = (filters.score(reader, a), filters.score(reader, b))
+  spec from_a = filters.evidence(reader, a)
+  spec from_b = filters.evidence(reader, b)
+  prove a.size == b.size and every feature in b { a.has(feature) }
+  prove every item: Evidence { from_a.count_of(item) <= 1 and from_b.count_of(item) <= 1 }
+  prove every item in from_a { from_b.has(item) }
+  prove every item in from_b { from_a.has(item) }
+  prove is_permutation(from_a, from_b)
+  proof scoring.order_is_ignored(first.base_points, from_a, from_b)
+  first == second
 }
 
 fn Filters.set_tally(edit self, reader: Reader, feature: Feature, tally: Tally) {

@@ -130,8 +130,8 @@ test "each reader's marks score new posts by their words and authors" {
     new = post(bo, "Graph cuts in yeast", ["Ada", "Sam"])
     shown = ann.get("/posts/{new}")
     expect shown.int_at("score.points") == 69 + 69 - 69 + 69 and points(bo, new) == -138
-    expect shown.int_at("score.decided_by.size") == 4
-    expect shown.json_at("score.decided_by.3")
+    expect reasons(shown) == ["author ada 69", "word yeast -69", "word cuts 69", "word graph 69"]
+    expect shown.json_at("score.decided_by.0")
       == `{"kind":"author","text":"ada","counts":{"useful":1,"unwanted":0},"points":69}`
   })
 }
@@ -410,7 +410,8 @@ test "a day's page separates likely reads from the rest, and says why" {
     expect titles(page, "likely") == ["Faster graph cuts"]
     expect titles(page, "uncertain") == ["Dark matter"]
     expect titles(page, "rest") == ["More yeast cells"]
-    expect page.text_at("rest.0.score.decided_by.0.text") == "yeast"
+    expect page.text_at("rest.0.score.decided_by.0.text") == "cells"
+    expect page.text_at("rest.0.score.decided_by.1.text") == "yeast"
 
     expect titles(ann.get("/pages/2027-03-01"), "likely").size == 3
     expect titles(ann.get("/pages/9999-12-31"), "rest").is_empty()
