@@ -634,6 +634,50 @@ test "the heads are listed, and one can't remove another" {
   })
 }
 
+fn appoint(name: Str) -> TestClient {
+  start(["HEAD_NAME={name}", "HEAD_PASSWORD={name} password"])
+  log_in(name)
+}
+
+fn member_names(member: TestClient) -> List<Text> {
+  lab = member.get("/members")
+  List.filled_by(lab.int_at("members.size"), i => lab.text_at("members.{i}.name"))
+}
+
+test "a new head removes the former one, who can't come back" {
+  scenarios.run(main, settings: ["HEAD_NAME=first", "HEAD_PASSWORD=first password"], () => {
+    first = log_in("first")
+    id = post(first, "Graphs")
+    expect mark(first, id, "useful") == 204
+      and first.put("/posts/{id}/required", "").status() == 204
+    unused = first.post("/invitations", "").text_at("invitation")
+
+    second = appoint("second")
+    for head in [first, second] {
+      refusal = head.delete("/members/second")
+      expect refusal.status() == 403 and refusal.text_at("error") == "outranked"
+    }
+
+    expect second.delete("/members/first").status() == 204
+    expect first.get("/pages/today").status() == 401
+    lapsed = join("ann", unused)
+    expect lapsed.status() == 403 and lapsed.text_at("error") == "bad_invitation"
+    expect pinned(second) == ["Graphs"]
+    expect second.get("/pages/today").text_at("pinned.0.pin") == "required"
+
+    wait(1m)
+    expect join("ann", second.post("/invitations", "").text_at("invitation")).status() == 201
+    expect counts_in(log_in("ann").get("/filter")) == (0, 0)
+
+    for name in ["first", "First"] {
+      start(["HEAD_NAME={name}", "HEAD_PASSWORD=first password"])
+      expect anonymous().post("/login", `{"name":"first","password":"first password"}`).status()
+        == 401
+      expect member_names(second) == ["second", "ann"]
+    }
+  })
+}
+
 test "a lab that everyone has left still restarts, and a new head finds its posts" {
   with_server(() => {
     head = log_in("head")
