@@ -678,6 +678,45 @@ test "a new head removes the former one, who can't come back" {
   })
 }
 
+// The names aren't in the order of seniority, and nor are the dates if the clock is set back.
+test "a head can remove just the members and the earlier heads" {
+  set_time_limit(2m)
+  (heads, others) = (["head", "zed", "abe"], ["ann", "bo"])
+  (caller, target) = (each("head", "zed", "abe", "bo"), each("head", "zed", "abe", "ann", "bo"))
+  clock_step = each(0s, -48h)
+  with_server(() => {
+    for i, name in others {
+      _ = sign_up(name)
+      scenarios.move_clock(clock_step)
+      _ = appoint(heads[i + 1])
+    }
+
+    is_allowed = heads.find(caller) is some(at) and not heads[at..].has(target)
+    client = log_in(caller)
+    before = member_names(client)
+    reply = client.delete("/members/{target}")
+    expect reply.status() == if is_allowed { 204 } else { 403 }
+    if heads.has(caller) and not is_allowed { expect reply.text_at("error") == "outranked" }
+    expect member_names(client) == before.filter(name => not is_allowed or name != target)
+  })
+}
+
+test "when heads remove each other at once, the latest one stays" {
+  with_server(() => {
+    (first, second, third) = (log_in("head"), appoint("second"), appoint("third"))
+    statuses = simulate(only: [], () => tasks.map_index(4, i => match i {
+      0 => first.delete("/members/second").status()
+      1 => second.delete("/members/third").status()
+      2 => second.delete("/members/head").status()
+      else => third.delete("/members/second").status()
+    }))
+
+    expect statuses[0] is 401 | 403 | 404 and statuses[1] is 401 | 403
+    expect statuses[2] is 204 | 401 | 403 and statuses[3] == 204
+    expect member_names(third).join(" ") == if statuses[2] == 204 { "third" } else { "head third" }
+  })
+}
+
 test "a lab that everyone has left still restarts, and a new head finds its posts" {
   with_server(() => {
     head = log_in("head")
