@@ -1,8 +1,11 @@
 # Notes
 
 ## Open questions
-- **Who removes a head who has left the lab?** Nobody can, and no password can be reset, so a former
-  head, or whoever has their password, can go on reading posts and inviting people.
+- **What should a page do when its mentions are too many to send?** There's no cap, but one request
+  gets 30 seconds and 256 MB. On a four-core machine, 70,000 ordinary unopened mentions were sent,
+  and 100,000 got 507. 14,000 of the largest took 22 seconds. One member can add 500 a day. Past
+  those limits, the reader has to open some from earlier days' pages. Sending `pinned` in parts
+  would end that, but would change the API.
 
 ## Rules that must always hold
 1. Undoing a mark puts my counts back exactly, whatever I've done in between.
@@ -46,7 +49,11 @@
   that newcomers already have.
 - A newcomer may take a former member's name. They get nothing else of that member's, whose posts
   still show the name.
-- A head can leave, which ends their unused invitations, but another head can't remove them.
+- A head can remove any head who was appointed before them. Naming oneself, or a later head, gets
+  403 `outranked`. Heads in data from before appointments were numbered come first, in the order of
+  the dates on which they were added.
+- When a head leaves or is removed, their unused invitations lapse, and the reading that they
+  required stays. Restarting with their `HEAD_NAME` doesn't bring them back.
 - The last member may leave too. The empty lab keeps its posts, and restarts with its old
   `HEAD_NAME`, but nobody can get in until it's given a new one. With none, it refuses to start.
 - Passwords can't be changed or reset. The head can remove a member and invite them again, which

@@ -11,7 +11,8 @@ and authors that placed each post.
 
 It listens on 127.0.0.1:8080, and keeps its data in data/. `HOST`, `PORT` and `DATA` change those.
 `HEAD_NAME` and `HEAD_PASSWORD` add the lab head, and are only needed the first time. To appoint
-another head, start it with a name that hasn't been used.
+another head, start it with a name that hasn't been used. The new head can then remove the former
+one.
 
 The head logs in, and invites Ann, who posts a paper, marks it and looks at what that taught:
 
@@ -44,7 +45,7 @@ list that has more returns `next`, which you pass back as `?from=`, with an opti
 | `POST /invitations` | The head gets a code, which works once within a week |
 | `POST /join`, `/login`, `/logout` | Take `name` and `password`, and `invitation` to join. Logging out takes nothing |
 | `GET /members` | Lists the lab |
-| `DELETE /me`, `/members/NAME` | A member leaves, sending `password` unless they've just logged in, or the head removes one |
+| `DELETE /me`, `/members/NAME` | A member leaves, sending `password` unless they've just logged in, or a head removes a member or an earlier head |
 | `POST /posts` | Takes `title`, `abstract` and `authors`, and optionally `link` and `mentions`, a list of members' names |
 | `GET /posts/ID` | Shows a post, with your score for it |
 | `POST /posts/ID/open` | The same, and records that you've opened it |
@@ -132,7 +133,7 @@ opens a post. So showing or ignoring a post teaches a filter nothing (2).
 - That pinned posts come earliest first.
 - That strangers are refused, and that lists, the filter's summary and whole pages show nothing of
   another reader's (7). A test runs the server with and without a secret, and compares its replies.
-- That a leaver's data is deleted soon, and races, crashes and restarts.
+- Who can remove whom, that a leaver's data is deleted soon, and races, crashes and restarts.
 
 The tests also compare the server with a plain model, which has words, authors and pools of up to
 400 marks. They run a full day of the largest posts through the built program, and read a page from

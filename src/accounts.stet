@@ -79,9 +79,14 @@ fn list(_: SignedIn<Text>) -> MemberList {
 }
 
 fn remove(head: Staff<Text>, request: Request, name: Str) -> Response {
-  database.write(request, head, (_, tx) => {
+  database.write(request, head, (state, tx) => {
     member = error.found(tx.members.by_name(name))
-    members.remove_account(edit tx, member.id, members.as_staff(head), database)
+    is_earlier_head = member.role >= head_role
+      and state.heads.is_earlier(tx.members.list().items, member.id, tx.user_id)
+
+    // `as_staff` covers everyone but the heads, and refuses those with 403 `outranked`.
+    permission = if is_earlier_head { members.allowed_by_app() } else { members.as_staff(head) }
+    members.remove_account(edit tx, member.id, permission, database)
     http.empty(204)
   })
 }

@@ -13,6 +13,7 @@ import server/saved_state
 import ./accounts
 import ./filter_routes
 import ./filters
+import ./heads
 import ./invitations { head_role }
 import ./mark_routes
 import ./page_routes
@@ -42,6 +43,9 @@ claim never uses pins.Pins.forget except [state.State.forget_member]
 claim never uses pins.Pins.open except [post_routes.open]
 claim never uses pins.Pins.remove_required except [post_routes.remove_required]
 
+// No request can make a head later than another.
+claim never uses heads.Heads.appoint except [add_head]
+
 fn add_routes(edit router: http.Router<Text>) {
   accounts.add_routes(edit router)
   post_routes.add_routes(edit router)
@@ -58,6 +62,7 @@ fn sign_in(request: http.SignInRequest) -> auth.SignIn<Text> {
 // Everyone else joins by the head's invitation, so an empty lab can't start unless one is named.
 fn add_head() {
   members.add_admin_from_env_with("HEAD_NAME", "HEAD_PASSWORD", database, head_role, (draft, _) => {
+    draft.state.heads.appoint(draft.tx)
     draft.state.filters.start(readers.of_change(draft.tx))
   })
 

@@ -620,11 +620,11 @@ test "logging out ends a session, and an old session can't close the account by 
   })
 }
 
-test "the heads are listed, and one can't remove another" {
+test "the heads are listed, and one can't remove a later one" {
   with_server(() => {
     _ = sign_up("ann")
     start(["HEAD_NAME=next", "HEAD_PASSWORD=next password"])
-    expect log_in("next").delete("/members/head").status() == 403
+    expect log_in("head").delete("/members/next").status() == 403
     lab = log_in("head").get("/members")
     listed = List.filled_by(lab.int_at("members.size"), i => {
       "{lab.text_at("members.{i}.name")} {lab.json_at("members.{i}.is_head")}"

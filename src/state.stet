@@ -2,6 +2,7 @@
 import server/saved_state { Tx }
 import server/store
 import ./filters { Filters }
+import ./heads { Heads }
 import ./invitations { Invitations }
 import ./pins { Pins }
 import ./posts { Posts }
@@ -12,6 +13,7 @@ pub type State {
   pub posts: Posts = Posts(),
   pub filters: Filters = Filters(),
   pub pins: Pins = Pins(),
+  pub heads: Heads = Heads(),
 }
 
 pub State is store.Tables
@@ -30,7 +32,7 @@ pub fn State.forget_member(edit self, edit tx: Tx, _member_id: Str) -> Bool {
   claim result or every id: Text { @filters.mark(readers.of_change(tx), id) is none }
 
   // A new table won't compile until it's listed here.
-  State { invitations: _, posts: _, filters: _, pins: _ } = self
+  State { invitations: _, posts: _, filters: _, pins: _, heads: _ } = self
   reader = readers.of_change(tx)
 
   // Their marks are undone first, which takes them out of the pool.
@@ -61,11 +63,12 @@ pub State is saved_state.Stored {
   // This runs after every change, whichever route made it. If a rule is broken, nothing is saved.
   fn rules(before: State, after: State, edit tx: Tx) {
     // A new table won't compile until it's listed here.
-    State { invitations, posts, filters, pins } = after
+    State { invitations, posts, filters, pins, heads } = after
     invitations.guard_rules(before.invitations, edit tx)
     posts.guard_rules(before.posts, edit tx)
     filters.guard_rules(before.filters, edit tx)
     pins.guard_rules(before.pins, edit tx)
+    heads.guard_rules(before.heads, edit tx)
 
     // These are proved for every route and job, and never run.
     if not tx.skips_proof {
