@@ -29,9 +29,9 @@ The head logs in, and invites Ann, who posts a paper, marks it and looks at what
 
 ### When the store is full
 All the data is kept in memory, and posts are never deleted to make room. One member's 500 a day can
-take 190 MB. The store is full once three quarters of the server's memory limit is in use. Posting,
-marking, correcting and opening then get 507, and joining or a page of several megabytes may get
-503. Members can still log in, undo marks, and read posts and most pages.
+take 190 MB. The store is full once three quarters of the server's memory limit is in use. Writes
+that add data, such as posting, marking and opening, can then get 507, and joining or a page of
+several megabytes may get 503. Members can still log in, undo marks, and read posts and most pages.
 
 To give it more memory, restart it with a larger `STET_MEMORY`, as in `STET_MEMORY=4G tmp/main`.
 Without that setting, the limit is the container's, or else all of the machine's memory.
@@ -87,8 +87,8 @@ are about calls that return, so they don't rule out a panic or a request that ru
   each word and author. So undoing a mark restores them, whatever came between (1, 6).
 - Every mark and pin is on a post, and a mention has its post's day (3).
 - Only a filter's reader changes it, a post never changes and is saved under its poster's id, a
-  mention stays while its member does, nobody opens a post for another, and only the head invites or
-  requires.
+  mention stays while its member does, nobody opens a post for another, only the head invites or
+  requires, and a head's number in the order of appointments never changes.
 
 The first two hold of a new lab and are kept by every change, but nothing recounts data that's
 already saved. The last line, and that the pool's total follows the marks, are also checked on every
@@ -108,6 +108,7 @@ change.
   required or mention the reader are pinned, whatever they score. So are all of the reader's
   unopened mentions from earlier days, and any post that was required that day, or earlier and not
   opened since. It has nothing from another day but unopened mentions and that required reading.
+  That doesn't show that a very large page can be sent (see NOTES.md).
 - **Coming back (3).** Opening, requiring or dropping a post stops no other from coming back, for
   anyone. One that's required after it was opened does come back.
 - **Scores (5).** A post has this reader's own score and mark, on a page or by itself. A score is
@@ -136,5 +137,5 @@ opens a post. So showing or ignoring a post teaches a filter nothing (2).
 - Who can remove whom, that a leaver's data is deleted soon, and races, crashes and restarts.
 
 The tests also compare the server with a plain model, which has words, authors and pools of up to
-400 marks. They run a full day of the largest posts through the built program, and read a page from
-a store that's full.
+400 marks. They run a full day of the largest posts through the built program, read them all as one
+reader's unopened mentions, and read a page from a store that's full.
