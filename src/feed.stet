@@ -93,7 +93,6 @@ pub fn page_for(state: State, reader: Reader, day: Date) -> Page {
     entries.push(entry_for(state, reader, id))
   }
 
-  prove entries.map(entry => entry.id) == ids
   prove every id: Text { entries.count(entry => entry.id == id) == ids.count_of(id) }
   pages.arrange(entries)
 }

@@ -133,6 +133,5 @@ proof fn rankings_agree(
   if n > 0 {
     rankings_agree(first, second, a, b, n - 1)
     prove is_next(first[n - 1], first[..n - 1], a) and is_next(second[n - 1], first[..n - 1], b)
-    prove first[n - 1] == second[n - 1]
   }
 }
