@@ -1,25 +1,26 @@
 # Notes
 
 ## Open questions
-- **What should a page do when its mentions are too many to send?** There's no cap, but one request
-  gets 30 seconds and 256 MB. On a four-core machine, 70,000 ordinary unopened mentions were sent,
-  and 100,000 got 507. 14,000 of the largest took 22 seconds. One member can add 500 a day. Past
-  those limits, the reader has to open some from earlier days' pages. Sending `pinned` in parts
-  would end that, but would change the API.
+None.
 
 ## Rules that must always hold
 1. Undoing a mark puts my counts back exactly, whatever I've done in between.
-2. Only my own marks and corrections change my filter. A post that I leave unopened never counts
-   as unwanted.
+2. Only my own marks, corrections and lab weight change my filter. A post that I leave unopened
+   never counts as unwanted.
 3. A post that mentions me, or that the lab head requires, is on my page, whatever my filter thinks.
    One that mentions me is on every day's page of mine, from the day it's posted until I open it.
 4. Each of a day's posts is on that day's page, once.
 5. The words shown with a post are the ones that decided its score. Two posts with the same words
    and authors, in any order, get the same score and the same explanation from my filter.
 6. A newcomer starts from the lab's pooled counts, which are the sum of its members' marks. Their
-   counts for any word or author that they get are exactly the pool's at the time that they joined.
+   `from_lab` for any word or author that they get is exactly the pool's count when they joined.
 7. Nobody outside the lab reads its posts, and nobody else reads my marks. The one exception is
    that a newcomer may inspect all of the pooled counts that they start from, whatever those reveal.
+8. Changing my weight loses nothing. If I change it back, my filter is exactly as if I'd never
+   touched it, whatever I marked, undid or corrected in between.
+9. A post's score in a check is exactly what I'd be shown after undoing its mark, and a trial weight
+   shows exactly what setting it would. Neither changes anything.
+10. My weight and my checks make no difference to what anyone else is shown.
 
 ## Other rules
 - A newcomer, or a new head, gets the pool's total, its 10,000 commonest words and, apart from
@@ -27,6 +28,12 @@
 - Those who joined while copies were scaled down to 200 marks keep what they started from.
 - A newcomer's copy is taken once, when they join, so colleagues' later marks don't reach them.
   Members who join before anything is marked start from nothing.
+- Everyone's lab weight starts at 100, including those who joined before there were weights. It can
+  be changed at any time, and goes when its reader leaves.
+- The weight has no effect on the pool, on which posts are pinned, or on which words and authors a
+  reader's lists have. A correction is never weighted.
+- A check ignores pins, and counts a score of 0 as `rest`. Misplaced posts that are equally far from
+  0 go in the order of `GET /marks`.
 - A skip is an explicit "unwanted" mark, and nothing else.
 - Only marks are pooled. Corrections, and what a member started from, aren't.
 - A correction holds until it's withdrawn. Marks are still counted beneath it in the meantime.
@@ -38,7 +45,7 @@
 - Only `mentions` makes a mention, and not an @name in the text. An unknown name refuses the post.
 - Only opening a pinned post stops it from coming back. Marking it doesn't, and nor does `GET`. It
   always stays on the page of the day that it was posted.
-- A page carries over every unopened mention, with no cap. Pinned posts come earliest first.
+- A page carries over every unopened mention. `pinned` is one list, with no cap, earliest first.
 - A post that's required later is also on that day's page, and comes back until it's opened again.
   Newcomers get all of the required reading.
 - A post is uncertain if it's within 220 points of 0. If too few are, the closest are still offered,

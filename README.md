@@ -36,6 +36,14 @@ several megabytes may get 503. Members can still log in, undo marks, and read po
 To give it more memory, restart it with a larger `STET_MEMORY`, as in `STET_MEMORY=4G tmp/main`.
 Without that setting, the limit is the container's, or else all of the machine's memory.
 
+### When a page has too many mentions
+`pinned` is one list with no cap, but one request gets 30 seconds and 256 MB. On a four-core machine,
+a page with 70,000 ordinary unopened mentions was sent, and one with 100,000 got 507. One with 14,000
+of the largest posts took 22 seconds. One member can add 500 a day.
+
+The way out is to ask for an earlier day's page, which has only the mentions up to that day, and
+open its pinned posts with `POST /posts/ID/open`. They then leave every later page.
+
 ## Routes
 All but joining, logging in and `GET /healthz` need a bearer token. `KIND` is `word` or `author`. A
 list that has more returns `next`, which you pass back as `?from=`, with an optional `limit`.
@@ -108,7 +116,7 @@ change.
   required or mention the reader are pinned, whatever they score. So are all of the reader's
   unopened mentions from earlier days, and any post that was required that day, or earlier and not
   opened since. It has nothing from another day but unopened mentions and that required reading.
-  That doesn't show that a very large page can be sent (see NOTES.md).
+  That doesn't show that a very large page can be sent (see above).
 - **Coming back (3).** Opening, requiring or dropping a post stops no other from coming back, for
   anyone. One that's required after it was opened does come back.
 - **Scores (5).** A post has this reader's own score and mark, on a page or by itself. A score is
