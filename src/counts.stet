@@ -13,6 +13,36 @@ pub fn Counts.plus(self, other: Counts) -> Counts {
   Counts { useful: @useful + other.useful, unwanted: @unwanted + other.unwanted }
 }
 
+// Counts that can have a fraction. Two places hold any whole percentage of a count exactly.
+pub type Hundredths = Decimal(2)
+pub type Amount = Hundredths where it >= 0
+
+pub data Weighted { useful: Amount = 0, unwanted: Amount = 0 }
+
+pub fn Counts.in_full(self) -> Weighted {
+  Weighted { useful: Amount(@useful), unwanted: Amount(@unwanted) }
+}
+
+// A Decimal would be written with both of its places, as 2.00 or 2.90 for 2 or 2.9.
+pub data Written is Json { useful: json.Number, unwanted: json.Number }
+
+pub Weighted is StandIn {
+  fn stand_in(self) -> Written {
+    Written { useful: shortest(@useful), unwanted: shortest(@unwanted) }
+  }
+
+  fn from_stand_in(take value: Written) -> Weighted? {
+    Weighted {
+      useful: try Amount.of(try Hundredths.read(value.useful.source)),
+      unwanted: try Amount.of(try Hundredths.read(value.unwanted.source)),
+    }
+  }
+}
+
+fn shortest(amount: Amount) -> json.Number {
+  json.Number.of(amount.text().without_trailing_zeros()) else panic("a Decimal is a JSON number")
+}
+
 // Returns the counts after one post's mark has changed. None stands for a post with no mark.
 pub fn Counts.remarked(self, from: Verdict?, to: Verdict?) -> Counts {
   Counts {

@@ -3,7 +3,7 @@ import error
 import json { Json }
 import server/http { Request, Response, SignedIn }
 import server/verbs { Verbs }
-import ./counts { Counts }
+import ./counts { Counts, Weighted }
 import ./features { Feature, Kind }
 import ./filters { Tally }
 import ./mark_routes { PageSize }
@@ -28,7 +28,7 @@ pub fn add_routes(edit router: http.Router<Text>) {
 pub data TallyView is Json {
   kind: Kind,
   text: Text,
-  counts: Counts,
+  counts: Weighted,
   points: Points,
   from_lab: Counts,
   marked: Counts,
@@ -48,7 +48,7 @@ fn view(feature: Feature, tally: Tally, total: Tally) -> TallyView {
 }
 
 data Summary is Json {
-  counts: Counts,
+  counts: Weighted,
   from_lab: Counts,
   marked: Counts,
   base_points: Points,

@@ -4,7 +4,7 @@ part filter_sums
 import error
 import server/saved_state { Tx }
 import server/store
-import ./counts { Counts, Verdict, is_moved }
+import ./counts { Counts, Verdict, Weighted, is_moved }
 import ./features { Feature }
 import ./pool { Pool }
 import ./posts { Posts }
@@ -22,16 +22,17 @@ pub data Tally {
 }
 
 // The counts that posts are scored by.
-pub fn Tally.counts(self) -> Counts {
+pub fn Tally.counts(self) -> Weighted {
   // The claims on scores call this, so only this one would notice a mistake in it.
   claim if @correction is some(correction) {
-    result == correction
+    result.useful.units == 100 * correction.useful
+      and result.unwanted.units == 100 * correction.unwanted
   } else {
-    result.useful == @from_lab.useful + @marked.useful
-      and result.unwanted == @from_lab.unwanted + @marked.unwanted
+    result.useful.units == 100 * (@from_lab.useful + @marked.useful)
+      and result.unwanted.units == 100 * (@from_lab.unwanted + @marked.unwanted)
   }
 
-  @correction else @from_lab.plus(@marked)
+  (@correction else @from_lab.plus(@marked)).in_full()
 }
 
 type TallyKey = (Text, Text, Text)  // the reader, the feature's kind and its text
@@ -94,7 +95,7 @@ pub fn Filters.extremes(self, reader: Reader, n: Size) -> List<(Feature, Tally)>
   kept
 }
 
-fn keep_extremes(edit kept: List<(Feature, Tally)>, n: Size, totals: Counts) {
+fn keep_extremes(edit kept: List<(Feature, Tally)>, n: Size, totals: Weighted) {
   kept.sort_by_int(((_, tally)) => scoring.word_points(tally.counts(), totals))
   if kept.size > 2 * n { kept.remove_range(n, kept.size - n) }
 }

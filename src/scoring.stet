@@ -1,7 +1,7 @@
 // Naive Bayes, in whole points. 100 points multiply the odds that a post is useful by e, so a
 // post's score is a plain sum that its reader can check by hand.
 import json { Json }
-import ./counts { Counts }
+import ./counts { Weighted }
 import ./features { Feature, Kind }
 
 // Only this many of a post's words and authors count. That keeps the explanation complete, and a
@@ -13,11 +13,11 @@ const max_reasons = 15
 // to a reader who rejects most things.
 const imagined_sightings = 2.0
 
-// Counts are below 2^56, so no ratio of them is worth more than this.
+// Counts are below 2^57, so no ratio of them is worth more than this.
 pub type Points = Int where -10_000 <= it <= 10_000
 
 // One word or author, and what it says. Positive points mean useful.
-pub data Evidence { kind: Kind, text: Text, counts: Counts, points: Points }
+pub data Evidence { kind: Kind, text: Text, counts: Weighted, points: Points }
 pub Evidence is Json
 
 pub spec fn times_listed(evidence: [Evidence], feature: Feature) -> Int {
@@ -32,12 +32,12 @@ fn points_for(odds: F64) -> Points {
 }
 
 // What a post scores before any of its words are read. `totals` counts the marked posts.
-pub fn base_points(totals: Counts) -> Points {
+pub fn base_points(totals: Weighted) -> Points {
   points_for((F64(totals.useful) + 1.0) / (F64(totals.unwanted) + 1.0))
 }
 
 // Compares how often a word is in useful posts with how often it's in unwanted ones.
-pub fn word_points(word: Counts, totals: Counts) -> Points {
+pub fn word_points(word: Weighted, totals: Weighted) -> Points {
   (useful, unwanted) = (F64(totals.useful) + 1.0, F64(totals.unwanted) + 1.0)
   imagined = imagined_sightings / (useful + unwanted)
   points_for((F64(word.useful) / useful + imagined) / (F64(word.unwanted) / unwanted + imagined))

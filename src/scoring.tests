@@ -1,37 +1,43 @@
 import random
+import ./counts { Amount }
 
 // With as many useful marks as unwanted ones, this is Laplace's rule: 100 ln((3 + 1) / (1 + 1)).
-expect word_points(Counts { useful: 3, unwanted: 1 }, Counts { useful: 9, unwanted: 9 }) == 69
-expect word_points(Counts { unwanted: 1 }, Counts { useful: 9, unwanted: 89 }) == -44
-expect base_points(Counts {}) == 0
-expect base_points(Counts { useful: 1, unwanted: 7 }) == -139
+expect word_points(Weighted { useful: 3, unwanted: 1 }, Weighted { useful: 9, unwanted: 9 }) == 69
+expect word_points(Weighted { unwanted: 1 }, Weighted { useful: 9, unwanted: 89 }) == -44
+expect base_points(Weighted {}) == 0
+expect base_points(Weighted { useful: 1, unwanted: 7 }) == -139
 
-test "a word that was never seen says nothing" (totals: Counts) {
-  expect word_points(Counts {}, totals) == 0
+test "a word that was never seen says nothing" (totals: Weighted) {
+  expect word_points(Weighted {}, totals) == 0
 }
 
-test "a word seen under only one verdict never argues for the other" (seen: Size, totals: Counts) {
-  expect word_points(Counts { useful: seen }, totals) >= 0
-  expect word_points(Counts { unwanted: seen }, totals) <= 0
+test "a word seen under only one verdict never argues for the other" (
+  seen: Amount,
+  totals: Weighted,
+) {
+  expect word_points(Weighted { useful: seen }, totals) >= 0
+  expect word_points(Weighted { unwanted: seen }, totals) <= 0
 }
 
 test "a word that's in more useful posts is worth no less" (
-  word: Counts,
-  more: Size,
-  totals: Counts,
+  word: Weighted,
+  more: Amount,
+  totals: Weighted,
 ) {
-  better = Counts { ..word, useful: max(word.useful, more) }
+  better = Weighted { ..word, useful: max(word.useful, more) }
   expect word_points(better, totals) >= word_points(word, totals)
 }
 
+fn any_extreme() -> Amount { Amount.units(each(0, 1, 100, 100 << 56, Int.max_value())) }
+
 test "the largest counts fit" {
-  word = Counts { useful: each(0, 1, 1 << 56), unwanted: each(0, 1, 1 << 56) }
-  totals = Counts { useful: each(0, 1, 1 << 56), unwanted: each(0, 1, 1 << 56) }
+  word = Weighted { useful: any_extreme(), unwanted: any_extreme() }
+  totals = Weighted { useful: any_extreme(), unwanted: any_extreme() }
   expect word_points(word, totals).abs() < 10_000 and base_points(totals).abs() < 10_000
 }
 
 fn worth(points: Points) -> Evidence {
-  Evidence { kind: :word, text: "", counts: Counts {}, points }
+  Evidence { kind: :word, text: "", counts: Weighted {}, points }
 }
 
 test "only the fifteen strongest words count, either way" {

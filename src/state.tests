@@ -1,5 +1,5 @@
 import time
-import ./counts { Counts }
+import ./counts { Counts, Weighted }
 import ./features { Feature }
 import ./posts { Paper, Post }
 
@@ -25,9 +25,9 @@ test "a removed member's data is deleted in batches, and nobody else's is" {
   while state.forget_member(edit tx, "ann") { batches += 1 }
   expect batches > 4
   expect state.filters.extremes(ann, 1).is_empty()
-    and state.filters.total(ann).counts() == Counts {}
+    and state.filters.total(ann).counts() == Weighted {}
   expect state.filters.mark(ann, "0") is none
-  expect state.filters.tally(bo, graph).counts() == Counts { useful: 30 }
+  expect state.filters.tally(bo, graph).counts() == Weighted { useful: 30 }
   for n in 0..30 {
     expect state.pins.pin(ann, "{n}") is none and not state.pins.is_opened(ann, "{n}")
     expect state.pins.pin(bo, "{n}") == :mention and state.pins.is_opened(bo, "{n}")
