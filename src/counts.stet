@@ -9,18 +9,22 @@ pub Counts is Json
 
 pub fn Counts.sum(self) -> Int { @useful + @unwanted }
 
-pub fn Counts.plus(self, other: Counts) -> Counts {
-  Counts { useful: @useful + other.useful, unwanted: @unwanted + other.unwanted }
-}
-
 // Counts that can have a fraction. Two places hold any whole percentage of a count exactly.
 pub type Hundredths = Decimal(2)
 pub type Amount = Hundredths where it >= 0
 
 pub data Weighted { useful: Amount = 0, unwanted: Amount = 0 }
 
-pub fn Counts.in_full(self) -> Weighted {
-  Weighted { useful: Amount(@useful), unwanted: Amount(@unwanted) }
+pub type Percent = Int where 0 <= it <= 100
+
+pub fn Counts.weighted(self, weight: Percent) -> Weighted {
+  Weighted { useful: Amount.units(@useful * weight), unwanted: Amount.units(@unwanted * weight) }
+}
+
+pub fn Counts.in_full(self) -> Weighted { @weighted(100) }
+
+pub fn Weighted.plus(self, other: Weighted) -> Weighted {
+  Weighted { useful: @useful + other.useful, unwanted: @unwanted + other.unwanted }
 }
 
 // A Decimal would be written with both of its places, as 2.00 or 2.90 for 2 or 2.9.

@@ -1,9 +1,9 @@
-// The routes by which a reader inspects and corrects their filter.
+// The routes by which a reader inspects, corrects and weights their filter.
 import error
 import json { Json }
 import server/http { Request, Response, SignedIn }
 import server/verbs { Verbs }
-import ./counts { Counts, Weighted }
+import ./counts { Counts, Percent, Weighted }
 import ./features { Feature, Kind }
 import ./filters { Tally }
 import ./mark_routes { PageSize }
@@ -19,6 +19,7 @@ pub fn add_routes(edit router: http.Router<Text>) {
   router.read("GET /filter/:kind/:text", show)
   router.write("PUT /filter/:kind/:text/correction", correct)
   router.write("DELETE /filter/:kind/:text/correction", withdraw)
+  router.write("PUT /filter/lab_weight", set_lab_weight)
   router.with(long_read, group => {
     group.read("GET /filter", summarize)
     group.read("GET /corrections", list_corrections)
@@ -35,12 +36,12 @@ pub data TallyView is Json {
   correction: Counts?,
 }
 
-fn view(feature: Feature, tally: Tally, total: Tally) -> TallyView {
+fn view(feature: Feature, tally: Tally, total: Tally, weight: Percent) -> TallyView {
   TallyView {
     kind: feature.kind,
     text: feature.text,
-    counts: tally.counts(),
-    points: scoring.word_points(tally.counts(), total.counts()),
+    counts: tally.counts(weight),
+    points: scoring.word_points(tally.counts(weight), total.counts(weight)),
     from_lab: tally.from_lab,
     marked: tally.marked,
     correction: tally.correction,
@@ -48,6 +49,7 @@ fn view(feature: Feature, tally: Tally, total: Tally) -> TallyView {
 }
 
 data Summary is Json {
+  lab_weight: Percent,
   counts: Weighted,
   from_lab: Counts,
   marked: Counts,
@@ -59,14 +61,15 @@ data Summary is Json {
 fn summarize(caller: SignedIn<Text>, request: Request) -> Summary {
   database.read(request, state => {
     reader = readers.of_caller(caller)
-    total = state.filters.total(reader)
+    (total, weight) = (state.filters.total(reader), state.filters.lab_weight(reader))
     extremes = state.filters.extremes(reader, strongest_shown)
-    views = extremes.map(((feature, tally)) => view(feature, tally, total))
+    views = extremes.map(((feature, tally)) => view(feature, tally, total, weight))
     Summary {
-      counts: total.counts(),
+      lab_weight: weight,
+      counts: total.counts(weight),
       from_lab: total.from_lab,
       marked: total.marked,
-      base_points: scoring.base_points(total.counts()),
+      base_points: scoring.base_points(total.counts(weight)),
       most_useful: views.last_items(strongest_shown).reversed().filter(item => item.points > 0),
       most_unwanted: views.first_items(strongest_shown).filter(item => item.points < 0),
     }
@@ -79,11 +82,11 @@ data TallyList is Json { items: List<TallyView>, next: Text? }
 fn list(caller: SignedIn<Text>, request: Request, kind: Kind, search: Search) -> TallyList {
   database.read(request, state => {
     reader = readers.of_caller(caller)
-    total = state.filters.total(reader)
+    (total, weight) = (state.filters.total(reader), state.filters.lab_weight(reader))
     start = Feature { kind, text: features.spelling(search.prefix) }
     page = state.filters.tallies_page(reader, start, search.from, search.limit)
     TallyList {
-      items: page.items.map(((feature, tally)) => view(feature, tally, total)),
+      items: page.items.map(((feature, tally)) => view(feature, tally, total, weight)),
       next: page.next,
     }
   })
@@ -100,7 +103,8 @@ fn show(caller: SignedIn<Text>, request: Request, kind: Kind, text: Str) -> Tall
 }
 
 pub fn tally_view(state: State, reader: Reader, feature: Feature) -> TallyView {
-  view(feature, state.filters.tally(reader, feature), state.filters.total(reader))
+  (total, weight) = (state.filters.total(reader), state.filters.lab_weight(reader))
+  view(feature, state.filters.tally(reader, feature), total, weight)
 }
 
 type CorrectedCount = Int where 0 <= it <= 1_000_000_000
@@ -137,11 +141,22 @@ fn save_correction(
 fn list_corrections(caller: SignedIn<Text>, request: Request) -> TallyList {
   database.read(request, state => {
     reader = readers.of_caller(caller)
-    total = state.filters.total(reader)
+    (total, weight) = (state.filters.total(reader), state.filters.lab_weight(reader))
     corrected = state.filters.corrected_tallies(reader)
     TallyList {
-      items: corrected.map(((feature, tally)) => view(feature, tally, total)),
+      items: corrected.map(((feature, tally)) => view(feature, tally, total, weight)),
       next: none,
     }
+  })
+}
+
+data NewWeight is Json { percent: Percent }
+
+fn set_lab_weight(caller: SignedIn<Text>, request: Request, new: NewWeight) -> Response {
+  database.write(request, caller, (state, tx) => {
+    // A weight can be changed at any time, and each reader has at most one small row for it.
+    tx.allow_when_full()
+    state.filters.set_lab_weight(readers.of_change(tx), new.percent)
+    http.empty(204)
   })
 }

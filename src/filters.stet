@@ -1,10 +1,10 @@
-// Each reader's marks, and the counts that those add up to.
+// Each reader's marks, the counts that those add up to, and the weight that they give the lab's.
 part filter_sums
 
 import error
 import server/saved_state { Tx }
 import server/store
-import ./counts { Counts, Verdict, Weighted, is_moved }
+import ./counts { Counts, Percent, Verdict, Weighted, is_moved }
 import ./features { Feature }
 import ./pool { Pool }
 import ./posts { Posts }
@@ -12,6 +12,7 @@ import ./readers { Reader }
 import ./scoring { Evidence, Score }
 
 const max_corrections = 10_000
+const starting_lab_weight = 100
 
 // What a reader's filter knows of one word or author, or of all posts together. Marks are still
 // counted under a correction, so neither has to know about the other to be undone.
@@ -22,17 +23,17 @@ pub data Tally {
 }
 
 // The counts that posts are scored by.
-pub fn Tally.counts(self) -> Weighted {
+pub fn Tally.counts(self, lab_weight: Percent) -> Weighted {
   // The claims on scores call this, so only this one would notice a mistake in it.
   claim if @correction is some(correction) {
     result.useful.units == 100 * correction.useful
       and result.unwanted.units == 100 * correction.unwanted
   } else {
-    result.useful.units == 100 * (@from_lab.useful + @marked.useful)
-      and result.unwanted.units == 100 * (@from_lab.unwanted + @marked.unwanted)
+    result.useful.units == lab_weight * @from_lab.useful + 100 * @marked.useful
+      and result.unwanted.units == lab_weight * @from_lab.unwanted + 100 * @marked.unwanted
   }
 
-  (@correction else @from_lab.plus(@marked)).in_full()
+  @correction?.in_full() else @from_lab.weighted(lab_weight).plus(@marked.in_full())
 }
 
 type TallyKey = (Text, Text, Text)  // the reader, the feature's kind and its text
@@ -50,12 +51,14 @@ TallyIndexes is store.Indexes<TallyKey, Tally> {
 }
 
 // The key of each row but the pool's begins with the reader's id. A blank tally has no row, so an
-// undone mark leaves no trace.
+// undone mark leaves no trace. Nor has the starting weight, and no tally is stored with one
+// applied.
 pub type Filters {
   marks: store.Table<(Text, Text), Verdict> = store.Table(),  // by reader and post
   tallies: store.Table<TallyKey, Tally, store.InMemory, TallyIndexes> = store.Table(),
   totals: store.Table<Text, Tally> = store.Table(),
   pool: Pool = Pool(),
+  lab_weights: store.Table<Text, Percent> = store.Table(),
 }
 
 pub Filters is store.Tables
@@ -81,22 +84,23 @@ pub fn Filters.tally(self, reader: Reader, feature: Feature) -> Tally {
 
 // Returns the `n` features with the fewest points and the `n` with the most, in rising order.
 pub fn Filters.extremes(self, reader: Reader, n: Size) -> List<(Feature, Tally)> {
-  totals = @total(reader).counts()
+  weight = @lab_weight(reader)
+  totals = @total(reader).counts(weight)
   var kept = List<(Feature, Tally)>()
   for row in @tallies.all().under(reader.id) {
     (_, kind, text) = row.key()
     kept.push((features.from_key(kind, text), row.value()))
 
     // A reader's whole vocabulary may not fit in one request's memory.
-    if kept.size > 10 * n { keep_extremes(edit kept, n, totals) }
+    if kept.size > 10 * n { keep_extremes(edit kept, n, weight, totals) }
   }
 
-  keep_extremes(edit kept, n, totals)
+  keep_extremes(edit kept, n, weight, totals)
   kept
 }
 
-fn keep_extremes(edit kept: List<(Feature, Tally)>, n: Size, totals: Weighted) {
-  kept.sort_by_int(((_, tally)) => scoring.word_points(tally.counts(), totals))
+fn keep_extremes(edit kept: List<(Feature, Tally)>, n: Size, weight: Percent, totals: Weighted) {
+  kept.sort_by_int(((_, tally)) => scoring.word_points(tally.counts(weight), totals))
   if kept.size > 2 * n { kept.remove_range(n, kept.size - n) }
 }
 
@@ -120,10 +124,15 @@ pub fn Filters.corrected_tallies(self, reader: Reader) -> List<(Feature, Tally)>
 
 pub fn Filters.total(self, reader: Reader) -> Tally { @totals.get(reader.id) else Tally {} }
 
+pub fn Filters.lab_weight(self, reader: Reader) -> Percent {
+  @lab_weights.get(reader.id) else starting_lab_weight
+}
+
 fn Filters.evidence(self, reader: Reader, found: Set<Feature>) -> List<Evidence> {
-  totals = @total(reader).counts()
+  weight = @lab_weight(reader)
+  totals = @total(reader).counts(weight)
   found.map(feature => {
-    seen = @tally(reader, feature).counts()
+    seen = @tally(reader, feature).counts(weight)
     Evidence {
       kind: feature.kind,
       text: feature.text,
@@ -134,22 +143,25 @@ fn Filters.evidence(self, reader: Reader, found: Set<Feature>) -> List<Evidence>
 }
 
 pub fn Filters.score(self, reader: Reader, found: Set<Feature>) -> Score {
+  spec weight = @lab_weight(reader)
+
   // Each word that's shown is one of the post's, and has this reader's counts.
   claim every item in result.decided_by {
     feature = Feature { kind: item.kind, text: item.text }
     found.has(feature)
-      and item.counts == @tally(reader, feature).counts()
-      and item.points == scoring.word_points(item.counts, @total(reader).counts())
+      and item.counts == @tally(reader, feature).counts(weight)
+      and item.points == scoring.word_points(item.counts, @total(reader).counts(weight))
   }
 
   // None is counted twice, and nothing else moves the score from the reader's base.
   claim every feature: Feature { scoring.times_listed(result.decided_by, feature) <= 1 }
-  claim result.base_points == scoring.base_points(@total(reader).counts())
+  claim result.base_points == scoring.base_points(@total(reader).counts(weight))
   claim result.points == result.base_points + result.decided_by.sum(item => item.points)
 
   // A word that says something is left out only for 15 others that say at least as much.
   claim every feature in found {
-    points = scoring.word_points(@tally(reader, feature).counts(), @total(reader).counts())
+    points =
+      scoring.word_points(@tally(reader, feature).counts(weight), @total(reader).counts(weight))
     points == 0
       or (any item in result.decided_by {
         item.kind == feature.kind and item.text == feature.text and item.points == points
@@ -166,7 +178,7 @@ pub fn Filters.score(self, reader: Reader, found: Set<Feature>) -> Score {
   }
 
   prove every feature: Feature { scoring.times_listed(evidence, feature) <= 1 }
-  scoring.score(scoring.base_points(@total(reader).counts()), evidence)
+  scoring.score(scoring.base_points(@total(reader).counts(@lab_weight(reader))), evidence)
 }
 
 // Nothing calls this, which is here for its claim: two posts with the same words and authors get
@@ -376,6 +388,14 @@ pub fn Filters.correct(edit self, reader: Reader, feature: Feature, correction: 
   @set_tally(reader, feature, Tally { ..tally, correction })
 }
 
+pub fn Filters.set_lab_weight(edit self, reader: Reader, weight: Percent) {
+  if weight == starting_lab_weight {
+    @lab_weights.remove(reader.id)
+  } else {
+    @lab_weights.put(reader.id, weight)
+  }
+}
+
 // Deletes up to `limit` of a removed member's tallies, and returns whether there were any.
 pub fn Filters.forget(edit self, reader: Reader, limit: Int) -> Bool {
   require @marks.count_under(reader.id) == 0
@@ -394,14 +414,16 @@ pub fn Filters.forget(edit self, reader: Reader, limit: Int) -> Bool {
   }
 
   @totals.remove(reader.id)
+  @lab_weights.remove(reader.id)
   not @tallies.remove_range(:under(reader.id), limit).is_empty()
 }
 
 pub fn Filters.guard_rules(self, before: Filters, edit tx: Tx) {
-  Filters { marks, tallies, totals, pool } = self
+  Filters { marks, tallies, totals, pool, lab_weights } = self
   only_own = marks.all_changes(before.marks, ((owner, _), _, _) => owner == tx.user_id)
     and tallies.all_changes(before.tallies, ((owner, _, _), _, _) => owner == tx.user_id)
     and totals.all_changes(before.totals, (owner, _, _) => owner == tx.user_id)
+    and lab_weights.all_changes(before.lab_weights, (owner, _, _) => owner == tx.user_id)
 
   kept_only_own = tx.keeps_rule("only a filter's reader changes it", only_own)
   proved require kept_only_own

@@ -47,7 +47,7 @@ test "the strongest words either way are found among many" {
   }
 
   extremes = filters.extremes(reader("ann"), 2)
-  expect extremes.map(((_, tally)) => tally.counts().useful) == [0, 1, 98, 99]
+  expect extremes.map(((_, tally)) => tally.counts(100).useful) == [0, 1, 98, 99]
 }
 
 // Returns the rule that `name` would break by making this edit to empty filters.
@@ -66,6 +66,7 @@ test "only a filter's reader changes it" {
   expect rule_broken("bo", filters => filters.marks.put(("ann", "1"), :useful)) == rule
   expect rule_broken("bo", filters => filters.set_tally(ann, word("graph"), one)) == rule
   expect rule_broken("bo", filters => filters.set_total(ann, one)) == rule
+  expect rule_broken("bo", filters => filters.set_lab_weight(ann, 25)) == rule
 }
 
 test "the pool's total counts each mark once" {

@@ -31,9 +31,10 @@ claim never uses filters.Filters.set_mark except [
   state.State.forget_member,
 ]
 
-// The rest of a filter changes only as its reader joins, makes a correction or leaves.
+// The rest of a filter changes only as its reader joins, corrects it, sets a weight or leaves.
 claim never uses filters.Filters.start except [accounts.join, add_head]
 claim never uses filters.Filters.correct except [filter_routes.correct, filter_routes.withdraw]
+claim never uses filters.Filters.set_lab_weight except [filter_routes.set_lab_weight]
 claim never uses filters.Filters.forget except [state.State.forget_member]
 claim never uses state.State.forget_member except [accounts.clean_up]
 

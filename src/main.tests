@@ -365,6 +365,117 @@ test "the counts that a reader inspects are the ones that score their posts" {
   })
 }
 
+fn set_weight(reader: TestClient, percent: Int) -> Int {
+  reader.put("/filter/lab_weight", json.object().put("percent", percent).finish()).status()
+}
+
+// Bo has started from Ann's marks, and marked A to D the other way. Nobody has marked P.
+data Outvoted { ann: TestClient, bo: TestClient, a: Text, b: Text, c: Text, d: Text, p: Text }
+
+fn Outvoted.new() -> Outvoted {
+  ann = sign_up("ann")
+  for _ in 0..9 { expect mark(ann, post(ann, "yeast"), "useful") == 204 }
+  for _ in 0..7 { expect mark(ann, post(ann, "graph"), "unwanted") == 204 }
+  bo = sign_up("bo")
+  (a, b, c, d) = (post(ann, "graph"), post(ann, "graph"), post(ann, "yeast"), post(ann, "yeast"))
+  for id in [a, b] { expect mark(bo, id, "useful") == 204 }
+  for id in [c, d] { expect mark(bo, id, "unwanted") == 204 }
+  Outvoted { ann, bo, a, b, c, d, p: post(ann, "graph") }
+}
+
+// Returns a pair of counts just as they were written, as in "4.25 3.75".
+fn pair(reply: Reply, at: Str) -> Text {
+  "{reply.json_at("{at}.useful")} {reply.json_at("{at}.unwanted")}"
+}
+
+fn texts(reply: Reply, list: Str) -> List<Text> {
+  List.filled_by(reply.int_at("{list}.size"), i => reply.text_at("{list}.{i}.text"))
+}
+
+test "a reader's counts are their own marks, plus their weight's share of the lab's" {
+  with_server(() => {
+    Outvoted { bo, p, .. } = Outvoted()
+    expect bo.get("/filter").int_at("lab_weight") == 100 and points(bo, p) == -94
+    for (weight, total, base, graph, graph_points, score) in [
+      (25, "4.25 3.75", 10, "2 1.75", 2, 12),
+      (10, "2.9 2.7", 5, "2 0.7", 54, 59),
+      (1, "2.09 2.07", 1, "2 0.07", 103, 104),
+      (0, "2 2", 0, "2 0", 110, 110),
+      (100, "11 9", 18, "2 7", -112, -94),
+    ] {
+      expect set_weight(bo, weight) == 204
+      summary = bo.get("/filter")
+      expect summary.int_at("lab_weight") == weight and summary.int_at("base_points") == base
+      expect pair(summary, "counts") == total and pair(summary, "from_lab") == "9 7"
+      expect texts(summary, if graph_points > 0 { "most_useful" } else { "most_unwanted" })
+        .has("graph")
+
+      word = bo.get("/filter/word/graph")
+      expect pair(word, "counts") == graph and word.int_at("points") == graph_points
+      expect pair(word, "from_lab") == "0 7" and pair(word, "marked") == "2 0"
+      listed = bo.get("/filter/word")
+      expect texts(listed, "items") == ["graph", "yeast"] and listed.json_at("items.0") == word.body
+
+      shown = bo.get("/posts/{p}")
+      expect shown.int_at("score.points") == score
+      expect pair(shown, "score.decided_by.0.counts") == graph
+    }
+  })
+}
+
+test "a correction isn't weighted, and changing the weight back loses nothing" {
+  with_server(() => {
+    Outvoted { bo, p, .. } = Outvoted()
+    before = whole_filter(bo)
+    expect set_weight(bo, 10) == 204
+    corrected = bo.put("/filter/word/graph/correction", `{"useful":0,"unwanted":5}`)
+    expect pair(corrected, "counts") == "0 5" and points(bo, p) == -176
+    expect bo.get("/corrections").json_at("items.0") == corrected.body
+    expect set_weight(bo, 0) == 204 and points(bo, p) == -179
+
+    expect bo.delete("/filter/word/graph/correction").status() == 200
+    expect mark(bo, p, "useful") == 204 and set_weight(bo, 25) == 204
+    expect bo.delete("/posts/{p}/mark").status() == 204 and set_weight(bo, 100) == 204
+    expect whole_filter(bo) == before and points(bo, p) == -94
+  })
+}
+
+test "a bad weight changes nothing, and a good one outlasts a restart" {
+  with_server(() => {
+    Outvoted { bo, p, .. } = Outvoted()
+    expect set_weight(bo, 25) == 204
+    for percent in ["101", "-1", "2.5", `"25"`, "null"] {
+      expect bo.put("/filter/lab_weight", "\{\"percent\":{percent}}").status() == 400
+    }
+
+    for body in [`{}`, ""] { expect bo.put("/filter/lab_weight", body).status() == 400 }
+    expect set_weight(anonymous(), 50) == 401
+
+    kill()
+    start([])
+    expect bo.get("/filter").int_at("lab_weight") == 25 and points(bo, p) == 12
+  })
+}
+
+test "a weight reaches neither the pool nor anyone else, and goes when its reader leaves" {
+  with_server(() => {
+    Outvoted { ann, bo, .. } = Outvoted()
+    paths = ["/pages/today", "/filter"]
+    before = paths.map(path => ann.get(path).body)
+    expect set_weight(bo, 0) == 204
+    expect paths.map(path => ann.get(path).body) == before
+
+    newcomer = sign_up("cy").get("/filter")
+    expect newcomer.int_at("lab_weight") == 100 and pair(newcomer, "from_lab") == "11 9"
+
+    expect scenarios.stored_rows("filters.lab_weights").size == 1
+    expect bo.delete("/me").status() == 204
+    expect sign_up("bo").get("/filter").int_at("lab_weight") == 100
+    wait(1m)
+    expect scenarios.stored_rows("filters.lab_weights").is_empty()
+  })
+}
+
 test "a reader can page through all of their marks, latest post first" {
   with_server(() => {
     ann = sign_up("ann")

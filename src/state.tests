@@ -20,14 +20,16 @@ test "a removed member's data is deleted in batches, and nobody else's is" {
 
   state.filters.start(ann)
   state.filters.correct(ann, graph, Counts {})
+  for reader in [ann, bo] { state.filters.set_lab_weight(reader, 25) }
 
   var batches = 0
   while state.forget_member(edit tx, "ann") { batches += 1 }
   expect batches > 4
   expect state.filters.extremes(ann, 1).is_empty()
-    and state.filters.total(ann).counts() == Weighted {}
+    and state.filters.total(ann).counts(100) == Weighted {}
   expect state.filters.mark(ann, "0") is none
-  expect state.filters.tally(bo, graph).counts() == Weighted { useful: 30 }
+  expect state.filters.lab_weight(ann) == 100 and state.filters.lab_weight(bo) == 25
+  expect state.filters.tally(bo, graph).counts(100) == Weighted { useful: 30 }
   for n in 0..30 {
     expect state.pins.pin(ann, "{n}") is none and not state.pins.is_opened(ann, "{n}")
     expect state.pins.pin(bo, "{n}") == :mention and state.pins.is_opened(bo, "{n}")
