@@ -853,9 +853,9 @@ test "a new lab doesn't start without a head" {
   })
 }
 
-test "nobody else can tell that Ann has marked, opened or corrected anything" {
+test "nobody else can tell that Ann has marked, opened, corrected or weighted anything" {
   set_time_limit(5m)
-  secret = each("mark", "open", "correct")
+  secret = each("mark", "open", "correct", "weigh")
   two_worlds.run(with_server, worlds => {
     (ann, bo) = (sign_up("ann"), sign_up("bo"))
     id = bo.post("/posts", paper("Graphs").put("mentions", ["ann", "bo"]).finish()).text_at("id")
@@ -872,6 +872,7 @@ test "nobody else can tell that Ann has marked, opened or corrected anything" {
       () => match secret {
         "mark" => ann.put("/posts/{id}/mark", `{"verdict":"unwanted"}`)
         "open" => ann.post("/posts/{id}/open", "")
+        "weigh" => ann.put("/filter/lab_weight", `{"percent":25}`)
         else => ann.put("/filter/word/graphs/correction", `{"useful":2,"unwanted":1}`)
       },
     )
@@ -902,6 +903,24 @@ test "marks that are made and undone at the same time all add up" {
     }
 
     expect sign_up("cy").get("/filter/word/graph").int_at("counts.useful") == pooled
+  })
+}
+
+test "weights that are changed while marks are made and undone lose nothing" {
+  with_server(() => {
+    Outvoted { ann, bo, a, p, .. } = Outvoted()
+    statuses = simulate(only: [], () => tasks.map_index(5, i => match i {
+      0 => set_weight(bo, 25)
+      1 => set_weight(bo, 10)
+      2 => set_weight(ann, 0)
+      3 => mark(bo, p, "unwanted")
+      else => bo.delete("/posts/{a}/mark").status()
+    }))
+
+    expect statuses.all(status => status == 204) and ann.get("/filter").int_at("lab_weight") == 0
+    shown = (bo.get("/filter").int_at("lab_weight"), pair(bo.get("/filter/word/graph"), "counts"))
+    expect shown == (25, "1 2.75") or shown == (10, "1 1.7")
+    expect set_weight(bo, 100) == 204 and pair(bo.get("/filter/word/graph"), "counts") == "1 8"
   })
 }
 
@@ -990,6 +1009,7 @@ test "whatever fails, a retried post is saved once, along with its mention" {
 type Member = Int where 0 <= it <= 2
 type Which = Int where 0 <= it <= 3  // one of the latest posts
 type Few = Int where 0 <= it <= 9
+type Weight = Int where 0 <= it <= 100
 
 // The server refuses a post with more authors or mentions than these.
 type Terms = List<Term> where it.size <= 200
@@ -1001,6 +1021,7 @@ type Action =
   | undo(Member, Which)
   | correct(Member, Term, Few, Few)
   | withdraw(Member, Term)
+  | set_weight(Member, Weight)
   | open(Member, Which)
   | set_required(Which, Bool)
   | replace(Member)
@@ -1051,6 +1072,10 @@ fn Lab.act(edit self, edit model: Model, action: Action) {
       expect @members[member].delete("{path_of(term)}/correction").status() == 200
       model.corrections.swap_remove((member, term))
     }
+    :set_weight(member, percent) => {
+      expect set_weight(@members[member], percent) == 204
+      model.lab_weights[member] = percent
+    }
     :open(member, which) => {
       expect @members[member].post("/posts/{@ids[latest - which]}/open", "").status() == 200
       model.posts[latest - which].opened_by.add(member)
@@ -1082,10 +1107,24 @@ fn Lab.act(edit self, edit model: Model, action: Action) {
   }
 }
 
+// Writes hundredths as `pair` should find them.
+fn written(counts: (Int, Int)) -> Text {
+  [counts.0, counts.1]
+    .map(n => match n % 100 {
+      0 => "{n / 100}"
+      rest if rest % 10 == 0 => "{n / 100}.{rest / 10}"
+      rest => "{n / 100}.{rest.zero_pad(2)}"
+    })
+    .join(" ")
+}
+
 fn Lab.expect_same(self, model: Model, member: Int) {
-  expect counts_in(@members[member].get("/filter")) == model.learned(member, none)
+  summary = @members[member].get("/filter")
+  expect summary.int_at("lab_weight") == model.lab_weight(member)
+  expect pair(summary, "counts") == written(model.learned(member, none))
   for term in Term.all {
-    expect counts_in(@members[member].get(path_of(term))) == model.counts(member, term)
+    expect pair(@members[member].get(path_of(term)), "counts")
+      == written(model.counts(member, term))
   }
 
   page = @members[member].get("/pages/today")
@@ -1133,7 +1172,31 @@ test "newcomers agree with the model as the pool grows past 200 marks" {
         lab.act(edit model, :post(Term.all, []))
         lab.act(edit model, :mark(2, 0, true))
         for member in 0..3 { lab.expect_same(model, member) }
+        lab.act(edit model, :set_weight(2, n % 67))
+        lab.expect_same(model, 2)
       }
+    }
+  })
+}
+
+// Generated actions seldom make a newcomer with something to weigh, so this starts with one.
+test "a newcomer who changes their weight agrees with the model" (
+  weight: Weight,
+  actions: Actions,
+) {
+  set_time_limit(5m)
+  with_server(() => {
+    var lab = Lab(), model = Model {}
+    for n in 1..=8 {
+      lab.act(edit model, :post(Term.all.filter(term => n % (Int(term) + 2) < 2), [n % 3]))
+      lab.act(edit model, :mark(n % 2, 0, n % 3 == 0))
+    }
+
+    lab.act(edit model, :replace(2))
+    for which in 0..4 { lab.act(edit model, :mark(2, which, which % 2 == 0)) }
+    for action in [Action.set_weight(2, weight)] + actions {
+      lab.act(edit model, action)
+      lab.expect_same(model, 2)
     }
   })
 }

@@ -27,6 +27,7 @@ pub data Model {
   marks: List<ModelMark> = [],
   marks_on_joining: Map<Int, List<ModelMark>> = Map(),
   corrections: Map<(Int, Term), (Int, Int)> = Map(),
+  lab_weights: Map<Int, Int> = Map(),
 }
 
 pub fn Model.undo(edit self, member: Int, post: Int) {
@@ -45,6 +46,7 @@ pub fn Model.replace_member(edit self, member: Int) {
   @marks.retain(mark => mark.member != member)
   @marks_on_joining[member] = @marks
   @corrections.retain((key, _) => key.0 != member)
+  @lab_weights.swap_remove(member)
   for edit post in @posts {
     post.mentioned.retain(other => other != member)
     post.opened_by.swap_remove(member)
@@ -63,26 +65,31 @@ fn Model.split(self, marks: [ModelMark], term: Term?) -> (Int, Int) {
   (counted.count(mark => mark.is_useful), counted.count(mark => not mark.is_useful))
 }
 
-// What the member started from, plus their own marks.
+pub fn Model.lab_weight(self, member: Int) -> Int { @lab_weights.get(member) else 100 }
+
+// The member's own marks, plus their percentage of what they started from. It's in hundredths.
 pub fn Model.learned(self, member: Int, term: Term?) -> (Int, Int) {
   pool = @marks_on_joining.get(member) else []
   (lab_useful, lab_unwanted) = @split(pool, term)
   (useful, unwanted) = @split(@marks.filter(mark => mark.member == member), term)
-  (lab_useful + useful, lab_unwanted + unwanted)
+  percent = @lab_weight(member)
+  (100 * useful + percent * lab_useful, 100 * unwanted + percent * lab_unwanted)
 }
 
 pub fn Model.counts(self, member: Int, term: Term) -> (Int, Int) {
-  @corrections.get((member, term)) else @learned(member, term)
+  (useful, unwanted) = @corrections.get((member, term)) else return @learned(member, term)
+  (100 * useful, 100 * unwanted)
 }
 
 // The formula in README.md.
 pub fn Model.points(self, member: Int, post: Int) -> Int {
   (useful, unwanted) = @learned(member, none)
-  (big_u, big_w) = (F64(useful + 1), F64(unwanted + 1))
+  (big_u, big_w) = (F64(useful) / 100.0 + 1.0, F64(unwanted) / 100.0 + 1.0)
   var ratios: List<F64> = [big_u / big_w]
   for term in Term.all.filter(term => @posts[post].terms.has(term)) {
-    (u, w) = @counts(member, term)
-    ratios.push((F64(u) * (big_u + big_w) / big_u + 2.0) / (F64(w) * (big_u + big_w) / big_w + 2.0))
+    seen = @counts(member, term)
+    (u, w) = (F64(seen.0) / 100.0, F64(seen.1) / 100.0)
+    ratios.push((u * (big_u + big_w) / big_u + 2.0) / (w * (big_u + big_w) / big_w + 2.0))
   }
 
   ratios.sum(ratio => (100.0 * ratio.ln()).round().to_int() else panic("not a number"))
