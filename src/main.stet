@@ -34,9 +34,17 @@ claim never uses filters.Filters.set_mark except [
 // The rest of a filter changes only as its reader joins, corrects it, sets a weight or leaves.
 claim never uses filters.Filters.start except [accounts.join, add_head]
 claim never uses filters.Filters.correct except [filter_routes.correct, filter_routes.withdraw]
-claim never uses filters.Filters.set_lab_weight except [filter_routes.set_lab_weight]
+
+claim never uses filters.Filters.set_lab_weight except [
+  filter_routes.set_lab_weight,
+  state.State.trying,
+]
+
 claim never uses filters.Filters.forget except [state.State.forget_member]
 claim never uses state.State.forget_member except [accounts.clean_up]
+
+// A weight is only tried by routes that can't save.
+claim never uses state.State.trying except [page_routes.show]
 
 // Showing or marking a post doesn't count as opening it, and only the head's route drops required
 // reading. So nothing else stops a pinned post from coming back.

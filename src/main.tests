@@ -552,6 +552,49 @@ test "a mention is pinned whatever the filter thinks, and stays until it's opene
   })
 }
 
+// Returns the section of a page that has the post, and its score there.
+fn placing(page: Reply, id: Str) -> Text? {
+  for section in ["pinned", "likely", "uncertain", "rest"] {
+    for i in 0..page.int_at("{section}.size") {
+      if page.text_at("{section}.{i}.id") == id {
+        return "{section} {page.int_at("{section}.{i}.score.points")}"
+      }
+    }
+  }
+
+  none
+}
+
+test "a page with a trial weight is the one that setting it gives, and saves nothing" {
+  path = "/pages/{each("today", "2027-03-01")}"
+  with_server(() => {
+    Outvoted { ann, bo, p, .. } = Outvoted()
+    mention = ann.post("/posts", paper("yeast").put("mentions", ["bo"]).finish()).text_at("id")
+    at_first = bo.get(path)
+    expect placing(at_first, p) == "rest -94" and placing(at_first, mention) == "pinned 124"
+
+    tried = bo.get("{path}?lab_weight=0")
+    expect placing(tried, p) == "likely 110" and placing(tried, mention) == "pinned -110"
+    expect bo.get(path).body == at_first.body
+    expect set_weight(bo, 0) == 204 and bo.get(path).body == tried.body
+    expect bo.get("{path}?lab_weight=100").body == at_first.body
+    expect bo.get("/filter").int_at("lab_weight") == 0
+  })
+}
+
+test "a trial weight has to be a whole number from 0 to 100" {
+  with_server(() => {
+    ann = sign_up("ann")
+    for path in ["/pages/today", "/pages/2027-03-01"] {
+      for weight in [
+        "101", "half", "-1", "2.5", "", "25%25", "1e1", "99999999999999999999", "1&lab_weight=101",
+      ] {
+        expect ann.get("{path}?lab_weight={weight}").status() == 400
+      }
+    }
+  })
+}
+
 test "all of 201 unopened mentions are on the next day's page, earliest first" {
   set_time_limit(2m)
   with_server(() => {
@@ -865,6 +908,7 @@ test "nobody else can tell that Ann has marked, opened, corrected or weighted an
     expect bo.put("/filter/author/ada/correction", `{"useful":1,"unwanted":3}`).status() == 200
     worlds.also_get([
       "/filter/word/graphs", "/filter/word", "/pages/2027-03-01", "/pages/2027-03-02",
+      "/pages/today?lab_weight=50",
     ])
     _ = worlds.secretly(
       owner: ann,

@@ -3,7 +3,7 @@ import json { Json }
 import time { Date }
 import server/http { Request, Response, SignedIn }
 import server/verbs { Verbs }
-import ./counts { Verdict }
+import ./counts { Percent, Verdict }
 import ./feed
 import ./pages { Entry }
 import ./pins { Pin }
@@ -24,6 +24,10 @@ pub fn add_routes(edit router: http.Router<Text>) {
     group.read("GET /pages/:day", show)
   })
 }
+
+// A weight to answer by, in place of the reader's own. An empty one gets 400.
+pub data Trial { lab_weight: Percent? }
+pub Trial is http.Query { null_is_none = false }
 
 data EntryView is Json {
   id: Text,
@@ -72,16 +76,16 @@ fn views(state: State, reader: Reader, entries: [Entry]) -> List<EntryView> {
   })
 }
 
-fn show_today(caller: SignedIn<Text>, request: Request) -> Response {
-  show(caller, request, time.date(Clock.now()))
+fn show_today(caller: SignedIn<Text>, request: Request, trial: Trial) -> Response {
+  show(caller, request, time.date(Clock.now()), trial)
 }
 
-fn show(caller: SignedIn<Text>, request: Request, day: Date) -> Response {
+fn show(caller: SignedIn<Text>, request: Request, day: Date, trial: Trial) -> Response {
   // Outside the read, writing the JSON for a long backlog of mentions would pass the CPU limit.
-  database.read(
-    request,
-    state => http.json_of(200, page_view(state, readers.of_caller(caller), day)),
-  )
+  database.read(request, state => {
+    reader = readers.of_caller(caller)
+    http.json_of(200, page_view(state.trying(reader, trial.lab_weight), reader, day))
+  })
 }
 
 fn page_view(state: State, reader: Reader, day: Date) -> PageView {

@@ -1,12 +1,13 @@
 // The stored data, and the rules that every change to it has to follow.
 import server/saved_state { Tx }
 import server/store
+import ./counts { Percent }
 import ./filters { Filters }
 import ./heads { Heads }
 import ./invitations { Invitations }
 import ./pins { Pins }
 import ./posts { Posts }
-import ./readers
+import ./readers { Reader }
 
 pub type State {
   pub invitations: Invitations = Invitations(),
@@ -19,6 +20,14 @@ pub type State {
 pub State is store.Tables
 
 pub const database = saved_state.Database<State>.new()
+
+// Returns a copy in which the reader has set this weight, if there is one. So a trial shows just
+// what setting it would. The copy is cheap, since it shares the tables' rows.
+pub fn State.trying(self, reader: Reader, lab_weight: Percent?) -> State {
+  var tried = copy self
+  if lab_weight is some(weight) { tried.filters.set_lab_weight(reader, weight) }
+  tried
+}
 
 // Other writers wait for a change, so a removed member's rows go about this many at a time.
 const rows_per_batch = 2_000
