@@ -1,13 +1,14 @@
-// The routes by which a reader inspects, corrects and weights their filter.
+// The routes by which a reader inspects, corrects, weights and checks their filter.
 import error
 import json { Json }
 import server/http { Request, Response, SignedIn }
 import server/verbs { Verbs }
 import ./counts { Counts, Percent, Weighted }
 import ./features { Feature, Kind }
+import ./filter_check { Report }
 import ./filters { Tally }
 import ./mark_routes { PageSize }
-import ./page_routes { long_read }
+import ./page_routes { long_read, Trial }
 import ./readers { Reader }
 import ./scoring { Points }
 import ./state { database, State }
@@ -22,6 +23,7 @@ pub fn add_routes(edit router: http.Router<Text>) {
   router.write("PUT /filter/lab_weight", set_lab_weight)
   router.with(long_read, group => {
     group.read("GET /filter", summarize)
+    group.read("GET /filter/check", show_check)
     group.read("GET /corrections", list_corrections)
   })
 }
@@ -158,5 +160,12 @@ fn set_lab_weight(caller: SignedIn<Text>, request: Request, new: NewWeight) -> R
     tx.allow_when_full()
     state.filters.set_lab_weight(readers.of_change(tx), new.percent)
     http.empty(204)
+  })
+}
+
+fn show_check(caller: SignedIn<Text>, request: Request, trial: Trial) -> Report {
+  database.read(request, state => {
+    reader = readers.of_caller(caller)
+    filter_check.report(state.trying(reader, trial.lab_weight), reader)
   })
 }

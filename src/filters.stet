@@ -128,11 +128,17 @@ pub fn Filters.lab_weight(self, reader: Reader) -> Percent {
   @lab_weights.get(reader.id) else starting_lab_weight
 }
 
-fn Filters.evidence(self, reader: Reader, found: Set<Feature>) -> List<Evidence> {
+// If the post has a mark that's to be left out of the counts, pass it as `undone`.
+fn Filters.evidence(
+  self,
+  reader: Reader,
+  found: Set<Feature>,
+  undone: Verdict? = none,
+) -> List<Evidence> {
   weight = @lab_weight(reader)
-  totals = @total(reader).counts(weight)
+  totals = @total(reader).remarked(undone, none).counts(weight)
   found.map(feature => {
-    seen = @tally(reader, feature).counts(weight)
+    seen = @tally(reader, feature).remarked(undone, none).counts(weight)
     Evidence {
       kind: feature.kind,
       text: feature.text,
@@ -179,6 +185,14 @@ pub fn Filters.score(self, reader: Reader, found: Set<Feature>) -> Score {
 
   prove every feature: Feature { scoring.times_listed(evidence, feature) <= 1 }
   scoring.score(scoring.base_points(@total(reader).counts(@lab_weight(reader))), evidence)
+}
+
+// Scores a post as if the reader had undone their mark on it. Undoing it in a copy would be far
+// slower.
+pub fn Filters.score_unmarked(self, reader: Reader, post_id: Str, found: Set<Feature>) -> Score {
+  undone = @mark(reader, post_id)
+  totals = @total(reader).remarked(undone, none).counts(@lab_weight(reader))
+  scoring.score(scoring.base_points(totals), @evidence(reader, found, undone))
 }
 
 // Nothing calls this, which is here for its claim: two posts with the same words and authors get

@@ -44,7 +44,7 @@ claim never uses filters.Filters.forget except [state.State.forget_member]
 claim never uses state.State.forget_member except [accounts.clean_up]
 
 // A weight is only tried by routes that can't save.
-claim never uses state.State.trying except [page_routes.show]
+claim never uses state.State.trying except [page_routes.show, filter_routes.show_check]
 
 // Showing or marking a post doesn't count as opening it, and only the head's route drops required
 // reading. So nothing else stops a pinned post from coming back.

@@ -423,15 +423,93 @@ test "a reader's counts are their own marks, plus their weight's share of the la
   })
 }
 
+// Returns how many useful posts a check has in likely and in rest, and then how many unwanted ones.
+fn sorting(report: Reply) -> List<Int> {
+  ["useful.likely", "useful.rest", "unwanted.likely", "unwanted.rest"].map(at => report.int_at(at))
+}
+
+fn misplaced(report: Reply) -> List<(Text, Int)> {
+  List.filled_by(report.int_at("misplaced.size"), i => {
+    (report.text_at("misplaced.{i}.id"), report.int_at("misplaced.{i}.score.points"))
+  })
+}
+
+test "a check scores each marked post as if its mark had been undone" {
+  with_server(() => {
+    Outvoted { bo, a, b, c, d, .. } = Outvoted()
+    report = bo.get("/filter/check")
+    expect report.int_at("lab_weight") == 100 and sorting(report) == [0, 2, 2, 0]
+    expect misplaced(report) == [(d, 170), (c, 170), (b, -135), (a, -135)]
+    expect report.text_at("misplaced.0.title") == "yeast"
+      and report.text_at("misplaced.0.verdict") == "unwanted"
+    expect report.text_at("misplaced.2.title") == "graph"
+      and report.text_at("misplaced.2.verdict") == "useful"
+    expect report.int_at("misplaced.2.score.base_points") == 10
+    expect report.json_at("misplaced.2.score.decided_by")
+      == `[{"kind":"word","text":"graph","counts":{"useful":1,"unwanted":7},"points":-145}]`
+
+    // Pins make no difference to it.
+    expect log_in("head").put("/posts/{b}/required", "").status() == 204
+    expect bo.get("/filter/check").body == report.body
+    expect anonymous().get("/filter/check").status() == 401
+
+    expect bo.delete("/posts/{b}/mark").status() == 204
+    expect bo.get("/posts/{b}").json_at("score") == report.json_at("misplaced.2.score")
+  })
+}
+
+test "a check with a trial weight is the one that setting it gives, and saves nothing" {
+  with_server(() => {
+    Outvoted { bo, c, d, .. } = Outvoted()
+    before = whole_filter(bo)
+    tenth = bo.get("/filter/check?lab_weight=10")
+    expect tenth.int_at("lab_weight") == 10 and sorting(tenth) == [2, 0, 2, 0]
+    expect misplaced(tenth) == [(d, 14), (c, 14)]
+    for i in 0..2 {
+      expect tenth.int_at("misplaced.{i}.score.base_points") == 37
+      expect tenth.json_at("misplaced.{i}.score.decided_by")
+        == `[{"kind":"word","text":"yeast","counts":{"useful":0.9,"unwanted":1},"points":-23}]`
+    }
+
+    ignored = bo.get("/filter/check?lab_weight=0")
+    expect sorting(ignored) == [2, 0, 0, 2] and misplaced(ignored).is_empty()
+    expect whole_filter(bo) == before and bo.get("/filter").int_at("lab_weight") == 100
+    expect set_weight(bo, 10) == 204 and bo.get("/filter/check").body == tenth.body
+  })
+}
+
+test "a check covers the first 1,000 marks, and lists 20 misplaced posts" {
+  set_time_limit(2m)
+  with_server(() => {
+    (reader, posters) = (sign_up("ann"), List.filled_by(3, i => sign_up("member{i}")))
+    expect reader.get("/filter/check").body
+      == `{"lab_weight":100,"useful":{"likely":0,"rest":0},"unwanted":{"likely":0,"rest":0},"misplaced":[]}`
+
+    ids = List.filled_by(1_001, i => post(posters[i % 3], "paper"))
+    for i, id in ids {
+      expect mark(reader, id, if i < 31 { "useful" } else { "unwanted" }) == 204
+    }
+
+    report = reader.get("/filter/check")
+    expect sorting(report) == [0, 30, 0, 970]
+    expect misplaced(report) == ids[11..31].reversed().map(id => (id, -347))
+    for i in 0..20 {
+      at = "misplaced.{i}.score.decided_by.0"
+      expect report.text_at("{at}.text") == "paper" and pair(report, "{at}.counts") == "30 970"
+    }
+  })
+}
+
 test "a correction isn't weighted, and changing the weight back loses nothing" {
   with_server(() => {
-    Outvoted { bo, p, .. } = Outvoted()
+    Outvoted { bo, a, b, p, .. } = Outvoted()
     before = whole_filter(bo)
     expect set_weight(bo, 10) == 204
     corrected = bo.put("/filter/word/graph/correction", `{"useful":0,"unwanted":5}`)
     expect pair(corrected, "counts") == "0 5" and points(bo, p) == -176
     expect bo.get("/corrections").json_at("items.0") == corrected.body
     expect set_weight(bo, 0) == 204 and points(bo, p) == -179
+    expect misplaced(bo.get("/filter/check")) == [(b, -205), (a, -205)]
 
     expect bo.delete("/filter/word/graph/correction").status() == 200
     expect mark(bo, p, "useful") == 204 and set_weight(bo, 25) == 204
@@ -460,9 +538,9 @@ test "a bad weight changes nothing, and a good one outlasts a restart" {
 test "a weight reaches neither the pool nor anyone else, and goes when its reader leaves" {
   with_server(() => {
     Outvoted { ann, bo, .. } = Outvoted()
-    paths = ["/pages/today", "/filter"]
+    paths = ["/pages/today", "/filter", "/filter/check"]
     before = paths.map(path => ann.get(path).body)
-    expect set_weight(bo, 0) == 204
+    expect set_weight(bo, 0) == 204 and bo.get("/filter/check?lab_weight=10").status() == 200
     expect paths.map(path => ann.get(path).body) == before
 
     newcomer = sign_up("cy").get("/filter")
@@ -585,7 +663,7 @@ test "a page with a trial weight is the one that setting it gives, and saves not
 test "a trial weight has to be a whole number from 0 to 100" {
   with_server(() => {
     ann = sign_up("ann")
-    for path in ["/pages/today", "/pages/2027-03-01"] {
+    for path in ["/pages/today", "/pages/2027-03-01", "/filter/check"] {
       for weight in [
         "101", "half", "-1", "2.5", "", "25%25", "1e1", "99999999999999999999", "1&lab_weight=101",
       ] {
@@ -908,7 +986,7 @@ test "nobody else can tell that Ann has marked, opened, corrected or weighted an
     expect bo.put("/filter/author/ada/correction", `{"useful":1,"unwanted":3}`).status() == 200
     worlds.also_get([
       "/filter/word/graphs", "/filter/word", "/pages/2027-03-01", "/pages/2027-03-02",
-      "/pages/today?lab_weight=50",
+      "/pages/today?lab_weight=50", "/filter/check",
     ])
     _ = worlds.secretly(
       owner: ann,
