@@ -1240,7 +1240,27 @@ fn written(counts: (Int, Int)) -> Text {
     .join(" ")
 }
 
+fn Lab.expect_same_check(self, model: Model, member: Int) {
+  var counts = List.filled(4, 0), wrong = List<(Text, Int)>()
+  for (given, score) in model.checked(member) {
+    at = match (given.is_useful, score > 0) {
+      (true, true) => 0
+      (true, false) => 1
+      (false, true) => 2
+      (false, false) => 3
+    }
+
+    counts[at] += 1
+    if at is 1 | 2 { wrong.push((@ids[given.post], score)) }
+  }
+
+  report = @members[member].get("/filter/check")
+  expect sorting(report) == counts
+  expect misplaced(report) == wrong.sorted_by(((_, score)) => -score.abs()).first_items(20)
+}
+
 fn Lab.expect_same(self, model: Model, member: Int) {
+  @expect_same_check(model, member)
   summary = @members[member].get("/filter")
   expect summary.int_at("lab_weight") == model.lab_weight(member)
   expect pair(summary, "counts") == written(model.learned(member, none))

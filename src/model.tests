@@ -111,3 +111,13 @@ pub fn Model.sections(self, member: Int, at: Int) -> List<Text> {
 
   if @points(member, at) > 0 { ["likely", "uncertain"] } else { ["rest", "uncertain"] }
 }
+
+// Returns the member's marks, latest post first, each with what its post scores once it's undone.
+pub fn Model.checked(self, member: Int) -> List<(ModelMark, Int)> {
+  own = @marks.filter(mark => mark.member == member).sorted_by(mark => -mark.post)
+  own.map(mark => {
+    var undone = copy self
+    undone.undo(member, mark.post)  // allow(lost-edit): the copy is only scored
+    (mark, undone.points(member, mark.post))
+  })
+}
