@@ -10,9 +10,9 @@ data Login is Json { name: Text, password: Text }
 data Join is Json { name: Text, password: Text, invitation: Text }
 data Invited is Json { invitation: Text }
 data Joined is Json { token: Text }
-data Draft is Json { title: Text, abstract: Text, authors: List<Text>, mentions: List<Text> }
-data Posted is Json { id: Text, day: Text }
-data Entry is Json { id: Text }
+pub data Draft is Json { title: Text, abstract: Text, authors: List<Text>, mentions: List<Text> }
+pub data Posted is Json { id: Text, day: Text }
+pub data Entry is Json { id: Text }
 
 data Page is Json {
   pinned: List<Entry>,
@@ -29,7 +29,7 @@ const posts_in_a_day = 2_000
 const marked_posts = 100
 
 // Starts the server, and waits until it says that it's ready.
-fn start(more_settings: [exec.EnvVar] = []) -> exec.Child {
+pub fn start(more_settings: [exec.EnvVar] = []) -> exec.Child {
   program = settings.program("PROGRAM") else panic("PROGRAM isn't set")
   head = [
     exec.EnvVar { name: "HEAD_NAME", value: "head" },
@@ -52,12 +52,12 @@ fn client(url: Url, token: Text) -> web.Client {
   web.Client { site: web.site(url), auth: web.bearer_from_secret(copy token, url) }
 }
 
-fn log_in_head(url: Url) -> web.Client {
+pub fn log_in_head(url: Url) -> web.Client {
   login = json.encode(Login { name: "head", password })
   client(url, web.Client { site: web.site(url) }.post_json<Joined>("/login", login).token)
 }
 
-fn join(url: Url, head: web.Client, name: Str) -> web.Client {
+pub fn join(url: Url, head: web.Client, name: Str) -> web.Client {
   invitation = head.post_json<Invited>("/invitations", "\{}").invitation
   stranger = web.Client { site: web.site(url) }
   client(
@@ -71,13 +71,22 @@ fn words(first: Int, count: Size) -> Text {
   List.filled_by(count, i => "{(13_000 + first + i).to_radix(36, 3)} ").join("")
 }
 
-fn largest_post(number: Int) -> Draft {
+pub fn largest_post(number: Int) -> Draft {
   Draft {
     title: words(number, 250),
     abstract: words(number + 250, 2_500),
     authors: List.filled_by(200, i => "{number} {i} ".pad_end(200, 'x')),
     mentions: if number == 0 { ["head", "member0"] } else { ["member0"] },
   }
+}
+
+pub fn put(reader: web.Client, path: Url, take body: json.Writer) {
+  _ = reader.request(path, web.Request { method: "PUT", body: :json(body.finish()) })
+}
+
+pub fn mark(reader: web.Client, post: Posted, is_useful: Bool) {
+  verdict = if is_useful { "useful" } else { "unwanted" }
+  put(reader, "/posts/{post.id}/mark", json.object().put("verdict", verdict))
 }
 
 fn expect_all_marks(reader: web.Client) {
@@ -109,13 +118,7 @@ fn try_a_full_day(url: Url) {
     posters[i % 4].post_json<Posted>("/posts", json.encode(largest_post(i)))
   })
 
-  for i, post in posts.first_items(marked_posts) {
-    verdict = json.object().put("verdict", if i < marked_posts / 2 { "useful" } else { "unwanted" })
-    _ = head.request("/posts/{post.id}/mark", web.Request {
-      method: "PUT",
-      body: :json(verdict.finish()),
-    })
-  }
+  for i, post in posts.first_items(marked_posts) { mark(head, post, i < marked_posts / 2) }
 
   // All of that is really on the disk.
   _ = exec.stop(server, :kill, 0s)
