@@ -31,8 +31,29 @@ fn sorted(checked: [Checked], verdict: Verdict) -> Sorted {
   }
 }
 
+spec fn is_misplaced(verdict: Verdict, points: Int) -> Bool {
+  match verdict {
+    :useful => points <= 0
+    :unwanted => points > 0
+  }
+}
+
 // The sort is stable, so ties keep their order.
 fn worst(checked: [Checked]) -> List<Checked> {
+  claim every post in result {
+    checked.has(post) and is_misplaced(post.verdict, post.points)
+  }
+
+  claim result.size == min(20, checked.count(post => is_misplaced(post.verdict, post.points)))
+
+  // The farthest from 0 are chosen, and come first.
+  claim every i in 1..result.size { result[i].points.abs() <= result[i - 1].points.abs() }
+  claim every post in checked {
+    not is_misplaced(post.verdict, post.points)
+      or result.has(post)
+      or every listed in result { post.points.abs() <= listed.points.abs() }
+  }
+
   misplaced = checked.filter(post => post.is_likely() != (post.verdict is :useful))
   copy misplaced.sorted_by(post => -post.points.abs()).first_items(max_misplaced)
 }
@@ -41,7 +62,35 @@ fn score(state: State, reader: Reader, id: Str) -> Score {
   state.filters.score_unmarked(reader, id, state.posts.existing(id).features)
 }
 
+spec fn counts_up(
+  tallied: Sorted,
+  wanted: Verdict,
+  marks: [(Text, Verdict)],
+  state: State,
+  reader: Reader,
+) -> Bool {
+  tallied.likely + tallied.rest == marks.count(((_, verdict)) => verdict == wanted)
+    and tallied.likely
+      == marks.count(((id, verdict)) => verdict == wanted and score(state, reader, id).points > 0)
+}
+
 pub fn report(state: State, reader: Reader) -> Report {
+  claim result.lab_weight == state.filters.lab_weight(reader)
+
+  // Each of the first 1,000 marks is counted once, on the side of 0 where its post scores.
+  spec first = state.filters.marks_page(reader, "", 1_000).items
+  claim counts_up(result.useful, :useful, first, state, reader)
+  claim counts_up(result.unwanted, :unwanted, first, state, reader)
+
+  // Each post that's listed is on the wrong side of 0 for its verdict, by its own unmarked score.
+  claim every listed in result.misplaced {
+    state.posts.get(listed.id) is some(post)
+      and listed.title == post.paper.title
+      and listed.score == state.filters.score_unmarked(reader, listed.id, post.features)
+      and first.has((listed.id, listed.verdict))
+      and is_misplaced(listed.verdict, listed.score.points)
+  }
+
   marks = state.filters.marks_page(reader, "", max_checked).items
   checked =
     marks.map(((id, verdict)) => Checked { id, verdict, points: score(state, reader, id).points })

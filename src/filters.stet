@@ -177,6 +177,11 @@ pub fn Filters.score(self, reader: Reader, found: Set<Feature>) -> Score {
   }
 
   evidence = @evidence(reader, found)
+  prove every item in evidence {
+    feature = Feature { kind: item.kind, text: item.text }
+    found.has(feature) and item.counts == @tally(reader, feature).counts(weight)
+  }
+
   prove every j in 0..evidence.size {
     every i in 0..j {
       evidence[i].kind != evidence[j].kind or evidence[i].text != evidence[j].text
@@ -193,6 +198,28 @@ pub fn Filters.score_unmarked(self, reader: Reader, post_id: Str, found: Set<Fea
   undone = @mark(reader, post_id)
   totals = @total(reader).remarked(undone, none).counts(@lab_weight(reader))
   scoring.score(scoring.base_points(totals), @evidence(reader, found, undone))
+}
+
+// Nothing calls this, which is here for its claim: that's just what undoing the mark would show.
+pub fn unmarked_is_undone(
+  edit filters: Filters,
+  reader: Reader,
+  post_id: Str,
+  found: Set<Feature>,
+) -> Bool {
+  claim result
+
+  foreseen = filters.score_unmarked(reader, post_id, found)
+  spec before = filters
+  spec was = filters.mark(reader, post_id)
+  filters.set_mark(reader, post_id, found, none)
+  prove filters.lab_weight(reader) == before.lab_weight(reader)
+  prove filters.total(reader) == before.total(reader).remarked(was, none)
+  prove every feature in found {
+    filters.tally(reader, feature) == before.tally(reader, feature).remarked(was, none)
+  }
+
+  foreseen == filters.score(reader, found)
 }
 
 // Nothing calls this, which is here for its claim: two posts with the same words and authors get
@@ -234,7 +261,7 @@ spec fn is_started(before: Tally, after: Tally, is_newcomer: Bool) -> Bool {
 // Gives a newcomer their copy of the lab's pooled counts.
 pub fn Filters.start(edit self, reader: Reader) {
   // It changes what this reader starts from, and nothing else.
-  claim identical(@marks, old @marks) and identical(@pool, old @pool)
+  claim identical(self, Filters { ..old self, tallies: @tallies, totals: @totals })
   claim every anyone: Reader {
     is_started((old self).total(anyone), @total(anyone), anyone.id == reader.id)
   }
@@ -285,7 +312,8 @@ pub fn Filters.set_mark(
 ) {
   spec was = (old self).mark(reader, post_id)
 
-  // Only this one mark changes.
+  // Only this one mark changes, and no weight does.
+  claim identical(@lab_weights, old @lab_weights)
   claim every anyone: Reader, id: Text {
     @mark(anyone, id)
       == if anyone.id == reader.id and id == post_id { to } else { (old self).mark(anyone, id) }
@@ -402,12 +430,66 @@ pub fn Filters.correct(edit self, reader: Reader, feature: Feature, correction: 
   @set_tally(reader, feature, Tally { ..tally, correction })
 }
 
+pub spec fn Filters.differs_only_in_weights(self, other: Filters) -> Bool {
+  identical(self, Filters { ..other, lab_weights: @lab_weights })
+}
+
 pub fn Filters.set_lab_weight(edit self, reader: Reader, weight: Percent) {
+  // It sets this reader's weight, and changes nothing else.
+  claim @differs_only_in_weights(old self)
+  claim every anyone: Reader {
+    @lab_weight(anyone)
+      == if anyone.id == reader.id { weight } else { (old self).lab_weight(anyone) }
+  }
+
+  claim every posts: Posts {
+    if (old self).adds_up(posts) { @adds_up(posts) }
+  }
+
   if weight == starting_lab_weight {
     @lab_weights.remove(reader.id)
   } else {
     @lab_weights.put(reader.id, weight)
   }
+}
+
+pub type Step = mark(Text, Set<Feature>, Verdict?) | correction(Feature, Counts?)
+
+fn Filters.apply(edit self, reader: Reader, step: Step) {
+  match step {
+    :mark(id, found, verdict) => @set_mark(reader, id, found, verdict)
+    :correction(feature, counts) => @correct(reader, feature, counts) catch _ {}
+  }
+}
+
+// Nothing calls this, which is here for its claim: if a weight is changed and then changed back,
+// the filter is as if it had never been touched, even though a mark, an undoing or a correction
+// came between.
+pub fn weighting_loses_nothing(
+  start: Filters,
+  reader: Reader,
+  weight: Percent,
+  step: Step,
+) -> ProofOnly<Bool> {
+  claim result
+
+  var weighted = copy start, untouched = copy start
+
+  // allow(lost-edit): the copies are only compared
+  weighted.set_lab_weight(reader, weight)
+  weighted.apply(reader, step)
+  weighted.set_lab_weight(reader, start.lab_weight(reader))
+
+  // allow(lost-edit): as above
+  untouched.apply(reader, step)
+  proof_only(
+    weighted.lab_weight(reader) == untouched.lab_weight(reader)
+      and weighted.total(reader) == untouched.total(reader)
+      and (every id: Text { weighted.mark(reader, id) == untouched.mark(reader, id) })
+      and every feature: Feature {
+        weighted.tally(reader, feature) == untouched.tally(reader, feature)
+      }
+  )
 }
 
 // Deletes up to `limit` of a removed member's tallies, and returns whether there were any.
@@ -420,8 +502,11 @@ pub fn Filters.forget(edit self, reader: Reader, limit: Int) -> Bool {
     if anyone.id != reader.id {
       @total(anyone) == (old self).total(anyone)
         and @tally(anyone, any_feature) == (old self).tally(anyone, any_feature)
+        and @lab_weight(anyone) == (old self).lab_weight(anyone)
     }
   }
+
+  claim not @lab_weights.has(reader.id)
 
   claim every posts: Posts {
     if (old self).adds_up(posts) { @adds_up(posts) }

@@ -1,8 +1,8 @@
-// Proves that what one reader marks, corrects or opens makes no difference to what another is
-// shown of a post or a word. Nothing calls this. Replies that walk a reader's rows, such as lists
-// and whole pages, are left to the tests in main.tests that compare two worlds.
+// Proves that what one reader marks, corrects, weights or opens makes no difference to what another
+// is shown of a post or a word. Nothing calls this. Replies that walk a reader's rows, such as
+// lists and whole pages, are left to the tests in main.tests that compare two worlds.
 import error
-import ./counts { Counts, Verdict }
+import ./counts { Counts, Percent, Verdict }
 import ./features { Feature }
 import ./feed
 import ./filter_routes { TallyView }
@@ -11,7 +11,12 @@ import ./post_routes { PostView }
 import ./readers { Reader }
 import ./state { State }
 
-pub type Secret = mark(Text, Set<Feature>, Verdict?) | correction(Feature, Counts?) | opening(Text)
+pub type Secret =
+  | mark(Text, Set<Feature>, Verdict?)
+  | correction(Feature, Counts?)
+  | lab_weight(Percent)
+  | opening(Text)
+
 pub type Question = post(Text) | page_entry(Text) | counts(Feature)
 
 type Answer = post(PostView) | page_entry(Entry) | counts(TallyView) | refused(error.Error)
@@ -40,6 +45,7 @@ pub fn a_secret_changes_no_answer(
   match secret {
     :mark(id, found, verdict) => state.filters.set_mark(owner, id, found, verdict)
     :correction(feature, counts) => state.filters.correct(owner, feature, counts) catch _ {}
+    :lab_weight(weight) => state.filters.set_lab_weight(owner, weight)
     :opening(id) => state.pins.open(owner, id)
   }
 

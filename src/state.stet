@@ -24,6 +24,10 @@ pub const database = saved_state.Database<State>.new()
 // Returns a copy in which the reader has set this weight, if there is one. So a trial shows just
 // what setting it would. The copy is cheap, since it shares the tables' rows.
 pub fn State.trying(self, reader: Reader, lab_weight: Percent?) -> State {
+  claim identical(result, State { ..self, filters: result.filters })
+  claim result.filters.lab_weight(reader) == (lab_weight else @filters.lab_weight(reader))
+  claim result.filters.differs_only_in_weights(@filters)
+
   var tried = copy self
   if lab_weight is some(weight) { tried.filters.set_lab_weight(reader, weight) }
   tried
