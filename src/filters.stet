@@ -182,6 +182,14 @@ pub fn Filters.score(self, reader: Reader, found: Set<Feature>) -> Score {
     found.has(feature) and item.counts == @tally(reader, feature).counts(weight)
   }
 
+  prove every feature in found {
+    seen = @tally(reader, feature).counts(weight)
+    points = scoring.word_points(seen, @total(reader).counts(weight))
+    any item in evidence {
+      item.kind == feature.kind and item.text == feature.text and item.points == points
+    }
+  }
+
   prove every j in 0..evidence.size {
     every i in 0..j {
       evidence[i].kind != evidence[j].kind or evidence[i].text != evidence[j].text
