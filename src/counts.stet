@@ -44,6 +44,8 @@ pub Weighted is StandIn {
 }
 
 fn shortest(amount: Amount) -> json.Number {
+  // Most counts are whole, and a page can have millions, so this is worth a quicker way.
+  if amount.units % 100 == 0 { return json.Number.from_int(amount.units / 100) }
   json.Number.of(amount.text().without_trailing_zeros()) else panic("a Decimal is a JSON number")
 }
 
