@@ -29,9 +29,12 @@ None.
 - A newcomer's copy is taken once, when they join, so colleagues' later marks don't reach them.
   Members who join before anything is marked start from nothing.
 - Everyone's lab weight starts at 100, including those who joined before there were weights. It can
-  be changed at any time, and goes when its reader leaves.
+  be changed at any time, even when the store is full, and goes when its reader leaves.
+- An empty or repeated `?lab_weight=` gets 400. A `percent` of 25.0 is taken as 25.
 - The weight has no effect on the pool, on which posts are pinned, or on which words and authors a
   reader's lists have. A correction is never weighted.
+- A check undoes only the reader's own mark. What colleagues had made of the same post before the
+  reader joined stays in `from_lab`.
 - A check ignores pins, and counts a score of 0 as `rest`. Misplaced posts that are equally far from
   0 go in the order of `GET /marks`.
 - A skip is an explicit "unwanted" mark, and nothing else.

@@ -27,11 +27,32 @@ The head logs in, and invites Ann, who posts a paper, marks it and looks at what
     curl $U/filter/author/Ada%20Lovelace --oauth2-bearer $ANN
     curl -X PUT $U/filter/word/graph/correction --oauth2-bearer $ANN --json '{"useful": 0, "unwanted": 5}'
 
+### Choosing a lab weight
+A newcomer starts from a copy of the lab's counts, which can outvote their own marks if their
+interests differ. Their lab weight says how much of that copy counts, from 0 to 100 percent, and
+starts at 100. Once you've marked some posts each way, check a few weights, try the best on a page,
+and then set it:
+
+    for N in 100 50 25 10 0; do curl "$U/filter/check?lab_weight=$N" --oauth2-bearer $ANN; echo; done
+    curl "$U/pages/today?lab_weight=25" --oauth2-bearer $ANN
+    curl -X PUT $U/filter/lab_weight --oauth2-bearer $ANN --json '{"percent": 25}'
+
+A good weight has most of `useful` in `likely`, and most of `unwanted` in `rest`. Trying one saves
+nothing, and setting one loses nothing, so you can always go back.
+
+The check takes the first 1,000 posts that `GET /marks` lists, and scores each as if you'd undone its
+mark. Above 0 is `likely`, and anything else is `rest`, pinned or not. `misplaced` has up to 20 that
+fell on the wrong side, farthest from 0 first, with the words that you might correct.
+
+**The check only knows the posts that you marked.** If a post that you'd have wanted went to `rest`
+and you never marked it, the check can't count that against the filter. So mark some from `rest` too.
+
 ### When the store is full
 All the data is kept in memory, and posts are never deleted to make room. One member's 500 a day can
 take 190 MB. The store is full once three quarters of the server's memory limit is in use. Writes
 that add data, such as posting, marking and opening, can then get 507, and joining or a page of
-several megabytes may get 503. Members can still log in, undo marks, and read posts and most pages.
+several megabytes may get 503. Members can still log in, undo marks, change their weight, check
+their filter, and read posts and most pages.
 
 To give it more memory, restart it with a larger `STET_MEMORY`, as in `STET_MEMORY=4G tmp/main`.
 Without that setting, the limit is the container's, or else all of the machine's memory.
@@ -39,7 +60,7 @@ Without that setting, the limit is the container's, or else all of the machine's
 ### When a page has too many mentions
 `pinned` is one list with no cap, but one request gets 30 seconds and 256 MB. On a four-core machine,
 a page with 70,000 ordinary unopened mentions was sent, and one with 100,000 got 507. One with 14,000
-of the largest posts took 22 seconds. One member can add 500 a day.
+of the largest posts took about 25 seconds. One member can add 500 a day.
 
 The way out is to ask for an earlier day's page, which has only the mentions up to that day, and
 open its pinned posts with `POST /posts/ID/open`. They then leave every later page.
@@ -59,11 +80,13 @@ list that has more returns `next`, which you pass back as `?from=`, with an opti
 | `POST /posts/ID/open` | The same, and records that you've opened it |
 | `PUT`, `DELETE /posts/ID/mark` | Marks it with a `verdict` of `useful` or `unwanted`, or undoes that |
 | `PUT`, `DELETE /posts/ID/required` | The head makes it required reading, or drops it |
-| `GET /pages/today`, `/pages/2027-03-01` | Your page for a day, in UTC |
+| `GET /pages/today`, `/pages/2027-03-01` | Your page for a day, in UTC. `?lab_weight=N` tries a weight |
 | `GET /marks`, `/corrections` | List yours |
-| `GET /filter` | Your totals, and your 20 strongest words and authors each way |
-| `GET /filter/KIND?prefix=`, `/filter/KIND/TEXT` | Your counts: `from_lab` plus `marked`, unless there's a `correction` |
-| `PUT`, `DELETE /filter/KIND/TEXT/correction` | Sets `useful` and `unwanted` counts in place of those, or withdraws them |
+| `GET /filter` | Your `lab_weight`, your totals, and your 20 strongest words and authors each way |
+| `PUT /filter/lab_weight` | Sets your weight to `percent`, a whole number from 0 to 100 |
+| `GET /filter/check` | How your filter would have sorted the posts that you've marked. `?lab_weight=N` tries a weight |
+| `GET /filter/KIND?prefix=`, `/filter/KIND/TEXT` | Your `counts`: `marked` plus your weight's share of `from_lab`, unless there's a `correction` |
+| `PUT`, `DELETE /filter/KIND/TEXT/correction` | Sets `useful` and `unwanted` counts in place of those, unweighted, or withdraws them |
 
 ## How a page is sorted
 - `pinned` has required reading and the posts that mention you. They come back each day until you
@@ -71,6 +94,8 @@ list that has more returns `next`, which you pass back as `?from=`, with an opti
 - `uncertain` has up to three unmarked posts, those whose scores are closest to 0.
 - `likely` has the other posts that score above 0, and `rest` has what's left. Your own mark on a
   post overrules its score.
+
+A score uses your `counts`, which aren't rounded, so at a weight of 25 the lab's 7 count as 1.75.
 
 Let U and W be your useful and unwanted totals, each plus one, and N be U + W. A post starts with
 100 ln(U / W) `base_points`. A word or author that was in u useful posts and w unwanted ones is worth
@@ -106,7 +131,17 @@ change.
 - **Marks (1, 2).** Making, changing or undoing one moves that reader's and the pool's totals, and
   their counts for the post's words and authors, by exactly one. It moves nothing else.
 - **Corrections (2).** One changes only that reader's correction for that word or author. It stands
-  in for `from_lab` plus `marked`. Changing or withdrawing one is never refused.
+  in for the whole count, at any weight. Changing or withdrawing one is never refused.
+- **Weights (2, 8).** Without a correction, a count is exactly `marked` plus the weight's percentage
+  of `from_lab`. Setting a weight changes only that reader's weight, and marking, correcting and
+  joining change nobody's. Change it, make or undo a mark or a correction, and change it back, and
+  the filter is as if only that step had been taken. Longer sequences are tested.
+- **Trials (9).** A trial's copy of the data has the weight that was asked for, or else the reader's
+  own, and differs from what's saved in nothing but weights.
+- **Checks (9).** A post's score in a check, with its explanation, is exactly its score once its
+  mark has been undone. Each mark that the store lists for the check is counted once, on its own
+  side of 0. Each post in `misplaced` is one of those, and is on the wrong side. The function that
+  chooses them takes the 20 farthest from 0, or all if there are fewer, farthest first.
 - **Newcomers (6).** They get exactly the pool's total, and exactly its counts for the 10,000
   commonest words and the 10,000 commonest authors. That changes no mark, correction or other
   filter.
@@ -123,14 +158,15 @@ change.
   their base points plus the points of the words that are shown. Those are the post's strongest,
   each once, with the reader's own counts. The order of its words and authors makes no difference to
   its score or to what's shown.
-- **Privacy (7).** Another reader's mark, correction or opening makes no difference to a post as
-  you're shown it, to its score, mark and pin on your page, or to your counts for one word or
-  author. That includes the refusal of an unknown post. It doesn't include the copy of the pool that
-  you get on joining, which is meant to depend on earlier marks, or how long a reply takes.
+- **Privacy (7, 10).** Another reader's mark, correction, weight or opening makes no difference to a
+  post as you're shown it, to its score, mark and pin on your page, or to your counts for one word
+  or author. That includes the refusal of an unknown post. It doesn't include the copy of the pool
+  that you get on joining, which is meant to depend on earlier marks, or how long a reply takes.
 
 The compiler checks who calls those functions. Only marking, undoing and leaving set a mark, only
 joining copies the pool, only the two correction routes correct, and only `POST /posts/ID/open`
-opens a post. So showing or ignoring a post teaches a filter nothing (2).
+opens a post. So showing or ignoring a post teaches a filter nothing (2). Only its own route and a
+trial set a weight. Only pages and the check make a trial, and their routes can't save (9, 10).
 
 ### Only tested
 - That each handler does call those functions, with its own caller, day and body. So it's only
@@ -140,10 +176,19 @@ opens a post. So showing or ignoring a post teaches a filter nothing (2).
 - Splitting text into words, the formula for points, that ties are ranked as described above, and
   the choice of uncertain posts.
 - That pinned posts come earliest first.
-- That strangers are refused, and that lists, the filter's summary and whole pages show nothing of
-  another reader's (7). A test runs the server with and without a secret, and compares its replies.
-- Who can remove whom, that a leaver's data is deleted soon, and races, crashes and restarts.
+- That a whole page or check with a trial weight is the one that setting it gives (9). That a check
+  gets the first 1,000 marks, lists all of the posts that were chosen, and keeps ties in order.
+- That strangers are refused, and that lists, the filter's summary, checks and whole pages show
+  nothing of another reader's (7, 10). A test runs the server with and without a secret, and
+  compares its replies.
+- Who can remove whom, that a leaver's data and weight are deleted soon, and races, crashes and restarts.
 
-The tests also compare the server with a plain model, which has words, authors and pools of up to
-400 marks. They run a full day of the largest posts through the built program, read them all as one
-reader's unopened mentions, and read a page from a store that's full.
+The tests also compare the server with a plain model, which has words, authors, weights, checks and
+pools of up to 400 marks. They run a full day of the largest posts through the built program, and
+read them all as one reader's unopened mentions. In a store that's full, they read a page, check 250
+of the largest posts and change a weight.
+
+A check of 1,000 of the largest posts took 1.5 to 4 seconds on a four-core machine. The gate leaves
+that test out, since it's slow to set up. To run it, after `stet build`:
+
+    P=$PWD; (cd $(mktemp -d) && PROGRAM=$P/tmp/main PORT=8099 URL=http://127.0.0.1:8099 stet run $P/slow/largest_check.stet)
