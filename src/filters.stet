@@ -51,8 +51,8 @@ TallyIndexes is store.Indexes<TallyKey, Tally> {
 }
 
 // The key of each row but the pool's begins with the reader's id. A blank tally has no row, so an
-// undone mark leaves no trace. Nor has the starting weight, and no tally is stored with one
-// applied.
+// undone mark leaves no trace, and the same goes for a weight of 100. Tallies are stored
+// unweighted.
 pub type Filters {
   marks: store.Table<(Text, Text), Verdict> = store.Table(),  // by reader and post
   tallies: store.Table<TallyKey, Tally, store.InMemory, TallyIndexes> = store.Table(),
