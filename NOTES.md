@@ -4,9 +4,10 @@
 None.
 
 ## Rules that must always hold
-1. Undoing a mark puts my counts back exactly, whatever I've done in between.
+1. Undoing a mark puts my counts back exactly, whatever I've done in between, and however the post
+   has been edited.
 2. Only my own marks, corrections and lab weight change my filter. A post that I leave unopened
-   never counts as unwanted.
+   never counts as unwanted, and editing a post changes nobody's counts.
 3. A post that mentions me, or that the lab head requires, is on my page, whatever my filter thinks.
    One that mentions me is on every day's page of mine, from the day it's posted until I open it.
 4. Each of a day's posts is on that day's page, once.
@@ -21,6 +22,9 @@ None.
 9. A post's score in a check is exactly what I'd be shown after undoing its mark, and a trial weight
    shows exactly what setting it would. Neither changes anything.
 10. My weight and my checks make no difference to what anyone else is shown.
+11. Nobody but me can change a post of mine.
+12. An edited post gets the same score and explanation from my filter as a new post with the same
+    words and authors.
 
 ## Other rules
 - A newcomer, or a new head, gets the pool's total, its 10,000 commonest words and, apart from
@@ -43,7 +47,7 @@ None.
 - A word counts once for a post, from its title or its abstract. Case, punctuation and symbols such
   as ™ are ignored, and so are common English words, single characters, plain numbers and words of
   over 100 bytes. Words aren't stemmed, and text that has no spaces isn't split. A post keeps the
-  words that were found when it was posted.
+  words that were found when it was posted, or last edited.
 - Authors are matched by spelling, so "A. Lovelace" and "Ada Lovelace" are two people.
 - Only `mentions` makes a mention, and not an @name in the text. An unknown name refuses the post.
 - Only opening a pinned post stops it from coming back. Marking it doesn't, and nor does `GET`. It
@@ -54,7 +58,13 @@ None.
 - A post is uncertain if it's within 220 points of 0. If too few are, the closest are still offered,
   one for every five unmarked posts that aren't pinned.
 - Any day's page is sorted by the reader's filter as it is now.
-- Posts can't be edited or deleted, even to make room, and stay when their poster leaves.
+- Posts can't be deleted, even to make room. They stay when their poster leaves, and then nobody can
+  edit them.
+- A mark counts the words and authors that its post had when it was made, for its reader and in the
+  pool. Marking an edited post again, with either verdict, counts its new ones in their place.
+- A check scores an edited post by its new words, once the ones that its mark counted are taken back.
+- An edit doesn't bring back a pinned post that was opened, and nothing shows that a post was edited.
+- An edit with a bad body gets 400, even if the post is unknown or someone else's.
 - A member who leaves has their marks taken out of the pool shortly afterward, but not out of copies
   that newcomers already have.
 - A newcomer may take a former member's name. They get nothing else of that member's, whose posts
