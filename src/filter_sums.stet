@@ -10,13 +10,24 @@ spec fn Filters.recount(
   feature: Feature?,
   verdict: Verdict,
 ) -> Int {
-  @marks.entries()
-    .count(((key, given)) => given == verdict and is_counted(posts, reader, feature, key))
+  @marks.entries().count(
+    ((key, mark)) => mark.verdict == verdict and is_counted(posts, reader, feature, key, mark)
+  )
 }
 
-spec fn is_counted(posts: Posts, reader: Reader?, feature: Feature?, key: (Text, Text)) -> Bool {
+spec fn is_counted(
+  posts: Posts,
+  reader: Reader?,
+  feature: Feature?,
+  key: (Text, Text),
+  mark: Mark,
+) -> Bool {
   (if reader is some(owner) { owner.id == key.0 } else { true })
-    and (if feature is some(wanted) { posts.has_feature(key.1, wanted) } else { true })
+    and (if feature is some(wanted) {
+      posts.has_feature(key.1, mark.version, wanted)
+    } else {
+      true
+    })
 }
 
 // What's stored for one reader or for the pool, and for one feature or in total.
@@ -29,9 +40,11 @@ spec fn Filters.stored(self, reader: Reader?, feature: Feature?) -> Counts {
   }
 }
 
-// Each mark is on a post, and each stored count is what a recount would give.
+// Each mark is on a version of a post, and each stored count is what a recount would give.
 pub spec fn Filters.adds_up(self, posts: Posts) -> Bool {
-  (every key: (Text, Text) { @marks.row(key) is none or posts.has(key.1) })
+  (every key: (Text, Text) {
+    if @marks.row(key) is some(mark) { posts.has_version(key.1, mark.version) }
+  })
     and every reader: Reader?, feature: Feature? {
       @stored(reader, feature).useful == @recount(posts, reader, feature, :useful)
         and @stored(reader, feature).unwanted == @recount(posts, reader, feature, :unwanted)

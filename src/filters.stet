@@ -7,7 +7,7 @@ import server/store
 import ./counts { Counts, Percent, Verdict, Weighted, is_moved }
 import ./features { Feature }
 import ./pool { Pool }
-import ./posts { Posts }
+import ./posts { Posts, Version }
 import ./readers { Reader }
 import ./scoring { Evidence, Score }
 
@@ -36,6 +36,16 @@ pub fn Tally.counts(self, lab_weight: Percent) -> Weighted {
   @correction?.in_full() else @from_lab.weighted(lab_weight).plus(@marked.in_full())
 }
 
+// A mark counts the features of the version of its post that was marked.
+data Mark { verdict: Verdict, version: Version }
+
+Mark is store.Row {
+  version = 2
+
+  // These were saved before posts could be edited.
+  fn upgrade(take old: Verdict) -> Mark { Mark { verdict: old, version: 0 } }
+}
+
 type TallyKey = (Text, Text, Text)  // the reader, the feature's kind and its text
 
 fn tally_key(reader: Reader, feature: Feature) -> TallyKey {
@@ -54,7 +64,7 @@ TallyIndexes is store.Indexes<TallyKey, Tally> {
 // undone mark leaves no trace, and the same goes for a weight of 100. Tallies are stored
 // unweighted.
 pub type Filters {
-  marks: store.Table<(Text, Text), Verdict> = store.Table(),  // by reader and post
+  marks: store.Table<(Text, Text), Mark> = store.Table(),  // by reader and post
   tallies: store.Table<TallyKey, Tally, store.InMemory, TallyIndexes> = store.Table(),
   totals: store.Table<Text, Tally> = store.Table(),
   pool: Pool = Pool(),
@@ -66,7 +76,11 @@ pub Filters is store.Tables
 pub fn Filters.new() -> Filters { Filters {} }
 
 pub fn Filters.mark(self, reader: Reader, post_id: Str) -> Verdict? {
-  @marks.get((reader.id, post_id))
+  @marks.get((reader.id, post_id))?.verdict
+}
+
+pub fn Filters.marked_version(self, reader: Reader, post_id: Str) -> Version? {
+  @marks.get((reader.id, post_id))?.version
 }
 
 pub fn Filters.marks_page(
@@ -75,7 +89,7 @@ pub fn Filters.marks_page(
   from: Str,
   limit: Int,
 ) -> store.Page<(Text, Verdict)> {
-  @marks.all().under(reader.id).reversed().page(from, limit, ((_, id), verdict) => (id, verdict))
+  @marks.all().under(reader.id).reversed().page(from, limit, ((_, id), mark) => (id, mark.verdict))
 }
 
 pub fn Filters.tally(self, reader: Reader, feature: Feature) -> Tally {
@@ -213,6 +227,7 @@ pub fn unmarked_is_undone(
   edit filters: Filters,
   reader: Reader,
   post_id: Str,
+  version: Version,
   found: Set<Feature>,
 ) -> Bool {
   claim result
@@ -220,7 +235,7 @@ pub fn unmarked_is_undone(
   foreseen = filters.score_unmarked(reader, post_id, found)
   spec before = filters
   spec was = filters.mark(reader, post_id)
-  filters.set_mark(reader, post_id, found, none)
+  filters.set_mark(reader, post_id, version, found, none)
   prove filters.lab_weight(reader) == before.lab_weight(reader)
   prove filters.total(reader) == before.total(reader).remarked(was, none)
   prove every feature in found {
@@ -310,11 +325,12 @@ spec fn is_remarked(before: Tally, after: Tally, from: Verdict?, to: Verdict?) -
     and after.correction == before.correction
 }
 
-// Gives the post this mark in place of any that it had. To undo a mark, pass none.
+// Gives this version of the post a mark, in place of any that it had. To undo a mark, pass none.
 pub fn Filters.set_mark(
   edit self,
   reader: Reader,
   post_id: Str,
+  version: Version,
   found: Set<Feature>,
   to: Verdict?,
 ) {
@@ -349,16 +365,21 @@ pub fn Filters.set_mark(
     if found.has(any_feature) { is_moved(before, after, was, to) } else { after == before }
   }
 
-  // Counts stay the sum of the marks, as long as `found` is this post's features.
+  // Counts stay the sum of the marks, as long as `found` is this version's features, and any mark
+  // that's replaced was of this version too.
   claim every posts: Posts {
-    if (old self).adds_up(posts) and posts.has_just(post_id, found) { @adds_up(posts) }
+    if (old self).adds_up(posts)
+        and posts.has_just(post_id, version, found)
+        and ((old self).marked_version(reader, post_id) else version) == version {
+      @adds_up(posts)
+    }
   }
 
   from = @mark(reader, post_id)
   if from == to { return }
 
   key = (reader.id, post_id)
-  if to is some(verdict) { @marks.put(key, verdict) } else { @marks.remove(key) }
+  if to is some(verdict) { @marks.put(key, Mark { verdict, version }) } else { @marks.remove(key) }
   @pool.remark(found, from, to)
   @set_total(reader, @total(reader).remarked(from, to))
   for feature in found {
@@ -379,11 +400,13 @@ pub fn undoing_leaves_no_trace(
   start: Filters,
   reader: Reader,
   post_id: Str,
+  version: Version,
   found: Set<Feature>,
   first: Verdict,
   second: Verdict,
   other_reader: Reader,
   other_id: Str,
+  other_version: Version,
   other_found: Set<Feature>,
   other_mark: Verdict?,
 ) -> ProofOnly<Bool> {
@@ -394,13 +417,13 @@ pub fn undoing_leaves_no_trace(
   var undone = copy start, never_marked = copy start
 
   // allow(lost-edit): the copies are only compared
-  undone.set_mark(reader, post_id, found, first)
-  undone.set_mark(other_reader, other_id, other_found, other_mark)
-  undone.set_mark(reader, post_id, found, second)
-  undone.set_mark(reader, post_id, found, none)
+  undone.set_mark(reader, post_id, version, found, first)
+  undone.set_mark(other_reader, other_id, other_version, other_found, other_mark)
+  undone.set_mark(reader, post_id, version, found, second)
+  undone.set_mark(reader, post_id, version, found, none)
 
   // allow(lost-edit): as above
-  never_marked.set_mark(other_reader, other_id, other_found, other_mark)
+  never_marked.set_mark(other_reader, other_id, other_version, other_found, other_mark)
   proof_only(
     undone.total(reader) == never_marked.total(reader) and every feature: Feature {
       undone.tally(reader, feature) == never_marked.tally(reader, feature)
@@ -461,11 +484,11 @@ pub fn Filters.set_lab_weight(edit self, reader: Reader, weight: Percent) {
   }
 }
 
-pub type Step = mark(Text, Set<Feature>, Verdict?) | correction(Feature, Counts?)
+pub type Step = mark(Text, Version, Set<Feature>, Verdict?) | correction(Feature, Counts?)
 
 fn Filters.apply(edit self, reader: Reader, step: Step) {
   match step {
-    :mark(id, found, verdict) => @set_mark(reader, id, found, verdict)
+    :mark(id, version, found, verdict) => @set_mark(reader, id, version, found, verdict)
     :correction(feature, counts) => @correct(reader, feature, counts) catch _ {}
   }
 }
@@ -536,7 +559,7 @@ pub fn Filters.guard_rules(self, before: Filters, edit tx: Tx) {
   proved require kept_only_own
 
   useful_change =
-    marks.total_change(before.marks, verdict => if verdict is :useful { 1 } else { 0 })
+    marks.total_change(before.marks, mark => if mark.verdict is :useful { 1 } else { 0 })
   adds_up = pool.total.useful - before.pool.total.useful == useful_change
     and pool.total.sum() - before.pool.total.sum() == marks.size() - before.marks.size()
 

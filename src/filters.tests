@@ -10,9 +10,9 @@ fn words(text: Str) -> Set<Feature> { Set.of(text.words().map(each_word => word(
 
 test "a changed mark moves its post's words to the other count" {
   var filters = Filters {}
-  filters.set_mark(reader("ann"), "1", words("graph cuts"), :useful)
-  filters.set_mark(reader("ann"), "2", words("graph paper"), :useful)
-  filters.set_mark(reader("ann"), "2", words("graph paper"), :unwanted)
+  filters.set_mark(reader("ann"), "1", 0, words("graph cuts"), :useful)
+  filters.set_mark(reader("ann"), "2", 0, words("graph paper"), :useful)
+  filters.set_mark(reader("ann"), "2", 0, words("graph paper"), :unwanted)
   expect filters.tally(reader("ann"), word("graph")).marked == Counts { useful: 1, unwanted: 1 }
   expect filters.tally(reader("ann"), word("paper")).marked == Counts { unwanted: 1 }
   expect filters.total(reader("ann")).marked == Counts { useful: 1, unwanted: 1 }
@@ -21,10 +21,10 @@ test "a changed mark moves its post's words to the other count" {
 
 test "undoing every mark leaves no rows" {
   var filters = Filters {}
-  filters.set_mark(reader("ann"), "1", words("graph cuts"), :useful)
-  filters.set_mark(reader("ann"), "2", words("graph paper"), :unwanted)
-  filters.set_mark(reader("ann"), "1", words("graph cuts"), none)
-  filters.set_mark(reader("ann"), "2", words("graph paper"), none)
+  filters.set_mark(reader("ann"), "1", 0, words("graph cuts"), :useful)
+  filters.set_mark(reader("ann"), "2", 0, words("graph paper"), :unwanted)
+  filters.set_mark(reader("ann"), "1", 0, words("graph cuts"), none)
+  filters.set_mark(reader("ann"), "2", 0, words("graph paper"), none)
   expect filters.marks.size() + filters.tallies.size() + filters.totals.size() == 0
 }
 
@@ -62,8 +62,13 @@ fn rule_broken(name: Str, make_edit: fn(edit Filters)) -> Text? {
 test "only a filter's reader changes it" {
   (ann, one) = (reader("ann"), Tally { marked: Counts { useful: 1 } })
   rule = "only a filter's reader changes it"
-  expect rule_broken("ann", filters => filters.set_mark(ann, "1", words("graph"), :useful)) is none
-  expect rule_broken("bo", filters => filters.marks.put(("ann", "1"), :useful)) == rule
+  expect rule_broken("ann", filters => filters.set_mark(ann, "1", 0, words("graph"), :useful))
+    is none
+  expect rule_broken("bo", filters => filters.marks.put(("ann", "1"), Mark {
+    verdict: :useful,
+    version: 0,
+  })) == rule
+
   expect rule_broken("bo", filters => filters.set_tally(ann, word("graph"), one)) == rule
   expect rule_broken("bo", filters => filters.set_total(ann, one)) == rule
   expect rule_broken("bo", filters => filters.set_lab_weight(ann, 25)) == rule
@@ -71,10 +76,14 @@ test "only a filter's reader changes it" {
 
 test "the pool's total counts each mark once" {
   rule = "the pool's total counts each mark once"
-  expect rule_broken("ann", filters => filters.marks.put(("ann", "1"), :unwanted)) == rule
+  expect rule_broken("ann", filters => filters.marks.put(("ann", "1"), Mark {
+    verdict: :unwanted,
+    version: 0,
+  })) == rule
+
   expect rule_broken("ann", filters => filters.pool.remark(words("graph"), none, :useful)) == rule
   expect rule == rule_broken("ann", filters => {
-    filters.marks.put(("ann", "1"), :unwanted)
+    filters.marks.put(("ann", "1"), Mark { verdict: :unwanted, version: 0 })
     filters.pool.remark(words("graph"), none, :useful)
   })
 }

@@ -28,6 +28,9 @@ pub type Link = Text
 
 pub data Paper { title: Title, abstract: Abstract, authors: Authors, link: Link? = none }
 
+// How many times a post had been edited.
+pub type Version = Size
+
 // A post keeps its poster's name, since it stays after they've left the lab. It keeps its
 // features so that undoing a mark takes back just what was added, even if a later release splits
 // words differently.
@@ -37,6 +40,7 @@ pub data Post {
   poster_id: Text,
   poster_name: Text,
   day: Date,
+  version: Version = 0,
 }
 
 pub fn Post.new(paper: Paper, poster_id: Str, poster_name: Str, day: Date) -> Post {
@@ -62,12 +66,17 @@ pub fn Posts.get(self, id: Str) -> Post? { @by_id.get(id) }
 
 pub spec fn Posts.has(self, id: Str) -> Bool { @by_id.row(id) is not none }
 
-pub spec fn Posts.has_feature(self, id: Str, feature: Feature) -> Bool {
-  @by_id.row(id) is some(post) and post.features.has(feature)
+pub spec fn Posts.has_version(self, id: Str, version: Version) -> Bool {
+  @by_id.row(id)?.version == version
 }
 
-pub spec fn Posts.has_just(self, id: Str, found: Set<Feature>) -> Bool {
-  @has(id) and every feature: Feature { @has_feature(id, feature) == found.has(feature) }
+pub spec fn Posts.has_feature(self, id: Str, version: Version, feature: Feature) -> Bool {
+  @by_id.row(id) is some(post) and post.version == version and post.features.has(feature)
+}
+
+pub spec fn Posts.has_just(self, id: Str, version: Version, found: Set<Feature>) -> Bool {
+  @has_version(id, version)
+    and every feature: Feature { @has_feature(id, version, feature) == found.has(feature) }
 }
 
 // It has each of the earlier posts, unchanged.

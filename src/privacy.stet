@@ -8,11 +8,12 @@ import ./feed
 import ./filter_routes { TallyView }
 import ./pages { Entry }
 import ./post_routes { PostView }
+import ./posts { Version }
 import ./readers { Reader }
 import ./state { State }
 
 pub type Secret =
-  | mark(Text, Set<Feature>, Verdict?)
+  | mark(Text, Version, Set<Feature>, Verdict?)
   | correction(Feature, Counts?)
   | lab_weight(Percent)
   | opening(Text)
@@ -43,7 +44,7 @@ pub fn a_secret_changes_no_answer(
 
   before = answer(state, viewer, question)
   match secret {
-    :mark(id, found, verdict) => state.filters.set_mark(owner, id, found, verdict)
+    :mark(id, version, found, verdict) => state.filters.set_mark(owner, id, version, found, verdict)
     :correction(feature, counts) => state.filters.correct(owner, feature, counts) catch _ {}
     :lab_weight(weight) => state.filters.set_lab_weight(owner, weight)
     :opening(id) => state.pins.open(owner, id)

@@ -53,7 +53,7 @@ pub fn State.forget_member(edit self, edit tx: Tx, _member_id: Str) -> Bool {
   while rows < rows_per_batch {
     (id, _) = @filters.marks_page(reader, "", 1).items.first() else break
     post = @posts.existing(id)
-    @filters.set_mark(reader, id, post.features, none)
+    @filters.set_mark(reader, id, post.version, post.features, none)
     rows += 2 * (post.features.size + 1)
   }
 

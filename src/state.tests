@@ -12,7 +12,7 @@ test "a removed member's data is deleted in batches, and nobody else's is" {
     post = Post(Paper { title: "Graph", abstract, authors: [] }, "bo", "bo", day)
     state.posts.add("{n}", post)
     for reader in [ann, bo] {
-      state.filters.set_mark(reader, "{n}", post.features, :useful)
+      state.filters.set_mark(reader, "{n}", 0, post.features, :useful)
       state.pins.mention(reader.id, "{n}", day)
       state.pins.open(reader, "{n}")
     }

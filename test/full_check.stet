@@ -3,7 +3,7 @@ import error
 import exec
 import json { Json }
 import settings
-import ./run { Entry, Posted, join, largest_post, log_in_head, mark, put, start }
+import ./run { Entry, Posted, join, largest_post, log_in, mark, put, start }
 
 data Summary is Json { lab_weight: Int }
 data Sorted is Json { likely: Int, rest: Int }
@@ -17,7 +17,7 @@ pub fn try_a_check_when_full(url: Url, marks: Size, memory: Setting) {
     exec.EnvVar { name: "STET_MEMORY", value: memory },
   ])
 
-  head = log_in_head(url)
+  head = log_in(url, "head")
   posters = List.filled_by(4, i => join(url, head, "member{i}"))
   var count = 0
   loop {

@@ -52,8 +52,8 @@ fn client(url: Url, token: Text) -> web.Client {
   web.Client { site: web.site(url), auth: web.bearer_from_secret(copy token, url) }
 }
 
-pub fn log_in_head(url: Url) -> web.Client {
-  login = json.encode(Login { name: "head", password })
+pub fn log_in(url: Url, name: Str) -> web.Client {
+  login = json.encode(Login { name, password })
   client(url, web.Client { site: web.site(url) }.post_json<Joined>("/login", login).token)
 }
 
@@ -112,7 +112,7 @@ fn expect_whole_backlog(reader: web.Client, posts: [Posted]) {
 
 fn try_a_full_day(url: Url) {
   var server = start()
-  head = log_in_head(url)
+  head = log_in(url, "head")
   posters = List.filled_by(4, i => join(url, head, "member{i}"))
   posts = List.filled_by(posts_in_a_day, i => {
     posters[i % 4].post_json<Posted>("/posts", json.encode(largest_post(i)))
@@ -143,7 +143,7 @@ fn try_a_full_store(url: Url) {
     exec.EnvVar { name: "STET_MEMORY", value: "300M" },
   ])
 
-  head = log_in_head(url)
+  head = log_in(url, "head")
   posters = List.filled_by(4, i => join(url, head, "member{i}"))
   var posts = List<Posted>()
   loop {
