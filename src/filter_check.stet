@@ -59,7 +59,8 @@ fn worst(checked: [Checked]) -> List<Checked> {
 }
 
 fn score(state: State, reader: Reader, id: Str) -> Score {
-  state.filters.score_unmarked(reader, id, state.posts.existing(id).features)
+  found = state.posts.existing(id).features
+  state.filters.score_unmarked(reader, id, found, state.counted_features(reader, id))
 }
 
 spec fn counts_up(
@@ -86,7 +87,12 @@ pub fn report(state: State, reader: Reader) -> Report {
   claim every listed in result.misplaced {
     state.posts.get(listed.id) is some(post)
       and listed.title == post.paper.title
-      and listed.score == state.filters.score_unmarked(reader, listed.id, post.features)
+      and listed.score == state.filters.score_unmarked(
+        reader,
+        listed.id,
+        post.features,
+        state.counted_features(reader, listed.id),
+      )
       and first.has((listed.id, listed.verdict))
       and is_misplaced(listed.verdict, listed.score.points)
   }

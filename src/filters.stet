@@ -46,6 +46,12 @@ Mark is store.Row {
   fn upgrade(take old: Verdict) -> Mark { Mark { verdict: old, version: 0 } }
 }
 
+data MarkIndexes { post_version: store.Index<(Text, Version)> }
+
+MarkIndexes is store.Indexes<(Text, Text), Mark> {
+  fn add_keys(edit self, key: (Text, Text), mark: Mark) { @post_version.add((key.1, mark.version)) }
+}
+
 type TallyKey = (Text, Text, Text)  // the reader, the feature's kind and its text
 
 fn tally_key(reader: Reader, feature: Feature) -> TallyKey {
@@ -64,7 +70,8 @@ TallyIndexes is store.Indexes<TallyKey, Tally> {
 // undone mark leaves no trace, and the same goes for a weight of 100. Tallies are stored
 // unweighted.
 pub type Filters {
-  marks: store.Table<(Text, Text), Mark> = store.Table(),  // by reader and post
+  // A mark's key is its reader and its post.
+  marks: store.Table<(Text, Text), Mark, store.InMemory, MarkIndexes> = store.Table(),
   tallies: store.Table<TallyKey, Tally, store.InMemory, TallyIndexes> = store.Table(),
   totals: store.Table<Text, Tally> = store.Table(),
   pool: Pool = Pool(),
@@ -81,6 +88,11 @@ pub fn Filters.mark(self, reader: Reader, post_id: Str) -> Verdict? {
 
 pub fn Filters.marked_version(self, reader: Reader, post_id: Str) -> Version? {
   @marks.get((reader.id, post_id))?.version
+}
+
+// Whether anyone's mark counts this version of the post.
+pub fn Filters.is_marked(self, post_id: Str, version: Version) -> Bool {
+  @marks.count_by(it => it.post_version, (post_id, version)) > 0
 }
 
 pub fn Filters.marks_page(
@@ -142,17 +154,19 @@ pub fn Filters.lab_weight(self, reader: Reader) -> Percent {
   @lab_weights.get(reader.id) else starting_lab_weight
 }
 
-// If the post has a mark that's to be left out of the counts, pass it as `undone`.
+// To leave a mark out of the counts, pass it as `undone`, with the features that it `counted`.
 fn Filters.evidence(
   self,
   reader: Reader,
   found: Set<Feature>,
   undone: Verdict? = none,
+  counted: Set<Feature> = Set(),
 ) -> List<Evidence> {
   weight = @lab_weight(reader)
   totals = @total(reader).remarked(undone, none).counts(weight)
   found.map(feature => {
-    seen = @tally(reader, feature).remarked(undone, none).counts(weight)
+    from = if counted.has(feature) { undone } else { none }
+    seen = @tally(reader, feature).remarked(from, none).counts(weight)
     Evidence {
       kind: feature.kind,
       text: feature.text,
@@ -215,11 +229,17 @@ pub fn Filters.score(self, reader: Reader, found: Set<Feature>) -> Score {
 }
 
 // Scores a post as if the reader had undone their mark on it. Undoing it in a copy would be far
-// slower.
-pub fn Filters.score_unmarked(self, reader: Reader, post_id: Str, found: Set<Feature>) -> Score {
+// slower. What the mark `counted` differs from `found` if the post has been edited since.
+pub fn Filters.score_unmarked(
+  self,
+  reader: Reader,
+  post_id: Str,
+  found: Set<Feature>,
+  counted: Set<Feature>,
+) -> Score {
   undone = @mark(reader, post_id)
   totals = @total(reader).remarked(undone, none).counts(@lab_weight(reader))
-  scoring.score(scoring.base_points(totals), @evidence(reader, found, undone))
+  scoring.score(scoring.base_points(totals), @evidence(reader, found, undone, counted))
 }
 
 // Nothing calls this, which is here for its claim: that's just what undoing the mark would show.
@@ -229,17 +249,19 @@ pub fn unmarked_is_undone(
   post_id: Str,
   version: Version,
   found: Set<Feature>,
+  counted: Set<Feature>,
 ) -> Bool {
   claim result
 
-  foreseen = filters.score_unmarked(reader, post_id, found)
+  foreseen = filters.score_unmarked(reader, post_id, found, counted)
   spec before = filters
   spec was = filters.mark(reader, post_id)
-  filters.set_mark(reader, post_id, version, found, none)
+  filters.set_mark(reader, post_id, version, counted, none)
   prove filters.lab_weight(reader) == before.lab_weight(reader)
   prove filters.total(reader) == before.total(reader).remarked(was, none)
   prove every feature in found {
-    filters.tally(reader, feature) == before.tally(reader, feature).remarked(was, none)
+    filters.tally(reader, feature)
+      == before.tally(reader, feature).remarked(if counted.has(feature) { was } else { none }, none)
   }
 
   foreseen == filters.score(reader, found)

@@ -24,8 +24,10 @@ import ./readers
 import ./state { database }
 
 // Only a reader's own mark, or their leaving, moves their marked counts and the pool. So nothing is
-// learned from a post that's shown, opened or left unopened.
-claim never uses filters.Filters.set_mark except [
+// learned from a post that's shown, edited, opened or left unopened.
+claim never uses filters.Filters.set_mark except [state.State.set_mark]
+
+claim never uses state.State.set_mark except [
   mark_routes.mark,
   mark_routes.undo,
   state.State.forget_member,

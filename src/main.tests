@@ -786,6 +786,167 @@ test "a post and its entry on a later page say what was posted, and why it's pin
   })
 }
 
+fn edit_post(editor: TestClient, id: Str, take body: json.Writer) -> Reply {
+  editor.put("/posts/{id}", body.finish())
+}
+
+// Ann likes yeast and not graphs, and Bo has posted P with a typo.
+data Mistyped { ann: TestClient, bo: TestClient, p: Text }
+
+fn Mistyped.new() -> Mistyped {
+  (ann, bo) = (sign_up("ann"), sign_up("bo"))
+  for _ in 0..9 { expect mark(ann, post(ann, "yeast"), "useful") == 204 }
+  for _ in 0..7 { expect mark(ann, post(ann, "graph"), "unwanted") == 204 }
+  Mistyped { ann, bo, p: post(bo, "yaest") }
+}
+
+test "an edited post is shown and scored by its new words, even after a restart" {
+  with_server(() => {
+    Mistyped { ann, bo, p } = Mistyped()
+    at_first = ann.get("/pages/today")
+    expect placing(at_first, p) == "uncertain 22"
+    expect at_first.int_at("uncertain.0.score.decided_by.size") == 0
+
+    edited = edit_post(bo, p, paper("yeast"))
+    expect edited.status() == 200 and edited.body == bo.get("/posts/{p}").body
+    expect ["id", "title", "day", "posted_by"].map(field => edited.text_at(field))
+      == [p, "yeast", "2027-03-01", "bo"]
+    expect edited.json_at("is_opened") == "false"
+
+    page = ann.get("/pages/today")
+    expect placing(page, p) == "likely 243" and page.body.count(p) == 1
+    expect titles(page, "likely") == List<Text>.filled(10, "yeast")
+    expect reasons(ann.get("/posts/{p}")) == ["word yeast 221"]
+
+    kill()
+    start([])
+    expect ann.get("/pages/today").body == page.body
+  })
+}
+
+test "an edited post scores as a new one with the same words and authors does" {
+  with_server(() => {
+    Mistyped { ann, bo, p } = Mistyped()
+    correction = `{"useful":5,"unwanted":0}`
+    expect ann.put("/filter/author/Ada%20Lovelace/correction", correction).status() == 200
+    expect edit_post(bo, p, paper("graph", authors: ["Ada Lovelace"])).status() == 200
+    page = ann.get("/pages/today")
+    expect placing(page, p) == "uncertain -26"
+    expect page.json_at("uncertain.0.first_authors") == `["Ada Lovelace"]`
+
+    shown = ann.get("/posts/{p}")
+    expect shown.int_at("score.base_points") == 22
+    expect reasons(shown) == ["word graph -218", "author ada lovelace 170"]
+    new = post(bo, "graph", ["Ada Lovelace"])
+    expect ann.get("/posts/{new}").json_at("score") == shown.json_at("score")
+    expect edit_post(bo, p, paper("yaest")).status() == 200 and points(ann, p) == 22
+  })
+}
+
+test "an edit adds a link or removes it, and keeps a mark" {
+  with_server(() => {
+    Mistyped { ann, bo, p } = Mistyped()
+    expect mark(ann, p, "useful") == 204
+    for _ in 0..2 {
+      expect edit_post(bo, p, paper("yaest").put("link", "https://a.example/1")).status() == 200
+      shown = ann.get("/posts/{p}")
+      expect shown.text_at("link") == "https://a.example/1" and shown.text_at("mark") == "useful"
+    }
+
+    expect edit_post(bo, p, paper("yaest")).status() == 200
+    expect not ann.get("/posts/{p}").contains(`"link"`)
+  })
+}
+
+test "an earlier day's post can be edited, and keeps its pins and openings" {
+  with_server(() => {
+    Mistyped { ann, bo, p } = Mistyped()
+    m = bo.post("/posts", paper("graph").put("mentions", ["ann"]).finish()).text_at("id")
+    expect log_in("head").put("/posts/{p}/required", "").status() == 204
+    expect ann.post("/posts/{p}/open", "").status() == 200
+    wait(24h)
+    for id in [p, m] {
+      expect edit_post(bo, id, paper("yeast")).text_at("day") == "2027-03-01"
+    }
+
+    page = ann.get("/pages/today")
+    expect placing(page, m) == "pinned 243" and page.text_at("pinned.0.pin") == "mention"
+    expect ["pinned", "likely", "uncertain", "rest"].map(at => page.int_at("{at}.size"))
+      == [1, 0, 0, 0]
+
+    earlier = ann.get("/pages/2027-03-01")
+    expect titles(earlier, "pinned") == ["yeast", "yeast"]
+    expect earlier.text_at("pinned.0.id") == p and earlier.text_at("pinned.1.id") == m
+    expect earlier.json_at("pinned.0.is_opened") == "true"
+  })
+}
+
+test "an edit by anyone else, or with a bad body, changes nothing" {
+  with_server(() => {
+    Mistyped { ann, bo, p } = Mistyped()
+    before = ann.get("/posts/{p}").body
+    for other in [ann, log_in("head")] {
+      expect edit_post(other, p, paper("yeast")).status() == 403
+    }
+
+    expect edit_post(anonymous(), p, paper("yeast")).status() == 401
+    for body in [
+      paper(" ").finish(),
+      paper("a".repeat(1_001)).finish(),
+      `{"title":"yeast","authors":[]}`,
+      paper("yeast", authors: List.filled_by(201, _ => "Ada")).finish(),
+      paper("yeast").put("link", "doi:10.1/x").finish(),
+      paper("yeast").put("mentions", ["ann"]).finish(),
+      paper("yeast").put("mentions", List<Text>()).finish(),
+    ] {
+      expect bo.put("/posts/{p}", body).status() == 400
+    }
+
+    expect edit_post(bo, "other", paper("yeast")).status() == 404
+    expect ann.get("/posts/{p}").body == before
+  })
+}
+
+test "an edit doesn't count toward the daily limit" {
+  set_time_limit(2m)
+  with_server(() => {
+    Mistyped { bo, p, .. } = Mistyped()
+    expect edit_post(bo, p, paper("yeast")).status() == 200
+    for _ in 0..499 { _ = post(bo, "more") }
+    expect bo.post("/posts", paper("more").finish()).status() == 409
+    expect edit_post(bo, p, paper("graph")).status() == 200
+  })
+}
+
+test "a newcomer who takes a poster's name can't edit their posts" {
+  with_server(() => {
+    Mistyped { bo, p, .. } = Mistyped()
+    expect bo.delete("/me").status() == 204
+    expect edit_post(sign_up("bo"), p, paper("yeast")).status() == 403
+  })
+}
+
+test "an edit moves no counts, and undoing a mark takes back what it added" {
+  with_server(() => {
+    Mistyped { ann, bo, p } = Mistyped()
+    before = whole_filter(ann)
+    expect mark(ann, p, "useful") == 204
+    marked = whole_filter(ann)
+    for title in ["yeast", "graph"] { expect edit_post(bo, p, paper(title)).status() == 200 }
+
+    // Her list of marks comes last, and has the new title.
+    expect whole_filter(ann)[..3] == marked[..3]
+    expect whole_filter(ann)[3] == marked[3].replace("yaest", "graph")
+    checked = ann.get("/filter/check")
+    expect misplaced(checked) == [(p, -196)] and checked.text_at("misplaced.0.title") == "graph"
+
+    kill()
+    start([])
+    expect ann.delete("/posts/{p}/mark").status() == 204 and whole_filter(ann) == before
+    expect ann.get("/posts/{p}").json_at("score") == checked.json_at("misplaced.0.score")
+  })
+}
+
 test "a post that mentions someone unknown is refused" {
   with_server(() => {
     ann = sign_up("ann")

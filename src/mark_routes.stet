@@ -25,8 +25,8 @@ fn undo(caller: SignedIn<Text>, request: Request, id: Str) -> Response {
 
 fn save_mark(caller: SignedIn<Text>, request: Request, id: Str, verdict: Verdict?) -> Response {
   database.write(request, caller, (state, tx) => {
-    post = error.found(state.posts.get(id))
-    state.filters.set_mark(readers.of_change(tx), id, post.version, post.features, verdict)
+    _ = error.found(state.posts.get(id))
+    state.set_mark(readers.of_change(tx), id, verdict)
     http.empty(204)
   })
 }

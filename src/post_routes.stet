@@ -16,6 +16,7 @@ import ./state { database, State }
 pub fn add_routes(edit router: http.Router<Text>) {
   router.write("POST /posts", create)
   router.read("GET /posts/:id", show)
+  router.write("PUT /posts/:id", edit_post)
   router.write("POST /posts/:id/open", open)
   router.write("PUT /posts/:id/required", add_required)
   router.write("DELETE /posts/:id/required", remove_required)
@@ -113,6 +114,18 @@ pub fn view(state: State, reader: Reader, id: Str) -> PostView {
 // This doesn't count as opening the post, since a client may fetch what its reader never sees.
 fn show(caller: SignedIn<Text>, request: Request, id: Str) -> PostView {
   database.read(request, state => view(state, readers.of_caller(caller), id))
+}
+
+// Mentions can't be changed. Like any field that isn't listed here, they get 400.
+data EditedPost is Json { title: Title, abstract: Abstract, authors: Authors, link: Link? = none }
+
+fn edit_post(caller: SignedIn<Text>, request: Request, id: Str, new: EditedPost) -> Response {
+  paper = Paper { title: new.title, abstract: new.abstract, authors: new.authors, link: new.link }
+  database.write(request, caller, (state, tx) => {
+    reader = readers.of_change(tx)
+    state.edit_post(reader, id, paper)
+    http.json_of(200, view(state, reader, id))
+  })
 }
 
 fn open(caller: SignedIn<Text>, request: Request, id: Str) -> Response {

@@ -57,7 +57,13 @@ pub PostIndexes is store.Indexes<Text, Post> {
   }
 }
 
-pub type Posts { by_id: store.Table<Text, Post, store.InMemory, PostIndexes> = store.Table() }
+pub type Posts {
+  by_id: store.Table<Text, Post, store.InMemory, PostIndexes> = store.Table(),
+
+  // What a post had before an edit, for as long as a mark counts that version.
+  earlier_features: store.Table<(Text, Version), Set<Feature>> = store.Table(),
+}
+
 pub Posts is store.Tables
 
 pub fn Posts.new() -> Posts { Posts {} }
@@ -66,12 +72,18 @@ pub fn Posts.get(self, id: Str) -> Post? { @by_id.get(id) }
 
 pub spec fn Posts.has(self, id: Str) -> Bool { @by_id.row(id) is not none }
 
+spec fn Posts.stored_features(self, id: Str, version: Version) -> Set<Feature>? {
+  post = @by_id.row(id) else return none
+  if version == post.version { return post.features }
+  if version < post.version { @earlier_features.row((id, version)) } else { none }
+}
+
 pub spec fn Posts.has_version(self, id: Str, version: Version) -> Bool {
-  @by_id.row(id)?.version == version
+  @stored_features(id, version) is not none
 }
 
 pub spec fn Posts.has_feature(self, id: Str, version: Version, feature: Feature) -> Bool {
-  @by_id.row(id) is some(post) and post.version == version and post.features.has(feature)
+  @stored_features(id, version) is some(found) and found.has(feature)
 }
 
 pub spec fn Posts.has_just(self, id: Str, version: Version, found: Set<Feature>) -> Bool {
@@ -81,7 +93,7 @@ pub spec fn Posts.has_just(self, id: Str, version: Version, found: Set<Feature>)
 
 // It has each of the earlier posts, unchanged.
 pub spec fn Posts.keeps(self, earlier: Posts) -> Bool {
-  every id: Text {
+  identical(@earlier_features, earlier.earlier_features) and every id: Text {
     not earlier.has(id) or identical(@by_id.row(id), earlier.by_id.row(id))
   }
 }
@@ -91,6 +103,13 @@ pub spec fn Posts.is_from(self, id: Str, day: Date) -> Bool { @by_id.row(id)?.da
 // Returns a post whose id was stored, or came from an index.
 pub fn Posts.existing(self, id: Str) -> Post {
   @by_id.get(id) else panic("a post is never removed")
+}
+
+// Returns the features of a post's current version, or of an earlier one that a mark counts.
+pub fn Posts.features_of(self, id: Str, version: Version) -> Set<Feature> {
+  post = @existing(id)
+  if version == post.version { return post.features }
+  @earlier_features.get((id, version)) else panic("a marked version is kept")
 }
 
 pub fn Posts.ids_on(self, day: Date) -> List<Text> {
@@ -112,11 +131,35 @@ pub fn Posts.add(edit self, id: Str, take post: Post) {
   @by_id.insert(id, post)
 }
 
+// Makes a new version of the post. `is_marked` says whether a mark counts the one that it replaces.
+pub fn Posts.revise(edit self, id: Str, paper: Paper, is_marked: Bool) {
+  post = @existing(id)
+  if is_marked { @earlier_features.put((id, post.version), post.features) }
+  as_new = Post(paper, post.poster_id, post.poster_name, post.day)
+  @by_id.put(id, Post { ..as_new, version: post.version + 1 })
+}
+
+pub fn Posts.drop_earlier(edit self, id: Str, version: Version) {
+  @earlier_features.remove((id, version))
+}
+
 pub fn Posts.guard_rules(self, before: Posts, edit tx: Tx) {
-  Posts { by_id } = self
-  unchanged = by_id.all_old_rows(before.by_id, _ => false)
-  kept_unchanged = tx.keeps_rule("a post never changes", unchanged)
-  proved require kept_unchanged
+  // `State.rules` has it proved that each marked version keeps the features that were counted.
+  Posts { by_id, earlier_features: _ } = self
+  only_poster = by_id.all_old_rows(before.by_id, post => post.poster_id == tx.user_id)
+  kept_only_poster = tx.keeps_rule("only its poster changes a post", only_poster)
+  proved require kept_only_poster
+
+  same_post = by_id.all_changes(before.by_id, (_, earlier, later) => match (earlier, later) {
+    (some(was), some(post)) => post.poster_id == was.poster_id
+      and post.poster_name == was.poster_name
+      and post.day == was.day
+    (some(_), none) => false
+    (none, _) => true
+  })
+
+  kept_same_post = tx.keeps_rule("a post stays, with its poster and its day", same_post)
+  proved require kept_same_post
 
   true_poster = by_id.all_new_values(before.by_id, post => post.poster_id, id => id == tx.user_id)
   kept_true_poster = tx.keeps_rule("nobody posts in another's name", true_poster)

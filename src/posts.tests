@@ -14,7 +14,16 @@ fn is_allowed(user_id: Str, make_edit: fn(edit Posts)) -> Bool {
   tx.broken_rule is none
 }
 
-test "a post never changes" {
+test "only its poster changes a post" {
+  paper = Paper { title: "Yeast", abstract: "On yeast.", authors: [] }
+  expect is_allowed("ann", posts => posts.revise("first", paper, true))
+  expect not is_allowed("bo", posts => posts.revise("first", paper, true))
+  expect not is_allowed("bo", posts => posts.by_id.put("first", post_by("bo")))
+}
+
+test "a post stays, with its poster and its day" {
+  renamed = Post { ..post_by("ann"), poster_name: "bo" }
+  expect not is_allowed("ann", posts => posts.by_id.put("first", renamed))
   expect not is_allowed("ann", posts => posts.by_id.remove("first"))
   expect not is_allowed("ann", posts => posts.by_id.put("first", post_by("ann", 2)))
 }

@@ -1,12 +1,14 @@
 // The stored data, and the rules that every change to it has to follow.
+import error
 import server/saved_state { Tx }
 import server/store
-import ./counts { Percent }
+import ./counts { Percent, Verdict }
+import ./features { Feature }
 import ./filters { Filters }
 import ./heads { Heads }
 import ./invitations { Invitations }
 import ./pins { Pins }
-import ./posts { Posts }
+import ./posts { Paper, Posts }
 import ./readers { Reader }
 
 pub type State {
@@ -33,6 +35,29 @@ pub fn State.trying(self, reader: Reader, lab_weight: Percent?) -> State {
   tried
 }
 
+// No counts move, since each mark goes on counting the version that was marked.
+pub fn State.edit_post(edit self, editor: Reader, id: Str, paper: Paper) {
+  post = error.found(@posts.get(id))
+  if post.poster_id != editor.id { fail error.forbidden() }
+  @posts.revise(id, paper, @filters.is_marked(id, post.version))
+}
+
+// Returns what the reader's mark on the post counts, which is nothing if they have no mark.
+pub fn State.counted_features(self, reader: Reader, id: Str) -> Set<Feature> {
+  @posts.features_of(id, @filters.marked_version(reader, id) else return Set())
+}
+
+// Marks the post as it is now, in place of any mark that it had. To undo a mark, pass none.
+pub fn State.set_mark(edit self, reader: Reader, id: Str, to: Verdict?) {
+  post = @posts.existing(id)
+  if @filters.marked_version(reader, id) is some(marked) and marked != post.version {
+    @filters.set_mark(reader, id, marked, @posts.features_of(id, marked), none)
+    if not @filters.is_marked(id, marked) { @posts.drop_earlier(id, marked) }
+  }
+
+  @filters.set_mark(reader, id, post.version, post.features, to)
+}
+
 // Other writers wait for a change, so a removed member's rows go about this many at a time.
 const rows_per_batch = 2_000
 
@@ -52,9 +77,8 @@ pub fn State.forget_member(edit self, edit tx: Tx, _member_id: Str) -> Bool {
   var rows = 0
   while rows < rows_per_batch {
     (id, _) = @filters.marks_page(reader, "", 1).items.first() else break
-    post = @posts.existing(id)
-    @filters.set_mark(reader, id, post.version, post.features, none)
-    rows += 2 * (post.features.size + 1)
+    rows += 2 * (@counted_features(reader, id).size + 1)
+    @set_mark(reader, id, none)
   }
 
   // allow(slow-guard): the store counts the marks without visiting them
