@@ -947,6 +947,31 @@ test "an edit moves no counts, and undoing a mark takes back what it added" {
   })
 }
 
+fn replaced_versions() -> Int { scenarios.stored_rows("posts.replaced").size }
+
+test "a replaced version is only kept while a mark counts it" {
+  with_server(() => {
+    (ann, bo, cy) = (sign_up("ann"), sign_up("bo"), sign_up("cy"))
+    id = post(bo, "first")
+    for reader in [ann, bo, cy] { expect mark(reader, id, "useful") == 204 }
+    for i in 0..5 { expect edit_post(bo, id, paper("draft{i}")).status() == 200 }
+    wait(1m)
+    expect replaced_versions() == 1
+
+    // Marking it again moves a mark to the new words, even if the verdict is the same.
+    expect mark(bo, id, "useful") == 204 and texts(bo.get("/filter/word"), "items") == ["draft4"]
+    expect edit_post(bo, id, paper("last")).status() == 200
+    expect ann.delete("/posts/{id}/mark").status() == 204
+    wait(1m)
+    expect replaced_versions() == 2
+    expect bo.delete("/posts/{id}/mark").status() == 204 and replaced_versions() == 1
+
+    expect cy.delete("/me").status() == 204
+    wait(1m)
+    expect replaced_versions() == 0 and word_count(sign_up("di")) == 0
+  })
+}
+
 test "a post that mentions someone unknown is refused" {
   with_server(() => {
     ann = sign_up("ann")

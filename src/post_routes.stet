@@ -3,12 +3,13 @@ import error
 import json { Json }
 import time { Date }
 import server/http { Created, Reply, Request, Response, SignedIn, Staff }
+import server/jobs
 import server/saved_state { Tx }
 import server/verbs { Verbs }
 import ./counts { Verdict }
 import ./filters
 import ./pins { Pin }
-import ./posts { Abstract, Authors, Link, Paper, Post, Title }
+import ./posts { Abstract, Authors, Link, Paper, Post, Title, Version }
 import ./readers { Reader }
 import ./scoring { Score }
 import ./state { database, State }
@@ -20,6 +21,7 @@ pub fn add_routes(edit router: http.Router<Text>) {
   router.write("POST /posts/:id/open", open)
   router.write("PUT /posts/:id/required", add_required)
   router.write("DELETE /posts/:id/required", remove_required)
+  router.background(() => jobs.when_due(database, state => state.posts.reviews(), review))
 }
 
 type Mentions = List<Text> where it.size <= 1_000
@@ -122,10 +124,13 @@ data EditedPost is Json { title: Title, abstract: Abstract, authors: Authors, li
 fn edit_post(caller: SignedIn<Text>, request: Request, id: Str, new: EditedPost) -> Response {
   paper = Paper { title: new.title, abstract: new.abstract, authors: new.authors, link: new.link }
   database.write(request, caller, (state, tx) => {
-    reader = readers.of_change(tx)
-    state.edit_post(reader, id, paper)
-    http.json_of(200, view(state, reader, id))
+    state.posts.revise(tx.user_id, id, paper, tx.now)
+    http.json_of(200, view(state, readers.of_change(tx), id))
   })
+}
+
+fn review(edit state: State, edit _tx: Tx, replaced: (Text, Version)) {
+  state.review(replaced.0, replaced.1)
 }
 
 fn open(caller: SignedIn<Text>, request: Request, id: Str) -> Response {

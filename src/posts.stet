@@ -57,11 +57,18 @@ pub PostIndexes is store.Indexes<Text, Post> {
   }
 }
 
+// A version that an edit has replaced. It stays for as long as a mark counts it.
+pub data Replaced { features: Set<Feature>, review_at: Moment? }
+
+pub data ReplacedIndexes { reviews: store.Due }
+
+pub ReplacedIndexes is store.Indexes<(Text, Version), Replaced> {
+  fn add_keys(edit self, _key: (Text, Version), row: Replaced) { @reviews.add(row.review_at) }
+}
+
 pub type Posts {
   by_id: store.Table<Text, Post, store.InMemory, PostIndexes> = store.Table(),
-
-  // What a post had before an edit, for as long as a mark counts that version.
-  earlier_features: store.Table<(Text, Version), Set<Feature>> = store.Table(),
+  replaced: store.Table<(Text, Version), Replaced, store.InMemory, ReplacedIndexes> = store.Table(),
 }
 
 pub Posts is store.Tables
@@ -75,7 +82,7 @@ pub spec fn Posts.has(self, id: Str) -> Bool { @by_id.row(id) is not none }
 spec fn Posts.stored_features(self, id: Str, version: Version) -> Set<Feature>? {
   post = @by_id.row(id) else return none
   if version == post.version { return post.features }
-  if version < post.version { @earlier_features.row((id, version)) } else { none }
+  if version < post.version { @replaced.row((id, version))?.features } else { none }
 }
 
 pub spec fn Posts.has_version(self, id: Str, version: Version) -> Bool {
@@ -93,7 +100,7 @@ pub spec fn Posts.has_just(self, id: Str, version: Version, found: Set<Feature>)
 
 // It has each of the earlier posts, unchanged.
 pub spec fn Posts.keeps(self, earlier: Posts) -> Bool {
-  identical(@earlier_features, earlier.earlier_features) and every id: Text {
+  identical(@replaced, earlier.replaced) and every id: Text {
     not earlier.has(id) or identical(@by_id.row(id), earlier.by_id.row(id))
   }
 }
@@ -109,7 +116,7 @@ pub fn Posts.existing(self, id: Str) -> Post {
 pub fn Posts.features_of(self, id: Str, version: Version) -> Set<Feature> {
   post = @existing(id)
   if version == post.version { return post.features }
-  @earlier_features.get((id, version)) else panic("a marked version is kept")
+  @replaced.get((id, version))?.features else panic("a marked version is kept")
 }
 
 pub fn Posts.ids_on(self, day: Date) -> List<Text> {
@@ -131,21 +138,28 @@ pub fn Posts.add(edit self, id: Str, take post: Post) {
   @by_id.insert(id, post)
 }
 
-// Makes a new version of the post. `is_marked` says whether a mark counts the one that it replaces.
-pub fn Posts.revise(edit self, id: Str, paper: Paper, is_marked: Bool) {
-  post = @existing(id)
-  if is_marked { @earlier_features.put((id, post.version), post.features) }
+// Makes a new version of the post. The one that it replaces is kept until it's reviewed, marked or
+// not. If only marked ones were, a full store's 507 would tell the poster that there's a mark.
+pub fn Posts.revise(edit self, editor_id: Str, id: Str, paper: Paper, now: Moment) {
+  post = error.found(@by_id.get(id))
+  if post.poster_id != editor_id { fail error.forbidden() }
+
+  @replaced.put((id, post.version), Replaced { features: post.features, review_at: now })
   as_new = Post(paper, post.poster_id, post.poster_name, post.day)
   @by_id.put(id, Post { ..as_new, version: post.version + 1 })
 }
 
-pub fn Posts.drop_earlier(edit self, id: Str, version: Version) {
-  @earlier_features.remove((id, version))
+pub fn Posts.reviews(self) -> store.Times<(Text, Version)> { @replaced.times(it => it.reviews) }
+
+pub fn Posts.keep_replaced(edit self, id: Str, version: Version) {
+  _ = @replaced.update((id, version), row => { row.review_at = none })
 }
+
+pub fn Posts.drop_replaced(edit self, id: Str, version: Version) { @replaced.remove((id, version)) }
 
 pub fn Posts.guard_rules(self, before: Posts, edit tx: Tx) {
   // `State.rules` has it proved that each marked version keeps the features that were counted.
-  Posts { by_id, earlier_features: _ } = self
+  Posts { by_id, replaced: _ } = self
   only_poster = by_id.all_old_rows(before.by_id, post => post.poster_id == tx.user_id)
   kept_only_poster = tx.keeps_rule("only its poster changes a post", only_poster)
   proved require kept_only_poster

@@ -16,8 +16,8 @@ fn is_allowed(user_id: Str, make_edit: fn(edit Posts)) -> Bool {
 
 test "only its poster changes a post" {
   paper = Paper { title: "Yeast", abstract: "On yeast.", authors: [] }
-  expect is_allowed("ann", posts => posts.revise("first", paper, true))
-  expect not is_allowed("bo", posts => posts.revise("first", paper, true))
+  expect is_allowed("ann", posts => posts.revise("ann", "first", paper, Moment.epoch()))
+  expect not is_allowed("bo", posts => posts.revise("ann", "first", paper, Moment.epoch()))
   expect not is_allowed("bo", posts => posts.by_id.put("first", post_by("bo")))
 }
 

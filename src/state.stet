@@ -1,5 +1,4 @@
 // The stored data, and the rules that every change to it has to follow.
-import error
 import server/saved_state { Tx }
 import server/store
 import ./counts { Percent, Verdict }
@@ -8,7 +7,7 @@ import ./filters { Filters }
 import ./heads { Heads }
 import ./invitations { Invitations }
 import ./pins { Pins }
-import ./posts { Paper, Posts }
+import ./posts { Posts, Version }
 import ./readers { Reader }
 
 pub type State {
@@ -35,11 +34,13 @@ pub fn State.trying(self, reader: Reader, lab_weight: Percent?) -> State {
   tried
 }
 
-// No counts move, since each mark goes on counting the version that was marked.
-pub fn State.edit_post(edit self, editor: Reader, id: Str, paper: Paper) {
-  post = error.found(@posts.get(id))
-  if post.poster_id != editor.id { fail error.forbidden() }
-  @posts.revise(id, paper, @filters.is_marked(id, post.version))
+// Deletes a version that an edit has replaced, unless a mark still counts it.
+pub fn State.review(edit self, id: Str, version: Version) {
+  if @filters.is_marked(id, version) {
+    @posts.keep_replaced(id, version)
+  } else {
+    @posts.drop_replaced(id, version)
+  }
 }
 
 // Returns what the reader's mark on the post counts, which is nothing if they have no mark.
@@ -52,7 +53,7 @@ pub fn State.set_mark(edit self, reader: Reader, id: Str, to: Verdict?) {
   post = @posts.existing(id)
   if @filters.marked_version(reader, id) is some(marked) and marked != post.version {
     @filters.set_mark(reader, id, marked, @posts.features_of(id, marked), none)
-    if not @filters.is_marked(id, marked) { @posts.drop_earlier(id, marked) }
+    if not @filters.is_marked(id, marked) { @posts.drop_replaced(id, marked) }
   }
 
   @filters.set_mark(reader, id, post.version, post.features, to)
