@@ -1187,6 +1187,23 @@ test "nobody else can tell that Ann has marked, opened, corrected or weighted an
   })
 }
 
+test "editing a post doesn't tell its poster that Ann has marked it" {
+  set_time_limit(5m)
+  two_worlds.run(with_server, worlds => {
+    (ann, bo) = (sign_up("ann"), sign_up("bo"))
+    id = post(bo, "Graphs")
+    expect mark(bo, id, "useful") == 204
+    worlds.also_get(["/filter/word", "/filter/check"])
+    _ = worlds.secretly(
+      owner: ann,
+      outsiders: [bo],
+      () => ann.put("/posts/{id}/mark", `{"verdict":"unwanted"}`),
+    )
+
+    expect edit_post(bo, id, paper("Yeast")).status() == 200
+  })
+}
+
 test "marks that are made and undone at the same time all add up" {
   with_server(() => {
     readers = [sign_up("ann"), sign_up("bo")]
@@ -1234,6 +1251,51 @@ test "weights that are changed while marks are made and undone lose nothing" {
 
 fn counts_in(reply: Reply) -> (Int, Int) {
   (reply.int_at("counts.useful"), reply.int_at("counts.unwanted"))
+}
+
+test "marks that race edits count one version each, and can be undone" {
+  with_server(() => {
+    (ann, bo, cy) = (sign_up("ann"), sign_up("bo"), sign_up("cy"))
+    id = post(bo, "first")
+    expect mark(ann, id, "useful") == 204
+    statuses = simulate(only: [], () => tasks.map_index(5, i => match i {
+      0 => edit_post(bo, id, paper("second")).status()
+      1 => edit_post(bo, id, paper("third")).status()
+      2 => mark(ann, id, "unwanted")
+      3 => mark(cy, id, "useful")
+      else => edit_post(cy, id, paper("forged")).status()
+    }))
+
+    expect statuses == [200, 200, 204, 204, 403]
+    expect ann.get("/posts/{id}").text_at("title") is "second" | "third"
+    wait(1m)
+    for reader in [ann, cy] {
+      expect word_count(reader) == 1
+      expect reader.delete("/posts/{id}/mark").status() == 204 and word_count(reader) == 0
+    }
+
+    expect word_count(sign_up("di")) == 0 and replaced_versions() == 0
+  })
+}
+
+test "whatever fails, an edit is saved in full or not at all, and a mark can still be undone" {
+  with_server(() => {
+    (ann, bo) = (sign_up("ann"), sign_up("bo"))
+    (id, before) = (post(bo, "graph"), whole_filter(ann))
+    expect mark(ann, id, "useful") == 204
+    expect ann.put("/filter/word/yeast/correction", `{"useful":0,"unwanted":1}`).status() == 200
+    replies = simulate(() => List.filled_by(2, _ => edit_post(bo, id, paper("yeast"))))
+
+    wait(10m)
+    shown = ann.get("/posts/{id}")
+    is_edited = shown.text_at("title") == "yeast"
+    if replies.any(reply => reply.end is :status(200)) { expect is_edited }
+    expect texts(shown, "score.decided_by") == [shown.text_at("title")]
+    expect replaced_versions() == if is_edited { 1 } else { 0 }
+
+    expect ann.delete("/filter/word/yeast/correction").status() == 200
+    expect ann.delete("/posts/{id}/mark").status() == 204 and whole_filter(ann) == before
+  })
 }
 
 test "a mark that races its reader's removal doesn't stay in the pool" {
@@ -1325,6 +1387,7 @@ type Mentioned = List<Member> where it.size <= 1_000
 
 type Action =
   | post(Terms, Mentioned)
+  | revise(Which, Terms)
   | mark(Member, Which, Bool)
   | undo(Member, Which)
   | correct(Member, Term, Few, Few)
@@ -1349,23 +1412,31 @@ fn spellings(terms: [Term], kind: Str) -> List<Text> {
   terms.filter(term => term.kind == kind).map(term => Text(term.spelling))
 }
 
+fn paper_with(terms: [Term]) -> json.Writer {
+  paper("A", spellings(terms, "word").join(" ") + ".", spellings(terms, "author"))
+}
+
 fn path_of(term: Term) -> Text { "/filter/{term.kind}/{term.spelling}" }
 
 fn Lab.act(edit self, edit model: Model, action: Action) {
   latest = @ids.size - 1
   match action {
     :post(terms, mentioned) => {
-      body = paper("A", spellings(terms, "word").join(" ") + ".", spellings(terms, "author"))
-        .put("mentions", mentioned.map(member => "member{member}"))
+      body = paper_with(terms).put("mentions", mentioned.map(member => "member{member}"))
       @ids.push(@head.post("/posts", body.finish()).text_at("id"))
       mentions = mentioned.map(member => Int(member))
       model.posts.push(ModelPost { terms, day: model.day, mentioned: mentions })
+    }
+    :revise(which, terms) => {
+      expect edit_post(@head, @ids[latest - which], paper_with(terms)).status() == 200
+      model.posts[latest - which].terms = terms
     }
     :mark(member, which, is_useful) => {
       verdict = if is_useful { "useful" } else { "unwanted" }
       expect mark(@members[member], @ids[latest - which], verdict) == 204
       model.undo(member, latest - which)
-      model.marks.push(ModelMark { member, post: latest - which, is_useful })
+      terms = model.posts[latest - which].terms
+      model.marks.push(ModelMark { member, post: latest - which, is_useful, terms })
     }
     :undo(member, which) => {
       expect @members[member].delete("/posts/{@ids[latest - which]}/mark").status() == 204
@@ -1526,6 +1597,28 @@ test "a newcomer who changes their weight agrees with the model" (
       lab.act(edit model, action)
       lab.expect_same(model, 2)
     }
+  })
+}
+
+// Generated actions seldom edit a marked post, so this starts with marks on two versions of each.
+test "marks on posts that have since been edited agree with the model" (actions: Actions) {
+  set_time_limit(5m)
+  with_server(() => {
+    var lab = Lab(), model = Model {}
+    for n in 0..4 {
+      lab.act(edit model, :post([:graph, :yeast, :ada], []))
+      for member in 0..2 { lab.act(edit model, :mark(member, 0, n > member)) }
+      lab.act(edit model, :revise(0, [:graph, :quark]))
+      lab.act(edit model, :mark(2, 0, n % 2 == 0))
+      lab.act(edit model, :revise(0, Term.all.filter(term => (Int(term) + n) % 2 == 0)))
+    }
+
+    for action in actions + [Action.replace(0)] {
+      for member in 0..3 { lab.expect_same(model, member) }
+      lab.act(edit model, action)
+    }
+
+    lab.expect_same(model, 0)
   })
 }
 

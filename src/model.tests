@@ -19,7 +19,8 @@ pub data ModelPost {
   opened_since_required: Set<Int> = Set(),
 }
 
-pub data ModelMark { member: Int, post: Int, is_useful: Bool }
+// A mark has its own copy of the terms that its post had when it was made.
+pub data ModelMark { member: Int, post: Int, is_useful: Bool, terms: List<Term> }
 
 pub data Model {
   day: Int = 0,
@@ -54,13 +55,9 @@ pub fn Model.replace_member(edit self, member: Int) {
   }
 }
 
-// Counts the useful and the unwanted marks on posts that have the term, or with none, on any post.
-fn Model.split(self, marks: [ModelMark], term: Term?) -> (Int, Int) {
-  counted = marks.filter(mark => if term is some(wanted) {
-    @posts[mark.post].terms.has(wanted)
-  } else {
-    true
-  })
+// Counts the useful and the unwanted marks that have the term, or with none, all of them.
+fn split(marks: [ModelMark], term: Term?) -> (Int, Int) {
+  counted = marks.filter(mark => if term is some(wanted) { mark.terms.has(wanted) } else { true })
 
   (counted.count(mark => mark.is_useful), counted.count(mark => not mark.is_useful))
 }
@@ -70,8 +67,8 @@ pub fn Model.lab_weight(self, member: Int) -> Int { @lab_weights.get(member) els
 // The member's own marks, plus their percentage of what they started from. It's in hundredths.
 pub fn Model.learned(self, member: Int, term: Term?) -> (Int, Int) {
   pool = @marks_on_joining.get(member) else []
-  (lab_useful, lab_unwanted) = @split(pool, term)
-  (useful, unwanted) = @split(@marks.filter(mark => mark.member == member), term)
+  (lab_useful, lab_unwanted) = split(pool, term)
+  (useful, unwanted) = split(@marks.filter(mark => mark.member == member), term)
   percent = @lab_weight(member)
   (100 * useful + percent * lab_useful, 100 * unwanted + percent * lab_unwanted)
 }
