@@ -1,9 +1,10 @@
-// Has the built server check a reader's marks, and change a weight, in a store that's full.
+// Has the built server check a reader's marks, change a weight and undo a mark on an edited post,
+// in a store that's full.
 import error
 import exec
 import json { Json }
 import settings
-import ./run { Entry, Posted, join, largest_post, log_in, mark, put, start }
+import ./run { Entry, Posted, edit_post, join, largest_post, log_in, mark, put, start, undo }
 
 data Summary is Json { lab_weight: Int }
 data Sorted is Json { likely: Int, rest: Int }
@@ -19,6 +20,10 @@ pub fn try_a_check_when_full(url: Url, marks: Size, memory: Setting) {
 
   head = log_in(url, "head")
   posters = List.filled_by(4, i => join(url, head, "member{i}"))
+  edited = posters[1].post_json<Posted>("/posts", json.encode(largest_post(0)))
+  mark(posters[0], edited, true)
+  edit_post(posters[1], edited.id, largest_post(5_000))
+
   var count = 0
   loop {
     draft = json.encode(largest_post(count))
@@ -45,7 +50,8 @@ pub fn try_a_check_when_full(url: Url, marks: Size, memory: Setting) {
     if misplaced.size != 20 { panic("the check didn't list 20 misplaced posts") }
   }
 
-  // The head's changes may use the store's reserve, so this is a member's.
+  // The head's changes may use the store's reserve, so these are a member's.
+  undo(posters[0], edited.id)
   put(posters[0], "/filter/lab_weight", json.object().put("percent", 25))
   if posters[0].get_json<Summary>("/filter").lab_weight != 25 { panic("the weight wasn't saved") }
   _ = exec.stop(server, :kill, 0s)

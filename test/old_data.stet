@@ -4,7 +4,7 @@ import io
 import json { Json }
 import settings
 import web
-import ./run { Entry, log_in, start }
+import ./run { Draft, Entry, edit_post, log_in, start, undo }
 
 // Ann has marked nine posts titled "yeast" useful, and seven titled "graph" unwanted. Bo has then
 // posted P, titled "yaest".
@@ -13,27 +13,65 @@ const p = "0664a1fbf89af1a281747b287a43c7fd"
 
 data Reason is Json { text: Text, points: Int }
 data Score is Json { points: Int, decided_by: List<Reason> }
-data Shown is Json { score: Score }
+
+data Shown is Json {
+  id: Text,
+  title: Text,
+  day: Text,
+  posted_by: Text,
+  is_opened: Bool,
+  score: Score,
+}
+
+data Page is Json { likely: List<Shown>, uncertain: List<Shown>, rest: List<Shown> }
 data Marks is Json { marks: List<Entry> }
 
 fn whole_filter(reader: web.Client) -> List<json.RawJson> {
   [reader.get_json<json.RawJson>("/filter"), reader.get_json<json.RawJson>("/filter/word")]
 }
 
+fn retitle(poster: web.Client, id: Str, title: Str) {
+  edit_post(poster, id, Draft { title, abstract: "On it.", authors: [], mentions: [] })
+}
+
+// Returns each place that P has on the reader's page.
+fn places(reader: web.Client) -> List<(Text, Shown)> {
+  page = reader.get_json<Page>("/pages/2027-01-09")
+  [("likely", page.likely), ("uncertain", page.uncertain), ("rest", page.rest)].flat_map(
+    ((section, entries)) => entries.filter(entry => entry.id == p).map(entry => (section, entry))
+  )
+}
+
 fn main() {
   url = settings.url("URL") else panic("URL isn't set")
   io.make_folders("data")
   io.save("data/state.1", journal)
-  server = start()
+  var server = start()
   (ann, bo) = (log_in(url, "ann"), log_in(url, "bo"))
-  if ann.get_json<Shown>("/posts/{p}").score != Score { points: 22, decided_by: [] } {
-    panic("the old marks don't count")
+  mistyped = Shown {
+    id: p,
+    title: "yaest",
+    day: "2027-01-09",
+    posted_by: "bo",
+    is_opened: false,
+    score: Score { points: 22, decided_by: [] },
   }
 
-  for marked in ann.get_json<Marks>("/marks").marks {
-    _ = ann.request("/posts/{marked.id}/mark", web.Request { method: "DELETE" })
-  }
+  if places(ann) != [("uncertain", mistyped)] { panic("the old data isn't as it was") }
 
+  retitle(bo, p, "yeast")
+  score = Score { points: 243, decided_by: [Reason { text: "yeast", points: 221 }] }
+  mended = Shown { ..mistyped, title: "yeast", score }
+  if places(ann) != [("likely", mended)] { panic("an old post wasn't edited") }
+
+  // The old marks go on counting the words that their posts had.
+  marks = ann.get_json<Marks>("/marks").marks
+  for marked in marks { retitle(ann, marked.id, "quark") }
+  _ = exec.stop(server, :kill, 0s)
+  server = start()
+  if places(ann) != [("likely", mended)] { panic("an edit was lost, or moved some counts") }
+
+  for marked in marks { undo(ann, marked.id) }
   if whole_filter(ann) != whole_filter(bo) { panic("undoing the old marks left some counts") }
   _ = exec.stop(server, :kill, 0s)
 }

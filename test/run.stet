@@ -27,6 +27,7 @@ data Summary is Json { counts: Counts }
 const password = "a long password"
 const posts_in_a_day = 2_000
 const marked_posts = 100
+const edited_posts = 20
 
 // Starts the server, and waits until it says that it's ready.
 pub fn start(more_settings: [exec.EnvVar] = []) -> exec.Child {
@@ -89,9 +90,28 @@ pub fn mark(reader: web.Client, post: Posted, is_useful: Bool) {
   put(reader, "/posts/{post.id}/mark", json.object().put("verdict", verdict))
 }
 
+pub fn undo(reader: web.Client, id: Str) {
+  _ = reader.request("/posts/{id}/mark", web.Request { method: "DELETE" })
+}
+
+pub fn edit_post(poster: web.Client, id: Str, draft: Draft) {
+  body = json.object().put("title", draft.title).put("abstract", draft.abstract)
+  put(poster, "/posts/{id}", body.put("authors", draft.authors))
+}
+
 fn expect_all_marks(reader: web.Client) {
   counts = reader.get_json<Summary>("/filter").counts
   if counts != Counts { useful: 50, unwanted: 50 } { panic("marks are lost") }
+
+  // Every marked post had the first of these words, and every edited post has the second.
+  for (word, expected) in [
+    (words(1_000, 1), Counts { useful: 40, unwanted: 50 }),
+    (words(6_000, 1), Counts { useful: 10, unwanted: 0 }),
+  ] {
+    if reader.get_json<Summary>("/filter/word/{word.trim()}").counts != expected {
+      panic("a mark counts the wrong version of its post")
+    }
+  }
 }
 
 // The first post mentions the head.
@@ -119,6 +139,12 @@ fn try_a_full_day(url: Url) {
   })
 
   for i, post in posts.first_items(marked_posts) { mark(head, post, i < marked_posts / 2) }
+
+  // These get words and authors that none of them had, and the head marks half of them again.
+  for i, post in posts.first_items(edited_posts) {
+    edit_post(posters[i % 4], post.id, largest_post(5_000 + i))
+    if i % 2 == 0 { mark(head, post, true) }
+  }
 
   // All of that is really on the disk.
   _ = exec.stop(server, :kill, 0s)
