@@ -2,6 +2,7 @@
 // of its own mark.
 import json { Json }
 import ./counts { Percent, Verdict }
+import ./filters
 import ./readers { Reader }
 import ./scoring { Score }
 import ./state { State }
@@ -61,6 +62,19 @@ fn worst(checked: [Checked]) -> List<Checked> {
 fn score(state: State, reader: Reader, id: Str) -> Score {
   found = state.posts.existing(id).features
   state.filters.score_unmarked(reader, id, found, state.counted_features(reader, id))
+}
+
+// Nothing calls this, which is here for its claim: whether or not the post has been edited since it
+// was marked, that's just what undoing the mark would show.
+pub fn score_is_undone(edit state: State, reader: Reader, id: Str) -> Bool {
+  claim result
+
+  foreseen = score(state, reader, id)
+  (before, counted) = (copy state.filters, state.counted_features(reader, id))
+  state.set_mark(reader, id, none)
+  found = state.posts.existing(id).features
+  _ = filters.unmarked_is_undone(before, state.filters, reader, id, found, counted)
+  foreseen == state.filters.score(reader, found)
 }
 
 spec fn counts_up(

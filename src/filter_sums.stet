@@ -51,6 +51,16 @@ pub spec fn Filters.adds_up(self, posts: Posts) -> Bool {
     }
 }
 
-pub proof fn new_posts_add_nothing(filters: Filters, before: Posts, after: Posts) {
-  claim if filters.adds_up(before) and after.keeps(before) { filters.adds_up(after) }
+pub spec fn Filters.has_mark_on(self, post_id: Str, version: Version) -> Bool {
+  any reader_id: Text { @marks.row((reader_id, post_id))?.version == version }
+}
+
+// Posts can be added or edited, and versions deleted, so long as the marked ones are kept.
+pub proof fn only_marked_versions_matter(filters: Filters, before: Posts, after: Posts) {
+  claim if filters.adds_up(before)
+      and (every id: Text, version: Version {
+        if filters.has_mark_on(id, version) { after.keeps(before, id, version) }
+      }) {
+    filters.adds_up(after)
+  }
 }

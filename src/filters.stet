@@ -92,6 +92,8 @@ pub fn Filters.marked_version(self, reader: Reader, post_id: Str) -> Version? {
 
 // Whether anyone's mark counts this version of the post.
 pub fn Filters.is_marked(self, post_id: Str, version: Version) -> Bool {
+  claim result == @has_mark_on(post_id, version)
+
   @marks.count_by(it => it.post_version, (post_id, version)) > 0
 }
 
@@ -242,29 +244,47 @@ pub fn Filters.score_unmarked(
   scoring.score(scoring.base_points(totals), @evidence(reader, found, undone, counted))
 }
 
-// Nothing calls this, which is here for its claim: that's just what undoing the mark would show.
-pub fn unmarked_is_undone(
-  edit filters: Filters,
+// The reader's filter is the earlier one, less their mark on a post and what that had counted.
+pub spec fn Filters.has_undone(
+  self,
+  earlier: Filters,
   reader: Reader,
   post_id: Str,
-  version: Version,
+  counted: Set<Feature>,
+) -> Bool {
+  was = earlier.mark(reader, post_id)
+  @lab_weight(reader) == earlier.lab_weight(reader)
+    and is_remarked(earlier.total(reader), @total(reader), was, none)
+    and every feature: Feature {
+      from = if counted.has(feature) { was } else { none }
+      is_remarked(earlier.tally(reader, feature), @tally(reader, feature), from, none)
+    }
+}
+
+// This is here for its claim: that's just the score once the mark is undone.
+pub fn unmarked_is_undone(
+  before: Filters,
+  after: Filters,
+  reader: Reader,
+  post_id: Str,
   found: Set<Feature>,
   counted: Set<Feature>,
 ) -> Bool {
+  proved require after.has_undone(before, reader, post_id, counted)
   claim result
 
-  foreseen = filters.score_unmarked(reader, post_id, found, counted)
-  spec before = filters
-  spec was = filters.mark(reader, post_id)
-  filters.set_mark(reader, post_id, version, counted, none)
-  prove filters.lab_weight(reader) == before.lab_weight(reader)
-  prove filters.total(reader) == before.total(reader).remarked(was, none)
+  foreseen = before.score_unmarked(reader, post_id, found, counted)
+  spec was = before.mark(reader, post_id)
+  prove after.total(reader) == before.total(reader).remarked(was, none)
   prove every feature in found {
-    filters.tally(reader, feature)
+    after.tally(reader, feature)
       == before.tally(reader, feature).remarked(if counted.has(feature) { was } else { none }, none)
   }
 
-  foreseen == filters.score(reader, found)
+  spec unmarked = before.evidence(reader, found, was, counted)
+  spec undone = after.evidence(reader, found)
+  prove every i in 0..undone.size { unmarked[i] == undone[i] }
+  foreseen == after.score(reader, found)
 }
 
 // Nothing calls this, which is here for its claim: two posts with the same words and authors get
@@ -364,6 +384,15 @@ pub fn Filters.set_mark(
     @mark(anyone, id)
       == if anyone.id == reader.id and id == post_id { to } else { (old self).mark(anyone, id) }
   }
+
+  claim @marked_version(reader, post_id)
+    == if to is none {
+      none
+    } else if to == was {
+      (old self).marked_version(reader, post_id)
+    } else {
+      version
+    }
 
   // The reader's total, and their counts for the post's features, move by one. No others move.
   claim every anyone: Reader {

@@ -70,7 +70,7 @@ fn save_post(edit state: State, edit tx: Tx, new: NewPost) -> Posted {
     state.pins.mention(member.id, id, day)
   }
 
-  proof filters.new_posts_add_nothing(state.filters, (old state).posts, state.posts)
+  proof filters.only_marked_versions_matter(state.filters, (old state).posts, state.posts)
   Posted { id, day }
 }
 
@@ -124,9 +124,19 @@ data EditedPost is Json { title: Title, abstract: Abstract, authors: Authors, li
 fn edit_post(caller: SignedIn<Text>, request: Request, id: Str, new: EditedPost) -> Response {
   paper = Paper { title: new.title, abstract: new.abstract, authors: new.authors, link: new.link }
   database.write(request, caller, (state, tx) => {
-    state.posts.revise(tx.user_id, id, paper, tx.now)
+    save_edit(edit state, tx, id, paper)
     http.json_of(200, view(state, readers.of_change(tx), id))
   })
+}
+
+fn save_edit(edit state: State, tx: Tx, id: Str, paper: Paper) {
+  // No mark, count, pin or opening changes.
+  claim identical(state, State { ..old state, posts: state.posts })
+  claim if (old state).adds_up() { state.adds_up() }
+  claim if (old state).has_valid_pins() { state.has_valid_pins() }
+
+  state.posts.revise(tx.user_id, id, paper, tx.now)
+  proof filters.only_marked_versions_matter(state.filters, (old state).posts, state.posts)
 }
 
 fn review(edit state: State, edit _tx: Tx, replaced: (Text, Version)) {

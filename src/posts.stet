@@ -98,11 +98,10 @@ pub spec fn Posts.has_just(self, id: Str, version: Version, found: Set<Feature>)
     and every feature: Feature { @has_feature(id, version, feature) == found.has(feature) }
 }
 
-// It has each of the earlier posts, unchanged.
-pub spec fn Posts.keeps(self, earlier: Posts) -> Bool {
-  identical(@replaced, earlier.replaced) and every id: Text {
-    not earlier.has(id) or identical(@by_id.row(id), earlier.by_id.row(id))
-  }
+// If the earlier posts had this version, it still has the same features.
+pub spec fn Posts.keeps(self, earlier: Posts, id: Str, version: Version) -> Bool {
+  not earlier.has_version(id, version)
+    or identical(@stored_features(id, version), earlier.stored_features(id, version))
 }
 
 pub spec fn Posts.is_from(self, id: Str, day: Date) -> Bool { @by_id.row(id)?.day == day }
@@ -141,6 +140,23 @@ pub fn Posts.add(edit self, id: Str, take post: Post) {
 // Makes a new version of the post. The one that it replaces is kept until it's reviewed, marked or
 // not. If only marked ones were, a full store's 507 would tell the poster that there's a mark.
 pub fn Posts.revise(edit self, editor_id: Str, id: Str, paper: Paper, now: Moment) {
+  // The poster can always edit it, and nobody else can. A refusal changes nothing.
+  claim succeeds == ((old self).get(id)?.poster_id == editor_id)
+  claim if fails { identical(self, old self) }
+
+  // It has the new paper, with the words and authors that any new post of that paper would have.
+  claim if succeeds {
+    @get(id) is some(edited)
+      and edited.paper == paper
+      and every poster: Text, name: Text, day: Date {
+        identical(edited.features, Post(paper, poster, name, day).features)
+      }
+  }
+
+  // No other post changes, and no version's features do.
+  claim @by_id.differs_only_at(old @by_id, id)
+  claim every any_id: Text, version: Version { @keeps(old self, any_id, version) }
+
   post = error.found(@by_id.get(id))
   if post.poster_id != editor_id { fail error.forbidden() }
 

@@ -8,12 +8,11 @@ import ./feed
 import ./filter_routes { TallyView }
 import ./pages { Entry }
 import ./post_routes { PostView }
-import ./posts { Version }
 import ./readers { Reader }
 import ./state { State }
 
 pub type Secret =
-  | mark(Text, Version, Set<Feature>, Verdict?)
+  | mark(Text, Verdict?)
   | correction(Feature, Counts?)
   | lab_weight(Percent)
   | opening(Text)
@@ -44,7 +43,7 @@ pub fn a_secret_changes_no_answer(
 
   before = answer(state, viewer, question)
   match secret {
-    :mark(id, version, found, verdict) => state.filters.set_mark(owner, id, version, found, verdict)
+    :mark(id, verdict) => state.set_mark(owner, id, verdict)
     :correction(feature, counts) => state.filters.correct(owner, feature, counts) catch _ {}
     :lab_weight(weight) => state.filters.set_lab_weight(owner, weight)
     :opening(id) => state.pins.open(owner, id)

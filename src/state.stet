@@ -1,7 +1,7 @@
 // The stored data, and the rules that every change to it has to follow.
 import server/saved_state { Tx }
 import server/store
-import ./counts { Percent, Verdict }
+import ./counts { Percent, Verdict, is_moved }
 import ./features { Feature }
 import ./filters { Filters }
 import ./heads { Heads }
@@ -36,11 +36,15 @@ pub fn State.trying(self, reader: Reader, lab_weight: Percent?) -> State {
 
 // Deletes a version that an edit has replaced, unless a mark still counts it.
 pub fn State.review(edit self, id: Str, version: Version) {
+  claim if (old self).adds_up() { @adds_up() }
+
   if @filters.is_marked(id, version) {
     @posts.keep_replaced(id, version)
   } else {
     @posts.drop_replaced(id, version)
   }
+
+  proof filters.only_marked_versions_matter(@filters, old @posts, @posts)
 }
 
 // Returns what the reader's mark on the post counts, which is nothing if they have no mark.
@@ -50,10 +54,33 @@ pub fn State.counted_features(self, reader: Reader, id: Str) -> Set<Feature> {
 
 // Marks the post as it is now, in place of any mark that it had. To undo a mark, pass none.
 pub fn State.set_mark(edit self, reader: Reader, id: Str, to: Verdict?) {
+  // The reader's counts lose just what any earlier mark had added, and gain the post's present
+  // words and authors. Nobody else's move.
+  claim @filters.mark(reader, id) == to
+  claim every anyone: Reader, feature: Feature {
+    is_own = anyone.id == reader.id
+    was_counted = is_own and (old self).counted_features(reader, id).has(feature)
+    is_counted = is_own and (old self).posts.existing(id).features.has(feature)
+    is_moved(
+      (old self).filters.tally(anyone, feature).marked,
+      @filters.tally(anyone, feature).marked,
+      if was_counted { (old self).filters.mark(reader, id) } else { none },
+      if is_counted { to } else { none },
+    )
+  }
+
+  claim if to is none {
+    @filters.has_undone(old @filters, reader, id, (old self).counted_features(reader, id))
+  }
+
+  claim every any_id: Text { identical(@posts.get(any_id), (old @posts).get(any_id)) }
+  claim if (old self).adds_up() { @adds_up() }
+
   post = @posts.existing(id)
   if @filters.marked_version(reader, id) is some(marked) and marked != post.version {
     @filters.set_mark(reader, id, marked, @posts.features_of(id, marked), none)
     if not @filters.is_marked(id, marked) { @posts.drop_replaced(id, marked) }
+    proof filters.only_marked_versions_matter(@filters, old @posts, @posts)
   }
 
   @filters.set_mark(reader, id, post.version, post.features, to)
