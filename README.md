@@ -27,6 +27,19 @@ The head logs in, and invites Ann, who posts a paper, marks it and looks at what
     curl $U/filter/author/Ada%20Lovelace --oauth2-bearer $ANN
     curl -X PUT $U/filter/word/graph/correction --oauth2-bearer $ANN --json '{"useful": 0, "unwanted": 5}'
 
+### Editing a post
+Whoever made a post can put it right, on any day, by sending the whole of it again without its
+mentions:
+
+    curl -X PUT $U/posts/$ID --oauth2-bearer $ANN --json '{"title": "Minimum cuts", "abstract": "We cut graphs.", "authors": ["Ada Lovelace"]}'
+
+Everyone then sees the new text, scored by its new words. **An edit changes nobody's counts.** A mark
+goes on counting the words and authors that the post had when it was marked, and undoing it takes
+back just those. To have your filter learn the new ones in their place, mark the post again.
+
+Data from before posts could be edited is upgraded as it's opened. The earlier release then refuses
+it, so take a backup first if you may want to go back.
+
 ### Choosing a lab weight
 A newcomer starts from a copy of the lab's counts, which can outvote their own marks if their
 interests differ. Their lab weight says how much of that copy counts, from 0 to 100 percent, and
@@ -49,10 +62,11 @@ and you never marked it, the check can't count that against the filter. So mark 
 
 ### When the store is full
 All the data is kept in memory, and posts are never deleted to make room. One member's 500 a day can
-take 190 MB. The store is full once three quarters of the server's memory limit is in use. Writes
-that add data, such as posting, marking and opening, can then get 507, and joining or a page of
-several megabytes may get 503. Members can still log in, undo marks, change their weight, check
-their filter, and read posts and most pages.
+take 190 MB, and an edited post's old words stay for as long as a mark counts them. The store is full
+once three quarters of the server's memory limit is in use. Writes that add data, such as posting,
+editing, marking and opening, can then get 507, and joining or a page of several megabytes may get
+503. Members can still log in, undo marks, change their weight, check their filter, and read posts
+and most pages.
 
 To give it more memory, restart it with a larger `STET_MEMORY`, as in `STET_MEMORY=4G tmp/main`.
 Without that setting, the limit is the container's, or else all of the machine's memory.
@@ -78,6 +92,7 @@ list that has more returns `next`, which you pass back as `?from=`, with an opti
 | `POST /posts` | Takes `title`, `abstract` and `authors`, and optionally `link` and `mentions`, a list of members' names |
 | `GET /posts/ID` | Shows a post, with your score for it |
 | `POST /posts/ID/open` | The same, and records that you've opened it |
+| `PUT /posts/ID` | Its poster replaces its `title`, `abstract`, `authors` and `link`, and is shown the result. Leaving out `link` removes it, and `mentions` gets 400 |
 | `PUT`, `DELETE /posts/ID/mark` | Marks it with a `verdict` of `useful` or `unwanted`, or undoes that |
 | `PUT`, `DELETE /posts/ID/required` | The head makes it required reading, or drops it |
 | `GET /pages/today`, `/pages/2027-03-01` | Your page for a day, in UTC. `?lab_weight=N` tries a weight |
@@ -117,19 +132,27 @@ are about calls that return, so they don't rule out a panic or a request that ru
 
 ### Proved for every route and job
 - A reader's marked counts, and the pool's, are the sum of the marks that stand, in total and for
-  each word and author. So undoing a mark restores them, whatever came between (1, 6).
+  each word and author of the versions that were marked. So undoing a mark restores them, whatever
+  came between (1, 6).
 - Every mark and pin is on a post, and a mention has its post's day (3).
-- Only a filter's reader changes it, a post never changes and is saved under its poster's id, a
-  mention stays while its member does, nobody opens a post for another, only the head invites or
-  requires, and a head's number in the order of appointments never changes.
+- Only a filter's reader changes it, and only its poster changes a post (11). A post is saved under
+  its poster's id, is never removed, and keeps its poster and its day. A mention stays while its
+  member does, nobody opens a post for another, only the head invites or requires, and a head's
+  number in the order of appointments never changes.
 
 The first two hold of a new lab and are kept by every change, but nothing recounts data that's
-already saved. The last line, and that the pool's total follows the marks, are also checked on every
+already saved. The last group, and that the pool's total follows the marks, are also checked on every
 change.
 
 ### Proved of the functions that the routes call
 - **Marks (1, 2).** Making, changing or undoing one moves that reader's and the pool's totals, and
-  their counts for the post's words and authors, by exactly one. It moves nothing else.
+  their counts for the post's words and authors, by exactly one. It moves no other count. If the post
+  has been edited, the words that are taken back are those of the version that was marked, and the
+  ones that are added are those that it has now.
+- **Edits (1, 2, 11, 12).** The poster's edit is accepted, and anyone else's changes nothing. The post
+  then has the text that was sent, and exactly the words and authors that a new post of that text
+  would be scored by. No other post changes, nor any mark, count, pin or opening, nor the words of
+  a version that was marked.
 - **Corrections (2).** One changes only that reader's correction for that word or author. It stands
   in for the whole count, at any weight. Changing or withdrawing one is never refused.
 - **Weights (2, 8).** Without a correction, a count is exactly `marked` plus the weight's percentage
@@ -139,9 +162,10 @@ change.
 - **Trials (9).** A trial's copy of the data has the weight that was asked for, or else the reader's
   own, and differs from what's saved in nothing but weights.
 - **Checks (9).** A post's score in a check, with its explanation, is exactly its score once its
-  mark has been undone. Each mark that the store lists for the check is counted once, on its own
-  side of 0. Each post in `misplaced` is one of those, and is on the wrong side. The function that
-  chooses them takes the 20 farthest from 0, or all if there are fewer, farthest first.
+  mark has been undone, even if it was edited since. Each mark that the store lists for the check is
+  counted once, on its own side of 0. Each post in `misplaced` is one of those, and is on the wrong
+  side. The function that chooses them takes the 20 farthest from 0, or all if there are fewer,
+  farthest first.
 - **Newcomers (6).** They get exactly the pool's total, and exactly its counts for the 10,000
   commonest words and the 10,000 commonest authors. That changes no mark, correction or other
   filter.
@@ -162,11 +186,12 @@ change.
   post as you're shown it, to its score, mark and pin on your page, or to your counts for one word
   or author. That includes the refusal of an unknown post. It doesn't include the copy of the pool
   that you get on joining, which is meant to depend on earlier marks, or how long a reply takes.
+  Nor does it include whether a full store refuses a write, which depends on all that it holds.
 
 The compiler checks who calls those functions. Only marking, undoing and leaving set a mark, only
 joining copies the pool, only the two correction routes correct, and only `POST /posts/ID/open`
-opens a post. So showing or ignoring a post teaches a filter nothing (2). Only its own route and a
-trial set a weight. Only pages and the check make a trial, and their routes can't save (9, 10).
+opens a post. So showing, ignoring or editing a post teaches a filter nothing (2). Only its own route
+and a trial set a weight. Only pages and the check make a trial, and their routes can't save (9, 10).
 
 ### Only tested
 - That each handler does call those functions, with its own caller, day and body. So it's only
@@ -176,6 +201,9 @@ trial set a weight. Only pages and the check make a trial, and their routes can'
 - Splitting text into words, the formula for points, that ties are ranked as described above, and
   the choice of uncertain posts.
 - That pinned posts come earliest first.
+- That an edit's new text is in every reply, that its own reply shows nothing of another reader's
+  marks (7), and that old words are deleted once no mark counts them.
+- That data from before posts could be edited opens, with its marks.
 - That a whole page or check with a trial weight is the one that setting it gives (9). That a check
   gets the first 1,000 marks, lists all of the posts that were chosen, and keeps ties in order.
 - That strangers are refused, and that lists, the filter's summary, checks and whole pages show
@@ -183,10 +211,10 @@ trial set a weight. Only pages and the check make a trial, and their routes can'
   compares its replies.
 - Who can remove whom, that a leaver's data and weight are deleted soon, and races, crashes and restarts.
 
-The tests also compare the server with a plain model, which has words, authors, weights, checks and
-pools of up to 400 marks. They run a full day of the largest posts through the built program, and
-read them all as one reader's unopened mentions. In a store that's full, they read a page, check 250
-of the largest posts and change a weight.
+The tests also compare the server with a plain model, which has words, authors, edits, weights,
+checks and pools of up to 400 marks. They run a full day of the largest posts through the built
+program, edit some, and read them all as one reader's unopened mentions. In a store that's full, they
+read a page, check 250 of the largest posts, change a weight and undo a mark on an edited post.
 
 A check of 1,000 of the largest posts took 1.5 to 4 seconds on a four-core machine. The gate leaves
 that test out, since it's slow to set up. To run it, after `stet build`:
