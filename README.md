@@ -127,71 +127,77 @@ marked. In any lab, a head can join twice under spare names, and compare the two
 post was marked in between.
 
 ## What's proved, and what isn't
-The numbers are those of the rules in NOTES.md. The proofs take the store's word for its tables, and
-are about calls that return, so they don't rule out a panic or a request that runs out of memory.
+The numbers are those of the rules in NOTES.md. The proofs trust the libraries that store the data
+and keep the accounts. They say what a request does if it goes through, and **not that it will go
+through**: it could still panic, run out of memory or be refused by a full store.
 
 ### Proved for every route and job
-- A reader's marked counts, and the pool's, are the sum of the marks that stand, in total and for
-  each word and author of the versions that were marked. So undoing a mark restores them, whatever
-  came between (1, 6).
+- A reader's marked counts, and the pool's, are the sum of the marks that stand. Each mark counts the
+  words and authors that its post had when it was marked. So undoing a mark restores the counts,
+  whatever came between (1, 6).
 - Every mark and pin is on a post, and a mention has its post's day (3).
-- Only a filter's reader changes it, and only its poster changes a post (11). A post is saved under
-  its poster's id, is never removed, and keeps its poster and its day. A mention stays while its
-  member does, nobody opens a post for another, only the head invites or requires, and a head's
-  number in the order of appointments never changes.
+- While you're in the lab, nobody else changes your filter or opens a post for you, and your
+  mentions stay.
+- Nobody posts as you, or changes a post of yours (11). A post is never removed, and keeps its poster
+  and its day.
+- Only a head invites people or requires reading, and a head's number in the order of appointments
+  never changes.
 
 The first two hold of a new lab and are kept by every change, but nothing recounts data that's
-already saved. The last group, and that the pool's total follows the marks, are also checked on every
-change.
+already saved. The other three, and that the pool's total follows the marks, are also checked on
+every change.
 
 ### Proved of the functions that the routes call
 - **Marks (1, 2).** Making, changing or undoing one moves that reader's and the pool's totals, and
   their counts for the post's words and authors, by exactly one. It moves no other count. If the post
   has been edited, the words that are taken back are those of the version that was marked, and the
   ones that are added are those that it has now.
-- **Edits (1, 2, 11, 12).** The poster's edit is accepted, and anyone else's changes nothing. The post
-  then has the text that was sent, and exactly the words and authors that a new post of that text
-  would be scored by. No other post changes, nor any mark, count, pin or opening, nor the words of
-  a version that was marked.
+- **Edits (1, 2, 11, 12).** The poster may edit a post, and anyone else's edit changes nothing. An
+  edited post has the text that was sent, and exactly the words and authors that a new post of that
+  text would be scored by. No other post changes, nor any mark, count, pin or opening, nor the words
+  that a mark counts.
 - **Corrections (2).** One changes only that reader's correction for that word or author. It stands
-  in for the whole count, at any weight. Changing or withdrawing one is never refused.
+  in for the whole count, at any weight. The limit of 10,000 never stops you from changing or
+  withdrawing one.
 - **Weights (2, 8).** Without a correction, a count is exactly `marked` plus the weight's percentage
   of `from_lab`. Setting a weight changes only that reader's weight, and marking, correcting and
   joining change nobody's. Change it, make or undo a mark or a correction, and change it back, and
   the filter is as if only that step had been taken. Longer sequences are tested.
-- **Trials (9).** A trial's copy of the data has the weight that was asked for, or else the reader's
-  own, and differs from what's saved in nothing but weights.
+- **Trials (9).** Trying a weight uses the saved posts, marks and counts, with that weight in place
+  of your own.
 - **Checks (9).** A post's score in a check, with its explanation, is exactly its score once its
-  mark has been undone, even if it was edited since. Each mark that the store lists for the check is
-  counted once, on its own side of 0. Each post in `misplaced` is one of those, and is on the wrong
-  side. The function that chooses them takes the 20 farthest from 0, or all if there are fewer,
-  farthest first.
+  mark has been undone, even if it was edited since. Each post that's checked is counted once, in
+  `likely` or `rest` by that score. Each post in `misplaced` was checked, and is on the wrong side.
+  The 20 farthest from 0 are chosen for that list, farthest first, but it's only tested that the
+  reply has them all, in that order.
 - **Newcomers (6).** They get exactly the pool's total, and exactly its counts for the 10,000
   commonest words and the 10,000 commonest authors. That changes no mark, correction or other
   filter.
 - **Leaving (2, 6).** Deleting a member's data doesn't finish while one of their marks stands.
-- **Mentions (3).** A new post mentions every member that it names.
+- **Mentions (3).** A post that's accepted mentions every member that it names. Finding a member by
+  name is only tested, and fails for one who joined under an email address (see REVIEWS.md).
 - **Pages (3, 4).** A day's page has each of that day's posts, and no post twice. Those that are
   required or mention the reader are pinned, whatever they score. So are all of the reader's
-  unopened mentions from earlier days, and any post that was required that day, or earlier and not
-  opened since. It has nothing from another day but unopened mentions and that required reading.
-  That doesn't show that a very large page can be sent (see above).
-- **Coming back (3).** Opening, requiring or dropping a post stops no other from coming back, for
-  anyone. One that's required after it was opened does come back.
+  unopened mentions from earlier days. So is required reading, on the day that it was required and
+  then until it's opened, unless the head drops it. Nothing else from another day is on the page.
+- **Coming back (3).** Opening a post stops no other from coming back, for anyone. Requiring or
+  dropping one leaves the other required reading as it was. A post that's required after it was
+  opened does come back.
 - **Scores (5).** A post has this reader's own score and mark, on a page or by itself. A score is
   their base points plus the points of the words that are shown. Those are the post's strongest,
   each once, with the reader's own counts. The order of its words and authors makes no difference to
   its score or to what's shown.
 - **Privacy (7, 10).** Another reader's mark, correction, weight or opening makes no difference to a
   post as you're shown it, to its score, mark and pin on your page, or to your counts for one word
-  or author. That includes the refusal of an unknown post. It doesn't include the copy of the pool
-  that you get on joining, which is meant to depend on earlier marks, or how long a reply takes.
-  Nor does it include whether a full store refuses a write, which depends on all that it holds.
+  or author. Three things aren't covered: the copy of the pool that you get on joining, how long a
+  reply takes, and whether a full store refuses a write. The first is meant to depend on earlier
+  marks, and the last can hint that someone has marked a post (see REVIEWS.md).
 
 The compiler checks who calls those functions. Only marking, undoing and leaving set a mark, only
-joining copies the pool, only the two correction routes correct, and only `POST /posts/ID/open`
-opens a post. So showing, ignoring or editing a post teaches a filter nothing (2). Only its own route
-and a trial set a weight. Only pages and the check make a trial, and their routes can't save (9, 10).
+a newcomer or a new head gets a copy of the pool, only the two correction routes correct, and only
+`POST /posts/ID/open` opens a post. So showing, ignoring or editing a post teaches a filter nothing
+(2). Only `PUT /filter/lab_weight` saves a weight. Only pages and the check try one, and they can't
+save anything (9, 10).
 
 ### Only tested
 - That each handler does call those functions, with its own caller, day and body. So it's only
@@ -205,7 +211,7 @@ and a trial set a weight. Only pages and the check make a trial, and their route
   marks (7), and that old words are deleted once no mark counts them.
 - That data from before posts could be edited opens, with its marks.
 - That a whole page or check with a trial weight is the one that setting it gives (9). That a check
-  gets the first 1,000 marks, lists all of the posts that were chosen, and keeps ties in order.
+  gets the first 1,000 marks, and keeps ties in order.
 - That strangers are refused, and that lists, the filter's summary, checks and whole pages show
   nothing of another reader's (7, 10). A test runs the server with and without a secret, and
   compares its replies.
