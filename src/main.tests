@@ -1119,6 +1119,50 @@ test "a head can remove just the members and the earlier heads" {
   })
 }
 
+fn mention(poster: TestClient, names: List<Text>) -> Int {
+  poster.post("/posts", paper("Graphs").put("mentions", names).finish()).status()
+}
+
+test "a member whose name is an email address can be mentioned and removed" {
+  at_sign = each("@", "%40")
+  with_server(() => {
+    names: List<Text> = ["ann@lab.example", "cy@lab", "eve@"]
+    (bo, head, named) = (sign_up("bo"), log_in("head"), names.map(name => sign_up(name)))
+    expect mention(bo, names) == 201
+    for member in named {
+      expect member.get("/pages/today").text_at("pinned.0.pin") == "mention"
+    }
+
+    expect mention(bo, ["ANN@lab.example"]) == 201 and pinned(named[0]).size == 2
+    expect mention(bo, ["dee@lab.example"]) == 400
+
+    for i, name in names {
+      expect head.delete("/members/{name.replace("@", at_sign)}").status() == 204
+      expect named[i].get("/pages/today").status() == 401
+    }
+  })
+}
+
+test "anyone who's listed can be mentioned and removed by that name" {
+  set_time_limit(2m)
+  with_server(() => {
+    // Some of these names are refused, and so aren't listed.
+    parts = ["ann", "@lab.example", "@", ".", " ", "/", "%40", "?", "+", "İ", "e\u{301}"]
+    for first in parts {
+      for second in parts { _ = join(first + second, invite()) }
+    }
+
+    _ = appoint("head@lab.example")
+    latest = appoint("latest")
+    for name in member_names(latest).filter(listed => listed != "latest") {
+      expect mention(latest, [name]) == 201
+      expect latest.delete("/members/{name.percent_encode()}").status() == 204
+    }
+
+    expect member_names(latest) == ["latest"]
+  })
+}
+
 test "when heads remove each other at once, the latest one stays" {
   with_server(() => {
     (first, second, third) = (log_in("head"), appoint("second"), appoint("third"))

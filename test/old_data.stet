@@ -1,15 +1,18 @@
-// Starts the built server on data from the last build that couldn't edit posts.
+// Starts the built server on data from earlier builds.
 import exec
 import io
 import json { Json }
 import settings
 import web
-import ./run { Draft, Entry, edit_post, log_in, start, undo }
+import ./run { Draft, Entry, Posted, delete, edit_post, log_in, start, undo }
 
 // Ann has marked nine posts titled "yeast" useful, and seven titled "graph" unwanted. Bo has then
 // posted P, titled "yaest".
-const journal: [u8] = embed "data/before_edits.journal"
+const before_edits: [u8] = embed "data/before_edits.journal"
 const p = "0664a1fbf89af1a281747b287a43c7fd"
+
+// Ann, Bo and ann@lab.example have joined. Ann has marked Bo's post by "Ada Lovelace¹" useful.
+const before_footnotes: [u8] = embed "data/before_footnotes.journal"
 
 data Reason is Json { text: Text, points: Int }
 data Score is Json { points: Int, decided_by: List<Reason> }
@@ -42,10 +45,9 @@ fn places(reader: web.Client) -> List<(Text, Shown)> {
   )
 }
 
-fn main() {
-  url = settings.url("URL") else panic("URL isn't set")
+fn try_editing(url: Url) {
   io.make_folders("data")
-  io.save("data/state.1", journal)
+  io.save("data/state.1", before_edits)
   var server = start()
   (ann, bo) = (log_in(url, "ann"), log_in(url, "bo"))
   mistyped = Shown {
@@ -73,5 +75,22 @@ fn main() {
 
   for marked in marks { undo(ann, marked.id) }
   if whole_filter(ann) != whole_filter(bo) { panic("undoing the old marks left some counts") }
+  _ = exec.stop(server, :kill, 0s)
+}
+
+fn try_an_email_name(url: Url) {
+  draft = Draft { title: "yeast", abstract: "On it.", authors: [], mentions: ["ann@lab.example"] }
+  _ = log_in(url, "bo").post_json<Posted>("/posts", json.encode(draft))
+  delete(log_in(url, "head"), "/members/ann@lab.example")
+}
+
+fn main() {
+  url = settings.url("URL") else panic("URL isn't set")
+  try_editing(url)
+
+  io.make_folders("later")
+  io.save("later/state.1", before_footnotes)
+  server = start([exec.EnvVar { name: "DATA", value: "later" }])
+  try_an_email_name(url)
   _ = exec.stop(server, :kill, 0s)
 }

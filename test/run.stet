@@ -90,9 +90,11 @@ pub fn mark(reader: web.Client, post: Posted, is_useful: Bool) {
   put(reader, "/posts/{post.id}/mark", json.object().put("verdict", verdict))
 }
 
-pub fn undo(reader: web.Client, id: Str) {
-  _ = reader.request("/posts/{id}/mark", web.Request { method: "DELETE" })
+pub fn delete(caller: web.Client, path: Url) {
+  _ = caller.request(path, web.Request { method: "DELETE" })
 }
+
+pub fn undo(reader: web.Client, id: Str) { delete(reader, "/posts/{id}/mark") }
 
 pub fn edit_post(poster: web.Client, id: Str, draft: Draft) {
   body = json.object().put("title", draft.title).put("abstract", draft.abstract)
