@@ -25,6 +25,8 @@ None.
 11. Nobody but me can change a post of mine.
 12. An edited post gets the same score and explanation from my filter as a new post with the same
     words and authors.
+13. Anyone whom `GET /members` lists can be mentioned by that name, and removed by a head who
+    outranks them.
 
 ## Other rules
 - A newcomer, or a new head, gets the pool's total, its 10,000 commonest words and, apart from
@@ -67,6 +69,7 @@ None.
 - An edit with a bad body gets 400, even if the post is unknown or someone else's.
 - A member who leaves has their marks taken out of the pool shortly afterward, but not out of copies
   that newcomers already have.
+- A name may be an email address. It's only a name, and nothing checks that the address is theirs.
 - A newcomer may take a former member's name. They get nothing else of that member's, whose posts
   still show the name.
 - A head can remove any head who was appointed before them. Naming oneself, or a later head, gets

@@ -175,7 +175,7 @@ every change.
   filter.
 - **Leaving (2, 6).** Deleting a member's data doesn't finish while one of their marks stands.
 - **Mentions (3).** A post that's accepted mentions every member that it names. Finding a member by
-  name is only tested, and fails for one who joined under an email address (see REVIEWS.md).
+  name, to mention or remove them, is only tested (13).
 - **Pages (3, 4).** A day's page has each of that day's posts, and no post twice. Those that are
   required or mention the reader are pinned, whatever they score. So are all of the reader's
   unopened mentions from earlier days. So is required reading, on the day that it was required and

@@ -80,7 +80,7 @@ fn list(_: SignedIn<Text>) -> MemberList {
 
 fn remove(head: Staff<Text>, request: Request, name: Str) -> Response {
   database.write(request, head, (state, tx) => {
-    member = error.found(tx.members.by_name(name))
+    member = error.found(tx.members.any_by_name(name))
     is_earlier_head = member.role >= head_role
       and state.heads.is_earlier(tx.members.list().items, member.id, tx.user_id)
 

@@ -52,7 +52,7 @@ fn save_post(edit state: State, edit tx: Tx, new: NewPost) -> Posted {
 
   claim if succeeds {
     every name in new.mentions {
-      tx.members.by_name(name) is some(member)
+      tx.members.any_by_name(name) is some(member)
         and state.pins.mentioned_on(member.id, result.id) == result.day
     }
   }
@@ -66,7 +66,7 @@ fn save_post(edit state: State, edit tx: Tx, new: NewPost) -> Posted {
   state.posts.add(id, Post(paper, poster.id, poster.name, day))
   for i, name in new.mentions {
     // A misspelled name is refused, or its owner would silently miss the post.
-    member = error.check_field("mentions[{i}]", tx.members.by_name(name), "isn't in the lab")
+    member = error.check_field("mentions[{i}]", tx.members.any_by_name(name), "isn't in the lab")
     state.pins.mention(member.id, id, day)
   }
 
