@@ -843,6 +843,39 @@ test "an edited post scores as a new one with the same words and authors does" {
   })
 }
 
+test "a footnote's number doesn't make a different author" {
+  with_server(() => {
+    Mistyped { ann, bo, .. } = Mistyped()
+    correction = `{"useful":5,"unwanted":0}`
+    expect ann.put("/filter/author/Ada%20Lovelace/correction", correction).status() == 200
+    for sent in [
+      "Ada Lovelace¹",
+      "Ada Lovelace¹,²",
+      "¹Ada Lovelace",
+      "Ada Lovelace¹|Ada Lovelace²",
+    ] {
+      authors = sent.split('|').map(author => Text(author))
+      shown = ann.get("/posts/{post(bo, "zzz", authors)}")
+      expect shown.int_at("score.points") == 192 and shown.int_at("score.base_points") == 22
+      expect reasons(shown) == ["author ada lovelace 170"]
+      expect shown.json_at("authors") == json.encode(authors)
+    }
+
+    expect points(ann, post(bo, "zzz", ["Ada Lovelace1"])) == 22
+    expect points(ann, post(bo, "yeast¹")) == 22
+
+    footnoted = "Ada Lovelace³".percent_encode()
+    found = ann.get("/filter/author/{footnoted}")
+    expect found.text_at("text") == "ada lovelace" and found.json_at("correction") == correction
+    expect ann.get("/filter/author?prefix={footnoted}").json_at("items.0") == found.body
+
+    path = "/filter/author/{footnoted}/correction"
+    expect ann.put(path, `{"useful":0,"unwanted":1}`).status() == 200
+    expect texts(ann.get("/corrections"), "items") == ["ada lovelace"]
+    expect ann.delete(path).status() == 200 and texts(ann.get("/corrections"), "items").is_empty()
+  })
+}
+
 test "an edit adds a link or removes it, and keeps a mark" {
   with_server(() => {
     Mistyped { ann, bo, p } = Mistyped()

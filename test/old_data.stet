@@ -1,10 +1,11 @@
 // Starts the built server on data from earlier builds.
+import arrays
 import exec
 import io
 import json { Json }
 import settings
 import web
-import ./run { Draft, Entry, Posted, delete, edit_post, log_in, start, undo }
+import ./run { Counts, Draft, Entry, Posted, delete, edit_post, log_in, mark, start, undo }
 
 // Ann has marked nine posts titled "yeast" useful, and seven titled "graph" unwanted. Bo has then
 // posted P, titled "yaest".
@@ -13,6 +14,7 @@ const p = "0664a1fbf89af1a281747b287a43c7fd"
 
 // Ann, Bo and ann@lab.example have joined. Ann has marked Bo's post by "Ada Lovelace¹" useful.
 const before_footnotes: [u8] = embed "data/before_footnotes.journal"
+const footnoted = "0664a33d015fb8ca0d351da3cde132d1"
 
 data Reason is Json { text: Text, points: Int }
 data Score is Json { points: Int, decided_by: List<Reason> }
@@ -28,6 +30,7 @@ data Shown is Json {
 
 data Page is Json { likely: List<Shown>, uncertain: List<Shown>, rest: List<Shown> }
 data Marks is Json { marks: List<Entry> }
+data Tally is Json { marked: Counts }
 
 fn whole_filter(reader: web.Client) -> List<json.RawJson> {
   [reader.get_json<json.RawJson>("/filter"), reader.get_json<json.RawJson>("/filter/word")]
@@ -84,6 +87,28 @@ fn try_an_email_name(url: Url) {
   delete(log_in(url, "head"), "/members/ann@lab.example")
 }
 
+// Returns the reader's useful marks for the author's old spelling, and for her new one.
+fn lovelace_counts(reader: web.Client) -> [Int; 2] {
+  arrays.map(["ada lovelace1", "ada lovelace"], author => {
+    reader.get_json<Tally>("/filter/author/{author}").marked.useful
+  })
+}
+
+fn try_a_footnoted_author(url: Url) {
+  (ann, bo) = (log_in(url, "ann"), log_in(url, "bo"))
+  if lovelace_counts(ann) != [1, 0] { panic("an old mark lost its spelling") }
+
+  draft = Draft { title: "zzz", abstract: "On it.", authors: ["Ada Lovelace¹"], mentions: [] }
+  edit_post(bo, footnoted, draft)
+  if lovelace_counts(ann) != [1, 0] { panic("an edit moved some counts") }
+
+  mark(ann, Posted { id: footnoted, day: "2027-01-09" }, true)
+  if lovelace_counts(ann) != [0, 1] { panic("a new mark doesn't count the new spelling") }
+
+  undo(ann, footnoted)
+  if lovelace_counts(ann) != [0, 0] { panic("undoing the mark left some counts") }
+}
+
 fn main() {
   url = settings.url("URL") else panic("URL isn't set")
   try_editing(url)
@@ -92,5 +117,6 @@ fn main() {
   io.save("later/state.1", before_footnotes)
   server = start([exec.EnvVar { name: "DATA", value: "later" }])
   try_an_email_name(url)
+  try_a_footnoted_author(url)
   _ = exec.stop(server, :kill, 0s)
 }

@@ -21,7 +21,7 @@ data Page is Json {
   rest: List<Entry>,
 }
 
-data Counts is Json { useful: Int, unwanted: Int }
+pub data Counts is Json { useful: Int, unwanted: Int }
 data Summary is Json { counts: Counts }
 
 const password = "a long password"
