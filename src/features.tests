@@ -50,3 +50,29 @@ test "punctuation and symbols end a word, and add nothing to it" {
     }
   }
 }
+
+const raised_digits = "⁰¹²³⁴⁵⁶⁷⁸⁹"
+
+test "anywhere in any author's name, a raised digit is like an asterisk" (
+  before: Text,
+  after: Text,
+) {
+  starred = "{before}*{after}"
+  for digit in raised_digits.chars {
+    footnoted = "{before}{digit}{after}"
+    expect of_paper("", "", [footnoted]) == of_paper("", "", [starred])
+    expect named(:author, footnoted) == named(:author, starred)
+  }
+}
+
+test "that's all that sets the spelling of an author apart from a word's" {
+  set_time_limit(120s)
+  for code in 0..0x20000 {
+    c = Char.of(u32(code)) else continue
+    expected = if raised_digits.char_list().has(c) { "ada" } else { runs("ada{c}").join(" ") }
+    expect named(:author, "ada{c}")?.text == expected
+  }
+}
+
+expect words_in("yeast¹ m² ³H") == ["yeast1", "m2", "3h"]
+expect named(:word, "yeast¹") == Feature { kind: :word, text: "yeast1" }
