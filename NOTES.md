@@ -50,7 +50,9 @@ None.
   as ™ are ignored, and so are common English words, single characters, plain numbers and words of
   over 100 bytes. Words aren't stemmed, and text that has no spaces isn't split. A post keeps the
   words that were found when it was posted, or last edited.
-- Authors are matched by spelling, so "A. Lovelace" and "Ada Lovelace" are two people.
+- Authors are matched by spelling, so "A. Lovelace" and "Ada Lovelace" are two people. A post
+  keeps its authors' spellings until it's edited, so one that an earlier release saved may still have
+  "ada lovelace1" for "Ada Lovelace¹". A correction stays with the spelling that it was saved under.
 - Only `mentions` makes a mention, and not an @name in the text. An unknown name refuses the post.
 - Only opening a pinned post stops it from coming back. Marking it doesn't, and nor does `GET`. It
   always stays on the page of the day that it was posted.

@@ -120,6 +120,11 @@ negative one take turns, positive first, until one sign runs out and the rest fo
 authors come before words, and each go in the byte order of their `text`. That ranking also chooses
 the 15.
 
+In an author's name, the raised digits ⁰ to ⁹ are punctuation, also when you look one up or correct
+it. So "Ada Lovelace¹,²" counts as "Ada Lovelace", though it's shown as it was sent. **Ordinary digits
+and raised letters are part of a name,** so "Ada Lovelace1" and "Ada Lovelaceᵃ" are other people. In
+a word, a raised digit is a digit, so "yeast¹" is "yeast1".
+
 ## What a newcomer can see
 A newcomer starts from a copy of the lab's pooled counts, and may inspect all of it. It names no
 reader, but **it can reveal people's marks**. In a lab of two, it shows what the other member has

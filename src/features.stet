@@ -22,7 +22,7 @@ const stop_words = Set.of(
 pub type Kind = word | author
 pub Kind is Json
 
-// `text` is in its plain spelling (see `runs`), so the same word always makes the same Feature.
+// `text` is in its plain spelling (see `spelling`), so the same word always makes the same Feature.
 pub data Feature { kind: Kind, text: Text }
 
 // A table's key can't hold a case, so a feature is stored under its kind's name and its text.
@@ -64,12 +64,20 @@ fn is_worth_counting(word: Str) -> Bool {
     and not stop_words.has(word)
 }
 
+// Journals number an author's footnotes with these, and the number changes from paper to paper.
+fn is_raised_digit(c: Char) -> Bool { c is '⁰' | '¹' | '²' | '³' | '⁴'..='⁹' }
+
 // Returns the spelling under which a word or an author is counted.
-pub fn spelling(text: Str) -> Text { runs(text).join(" ") }
+pub fn spelling(kind: Kind, text: Str) -> Text {
+  match kind {
+    :word => runs(text).join(" ")
+    :author => runs(unicode.split_where(text, is_raised_digit).join(" ")).join(" ")
+  }
+}
 
 // Returns the feature that a reader means by `text`, or none if no paper could have it.
 pub fn named(kind: Kind, text: Str) -> Feature? {
-  plain = spelling(text)
+  plain = spelling(kind, text)
   is_counted = match kind {
     :word => not plain.has(' ') and is_worth_counting(plain)
     :author => 1 <= plain.size <= max_author_bytes

@@ -85,7 +85,7 @@ fn list(caller: SignedIn<Text>, request: Request, kind: Kind, search: Search) ->
   database.read(request, state => {
     reader = readers.of_caller(caller)
     (total, weight) = (state.filters.total(reader), state.filters.lab_weight(reader))
-    start = Feature { kind, text: features.spelling(search.prefix) }
+    start = Feature { kind, text: features.spelling(kind, search.prefix) }
     page = state.filters.tallies_page(reader, start, search.from, search.limit)
     TallyList {
       items: page.items.map(((feature, tally)) => view(feature, tally, total, weight)),
