@@ -29,11 +29,12 @@ const posts_in_a_day = 2_000
 const marked_posts = 100
 const edited_posts = 20
 
-// Starts the server, and waits until it says that it's ready.
-pub fn start(more_settings: [exec.EnvVar] = []) -> exec.Child {
-  program = settings.program("PROGRAM") else panic("PROGRAM isn't set")
+pub fn program() -> exec.Command { settings.program("PROGRAM") else panic("PROGRAM isn't set") }
+
+// Starts the server, and waits until it says that it's ready. Returns none if it refuses to start.
+pub fn try_start(more_settings: [exec.EnvVar] = [], head_name: Setting = "head") -> exec.Child? {
   head = [
-    exec.EnvVar { name: "HEAD_NAME", value: "head" },
+    exec.EnvVar { name: "HEAD_NAME", value: head_name },
     exec.EnvVar { name: "HEAD_PASSWORD", value: password },
   ]
 
@@ -44,9 +45,16 @@ pub fn start(more_settings: [exec.EnvVar] = []) -> exec.Child {
     overrides: exec.any_environment(),
   }
 
-  :started(server) = exec.start(program, options) else panic("the server didn't start")
-  if Exec.stream(server, :output)?.next() is none { panic("the server didn't start") }
-  server
+  :started(server) = exec.start(program(), options) else panic("the program can't be run")
+  if Exec.stream(server, :output)?.next() is none { none } else { server }
+}
+
+pub fn start(more_settings: [exec.EnvVar] = [], head_name: Setting = "head") -> exec.Child {
+  try_start(more_settings, head_name) else panic("the server didn't start")
+}
+
+pub fn store(folder: Setting, memory: Setting) -> List<exec.EnvVar> {
+  [exec.EnvVar { name: "DATA", value: folder }, exec.EnvVar { name: "STET_MEMORY", value: memory }]
 }
 
 fn client(url: Url, token: Text) -> web.Client {
@@ -79,6 +87,24 @@ pub fn largest_post(number: Int) -> Draft {
     authors: List.filled_by(200, i => "{number} {i} ".pad_end(200, 'x')),
     mentions: if number == 0 { ["head", "member0"] } else { ["member0"] },
   }
+}
+
+pub fn post(poster: web.Client, draft: Draft) -> Posted {
+  poster.post_json<Posted>("/posts", json.encode(draft))
+}
+
+// Returns whether a full store refused the write. Any other failure is passed on.
+pub fn is_refused(write: fn() fails error.Error) -> Bool {
+  write() catch error.Error { code: "507", .. } { return true }
+  false
+}
+
+// Has new members post these drafts until one is refused, and returns the posts that were made.
+pub fn fill(url: Url, head: web.Client, draft: fn(Int) -> Draft) -> List<Posted> {
+  posters = List.filled_by(4, i => join(url, head, "member{i}"))
+  var posts = List<Posted>()
+  while not is_refused(() => posts.push(post(posters[posts.size % 4], draft(posts.size)))) {}
+  posts
 }
 
 pub fn put(reader: web.Client, path: Url, take body: json.Writer) {
@@ -166,24 +192,9 @@ fn try_a_full_day(url: Url) {
 // About 1,000 of the longest abstracts fill this much memory. Their page is slow to score, but
 // small, since a server that's this full answers 503 to a read that needs much more.
 fn try_a_full_store(url: Url) {
-  server = start([
-    exec.EnvVar { name: "DATA", value: "full" },
-    exec.EnvVar { name: "STET_MEMORY", value: "300M" },
-  ])
-
+  server = start(store("full", "300M"))
   head = log_in(url, "head")
-  posters = List.filled_by(4, i => join(url, head, "member{i}"))
-  var posts = List<Posted>()
-  loop {
-    poster = posters[posts.size % 4]
-    draft = json.encode(Draft { ..largest_post(posts.size), title: "Short", authors: [] })
-    posted = poster.post_json<Posted>("/posts", draft) catch error.Error { code: "507", .. } {
-      break
-    }
-
-    posts.push(posted)
-  }
-
+  posts = fill(url, head, number => Draft { ..largest_post(number), title: "Short", authors: [] })
   expect_whole_page(head, posts)
   _ = exec.stop(server, :kill, 0s)
 }

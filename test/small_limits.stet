@@ -1,0 +1,44 @@
+// At a small memory limit, the built server has to either refuse to start or serve a full store.
+import exec
+import json { Json }
+import settings
+import tasks
+import ./run {
+  Counts, Draft, delete, fill, join, largest_post, log_in, mark, post, start, store, try_start,
+  undo,
+}
+
+data Summary is Json { from_lab: Counts }
+
+// Returns false if the server refuses to start.
+fn try_a_full_store(url: Url, folder: Setting, memory: Setting) -> Bool {
+  var server = try_start(store(folder, memory)) else return false
+  head = log_in(url, "head")
+  (ann, bo) = (join(url, head, "ann"), join(url, head, "bo"))
+  marked = List.filled_by(12, i => post(ann, Draft { ..largest_post(i), mentions: [] }))
+  for posted in marked {
+    mark(ann, posted, true)
+    mark(bo, posted, false)
+  }
+
+  _ = fill(url, head, largest_post)
+  ann_again = log_in(url, "ann")
+  for posted in marked[..4] { undo(ann_again, posted.id) }
+  delete(head, "/members/bo")
+  _ = tasks.sleep(10s)
+
+  // A new head copies the pool before any more of Bo's marks can be taken out.
+  _ = exec.stop(server, :kill, 0s)
+  server = start(store(folder, "1G"), "next")
+  pool = log_in(url, "next").get_json<Summary>("/filter").from_lab
+  if pool != Counts { useful: 8, unwanted: 0 } { panic("a leaver's marks are still in the pool") }
+  _ = exec.stop(server, :kill, 0s)
+  true
+}
+
+fn main() {
+  url = settings.url("URL") else panic("URL isn't set")
+  small_limits: List<Setting> = ["64M", "100M", "128M", "192M"]
+  for memory in small_limits { _ = try_a_full_store(url, memory, memory) }
+  if not try_a_full_store(url, "least", "256M") { panic("the server doesn't start at 256M") }
+}
