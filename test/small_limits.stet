@@ -1,12 +1,16 @@
 // At a small memory limit, the built server has to either refuse to start or serve a full store.
 import exec
+import io
 import json { Json }
 import settings
 import tasks
 import ./run {
-  Counts, Draft, delete, fill, join, largest_post, log_in, mark, post, start, store, try_start,
-  undo,
+  Counts, Draft, delete, fill, join, largest_post, log_in, mark, post, program, start, store,
+  try_start, undo,
 }
+
+// Opening this would upgrade it.
+const old_journal: [u8] = embed "data/before_edits.journal"
 
 data Summary is Json { from_lab: Counts }
 
@@ -36,8 +40,29 @@ fn try_a_full_store(url: Url, folder: Setting, memory: Setting) -> Bool {
   true
 }
 
+// The least limit is tried in full, so no smaller one may be accepted.
+fn try_too_little(memory: Setting) {
+  options = exec.Start { settings: store("old", memory), overrides: exec.any_environment() }
+  refusal = exec.run(program(), options, timeout: 10s) catch _ {
+    panic("the server runs with less than the least limit")
+  }
+
+  if refusal.code() != 2 or not refusal.error.contains("at least 256M") {
+    panic("the server didn't say how much memory it needs")
+  }
+
+  if io.list_names("old") != ["state.1"] or io.read("old/state.1") != old_journal {
+    panic("the server touched the data")
+  }
+}
+
 fn main() {
   url = settings.url("URL") else panic("URL isn't set")
+  io.make_folders("old")
+  io.save("old/state.1", old_journal)
+  too_little: List<Setting> = ["268435455", "255M", "192M", "128M", "112M", "100M", "64M", "16M"]
+  for memory in too_little { try_too_little(memory) }
+
   small_limits: List<Setting> = ["64M", "100M", "128M", "192M"]
   for memory in small_limits { _ = try_a_full_store(url, memory, memory) }
   if not try_a_full_store(url, "least", "256M") { panic("the server doesn't start at 256M") }
