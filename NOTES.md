@@ -27,6 +27,8 @@ None.
     words and authors.
 13. Anyone whom `GET /members` lists can be mentioned by that name, and removed by a head who
     outranks them.
+14. At any limit that the service starts with, a full store lets me log in, undo marks and change my
+    weight, and takes a leaver's marks out of the pool.
 
 ## Other rules
 - A newcomer, or a new head, gets the pool's total, its 10,000 commonest words and, apart from

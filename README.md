@@ -69,7 +69,8 @@ editing, marking and opening, can then get 507, and joining or a page of several
 and most pages.
 
 To give it more memory, restart it with a larger `STET_MEMORY`, as in `STET_MEMORY=4G tmp/main`.
-Without that setting, the limit is the container's, or else all of the machine's memory.
+Without that setting, the limit is the container's, or else all of the machine's memory. **The limit
+has to be at least 256M.** With less, the server says so and exits, without touching the data.
 
 ### When a page has too many mentions
 `pinned` is one list with no cap, but one request gets 30 seconds and 256 MB. On a four-core machine,

@@ -21,6 +21,7 @@ import ./pins
 import ./post_routes
 import ./privacy
 import ./readers
+import ./room
 import ./state { database }
 
 // Only a reader's own mark, or their leaving, moves their marked counts and the pool. So nothing is
@@ -96,6 +97,7 @@ fn main() {
 
   // Check the settings first, since opening the data may upgrade it, and that can't be undone.
   http_config.validate(host)
+  room.check_memory_limit()
   with saved_state.Store = database.open() {
     add_head()
     cores.each(config.core_count(port), _ => {

@@ -31,8 +31,8 @@ const edited_posts = 20
 
 pub fn program() -> exec.Command { settings.program("PROGRAM") else panic("PROGRAM isn't set") }
 
-// Starts the server, and waits until it says that it's ready. Returns none if it refuses to start.
-pub fn try_start(more_settings: [exec.EnvVar] = [], head_name: Setting = "head") -> exec.Child? {
+// Starts the server, and waits until it says that it's ready.
+pub fn start(more_settings: [exec.EnvVar] = [], head_name: Setting = "head") -> exec.Child {
   head = [
     exec.EnvVar { name: "HEAD_NAME", value: head_name },
     exec.EnvVar { name: "HEAD_PASSWORD", value: password },
@@ -45,12 +45,9 @@ pub fn try_start(more_settings: [exec.EnvVar] = [], head_name: Setting = "head")
     overrides: exec.any_environment(),
   }
 
-  :started(server) = exec.start(program(), options) else panic("the program can't be run")
-  if Exec.stream(server, :output)?.next() is none { none } else { server }
-}
-
-pub fn start(more_settings: [exec.EnvVar] = [], head_name: Setting = "head") -> exec.Child {
-  try_start(more_settings, head_name) else panic("the server didn't start")
+  :started(server) = exec.start(program(), options) else panic("the server didn't start")
+  if Exec.stream(server, :output)?.next() is none { panic("the server didn't start") }
+  server
 }
 
 pub fn store(folder: Setting, memory: Setting) -> List<exec.EnvVar> {

@@ -1,12 +1,11 @@
-// At a small memory limit, the built server has to either refuse to start or serve a full store.
+// The built server has to serve a full store at the least memory limit, and not start with less.
 import exec
 import io
 import json { Json }
 import settings
 import tasks
 import ./run {
-  Counts, Draft, delete, fill, join, largest_post, log_in, mark, post, program, start, store,
-  try_start, undo,
+  Counts, Draft, delete, fill, join, largest_post, log_in, mark, post, program, start, store, undo,
 }
 
 // Opening this would upgrade it.
@@ -14,9 +13,8 @@ const old_journal: [u8] = embed "data/before_edits.journal"
 
 data Summary is Json { from_lab: Counts }
 
-// Returns false if the server refuses to start.
-fn try_a_full_store(url: Url, folder: Setting, memory: Setting) -> Bool {
-  var server = try_start(store(folder, memory)) else return false
+fn try_the_least_limit(url: Url) {
+  var server = start(store("least", "256M"))
   head = log_in(url, "head")
   (ann, bo) = (join(url, head, "ann"), join(url, head, "bo"))
   marked = List.filled_by(12, i => post(ann, Draft { ..largest_post(i), mentions: [] }))
@@ -33,14 +31,12 @@ fn try_a_full_store(url: Url, folder: Setting, memory: Setting) -> Bool {
 
   // A new head copies the pool before any more of Bo's marks can be taken out.
   _ = exec.stop(server, :kill, 0s)
-  server = start(store(folder, "1G"), "next")
+  server = start(store("least", "1G"), "next")
   pool = log_in(url, "next").get_json<Summary>("/filter").from_lab
   if pool != Counts { useful: 8, unwanted: 0 } { panic("a leaver's marks are still in the pool") }
   _ = exec.stop(server, :kill, 0s)
-  true
 }
 
-// The least limit is tried in full, so no smaller one may be accepted.
 fn try_too_little(memory: Setting) {
   options = exec.Start { settings: store("old", memory), overrides: exec.any_environment() }
   refusal = exec.run(program(), options, timeout: 10s) catch _ {
@@ -63,7 +59,5 @@ fn main() {
   too_little: List<Setting> = ["268435455", "255M", "192M", "128M", "112M", "100M", "64M", "16M"]
   for memory in too_little { try_too_little(memory) }
 
-  small_limits: List<Setting> = ["64M", "100M", "128M", "192M"]
-  for memory in small_limits { _ = try_a_full_store(url, memory, memory) }
-  if not try_a_full_store(url, "least", "256M") { panic("the server doesn't start at 256M") }
+  try_the_least_limit(url)
 }
