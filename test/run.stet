@@ -73,7 +73,7 @@ pub fn join(url: Url, head: web.Client, name: Str) -> web.Client {
 }
 
 // Returns distinct words of three characters, which fill four bytes each.
-fn words(first: Int, count: Size) -> Text {
+pub fn words(first: Int, count: Size) -> Text {
   List.filled_by(count, i => "{(13_000 + first + i).to_radix(36, 3)} ").join("")
 }
 
