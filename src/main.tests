@@ -1,6 +1,7 @@
 // These tests run the real server on a simulated network, disk and clock, which starts on
 // 2027-03-01.
 import json
+import runtime
 import tasks
 import server/access_test { Customer }
 import server/request_search
@@ -1278,6 +1279,52 @@ test "editing a post doesn't tell its poster that Ann has marked it" {
     )
 
     expect edit_post(bo, id, paper("Yeast")).status() == 200
+  })
+}
+
+fn paper_of_words(prefix: Str, count: Size) -> json.Writer {
+  paper("A", List.filled_by(count, i => "{prefix}{i}").join(" ") + ".")
+}
+
+type WordCount = Int where 0 <= it <= 200
+
+// Cy marks Ann's post before or after it's edited, or Bo's post that has its new words.
+data SecretMarks { before_edit: Bool, after_edit: Bool, on_copy: Bool }
+
+// Ann marks a post of her own, and edits it. Its words all begin with `prefix`.
+fn edited_post(prefix: Str, sizes: (WordCount, WordCount), secret: SecretMarks) -> Text {
+  (ann, cy) = (log_in("ann"), log_in("cy"))
+  new_words = paper_of_words("{prefix}new", sizes.1)
+  id = ann.post("/posts", paper_of_words("{prefix}old", sizes.0).finish()).text_at("id")
+  copied = log_in("bo").post("/posts", (copy new_words).finish()).text_at("id")
+  expect mark(ann, id, "useful") == 204
+  if secret.before_edit { expect mark(cy, id, "useful") == 204 }
+  expect edit_post(ann, id, new_words).status() == 200
+  if secret.after_edit { expect mark(cy, id, "useful") == 204 }
+  if secret.on_copy { expect mark(cy, copied, "unwanted") == 204 }
+  id
+}
+
+test "a full store answers me the same, whatever others have marked" (
+  sizes: (WordCount, WordCount),
+  secret: SecretMarks,
+) {
+  set_time_limit(5m)
+  with_server(() => {
+    (ann, _, _) = (sign_up("ann"), sign_up("bo"), sign_up("cy"))
+    no_secret = SecretMarks { before_edit: false, after_edit: false, on_copy: false }
+    ids = [edited_post("x", sizes, secret), edited_post("y", sizes, no_secret)]
+    wait(1m)
+    runtime.simulate_memory_shortage(true)
+    [with_secret, without] = ids.map(id => [
+      mark(ann, id, "useful"),
+      mark(ann, id, "unwanted"),
+      edit_post(ann, id, paper("A")).status(),
+      ann.delete("/posts/{id}/mark").status(),
+      mark(ann, id, "useful"),
+    ]) else panic("there are two posts")
+
+    expect with_secret == without and without[3] == 204
   })
 }
 
