@@ -29,6 +29,8 @@ None.
     outranks them.
 14. At any limit that the service starts with, a full store lets me log in, undo marks and change my
     weight, and takes a leaver's marks out of the pool.
+15. Whether a full store refuses my request tells me nothing of which posts others have marked. The
+    moment when the store fills isn't private, since everyone's data takes room.
 
 ## Other rules
 - A newcomer, or a new head, gets the pool's total, its 10,000 commonest words and, apart from

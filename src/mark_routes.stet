@@ -2,10 +2,12 @@
 import error
 import json { Json }
 import server/http { Request, Response, SignedIn }
+import server/saved_state { Tx }
 import server/verbs { Verbs }
 import ./counts { Verdict }
 import ./readers
-import ./state { database }
+import ./room
+import ./state { database, State }
 
 pub fn add_routes(edit router: http.Router<Text>) {
   router.write("PUT /posts/:id/mark", mark)
@@ -16,19 +18,20 @@ pub fn add_routes(edit router: http.Router<Text>) {
 data NewMark is Json { verdict: Verdict }
 
 fn mark(caller: SignedIn<Text>, request: Request, id: Str, new: NewMark) -> Response {
-  save_mark(caller, request, id, new.verdict)
+  room.add(request, caller, (state, tx) => save_mark(edit state, tx, id, new.verdict))
 }
 
 fn undo(caller: SignedIn<Text>, request: Request, id: Str) -> Response {
-  save_mark(caller, request, id, none)
+  database.write(request, caller, (state, tx) => {
+    tx.allow_when_full()
+    save_mark(edit state, tx, id, none)
+  })
 }
 
-fn save_mark(caller: SignedIn<Text>, request: Request, id: Str, verdict: Verdict?) -> Response {
-  database.write(request, caller, (state, tx) => {
-    _ = error.found(state.posts.get(id))
-    state.set_mark(readers.of_change(tx), id, verdict)
-    http.empty(204)
-  })
+fn save_mark(edit state: State, tx: Tx, id: Str, verdict: Verdict?) -> Response {
+  _ = error.found(state.posts.get(id))
+  state.set_mark(readers.of_change(tx), id, verdict)
+  http.empty(204)
 }
 
 pub type PageSize = Int where 1 <= it <= 1_000

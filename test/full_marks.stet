@@ -16,9 +16,10 @@ fn draft(first_word: Int, count: Size) -> Draft {
   Draft { title: "A", abstract: words(first_word, count), authors: [], mentions: [] }
 }
 
-fn expect_one_answer(reader: web.Client, posts: [Posted]) {
+fn expect_all_refused(reader: web.Client, posts: [Posted]) {
   answers = posts.map(posted => is_refused(() => mark(reader, posted, true)))
   if Set.of(answers).size != 1 { panic("a refusal shows who has marked a post") }
+  if not answers[0] { panic("a full store took a mark") }
 }
 
 fn main() {
@@ -53,8 +54,8 @@ fn main() {
   })
 
   _ = fill(url, head, largest_post)
-  expect_one_answer(eve, eves)
-  for group in anns.chunks(OtherMark.all.size) { expect_one_answer(ann, group) }
+  expect_all_refused(eve, eves)
+  for group in anns.chunks(OtherMark.all.size) { expect_all_refused(ann, group) }
 
   for posted in anns { undo(ann, posted.id) }
   if ann.get_json<Summary>("/filter").marked != Counts { useful: 0, unwanted: 0 } {
