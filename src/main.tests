@@ -1282,6 +1282,78 @@ test "editing a post doesn't tell its poster that Ann has marked it" {
   })
 }
 
+// Each route that writes, with a body for it and what a full store answers.
+fn writes_when_full(invitation: Str) -> List<(Text, Text, Text, Int)> {
+  newcomer = json.object().put("name", "di").put("password", "di password")
+  [
+    ("POST", "/invitations", "", 507),
+    ("POST", "/join", newcomer.put("invitation", invitation).finish(), 507),
+    ("POST", "/posts", paper("Yeast").finish(), 507),
+    ("PUT", "/posts/:id", paper("Yeast").finish(), 507),
+    ("POST", "/posts/:id/open", "", 507),
+    ("PUT", "/posts/:id/mark", `{"verdict":"unwanted"}`, 507),
+    ("DELETE", "/posts/:id/mark", "", 204),
+    ("DELETE", "/posts/:id/required", "", 204),
+    ("PUT", "/posts/:id/required", "", 507),
+    ("DELETE", "/filter/:kind/:text/correction", "", 200),
+    ("PUT", "/filter/:kind/:text/correction", `{"useful":1,"unwanted":0}`, 507),
+    ("PUT", "/filter/lab_weight", `{"percent":25}`, 204),
+    ("DELETE", "/members/:name", "", 204),
+    ("POST", "/login", `{"name":"head","password":"head password"}`, 200),
+    ("POST", "/logout", "", 204),
+    ("DELETE", "/me", "", 204),
+  ]
+}
+
+// Leaves out sessions, weights and leavers, since each member has only so many rows for those.
+fn unbounded_rows() -> Set<(Text, Text)> {
+  bounded = ["kit_member_sessions", "filters.lab_weights", "kit_removed"]
+  rows = scenarios.stored_rows().filter(row => not bounded.any(name => row.table.starts_with(name)))
+  Set.of(rows.map(row => (row.table, row.key)))
+}
+
+test "nobody can add to a full store by any route, and its other writes still work" {
+  set_time_limit(2m)
+  (name, has_key) = (each("ann", "head"), each(false, true))
+  with_server(() => {
+    (_, _, writes) = (sign_up("ann"), sign_up("cy"), writes_when_full(invite()))
+    expect Set.of(writes.map(write => (write.0, write.1)))
+      == Set.of(scenarios.served_routes().filter(route => route.0 != "GET"))
+
+    (member, spare) = (log_in(name), log_in(name))
+    id = post(member, "Graph")
+    expect mark(member, id, "useful") == 204
+    expect log_in("head").put("/posts/{id}/required", "").status() == 204
+
+    runtime.simulate_memory_shortage(true)
+    before = unbounded_rows()
+    for i, (method, route, body, status) in writes {
+      is_forbidden =
+        name != "head" and route is "/invitations" | "/posts/:id/required" | "/members/:name"
+      path = route.replace(":id", id).replace(":kind/:text", "word/graph").replace(":name", "cy")
+      session = if route == "/logout" { spare } else { member }
+      caller = if has_key { session.with_header("idempotency-key", "{i}") } else { session }
+
+      reply = caller.call(method, path, body)
+      expect unbounded_rows().difference(before).is_empty()
+
+      // A scene's shortage overfills the store, which then takes only a head's weight or login.
+      // test/full_head.stet has a member's, in a store that's just full.
+      if name != "head" and route == "/filter/lab_weight" { continue }
+      expect reply.status() == if is_forbidden { 403 } else { status }
+    }
+  })
+}
+
+test "a repeat of a post gets its first reply, even if the store has filled since" {
+  with_server(() => {
+    ann = sign_up("ann").with_header("idempotency-key", "k")
+    id = post(ann, "Graphs")
+    runtime.simulate_memory_shortage(true)
+    expect post(ann, "Graphs") == id
+  })
+}
+
 fn paper_of_words(prefix: Str, count: Size) -> json.Writer {
   paper("A", List.filled_by(count, i => "{prefix}{i}").join(" ") + ".")
 }

@@ -1,7 +1,9 @@
 // Has the head try to overfill the built server's store, which mustn't lock its members out.
+import error
 import exec
 import json
 import settings
+import tasks
 import ./run {
   Draft, Posted, delete, fill, is_refused, join, largest_post, log_in, mark, post, put, start,
   store, undo, words,
@@ -37,7 +39,30 @@ fn try_adding_to_a_full_store(url: Url) {
   _ = exec.stop(server, :kill, 0s)
 }
 
+// These all arrive while there's room for just a few of them.
+fn try_many_posts_at_once(url: Url) {
+  server = start(store("burst", "256M"))
+  head = log_in(url, "head")
+  ann = join(url, head, "ann")
+
+  // No mark takes more memory to undo. Each of these ligatures is spelled out in 33 bytes.
+  authors = List.filled_by(200, i => "{i} " + "\u{fdfa}".repeat(65))
+  marked = post(ann, Draft { ..largest_post(0), authors, mentions: [] })
+  mark(ann, marked, true)
+
+  poster = join(url, head, "member0")
+  for i in 0..420 { _ = post(poster, largest_post(i)) }
+  tasks.each_index(200, i => {
+    _ = post(head, largest_post(i)) catch error.Error { code: "503" | "507", .. } {}
+  })
+
+  while not is_refused(() => _ = post(ann, largest_post(1))) {}
+  expect_ann_is_served(url, marked, 25)
+  _ = exec.stop(server, :kill, 0s)
+}
+
 fn main() {
   url = settings.url("URL") else panic("URL isn't set")
+  try_many_posts_at_once(url)
   try_adding_to_a_full_store(url)
 }
