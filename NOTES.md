@@ -28,9 +28,10 @@ None.
 13. Anyone whom `GET /members` lists can be mentioned by that name, and removed by a head who
     outranks them.
 14. At any limit that the service starts with, a full store lets me log in, undo marks and change my
-    weight, and takes a leaver's marks out of the pool.
+    weight, and takes a leaver's marks out of the pool. Nothing that a head or a member adds can
+    take that away.
 15. Whether a full store refuses my request tells me nothing of which posts others have marked. The
-    moment when the store fills isn't private, since everyone's data takes room.
+    moment when the store fills, or has room again, isn't private, since everyone's data takes room.
 
 ## Other rules
 - A newcomer, or a new head, gets the pool's total, its 10,000 commonest words and, apart from
@@ -85,6 +86,11 @@ None.
   required stays. Restarting with their `HEAD_NAME` doesn't bring them back.
 - The last member may leave too. The empty lab keeps its posts, and restarts with its old
   `HEAD_NAME`, but nobody can get in until it's given a new one. With none, it refuses to start.
+- A full store refuses an addition without looking at it. So it gets 507 even if it would have changed
+  nothing, or would have got 404, 409, 403 for someone else's post or 400 for an unknown mention.
+- A full store still gives a repeated addition its first reply. But the writes that it lets through
+  ignore their `idempotency-key`, so a repeat of one is done again.
+- A store that's within 4 MB of full when the server starts counts as full.
 - Passwords can't be changed or reset. The head can remove a member and invite them again, which
   loses their marks.
 - A member may post 500 times a day, and the lab 2,000. A reader may have 10,000 corrections. A post

@@ -62,11 +62,18 @@ and you never marked it, the check can't count that against the filter. So mark 
 
 ### When the store is full
 All the data is kept in memory, and posts are never deleted to make room. One member's 500 a day can
-take 190 MB, and an edited post's old words stay for as long as a mark counts them. The store is full
-once three quarters of the server's memory limit is in use. Writes that add data, such as posting,
-editing, marking and opening, can then get 507, and joining or a page of several megabytes may get
-503. Members can still log in, undo marks, change their weight, check their filter, and read posts
-and most pages.
+take 190 MB, and contrived text can take more: it was 400 MB with authors made of ligatures. An
+edited post's old words stay for as long as a mark counts them.
+
+The store is full once it comes within 16 MB of 70% of the server's memory limit, and stays full until
+4 MB has been freed. Posting, editing, marking, correcting, opening, requiring, inviting and joining then
+get 507, for the head too, and a page of several megabytes may get 503. Members can still log in,
+undo marks, withdraw corrections, change their weight, check their filter, leave, and read posts and
+most pages. The head can still drop required reading and remove members, whose marks leave the pool.
+A store that an earlier release overfilled, or whose limit you've lowered, may need more memory first.
+
+Every mark is refused alike, so a refusal doesn't show what others have marked. But everyone's data
+takes room, so **the moment when the store fills, or has room again, isn't private**.
 
 To give it more memory, restart it with a larger `STET_MEMORY`, as in `STET_MEMORY=4G tmp/main`.
 Without that setting, the limit is the container's, or else all of the machine's memory. **The limit

@@ -9,3 +9,5 @@ limits src/main.stet
   nobody may use saved_state.Tx.skip_proof
   // This misses a member whose name is an email address, since the lab never confirms one.
   nobody may use members.Members.by_name
+  // Every write has to say whether a full store refuses it.
+  only src/room may use saved_state.Database.write, saved_state.Database.change

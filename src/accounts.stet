@@ -4,10 +4,12 @@ import json { Json }
 import server/account
 import server/http { Anyone, Created, NoLimit, Reply, Request, Response, SignedIn, Staff }
 import server/members
+import server/rules
 import server/saved_state
 import server/verbs { Verbs }
 import ./invitations { head_role }
 import ./readers
+import ./room
 import ./state { database, State }
 
 pub fn add_routes(edit router: http.Router<Text>) {
@@ -33,7 +35,7 @@ fn clean_up(operator: saved_state.Operator) {
 data Invited is Json { invitation: Text, expires_at: Moment }
 
 fn invite(head: Staff<Text>, request: Request) -> Response {
-  database.write(request, head, (state, tx) => {
+  room.add(request, head, (state, tx) => {
     (invitation, expires_at) = state.invitations.issue(tx)
     tx.mark_response_secret()
     Created(Invited { invitation, expires_at }).respond()
@@ -48,15 +50,17 @@ fn join(_: Anyone<NoLimit>, request: Request, form: Join) -> Response {
   database.state().invitations.check(form.invitation, Clock.now(), database.members())
 
   login = members.Login(form.name, form.password)
-  members.sign_up_and_log_in(
-    request,
-    login,
-    database,
-    (saved_state.Draft { state, tx }, member) => {
-      state.invitations.redeem(form.invitation, tx)
-      state.filters.start(readers.of_change(tx))
-      member.to_member().to_response(201)
-    },
+  room.add_member(
+    () => members.sign_up_and_log_in(
+      request,
+      login,
+      database,
+      (saved_state.Draft { state, tx }, member) => {
+        state.invitations.redeem(form.invitation, tx)
+        state.filters.start(readers.of_change(tx))
+        member.to_member().to_response(201)
+      },
+    )
   )
 }
 
@@ -79,7 +83,7 @@ fn list(_: SignedIn<Text>) -> MemberList {
 }
 
 fn remove(head: Staff<Text>, request: Request, name: Str) -> Response {
-  database.write(request, head, (state, tx) => {
+  room.write_even_if_full(request, rules.staff(head), (state, tx) => {
     member = error.found(tx.members.any_by_name(name))
     is_earlier_head = member.role >= head_role
       and state.heads.is_earlier(tx.members.list().items, member.id, tx.user_id)

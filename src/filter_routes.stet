@@ -2,6 +2,8 @@
 import error
 import json { Json }
 import server/http { Request, Response, SignedIn }
+import server/rules
+import server/saved_state { Tx }
 import server/verbs { Verbs }
 import ./counts { Counts, Percent, Weighted }
 import ./features { Feature, Kind }
@@ -11,6 +13,7 @@ import ./mark_routes { PageSize }
 import ./page_routes { long_read, Trial }
 import ./readers { Reader }
 import ./scoring { Points }
+import ./room
 import ./state { database, State }
 
 const strongest_shown = 20
@@ -119,25 +122,22 @@ fn correct(
   text: Str,
   new: Correction,
 ) -> Response {
+  feature = feature_named(kind, text)
   correction = Counts { useful: new.useful, unwanted: new.unwanted }
-  save_correction(caller, request, feature_named(kind, text), correction)
+  room.add(request, caller, (state, tx) => save_correction(edit state, tx, feature, correction))
 }
 
 fn withdraw(caller: SignedIn<Text>, request: Request, kind: Kind, text: Str) -> Response {
-  save_correction(caller, request, feature_named(kind, text), none)
+  feature = feature_named(kind, text)
+  room.write_even_if_full(request, rules.caller(caller), (state, tx) => {
+    save_correction(edit state, tx, feature, none)
+  })
 }
 
-fn save_correction(
-  caller: SignedIn<Text>,
-  request: Request,
-  feature: Feature,
-  correction: Counts?,
-) -> Response {
-  database.write(request, caller, (state, tx) => {
-    reader = readers.of_change(tx)
-    state.filters.correct(reader, feature, correction)
-    http.json_of(200, tally_view(state, reader, feature))
-  })
+fn save_correction(edit state: State, tx: Tx, feature: Feature, correction: Counts?) -> Response {
+  reader = readers.of_change(tx)
+  state.filters.correct(reader, feature, correction)
+  http.json_of(200, tally_view(state, reader, feature))
 }
 
 fn list_corrections(caller: SignedIn<Text>, request: Request) -> TallyList {
@@ -155,9 +155,7 @@ fn list_corrections(caller: SignedIn<Text>, request: Request) -> TallyList {
 data NewWeight is Json { percent: Percent }
 
 fn set_lab_weight(caller: SignedIn<Text>, request: Request, new: NewWeight) -> Response {
-  database.write(request, caller, (state, tx) => {
-    // A weight can be changed at any time, and each reader has at most one small row for it.
-    tx.allow_when_full()
+  room.write_even_if_full(request, rules.caller(caller), (state, tx) => {
     state.filters.set_lab_weight(readers.of_change(tx), new.percent)
     http.empty(204)
   })

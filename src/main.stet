@@ -58,6 +58,16 @@ claim never uses pins.Pins.remove_required except [post_routes.remove_required]
 // No request can make a head later than another.
 claim never uses heads.Heads.appoint except [add_head]
 
+// A full store lets only these through. Every other route of ours has to write through `room.add`,
+// since package.stet keeps `database.write` to that module.
+claim never uses room.write_even_if_full except [
+  accounts.remove,
+  filter_routes.set_lab_weight,
+  filter_routes.withdraw,
+  mark_routes.undo,
+  post_routes.remove_required,
+]
+
 fn add_routes(edit router: http.Router<Text>) {
   accounts.add_routes(edit router)
   post_routes.add_routes(edit router)

@@ -2,6 +2,7 @@
 import error
 import json { Json }
 import server/http { Request, Response, SignedIn }
+import server/rules
 import server/saved_state { Tx }
 import server/verbs { Verbs }
 import ./counts { Verdict }
@@ -22,8 +23,7 @@ fn mark(caller: SignedIn<Text>, request: Request, id: Str, new: NewMark) -> Resp
 }
 
 fn undo(caller: SignedIn<Text>, request: Request, id: Str) -> Response {
-  database.write(request, caller, (state, tx) => {
-    tx.allow_when_full()
+  room.write_even_if_full(request, rules.caller(caller), (state, tx) => {
     save_mark(edit state, tx, id, none)
   })
 }

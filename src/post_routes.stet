@@ -4,13 +4,16 @@ import json { Json }
 import time { Date }
 import server/http { Created, Reply, Request, Response, SignedIn, Staff }
 import server/jobs
+import server/rules
 import server/saved_state { Tx }
 import server/verbs { Verbs }
 import ./counts { Verdict }
 import ./filters
+import ./invitations { head_role }
 import ./pins { Pin }
 import ./posts { Abstract, Authors, Link, Paper, Post, Title, Version }
 import ./readers { Reader }
+import ./room
 import ./scoring { Score }
 import ./state { database, State }
 
@@ -37,11 +40,7 @@ data NewPost is Json {
 data Posted is Json { id: Text, day: Date }
 
 fn create(caller: SignedIn<Text>, request: Request, new: NewPost) -> Response {
-  database.write(
-    request,
-    caller,
-    (state, tx) => Created(save_post(edit state, edit tx, new)).respond(),
-  )
+  room.add(request, caller, (state, tx) => Created(save_post(edit state, edit tx, new)).respond())
 }
 
 fn save_post(edit state: State, edit tx: Tx, new: NewPost) -> Posted {
@@ -123,7 +122,7 @@ data EditedPost is Json { title: Title, abstract: Abstract, authors: Authors, li
 
 fn edit_post(caller: SignedIn<Text>, request: Request, id: Str, new: EditedPost) -> Response {
   paper = Paper { title: new.title, abstract: new.abstract, authors: new.authors, link: new.link }
-  database.write(request, caller, (state, tx) => {
+  room.add(request, caller, (state, tx) => {
     save_edit(edit state, tx, id, paper)
     http.json_of(200, view(state, readers.of_change(tx), id))
   })
@@ -144,7 +143,7 @@ fn review(edit state: State, edit _tx: Tx, replaced: (Text, Version)) {
 }
 
 fn open(caller: SignedIn<Text>, request: Request, id: Str) -> Response {
-  database.write(request, caller, (state, tx) => {
+  room.add(request, caller, (state, tx) => {
     reader = readers.of_change(tx)
     _ = error.found(state.posts.get(id))
     state.pins.open(reader, id)
@@ -153,7 +152,7 @@ fn open(caller: SignedIn<Text>, request: Request, id: Str) -> Response {
 }
 
 fn add_required(head: Staff<Text>, request: Request, id: Str) -> Response {
-  database.write(request, head, (state, tx) => {
+  room.add(request, head, (state, tx) => {
     _ = error.found(state.posts.get(id))
     state.pins.add_required(id, tx.now)
     http.empty(204)
@@ -161,7 +160,9 @@ fn add_required(head: Staff<Text>, request: Request, id: Str) -> Response {
 }
 
 fn remove_required(head: Staff<Text>, request: Request, id: Str) -> Response {
-  database.write(request, head, (state, _) => {
+  room.write_even_if_full(request, rules.staff(head), (state, tx) => {
+    // The proof that only a head does this can't see a role through `rules.staff`.
+    if tx.role < head_role { fail error.forbidden() }
     _ = error.found(state.posts.get(id))
     state.pins.remove_required(id)
     http.empty(204)

@@ -39,25 +39,29 @@ fn try_adding_to_a_full_store(url: Url) {
   _ = exec.stop(server, :kill, 0s)
 }
 
-// These all arrive while there's room for just a few of them.
+// These all arrive while there's room for just some of them.
 fn try_many_posts_at_once(url: Url) {
   server = start(store("burst", "256M"))
   head = log_in(url, "head")
   ann = join(url, head, "ann")
 
-  // No mark takes more memory to undo. Each of these ligatures is spelled out in 33 bytes.
-  authors = List.filled_by(200, i => "{i} " + "\u{fdfa}".repeat(65))
-  marked = post(ann, Draft { ..largest_post(0), authors, mentions: [] })
-  mark(ann, marked, true)
+  // These take the most memory to undo. Each ligature is spelled out in 33 bytes.
+  marked = List.filled_by(30, n => {
+    authors = List.filled_by(200, i => "{n} {i} " + "\u{fdfa}".repeat(64))
+    post(ann, Draft { ..largest_post(n), authors, mentions: [] })
+  })
+
+  for posted in marked { mark(ann, posted, true) }
 
   poster = join(url, head, "member0")
-  for i in 0..420 { _ = post(poster, largest_post(i)) }
+  for i in 0..140 { _ = post(poster, largest_post(i)) }
   tasks.each_index(200, i => {
     _ = post(head, largest_post(i)) catch error.Error { code: "503" | "507", .. } {}
   })
 
   while not is_refused(() => _ = post(ann, largest_post(1))) {}
-  expect_ann_is_served(url, marked, 25)
+  expect_ann_is_served(url, marked[0], 25)
+  tasks.each_index(marked.size, i => undo(ann, marked[i].id))
   _ = exec.stop(server, :kill, 0s)
 }
 
