@@ -37,6 +37,9 @@ Everyone then sees the new text, scored by its new words. **An edit changes nobo
 goes on counting the words and authors that the post had when it was marked, and undoing it takes
 back just those. To have your filter learn the new ones in their place, mark the post again.
 
+**Nothing shows that a post was edited,** even if it's required reading or you've just read it. So if
+it's edited between your reading and your marking it, your mark counts text that you never saw.
+
 Data from before posts could be edited is upgraded as it's opened. The earlier release then refuses
 it, so take a backup first if you may want to go back.
 
@@ -111,6 +114,9 @@ list that has more returns `next`, which you pass back as `?from=`, with an opti
 | `GET /filter/KIND?prefix=`, `/filter/KIND/TEXT` | Your `counts`: `marked` plus your weight's share of `from_lab`, unless there's a `correction` |
 | `PUT`, `DELETE /filter/KIND/TEXT/correction` | Sets `useful` and `unwanted` counts in place of those, unweighted, or withdraws them |
 
+A member's name may be an email address. **Names may look alike:** someone can join as "grаce", with a
+Cyrillic "а", and their posts will seem to be grace's.
+
 ## How a page is sorted
 - `pinned` has required reading and the posts that mention you. They come back each day until you
   open them.
@@ -131,7 +137,8 @@ the 15.
 In an author's name, the raised digits ⁰ to ⁹ are punctuation, also when you look one up or correct
 it. So "Ada Lovelace¹,²" counts as "Ada Lovelace", though it's shown as it was sent. **Ordinary digits
 and raised letters are part of a name,** so "Ada Lovelace1" and "Ada Lovelaceᵃ" are other people. In
-a word, a raised digit is a digit, so "yeast¹" is "yeast1".
+a word, a raised digit is a digit, so "yeast¹" is "yeast1". Circled letters count as letters, so
+"TaqManⓇ" is a different word from "TaqMan" and "TaqMan®".
 
 ## What a newcomer can see
 A newcomer starts from a copy of the lab's pooled counts, and may inspect all of it. It names no
@@ -204,25 +211,29 @@ every change.
   post as you're shown it, to its score, mark and pin on your page, or to your counts for one word
   or author. Three things aren't covered: the copy of the pool that you get on joining, how long a
   reply takes, and whether a full store refuses a write. The first is meant to depend on earlier
-  marks, and the last can hint that someone has marked a post (see REVIEWS.md).
+  marks, and the last is tested.
 
 The compiler checks who calls those functions. Only marking, undoing and leaving set a mark, only
 a newcomer or a new head gets a copy of the pool, only the two correction routes correct, and only
 `POST /posts/ID/open` opens a post. So showing, ignoring or editing a post teaches a filter nothing
 (2). Only `PUT /filter/lab_weight` saves a weight. Only pages and the check try one, and they can't
-save anything (9, 10).
+save anything (9, 10). Only undoing a mark, withdrawing a correction, setting a weight, dropping
+required reading and removing a member use the write that a full store lets through (14).
 
 ### Only tested
 - That each handler does call those functions, with its own caller, day and body. So it's only
   tested that everyone who joins gets the copy of the pool.
 - That a valid request is accepted, how the limits on posts and corrections are counted, and the
   JSON that's sent, including the name in `posted_by`.
-- Splitting text into words, the formula for points, that ties are ranked as described above, and
-  the choice of uncertain posts.
+- Splitting text into words, spelling authors, the formula for points, that ties are ranked as
+  described above, and the choice of uncertain posts.
 - That pinned posts come earliest first.
 - That an edit's new text is in every reply, that its own reply shows nothing of another reader's
   marks (7), and that old words are deleted once no mark counts them.
-- That data from before posts could be edited opens, with its marks.
+- That data from earlier releases opens, with its members, marks and authors' spellings.
+- That a full store refuses every addition, whatever others have marked (15), and still serves
+  logins, undoing, weights and leaving (14). The built program is filled at 256M and 300M, and has to
+  refuse to start with less. A full disk is another matter, and those two rules aren't tested for it.
 - That a whole page or check with a trial weight is the one that setting it gives (9). That a check
   gets the first 1,000 marks, and keeps ties in order.
 - That strangers are refused, and that lists, the filter's summary, checks and whole pages show
