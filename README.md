@@ -68,12 +68,13 @@ All the data is kept in memory, and posts are never deleted to make room. One me
 take 190 MB, and contrived text can take more: it was 400 MB with authors made of ligatures. An
 edited post's old words stay for as long as a mark counts them.
 
-The store is full once it comes within 16 MB of 70% of the server's memory limit, and stays full until
-4 MB has been freed. Posting, editing, marking, correcting, opening, requiring, inviting and joining then
-get 507, for the head too, and a page of several megabytes may get 503. Members can still log in,
-undo marks, withdraw corrections, change their weight, check their filter, leave, and read posts and
-most pages. The head can still drop required reading and remove members, whose marks leave the pool.
-A store that an earlier release overfilled, or whose limit you've lowered, may need more memory first.
+The store is full once it comes within 16 MB of 70% of the server's memory limit, and stays full
+until 4 MB has been freed. Posting, editing, marking, correcting, opening, requiring, inviting and
+joining then get 507, for the head too, and a page of several megabytes may get 503. Members can
+still log in, undo marks, withdraw corrections, change their weight, check their filter, leave, and
+read posts and most pages. The head can still drop required reading and remove members, whose marks
+leave the pool. A store that an earlier release overfilled, or whose limit you've lowered, may need
+more memory first.
 
 Every mark is refused alike, so a refusal doesn't show what others have marked. But everyone's data
 takes room, so **the moment when the store fills, or has room again, isn't private**.
@@ -114,8 +115,8 @@ list that has more returns `next`, which you pass back as `?from=`, with an opti
 | `GET /filter/KIND?prefix=`, `/filter/KIND/TEXT` | Your `counts`: `marked` plus your weight's share of `from_lab`, unless there's a `correction` |
 | `PUT`, `DELETE /filter/KIND/TEXT/correction` | Sets `useful` and `unwanted` counts in place of those, unweighted, or withdraws them |
 
-A member's name may be an email address. **Names may look alike:** someone can join as "grаce", with a
-Cyrillic "а", and their posts will seem to be grace's.
+A member's name may be an email address. **Names may look alike:** someone can join as "grаce", with
+a Cyrillic "а", and their posts will seem to be grace's.
 
 ## How a page is sorted
 - `pinned` has required reading and the posts that mention you. They come back each day until you
@@ -135,10 +136,10 @@ authors come before words, and each go in the byte order of their `text`. That r
 the 15.
 
 In an author's name, the raised digits ⁰ to ⁹ are punctuation, also when you look one up or correct
-it. So "Ada Lovelace¹,²" counts as "Ada Lovelace", though it's shown as it was sent. **Ordinary digits
-and raised letters are part of a name,** so "Ada Lovelace1" and "Ada Lovelaceᵃ" are other people. In
-a word, a raised digit is a digit, so "yeast¹" is "yeast1". Circled letters count as letters, so
-"TaqManⓇ" is a different word from "TaqMan" and "TaqMan®".
+it. So "Ada Lovelace¹,²" counts as "Ada Lovelace", though it's shown as it was sent. **Ordinary
+digits and raised letters are part of a name,** so "Ada Lovelace1" and "Ada Lovelaceᵃ" are other
+people. In a word, a raised digit is a digit, so "yeast¹" is "yeast1". Circled letters count as
+letters, so "TaqManⓇ" is a different word from "TaqMan" and "TaqMan®".
 
 ## What a newcomer can see
 A newcomer starts from a copy of the lab's pooled counts, and may inspect all of it. It names no
