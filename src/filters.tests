@@ -1,10 +1,4 @@
-import ./readers
-
-fn tx_for(name: Str) -> Tx { saved_state.fake_tx(name, Moment.epoch()) }
-
-fn reader(name: Str) -> Reader { readers.of_change(tx_for(name)) }
-
-fn word(text: Str) -> Feature { Feature { kind: :word, text } }
+import ./samples { reader, tx_for, word }
 
 fn words(text: Str) -> Set<Feature> { Set.of(text.words().map(each_word => word(each_word))) }
 

@@ -1,8 +1,8 @@
-fn tx_for(id: Str) -> Tx { saved_state.fake_tx(id, Moment.epoch(), role: head_role) }
+import ./samples { tx_for }
 
 test "heads who were saved without a number come first, in the order that they joined" {
   var heads = Heads {}
-  for id in ["third", "fourth"] { heads.appoint(tx_for(id)) }
+  for id in ["third", "fourth"] { heads.appoint(tx_for(id, head_role)) }
   lab = ["fourth", "first", "ann", "third", "second"].map(id => {
     Member { id, name: id, role: if id == "ann" { 0 } else { head_role } }
   })
@@ -15,7 +15,7 @@ test "heads who were saved without a number come first, in the order that they j
 }
 
 test "a head's number never changes" {
-  var before = Heads {}, tx = tx_for("first")
+  var before = Heads {}, tx = tx_for("first", head_role)
   before.appoint(tx)
   var after = copy before
   after.numbers.put("first", 2)

@@ -1,6 +1,8 @@
+import ./samples { tx_for }
+
 test "only the lab head invites" {
   for role in [0, head_role] {
-    var invitations = Invitations {}, tx = saved_state.fake_tx("ann", Moment.epoch(), role)
+    var invitations = Invitations {}, tx = tx_for("ann", role)
     _ = invitations.issue(tx)
     tx.skip_proof()  // This may break a rule on purpose.
     invitations.guard_rules(Invitations {}, edit tx)

@@ -1,10 +1,4 @@
-import ./readers
-
-fn tx_for(name: Str) -> Tx {
-  saved_state.fake_tx(name, Moment.epoch(), role: if name == "head" { head_role } else { 0 })
-}
-
-fn reader(name: Str) -> Reader { readers.of_change(tx_for(name)) }
+import ./samples { reader, tx_for }
 
 test "a backlog of mentions is carried over whole" {
   var pins = Pins {}
@@ -22,7 +16,7 @@ fn is_allowed(name: Str, make_edit: fn(edit Pins)) -> Bool {
   var before = Pins {}
   before.mention("ann", "1", time.date(Moment.epoch()))
   before.add_required("1", Moment.epoch())
-  var after = copy before, tx = tx_for(name)
+  var after = copy before, tx = tx_for(name, if name == "head" { head_role } else { 0 })
   make_edit(edit after)
   tx.skip_proof()  // This may break a rule on purpose.
   after.guard_rules(before, edit tx)

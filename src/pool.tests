@@ -1,4 +1,4 @@
-fn word(text: Str) -> Feature { Feature { kind: :word, text } }
+import ./samples { word }
 
 fn Pool.start_of(self, text: Str) -> Counts? {
   Map.of_pairs(@starting_counts(:word)).get(word(text))

@@ -1,3 +1,5 @@
+import ./samples { tx_for }
+
 fn post_by(poster: Str, day_of_month: Int = 1) -> Post {
   paper = Paper { title: "Graphs", abstract: "On graphs.", authors: [] }
   Post(paper, poster, poster, Date.of(2027, 3, day_of_month) else panic("no such day"))
@@ -7,7 +9,7 @@ fn post_by(poster: Str, day_of_month: Int = 1) -> Post {
 fn is_allowed(user_id: Str, make_edit: fn(edit Posts)) -> Bool {
   var before = Posts {}
   before.by_id.insert("first", post_by("ann"))
-  var after = copy before, tx = saved_state.fake_tx(user_id, Moment.epoch())
+  var after = copy before, tx = tx_for(user_id)
   make_edit(edit after)
   tx.skip_proof()  // This may break a rule on purpose.
   after.guard_rules(before, edit tx)

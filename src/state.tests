@@ -1,26 +1,26 @@
 import time
 import ./counts { Counts, Weighted }
-import ./features { Feature }
 import ./posts { Paper, Post }
+import ./samples { reader, tx_for, word }
 
 test "a removed member's data is deleted in batches, and nobody else's is" {
-  var state = State {}, tx = saved_state.fake_tx("ann", Moment.epoch())
-  (ann, bo) = (readers.of_change(tx), readers.of_change(saved_state.fake_tx("bo", Moment.epoch())))
-  (day, graph) = (time.date(Moment.epoch()), Feature { kind: :word, text: "graph" })
+  var state = State {}, tx = tx_for("ann")
+  (ann, bo) = (reader("ann"), reader("bo"))
+  (day, graph) = (time.date(Moment.epoch()), word("graph"))
   for n in 0..30 {
     abstract = List.filled_by(100, i => "w{n}x{i}").join(" ")
     post = Post(Paper { title: "Graph", abstract, authors: [] }, "bo", "bo", day)
     state.posts.add("{n}", post)
-    for reader in [ann, bo] {
-      state.filters.set_mark(reader, "{n}", 0, post.features, :useful)
-      state.pins.mention(reader.id, "{n}", day)
-      state.pins.open(reader, "{n}")
+    for member in [ann, bo] {
+      state.filters.set_mark(member, "{n}", 0, post.features, :useful)
+      state.pins.mention(member.id, "{n}", day)
+      state.pins.open(member, "{n}")
     }
   }
 
   state.filters.start(ann)
   state.filters.correct(ann, graph, Counts {})
-  for reader in [ann, bo] { state.filters.set_lab_weight(reader, 25) }
+  for member in [ann, bo] { state.filters.set_lab_weight(member, 25) }
 
   var batches = 0
   while state.forget_member(edit tx, "ann") { batches += 1 }
