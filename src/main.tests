@@ -5,31 +5,19 @@ import runtime
 import tasks
 import server/access_test { Customer }
 import server/request_search
-import server/scenarios { Reply, TestClient, anonymous, as_user, checkpoint, kill, start, wait }
+import server/scenarios { Reply, TestClient, anonymous, checkpoint, kill, start, wait }
 import server/two_worlds
 import ./model { Model, ModelMark, ModelPost, Term }
+import ./scenes/requests {
+  appoint, correct, edit_post, invite, join, log_in, mark, paper, post, send_post, set_weight,
+  sign_up, undo,
+}
 
 with scenarios
 
 fn with_server(scene: fn()) {
   scenarios.run(main, settings: ["HEAD_NAME=head", "HEAD_PASSWORD=head password"], scene)
 }
-
-fn log_in(name: Str) -> TestClient {
-  login = json.object().put("name", name).put("password", "{name} password")
-  as_user(name).with_login(anonymous().post("/login", login.finish()))
-}
-
-fn invite() -> Text {
-  log_in("head").post("/invitations", "").text_at("invitation")
-}
-
-fn join(name: Str, invitation: Str) -> Reply {
-  form = json.object().put("name", name).put("password", "{name} password")
-  anonymous().post("/join", form.put("invitation", invitation).finish())
-}
-
-fn sign_up(name: Str) -> TestClient { as_user(name).with_login(join(name, invite())) }
 
 test "an invitation from the head lets one person join, within a week" {
   with_server(() => {
@@ -53,21 +41,17 @@ test "when two people use one invitation at once, only one gets in" {
   })
 }
 
-fn paper(title: Str, abstract: Str = "On it.", authors: List<Text> = []) -> json.Writer {
-  json.object().put("title", title).put("abstract", abstract).put("authors", authors)
-}
-
 test "a member can post a paper, and a stranger can't" {
   with_server(() => {
-    reply = sign_up("ann").post("/posts", paper("Graphs").finish())
+    reply = send_post(sign_up("ann"), paper("Graphs"))
     expect reply.status() == 201 and reply.text_at("day") == "2027-03-01"
-    expect anonymous().post("/posts", paper("Graphs").finish()).status() == 401
+    expect send_post(anonymous(), paper("Graphs")).status() == 401
   })
 }
 
 test "the whole lab can read a post, and a stranger can't" {
   with_server(() => {
-    id = sign_up("ann").post("/posts", paper("Graphs", authors: ["Ada"]).finish()).text_at("id")
+    id = post(sign_up("ann"), "Graphs", ["Ada"])
     bo = sign_up("bo")
     shown = bo.get("/posts/{id}")
     expect shown.text_at("title") == "Graphs" and shown.text_at("authors.0") == "Ada"
@@ -93,15 +77,6 @@ test "a post with a bad field is refused" {
   })
 }
 
-// Returns the new post's id.
-fn post(poster: TestClient, title: Str, authors: List<Text> = []) -> Text {
-  poster.post("/posts", paper(title, authors: authors).finish()).text_at("id")
-}
-
-fn mark(reader: TestClient, id: Str, verdict: Str) -> Int {
-  reader.put("/posts/{id}/mark", json.object().put("verdict", verdict).finish()).status()
-}
-
 test "a reader marks a post, changes their mind and undoes it" {
   with_server(() => {
     (ann, bo) = (sign_up("ann"), sign_up("bo"))
@@ -113,7 +88,7 @@ test "a reader marks a post, changes their mind and undoes it" {
     }
 
     expect bo.get("/marks").int_at("marks.size") == 0
-    for _ in 0..2 { expect ann.delete("/posts/{id}/mark").status() == 204 }
+    for _ in 0..2 { expect undo(ann, id) == 204 }
     expect ann.get("/marks").int_at("marks.size") == 0
     expect mark(ann, "other", "useful") == 404 and mark(ann, id, "maybe") == 400
   })
@@ -221,7 +196,7 @@ test "undoing a mark restores all that a reader can see, even after a restart" {
 
     kill()
     start([])
-    expect ann.delete("/posts/{second}/mark").status() == 204
+    expect undo(ann, second) == 204
     expect whole_filter(ann) == before
   })
 }
@@ -234,19 +209,19 @@ test "a correction stands in for a word's counts until it's withdrawn" {
     before = whole_filter(ann)
     expect points(ann, new) == 69
 
-    corrected = ann.put("/filter/word/Graph/correction", `{"useful":0,"unwanted":9}`)
+    corrected = correct(ann, "word/Graph", 0, 9)
     expect corrected.int_at("points") == -230 and corrected.int_at("marked.useful") == 1
     expect points(ann, new) == -230
     expect ann.get("/corrections").text_at("items.0.text") == "graph"
 
     // The mark that the word came from can be undone and made again underneath it.
-    expect ann.delete("/posts/{liked}/mark").status() == 204
+    expect undo(ann, liked) == 204
     expect ann.get("/filter/word/graph").json_at("counts") == `{"useful":0,"unwanted":9}`
     expect mark(ann, liked, "useful") == 204
 
     expect ann.delete("/filter/word/graph/correction").status() == 200
     expect whole_filter(ann) == before and ann.get("/corrections").int_at("items.size") == 0
-    expect ann.put("/filter/word/graph/correction", `{"useful":-1,"unwanted":0}`).status() == 400
+    expect correct(ann, "word/graph", -1, 0).status() == 400
   })
 }
 
@@ -259,8 +234,8 @@ test "a newcomer starts from the lab's marks, and then goes their own way" {
     }
 
     // Neither a correction nor an undone mark is pooled.
-    expect ann.put("/filter/word/graph/correction", `{"useful":0,"unwanted":9}`).status() == 200
-    expect mark(bo, new, "unwanted") == 204 and bo.delete("/posts/{new}/mark").status() == 204
+    expect correct(ann, "word/graph", 0, 9).status() == 200
+    expect mark(bo, new, "unwanted") == 204 and undo(bo, new) == 204
 
     cy = sign_up("cy")
     expect cy.get("/filter").json_at("counts") == `{"useful":2,"unwanted":2}`
@@ -271,7 +246,7 @@ test "a newcomer starts from the lab's marks, and then goes their own way" {
     expect mark(ann, graphs, "unwanted") == 204 and whole_filter(cy) == at_first
     expect mark(cy, graphs, "unwanted") == 204
     expect cy.get("/filter/word/graph").json_at("counts") == `{"useful":2,"unwanted":1}`
-    expect cy.delete("/posts/{graphs}/mark").status() == 204 and whole_filter(cy) == at_first
+    expect undo(cy, graphs) == 204 and whole_filter(cy) == at_first
   })
 }
 
@@ -302,7 +277,7 @@ test "a newcomer gets a large pool's counts exactly, even for a rare word or aut
     expect mark(bo, id, "unwanted") == 204
     marked = bo.get("/filter/word/rare")
     expect counts_in(marked) == (2, 4) and marked.int_at("points") == 122
-    expect bo.delete("/posts/{id}/mark").status() == 204
+    expect undo(bo, id) == 204
     expect bo.get("/filter/word/rare").int_at("points") == 141
   })
 }
@@ -324,7 +299,7 @@ test "a newcomer's 10,000 words don't crowd out an author" {
     for n in 0..11 {
       abstract = List.filled_by(1_000, i => "w{n}x{i}").join(" ")
       body = paper("A", abstract, if n == 0 { ["Ada Lovelace"] } else { [] })
-      id = ann.post("/posts", body.finish()).text_at("id")
+      id = send_post(ann, body).text_at("id")
       expect mark(ann, id, if n < 5 { "useful" } else { "unwanted" }) == 204
     }
 
@@ -345,7 +320,7 @@ test "the counts that a reader inspects are the ones that score their posts" {
 
     (bo, id) = (sign_up("bo"), post(ann, "Graph"))
     expect mark(bo, id, "unwanted") == 204
-    expect bo.put("/filter/word/cuts/correction", `{"useful":9,"unwanted":0}`).status() == 200
+    expect correct(bo, "word/cuts", 9, 0).status() == 200
 
     (summary, scored) = (bo.get("/filter"), bo.get("/posts/{id}"))
     expect summary.json_at("from_lab") == `{"useful":2,"unwanted":0}`
@@ -364,10 +339,6 @@ test "the counts that a reader inspects are the ones that score their posts" {
     expect corrected.json_at("from_lab") == `{"useful":1,"unwanted":0}`
     expect bo.get("/corrections").json_at("items.0") == corrected.body
   })
-}
-
-fn set_weight(reader: TestClient, percent: Int) -> Int {
-  reader.put("/filter/lab_weight", json.object().put("percent", percent).finish()).status()
 }
 
 // Bo has started from Ann's marks, and marked A to D the other way. Nobody has marked P.
@@ -454,7 +425,7 @@ test "a check scores each marked post as if its mark had been undone" {
     expect bo.get("/filter/check").body == report.body
     expect anonymous().get("/filter/check").status() == 401
 
-    expect bo.delete("/posts/{b}/mark").status() == 204
+    expect undo(bo, b) == 204
     expect bo.get("/posts/{b}").json_at("score") == report.json_at("misplaced.2.score")
   })
 }
@@ -506,7 +477,7 @@ test "a correction isn't weighted, and changing the weight back loses nothing" {
     Outvoted { bo, a, b, p, .. } = Outvoted()
     before = whole_filter(bo)
     expect set_weight(bo, 10) == 204
-    corrected = bo.put("/filter/word/graph/correction", `{"useful":0,"unwanted":5}`)
+    corrected = correct(bo, "word/graph", 0, 5)
     expect pair(corrected, "counts") == "0 5" and points(bo, p) == -176
     expect bo.get("/corrections").json_at("items.0") == corrected.body
     expect set_weight(bo, 0) == 204 and points(bo, p) == -179
@@ -514,7 +485,7 @@ test "a correction isn't weighted, and changing the weight back loses nothing" {
 
     expect bo.delete("/filter/word/graph/correction").status() == 200
     expect mark(bo, p, "useful") == 204 and set_weight(bo, 25) == 204
-    expect bo.delete("/posts/{p}/mark").status() == 204 and set_weight(bo, 100) == 204
+    expect undo(bo, p) == 204 and set_weight(bo, 100) == 204
     expect whole_filter(bo) == before and points(bo, p) == -94
   })
 }
@@ -571,8 +542,7 @@ test "a new head starts from the lab's marks too" {
     ann = sign_up("ann")
     expect mark(ann, post(ann, "Graph"), "useful") == 204
     kill()
-    start(["HEAD_NAME=next", "HEAD_PASSWORD=next password"])
-    expect log_in("next").get("/filter/word/graph").int_at("from_lab.useful") == 1
+    expect appoint("next").get("/filter/word/graph").int_at("from_lab.useful") == 1
   })
 }
 
@@ -617,8 +587,7 @@ test "a mention is pinned whatever the filter thinks, and stays until it's opene
   with_server(() => {
     (ann, bo) = (sign_up("ann"), sign_up("bo"))
     train(ann)
-    body = paper("Yeast cells again").put("mentions", ["Ann", "ann"]).finish()
-    id = bo.post("/posts", body).text_at("id")
+    id = post(bo, "Yeast cells again", mentions: ["Ann", "ann"])
     expect mark(ann, id, "unwanted") == 204 and points(ann, id) < 0
     expect ann.get("/pages/today").text_at("pinned.0.pin") == "mention"
     expect pinned(bo).is_empty() and pinned(ann, "2027-02-28").is_empty()
@@ -648,7 +617,7 @@ test "a page with a trial weight is the one that setting it gives, and saves not
   path = "/pages/{each("today", "2027-03-01")}"
   with_server(() => {
     Outvoted { ann, bo, p, .. } = Outvoted()
-    mention = ann.post("/posts", paper("yeast").put("mentions", ["bo"]).finish()).text_at("id")
+    mention = post(ann, "yeast", mentions: ["bo"])
     at_first = bo.get(path)
     expect placing(at_first, p) == "rest -94" and placing(at_first, mention) == "pinned 124"
 
@@ -679,10 +648,7 @@ test "all of 201 unopened mentions are on the next day's page, earliest first" {
   with_server(() => {
     (ann, bo) = (sign_up("ann"), sign_up("bo"))
     posted = List.filled_by(201, i => "Paper {i}")
-    ids = posted.map(title => {
-      bo.post("/posts", paper(title).put("mentions", ["ann"]).finish()).text_at("id")
-    })
-
+    ids = posted.map(title => post(bo, title, mentions: ["ann"]))
     wait(24h)
     expect pinned(ann) == posted
     expect ann.post("/posts/{ids[1]}/open", "").status() == 200
@@ -695,9 +661,8 @@ test "each of a post's 1,000 mentions counts, and nobody else gets it" {
   with_server(() => {
     (ann, named) = (sign_up("ann"), List.filled_by(5, i => sign_up("member{i}")))
     names = List.filled_by(1_000, i => if i == 999 { "member4" } else { "member{i % 4}" })
-    expect ann.post("/posts", paper("Cuts").put("mentions", names + ["ann"]).finish()).status()
-      == 400
-    expect ann.post("/posts", paper("Graphs").put("mentions", names).finish()).status() == 201
+    expect send_post(ann, paper("Cuts", mentions: names + ["ann"])).status() == 400
+    expect send_post(ann, paper("Graphs", mentions: names)).status() == 201
     wait(24h)
     for day in ["2027-03-01", "today"] {
       for member in named { expect pinned(member, day) == ["Graphs"] }
@@ -764,8 +729,8 @@ test "a post and its entry on a later page say what was posted, and why it's pin
   with_server(() => {
     (ann, bo) = (sign_up("ann"), sign_up("bo"))
     authors = List.filled_by(6, i => "Author {i}")
-    body = paper("Graphs", "On graphs.", authors).put("link", "https://example.com/1")
-    id = bo.post("/posts", body.put("mentions", ["ann"]).finish()).text_at("id")
+    body = paper("Graphs", "On graphs.", authors, mentions: ["ann"])
+    id = send_post(bo, body.put("link", "https://example.com/1")).text_at("id")
     wait(24h)
     shown = ann.get("/posts/{id}")
     expect shown.text_at("abstract") == "On graphs."
@@ -785,10 +750,6 @@ test "a post and its entry on a later page say what was posted, and why it's pin
     expect later.text_at("pinned.0.pin") == "required"
       and later.json_at("pinned.0.is_opened") == "true"
   })
-}
-
-fn edit_post(editor: TestClient, id: Str, take body: json.Writer) -> Reply {
-  editor.put("/posts/{id}", body.finish())
 }
 
 // Ann likes yeast and not graphs, and Bo has posted P with a typo.
@@ -828,8 +789,7 @@ test "an edited post is shown and scored by its new words, even after a restart"
 test "an edited post scores as a new one with the same words and authors does" {
   with_server(() => {
     Mistyped { ann, bo, p } = Mistyped()
-    correction = `{"useful":5,"unwanted":0}`
-    expect ann.put("/filter/author/Ada%20Lovelace/correction", correction).status() == 200
+    expect correct(ann, "author/Ada%20Lovelace", 5, 0).status() == 200
     expect edit_post(bo, p, paper("graph", authors: ["Ada Lovelace"])).status() == 200
     page = ann.get("/pages/today")
     expect placing(page, p) == "uncertain -26"
@@ -847,8 +807,7 @@ test "an edited post scores as a new one with the same words and authors does" {
 test "a footnote's number doesn't make a different author" {
   with_server(() => {
     Mistyped { ann, bo, .. } = Mistyped()
-    correction = `{"useful":5,"unwanted":0}`
-    expect ann.put("/filter/author/Ada%20Lovelace/correction", correction).status() == 200
+    expect correct(ann, "author/Ada%20Lovelace", 5, 0).status() == 200
     for sent in [
       "Ada Lovelace¹",
       "Ada Lovelace¹,²",
@@ -867,7 +826,8 @@ test "a footnote's number doesn't make a different author" {
 
     footnoted = "Ada Lovelace³".percent_encode()
     found = ann.get("/filter/author/{footnoted}")
-    expect found.text_at("text") == "ada lovelace" and found.json_at("correction") == correction
+    expect found.text_at("text") == "ada lovelace"
+    expect found.json_at("correction") == `{"useful":5,"unwanted":0}`
     expect ann.get("/filter/author?prefix={footnoted}").json_at("items.0") == found.body
 
     path = "/filter/author/{footnoted}/correction"
@@ -895,7 +855,7 @@ test "an edit adds a link or removes it, and keeps a mark" {
 test "an earlier day's post can be edited, and keeps its pins and openings" {
   with_server(() => {
     Mistyped { ann, bo, p } = Mistyped()
-    m = bo.post("/posts", paper("graph").put("mentions", ["ann"]).finish()).text_at("id")
+    m = post(bo, "graph", mentions: ["ann"])
     expect log_in("head").put("/posts/{p}/required", "").status() == 204
     expect ann.post("/posts/{p}/open", "").status() == 200
     wait(24h)
@@ -930,8 +890,8 @@ test "an edit by anyone else, or with a bad body, changes nothing" {
       `{"title":"yeast","authors":[]}`,
       paper("yeast", authors: List.filled_by(201, _ => "Ada")).finish(),
       paper("yeast").put("link", "doi:10.1/x").finish(),
-      paper("yeast").put("mentions", ["ann"]).finish(),
-      paper("yeast").put("mentions", List<Text>()).finish(),
+      paper("yeast", mentions: ["ann"]).finish(),
+      paper("yeast", mentions: []).finish(),
     ] {
       expect bo.put("/posts/{p}", body).status() == 400
     }
@@ -947,7 +907,7 @@ test "an edit doesn't count toward the daily limit" {
     Mistyped { bo, p, .. } = Mistyped()
     expect edit_post(bo, p, paper("yeast")).status() == 200
     for _ in 0..499 { _ = post(bo, "more") }
-    expect bo.post("/posts", paper("more").finish()).status() == 409
+    expect send_post(bo, paper("more")).status() == 409
     expect edit_post(bo, p, paper("graph")).status() == 200
   })
 }
@@ -976,7 +936,7 @@ test "an edit moves no counts, and undoing a mark takes back what it added" {
 
     kill()
     start([])
-    expect ann.delete("/posts/{p}/mark").status() == 204 and whole_filter(ann) == before
+    expect undo(ann, p) == 204 and whole_filter(ann) == before
     expect ann.get("/posts/{p}").json_at("score") == checked.json_at("misplaced.0.score")
   })
 }
@@ -995,10 +955,10 @@ test "a replaced version is only kept while a mark counts it" {
     // Marking it again moves a mark to the new words, even if the verdict is the same.
     expect mark(bo, id, "useful") == 204 and texts(bo.get("/filter/word"), "items") == ["draft4"]
     expect edit_post(bo, id, paper("last")).status() == 200
-    expect ann.delete("/posts/{id}/mark").status() == 204
+    expect undo(ann, id) == 204
     wait(1m)
     expect replaced_versions() == 2
-    expect bo.delete("/posts/{id}/mark").status() == 204 and replaced_versions() == 1
+    expect undo(bo, id) == 204 and replaced_versions() == 1
 
     expect cy.delete("/me").status() == 204
     wait(1m)
@@ -1009,7 +969,7 @@ test "a replaced version is only kept while a mark counts it" {
 test "a post that mentions someone unknown is refused" {
   with_server(() => {
     ann = sign_up("ann")
-    reply = ann.post("/posts", paper("Graphs").put("mentions", ["ann", "boo"]).finish())
+    reply = send_post(ann, paper("Graphs", mentions: ["ann", "boo"]))
     expect reply.status() == 400 and reply.text_at("field") == "mentions[1]"
     expect not ann.get("/pages/today").contains("Graphs")
   })
@@ -1035,7 +995,7 @@ test "leaving posts unopened teaches the filter nothing, and nor does opening th
 test "a removed member is shut out and their marks leave the pool, but their posts stay" {
   with_server(() => {
     (ann, bo, head) = (sign_up("ann"), sign_up("bo"), log_in("head"))
-    id = ann.post("/posts", paper("Graphs").put("mentions", ["ann"]).finish()).text_at("id")
+    id = post(ann, "Graphs", mentions: ["ann"])
     expect mark(ann, id, "useful") == 204 and mark(bo, id, "unwanted") == 204
     expect bo.delete("/members/ann").status() == 403
     expect head.delete("/members/ann").status() == 204
@@ -1075,7 +1035,7 @@ test "logging out ends a session, and an old session can't close the account by 
 test "the heads are listed, and one can't remove a later one" {
   with_server(() => {
     _ = sign_up("ann")
-    start(["HEAD_NAME=next", "HEAD_PASSWORD=next password"])
+    _ = appoint("next")
     expect log_in("head").delete("/members/next").status() == 403
     lab = log_in("head").get("/members")
     listed = List.filled_by(lab.int_at("members.size"), i => {
@@ -1084,11 +1044,6 @@ test "the heads are listed, and one can't remove a later one" {
 
     expect listed.sorted() == ["ann false", "head true", "next true"]
   })
-}
-
-fn appoint(name: Str) -> TestClient {
-  start(["HEAD_NAME={name}", "HEAD_PASSWORD={name} password"])
-  log_in(name)
 }
 
 fn member_names(member: TestClient) -> List<Text> {
@@ -1153,22 +1108,19 @@ test "a head can remove just the members and the earlier heads" {
   })
 }
 
-fn mention(poster: TestClient, names: List<Text>) -> Int {
-  poster.post("/posts", paper("Graphs").put("mentions", names).finish()).status()
-}
-
 test "a member whose name is an email address can be mentioned and removed" {
   at_sign = each("@", "%40")
   with_server(() => {
     names: List<Text> = ["ann@lab.example", "cy@lab", "eve@"]
     (bo, head, named) = (sign_up("bo"), log_in("head"), names.map(name => sign_up(name)))
-    expect mention(bo, names) == 201
+    expect send_post(bo, paper("Graphs", mentions: names)).status() == 201
     for member in named {
       expect member.get("/pages/today").text_at("pinned.0.pin") == "mention"
     }
 
-    expect mention(bo, ["ANN@lab.example"]) == 201 and pinned(named[0]).size == 2
-    expect mention(bo, ["dee@lab.example"]) == 400
+    expect send_post(bo, paper("Graphs", mentions: ["ANN@lab.example"])).status() == 201
+    expect pinned(named[0]).size == 2
+    expect send_post(bo, paper("Graphs", mentions: ["dee@lab.example"])).status() == 400
 
     for i, name in names {
       expect head.delete("/members/{name.replace("@", at_sign)}").status() == 204
@@ -1189,7 +1141,7 @@ test "anyone who's listed can be mentioned and removed by that name" {
     _ = appoint("head@lab.example")
     latest = appoint("latest")
     for name in member_names(latest).filter(listed => listed != "latest") {
-      expect mention(latest, [name]) == 201
+      expect send_post(latest, paper("Graphs", mentions: [name])).status() == 201
       expect latest.delete("/members/{name.percent_encode()}").status() == 204
     }
 
@@ -1226,8 +1178,7 @@ test "a lab that everyone has left still restarts, and a new head finds its post
 
     // The old password doesn't bring back a head who has left.
     expect anonymous().post("/login", `{"name":"head","password":"head password"}`).status() == 401
-    start(["HEAD_NAME=next", "HEAD_PASSWORD=next password"])
-    expect log_in("next").get("/posts/{id}").text_at("title") == "Graphs"
+    expect appoint("next").get("/posts/{id}").text_at("title") == "Graphs"
   })
 }
 
@@ -1243,11 +1194,11 @@ test "nobody else can tell that Ann has marked, opened, corrected or weighted an
   secret = each("mark", "open", "correct", "weigh")
   two_worlds.run(with_server, worlds => {
     (ann, bo) = (sign_up("ann"), sign_up("bo"))
-    id = bo.post("/posts", paper("Graphs").put("mentions", ["ann", "bo"]).finish()).text_at("id")
+    id = post(bo, "Graphs", mentions: ["ann", "bo"])
 
     // Bo has rows of his own beside hers, and a mention that's carried over to the next day.
     expect mark(bo, id, "useful") == 204
-    expect bo.put("/filter/author/ada/correction", `{"useful":1,"unwanted":3}`).status() == 200
+    expect correct(bo, "author/ada", 1, 3).status() == 200
     worlds.also_get([
       "/filter/word/graphs", "/filter/word", "/pages/2027-03-01", "/pages/2027-03-02",
       "/pages/today?lab_weight=50", "/filter/check",
@@ -1259,7 +1210,7 @@ test "nobody else can tell that Ann has marked, opened, corrected or weighted an
         "mark" => ann.put("/posts/{id}/mark", `{"verdict":"unwanted"}`)
         "open" => ann.post("/posts/{id}/open", "")
         "weigh" => ann.put("/filter/lab_weight", `{"percent":25}`)
-        else => ann.put("/filter/word/graphs/correction", `{"useful":2,"unwanted":1}`)
+        else => correct(ann, "word/graphs", 2, 1)
       },
     )
   })
@@ -1367,8 +1318,8 @@ data SecretMarks { before_edit: Bool, after_edit: Bool, on_copy: Bool }
 fn edited_post(prefix: Str, sizes: (WordCount, WordCount), secret: SecretMarks) -> Text {
   (ann, cy) = (log_in("ann"), log_in("cy"))
   new_words = paper_of_words("{prefix}new", sizes.1)
-  id = ann.post("/posts", paper_of_words("{prefix}old", sizes.0).finish()).text_at("id")
-  copied = log_in("bo").post("/posts", (copy new_words).finish()).text_at("id")
+  id = send_post(ann, paper_of_words("{prefix}old", sizes.0)).text_at("id")
+  copied = send_post(log_in("bo"), copy new_words).text_at("id")
   expect mark(ann, id, "useful") == 204
   if secret.before_edit { expect mark(cy, id, "useful") == 204 }
   expect edit_post(ann, id, new_words).status() == 200
@@ -1392,7 +1343,7 @@ test "a full store answers me the same, whatever others have marked" (
       mark(ann, id, "useful"),
       mark(ann, id, "unwanted"),
       edit_post(ann, id, paper("A")).status(),
-      ann.delete("/posts/{id}/mark").status(),
+      undo(ann, id),
       mark(ann, id, "useful"),
     ]) else panic("there are two posts")
 
@@ -1411,7 +1362,7 @@ test "marks that are made and undone at the same time all add up" {
       match i / 2 {
         0 | 1 => mark(reader, ids[0], "useful")
         2 => mark(reader, ids[1], "useful")
-        else => reader.delete("/posts/{ids[1]}/mark").status()
+        else => undo(reader, ids[1])
       }
     }))
 
@@ -1435,7 +1386,7 @@ test "weights that are changed while marks are made and undone lose nothing" {
       1 => set_weight(bo, 10)
       2 => set_weight(ann, 0)
       3 => mark(bo, p, "unwanted")
-      else => bo.delete("/posts/{a}/mark").status()
+      else => undo(bo, a)
     }))
 
     expect statuses.all(status => status == 204) and ann.get("/filter").int_at("lab_weight") == 0
@@ -1467,7 +1418,7 @@ test "marks that race edits count one version each, and can be undone" {
     wait(1m)
     for reader in [ann, cy] {
       expect word_count(reader) == 1
-      expect reader.delete("/posts/{id}/mark").status() == 204 and word_count(reader) == 0
+      expect undo(reader, id) == 204 and word_count(reader) == 0
     }
 
     expect word_count(sign_up("di")) == 0 and replaced_versions() == 0
@@ -1479,7 +1430,7 @@ test "whatever fails, an edit is saved in full or not at all, and a mark can sti
     (ann, bo) = (sign_up("ann"), sign_up("bo"))
     (id, before) = (post(bo, "graph"), whole_filter(ann))
     expect mark(ann, id, "useful") == 204
-    expect ann.put("/filter/word/yeast/correction", `{"useful":0,"unwanted":1}`).status() == 200
+    expect correct(ann, "word/yeast", 0, 1).status() == 200
     replies = simulate(() => List.filled_by(2, _ => edit_post(bo, id, paper("yeast"))))
 
     wait(10m)
@@ -1490,7 +1441,7 @@ test "whatever fails, an edit is saved in full or not at all, and a mark can sti
     expect replaced_versions() == if is_edited { 1 } else { 0 }
 
     expect ann.delete("/filter/word/yeast/correction").status() == 200
-    expect ann.delete("/posts/{id}/mark").status() == 204 and whole_filter(ann) == before
+    expect undo(ann, id) == 204 and whole_filter(ann) == before
   })
 }
 
@@ -1517,7 +1468,7 @@ test "whatever fails, a member either stays with all of their marks or leaves th
     // Each of these posts fills one of the batches in which she's deleted.
     abstract = List.filled_by(1_000, i => "w{i}").join(" ")
     for _ in 0..2 {
-      id = ann.post("/posts", paper("Graph", abstract).finish()).text_at("id")
+      id = send_post(ann, paper("Graph", abstract)).text_at("id")
       expect mark(ann, id, "useful") == 204
     }
 
@@ -1556,7 +1507,7 @@ test "whatever fails, a mark is counted in full or not at all, and is kept once 
       }
     }
 
-    for id in ids { expect ann.delete("/posts/{id}/mark").status() == 204 }
+    for id in ids { expect undo(ann, id) == 204 }
     expect whole_filter(ann) == before
   })
 }
@@ -1564,7 +1515,7 @@ test "whatever fails, a mark is counted in full or not at all, and is kept once 
 test "whatever fails, a retried post is saved once, along with its mention" {
   with_server(() => {
     (ann, bo) = (sign_up("ann").with_header("idempotency-key", "k"), sign_up("bo"))
-    body = paper("Graphs").put("mentions", ["bo"]).finish()
+    body = paper("Graphs", mentions: ["bo"]).finish()
     _ = simulate(() => ann.post("/posts", body))
     expect ann.post("/posts", body).status() == 201
     page = bo.get("/pages/today")
@@ -1619,7 +1570,7 @@ fn Lab.act(edit self, edit model: Model, action: Action) {
   match action {
     :post(terms, mentioned) => {
       body = paper_with(terms).put("mentions", mentioned.map(member => "member{member}"))
-      @ids.push(@head.post("/posts", body.finish()).text_at("id"))
+      @ids.push(send_post(@head, body).text_at("id"))
       mentions = mentioned.map(member => Int(member))
       model.posts.push(ModelPost { terms, day: model.day, mentioned: mentions })
     }
@@ -1635,12 +1586,12 @@ fn Lab.act(edit self, edit model: Model, action: Action) {
       model.marks.push(ModelMark { member, post: latest - which, is_useful, terms })
     }
     :undo(member, which) => {
-      expect @members[member].delete("/posts/{@ids[latest - which]}/mark").status() == 204
+      expect undo(@members[member], @ids[latest - which]) == 204
       model.undo(member, latest - which)
     }
     :correct(member, term, useful, unwanted) => {
-      body = json.object().put("useful", useful).put("unwanted", unwanted).finish()
-      expect @members[member].put("{path_of(term)}/correction", body).status() == 200
+      feature = "{term.kind}/{term.spelling}"
+      expect correct(@members[member], feature, useful, unwanted).status() == 200
       model.corrections[(member, term)] = (useful, unwanted)
     }
     :withdraw(member, term) => {
@@ -1821,10 +1772,9 @@ test "marks on posts that have since been edited agree with the model" (actions:
 // The lab shares its posts, so each member is a customer only for their own marks and counts.
 fn set_up_customer(name: Str) -> Customer {
   (member, head) = (sign_up(name), log_in("head"))
-  id = member.post("/posts", paper("Graphs", authors: ["Ada"]).put("mentions", [name]).finish())
-    .text_at("id")
+  id = post(member, "Graphs", ["Ada"], mentions: [name])
   expect mark(member, id, "useful") == 204
-  expect member.put("/filter/word/graphs/correction", `{"useful":2,"unwanted":1}`).status() == 200
+  expect correct(member, "word/graphs", 2, 1).status() == 200
   expect head.put("/posts/{id}/required", "").status() == 204
   Customer {
     people: [member],
