@@ -5,13 +5,18 @@ import runtime
 import tasks
 import server/access_test { Customer }
 import server/request_search
-import server/scenarios { Reply, TestClient, anonymous, checkpoint, kill, start, wait }
+import server/scenarios { TestClient, anonymous, checkpoint, kill, start, wait }
 import server/two_worlds
 import ./model { Model, ModelMark, ModelPost, Term }
+import ./scenes/replies {
+  counts_in, listed, member_names, misplaced, pinned, placing, points, reasons, sorting,
+  whole_filter, word_count,
+}
 import ./scenes/requests {
   appoint, correct, edit_post, invite, join, log_in, mark, paper, post, send_post, set_weight,
   sign_up, undo,
 }
+import ./scenes/setups { Outvoted, prefer_yeast, train }
 
 with scenarios
 
@@ -94,8 +99,6 @@ test "a reader marks a post, changes their mind and undoes it" {
   })
 }
 
-fn points(reader: TestClient, id: Str) -> Int { reader.get("/posts/{id}").int_at("score.points") }
-
 test "each reader's marks score new posts by their words and authors" {
   with_server(() => {
     (ann, bo) = (sign_up("ann"), sign_up("bo"))
@@ -121,13 +124,6 @@ fn reader_with_ties() -> TestClient {
   expect mark(ann, post(ann, fifteen("a").join(" "), ["Ada Lovelace"]), "useful") == 204
   expect mark(ann, post(ann, fifteen("b").join(" ")), "unwanted") == 204
   ann
-}
-
-fn reasons(shown: Reply) -> List<Text> {
-  List.filled_by(shown.int_at("score.decided_by.size"), i => {
-    at = "score.decided_by.{i}"
-    "{shown.text_at("{at}.kind")} {shown.text_at("{at}.text")} {shown.int_at("{at}.points")}"
-  })
 }
 
 test "tied words take turns, whichever order the post has them in" {
@@ -178,11 +174,6 @@ test "a reader can inspect their counts" {
     expect first.text_at("items.0.text") == "grammars" and second.text_at("items.0.text") == "graph"
     expect not second.contains("next")
   })
-}
-
-// Everything that a reader can see of their filter.
-fn whole_filter(reader: TestClient) -> List<Text> {
-  ["/filter", "/filter/word", "/filter/author", "/marks"].map(path => reader.get(path).body)
 }
 
 test "undoing a mark restores all that a reader can see, even after a restart" {
@@ -276,20 +267,10 @@ test "a newcomer gets a large pool's counts exactly, even for a rare word or aut
     id = post(bo, "rare")
     expect mark(bo, id, "unwanted") == 204
     marked = bo.get("/filter/word/rare")
-    expect counts_in(marked) == (2, 4) and marked.int_at("points") == 122
+    expect counts_in(marked) == "2 4" and marked.int_at("points") == 122
     expect undo(bo, id) == 204
     expect bo.get("/filter/word/rare").int_at("points") == 141
   })
-}
-
-fn word_count(reader: TestClient) -> Int {
-  var count = 0, from = ""
-  loop {
-    page = reader.get("/filter/word?limit=1000&from={from}")
-    count += page.int_at("items.size")
-    if not page.contains(`"next":`) { return count }
-    from = page.text_at("next")
-  }
 }
 
 test "a newcomer's 10,000 words don't crowd out an author" {
@@ -326,10 +307,7 @@ test "the counts that a reader inspects are the ones that score their posts" {
     expect summary.json_at("from_lab") == `{"useful":2,"unwanted":0}`
     expect summary.json_at("marked") == `{"useful":0,"unwanted":1}`
     expect summary.int_at("base_points") == 41 and scored.int_at("score.base_points") == 41
-    expect List.filled_by(
-      summary.int_at("most_useful.size"),
-      i => summary.text_at("most_useful.{i}.text"),
-    ) == ["cuts", "paper", "graph"]
+    expect listed(summary, "most_useful", "text") == ["cuts", "paper", "graph"]
 
     // 100 ln((2 * 5/3 + 2) / (1 * 5/2 + 2))
     expect bo.get("/filter/word/graph").int_at("points") == 17
@@ -339,29 +317,6 @@ test "the counts that a reader inspects are the ones that score their posts" {
     expect corrected.json_at("from_lab") == `{"useful":1,"unwanted":0}`
     expect bo.get("/corrections").json_at("items.0") == corrected.body
   })
-}
-
-// Bo has started from Ann's marks, and marked A to D the other way. Nobody has marked P.
-data Outvoted { ann: TestClient, bo: TestClient, a: Text, b: Text, c: Text, d: Text, p: Text }
-
-fn Outvoted.new() -> Outvoted {
-  ann = sign_up("ann")
-  for _ in 0..9 { expect mark(ann, post(ann, "yeast"), "useful") == 204 }
-  for _ in 0..7 { expect mark(ann, post(ann, "graph"), "unwanted") == 204 }
-  bo = sign_up("bo")
-  (a, b, c, d) = (post(ann, "graph"), post(ann, "graph"), post(ann, "yeast"), post(ann, "yeast"))
-  for id in [a, b] { expect mark(bo, id, "useful") == 204 }
-  for id in [c, d] { expect mark(bo, id, "unwanted") == 204 }
-  Outvoted { ann, bo, a, b, c, d, p: post(ann, "graph") }
-}
-
-// Returns a pair of counts just as they were written, as in "4.25 3.75".
-fn pair(reply: Reply, at: Str) -> Text {
-  "{reply.json_at("{at}.useful")} {reply.json_at("{at}.unwanted")}"
-}
-
-fn texts(reply: Reply, list: Str) -> List<Text> {
-  List.filled_by(reply.int_at("{list}.size"), i => reply.text_at("{list}.{i}.text"))
 }
 
 test "a reader's counts are their own marks, plus their weight's share of the lab's" {
@@ -378,31 +333,21 @@ test "a reader's counts are their own marks, plus their weight's share of the la
       expect set_weight(bo, weight) == 204
       summary = bo.get("/filter")
       expect summary.int_at("lab_weight") == weight and summary.int_at("base_points") == base
-      expect pair(summary, "counts") == total and pair(summary, "from_lab") == "9 7"
-      expect texts(summary, if graph_points > 0 { "most_useful" } else { "most_unwanted" })
-        .has("graph")
+      expect counts_in(summary) == total and counts_in(summary, "from_lab") == "9 7"
+      side = if graph_points > 0 { "most_useful" } else { "most_unwanted" }
+      expect listed(summary, side, "text").has("graph")
 
       word = bo.get("/filter/word/graph")
-      expect pair(word, "counts") == graph and word.int_at("points") == graph_points
-      expect pair(word, "from_lab") == "0 7" and pair(word, "marked") == "2 0"
-      listed = bo.get("/filter/word")
-      expect texts(listed, "items") == ["graph", "yeast"] and listed.json_at("items.0") == word.body
+      expect counts_in(word) == graph and word.int_at("points") == graph_points
+      expect counts_in(word, "from_lab") == "0 7" and counts_in(word, "marked") == "2 0"
+      words = bo.get("/filter/word")
+      expect listed(words, "items", "text") == ["graph", "yeast"]
+      expect words.json_at("items.0") == word.body
 
       shown = bo.get("/posts/{p}")
       expect shown.int_at("score.points") == score
-      expect pair(shown, "score.decided_by.0.counts") == graph
+      expect counts_in(shown, "score.decided_by.0.counts") == graph
     }
-  })
-}
-
-// Returns how many useful posts a check has in likely and in rest, and then how many unwanted ones.
-fn sorting(report: Reply) -> List<Int> {
-  ["useful.likely", "useful.rest", "unwanted.likely", "unwanted.rest"].map(at => report.int_at(at))
-}
-
-fn misplaced(report: Reply) -> List<(Text, Int)> {
-  List.filled_by(report.int_at("misplaced.size"), i => {
-    (report.text_at("misplaced.{i}.id"), report.int_at("misplaced.{i}.score.points"))
   })
 }
 
@@ -467,7 +412,7 @@ test "a check covers the first 1,000 marks, and lists 20 misplaced posts" {
     expect misplaced(report) == ids[11..31].reversed().map(id => (id, -347))
     for i in 0..20 {
       at = "misplaced.{i}.score.decided_by.0"
-      expect report.text_at("{at}.text") == "paper" and pair(report, "{at}.counts") == "30 970"
+      expect report.text_at("{at}.text") == "paper" and counts_in(report, "{at}.counts") == "30 970"
     }
   })
 }
@@ -478,7 +423,7 @@ test "a correction isn't weighted, and changing the weight back loses nothing" {
     before = whole_filter(bo)
     expect set_weight(bo, 10) == 204
     corrected = correct(bo, "word/graph", 0, 5)
-    expect pair(corrected, "counts") == "0 5" and points(bo, p) == -176
+    expect counts_in(corrected) == "0 5" and points(bo, p) == -176
     expect bo.get("/corrections").json_at("items.0") == corrected.body
     expect set_weight(bo, 0) == 204 and points(bo, p) == -179
     expect misplaced(bo.get("/filter/check")) == [(b, -205), (a, -205)]
@@ -516,7 +461,7 @@ test "a weight reaches neither the pool nor anyone else, and goes when its reade
     expect paths.map(path => ann.get(path).body) == before
 
     newcomer = sign_up("cy").get("/filter")
-    expect newcomer.int_at("lab_weight") == 100 and pair(newcomer, "from_lab") == "11 9"
+    expect newcomer.int_at("lab_weight") == 100 and counts_in(newcomer, "from_lab") == "11 9"
 
     expect scenarios.stored_rows("filters.lab_weights").size == 1
     expect bo.delete("/me").status() == 204
@@ -532,7 +477,8 @@ test "a reader can page through all of their marks, latest post first" {
     for title in ["One", "Two", "Three"] { expect mark(ann, post(ann, title), "useful") == 204 }
     first = ann.get("/marks?limit=2")
     second = ann.get("/marks?limit=2&from={first.text_at("next")}")
-    expect titles(first, "marks") == ["Three", "Two"] and titles(second, "marks") == ["One"]
+    expect listed(first, "marks", "title") == ["Three", "Two"]
+      and listed(second, "marks", "title") == ["One"]
     expect not second.contains("next")
   })
 }
@@ -546,18 +492,6 @@ test "a new head starts from the lab's marks too" {
   })
 }
 
-fn titles(page: Reply, section: Str) -> List<Text> {
-  List.filled_by(page.int_at("{section}.size"), i => page.text_at("{section}.{i}.title"))
-}
-
-// Teaches the reader's filter to be sure that graph cuts are useful, and yeast cells unwanted.
-fn train(reader: TestClient) {
-  for _ in 0..3 {
-    expect mark(reader, post(reader, "Graph cuts"), "useful") == 204
-    expect mark(reader, post(reader, "Yeast cells"), "unwanted") == 204
-  }
-}
-
 test "a day's page separates likely reads from the rest, and says why" {
   with_server(() => {
     ann = sign_up("ann")
@@ -567,20 +501,16 @@ test "a day's page separates likely reads from the rest, and says why" {
 
     page = ann.get("/pages/today")
     expect page.text_at("day") == "2027-03-02" and page.body == ann.get("/pages/2027-03-02").body
-    expect titles(page, "likely") == ["Faster graph cuts"]
-    expect titles(page, "uncertain") == ["Dark matter"]
-    expect titles(page, "rest") == ["More yeast cells"]
+    expect listed(page, "likely", "title") == ["Faster graph cuts"]
+    expect listed(page, "uncertain", "title") == ["Dark matter"]
+    expect listed(page, "rest", "title") == ["More yeast cells"]
     expect page.text_at("rest.0.score.decided_by.0.text") == "cells"
     expect page.text_at("rest.0.score.decided_by.1.text") == "yeast"
 
-    expect titles(ann.get("/pages/2027-03-01"), "likely").size == 3
-    expect titles(ann.get("/pages/9999-12-31"), "rest").is_empty()
+    expect listed(ann.get("/pages/2027-03-01"), "likely", "title").size == 3
+    expect listed(ann.get("/pages/9999-12-31"), "rest", "title").is_empty()
     expect ann.get("/pages/2027-02-30").status() == 404
   })
-}
-
-fn pinned(reader: TestClient, day: Str = "today") -> List<Text> {
-  titles(reader.get("/pages/{day}"), "pinned")
 }
 
 test "a mention is pinned whatever the filter thinks, and stays until it's opened" {
@@ -598,19 +528,6 @@ test "a mention is pinned whatever the filter thinks, and stays until it's opene
     expect ann.post("/posts/{id}/open", "").json_at("is_opened") == "true"
     expect pinned(ann).is_empty() and pinned(ann, "2027-03-01") == ["Yeast cells again"]
   })
-}
-
-// Returns the section of a page that has the post, and its score there.
-fn placing(page: Reply, id: Str) -> Text? {
-  for section in ["pinned", "likely", "uncertain", "rest"] {
-    for i in 0..page.int_at("{section}.size") {
-      if page.text_at("{section}.{i}.id") == id {
-        return "{section} {page.int_at("{section}.{i}.score.points")}"
-      }
-    }
-  }
-
-  none
 }
 
 test "a page with a trial weight is the one that setting it gives, and saves nothing" {
@@ -757,8 +674,7 @@ data Mistyped { ann: TestClient, bo: TestClient, p: Text }
 
 fn Mistyped.new() -> Mistyped {
   (ann, bo) = (sign_up("ann"), sign_up("bo"))
-  for _ in 0..9 { expect mark(ann, post(ann, "yeast"), "useful") == 204 }
-  for _ in 0..7 { expect mark(ann, post(ann, "graph"), "unwanted") == 204 }
+  prefer_yeast(ann)
   Mistyped { ann, bo, p: post(bo, "yaest") }
 }
 
@@ -777,7 +693,7 @@ test "an edited post is shown and scored by its new words, even after a restart"
 
     page = ann.get("/pages/today")
     expect placing(page, p) == "likely 243" and page.body.count(p) == 1
-    expect titles(page, "likely") == List<Text>.filled(10, "yeast")
+    expect listed(page, "likely", "title") == List<Text>.filled(10, "yeast")
     expect reasons(ann.get("/posts/{p}")) == ["word yeast 221"]
 
     kill()
@@ -806,7 +722,8 @@ test "an edited post scores as a new one with the same words and authors does" {
 
 test "a footnote's number doesn't make a different author" {
   with_server(() => {
-    Mistyped { ann, bo, .. } = Mistyped()
+    (ann, bo) = (sign_up("ann"), sign_up("bo"))
+    prefer_yeast(ann)
     expect correct(ann, "author/Ada%20Lovelace", 5, 0).status() == 200
     for sent in [
       "Ada Lovelace¹",
@@ -832,8 +749,9 @@ test "a footnote's number doesn't make a different author" {
 
     path = "/filter/author/{footnoted}/correction"
     expect ann.put(path, `{"useful":0,"unwanted":1}`).status() == 200
-    expect texts(ann.get("/corrections"), "items") == ["ada lovelace"]
-    expect ann.delete(path).status() == 200 and texts(ann.get("/corrections"), "items").is_empty()
+    expect listed(ann.get("/corrections"), "items", "text") == ["ada lovelace"]
+    expect ann.delete(path).status() == 200
+      and listed(ann.get("/corrections"), "items", "text").is_empty()
   })
 }
 
@@ -869,7 +787,7 @@ test "an earlier day's post can be edited, and keeps its pins and openings" {
       == [1, 0, 0, 0]
 
     earlier = ann.get("/pages/2027-03-01")
-    expect titles(earlier, "pinned") == ["yeast", "yeast"]
+    expect listed(earlier, "pinned", "title") == ["yeast", "yeast"]
     expect earlier.text_at("pinned.0.id") == p and earlier.text_at("pinned.1.id") == m
     expect earlier.json_at("pinned.0.is_opened") == "true"
   })
@@ -953,7 +871,8 @@ test "a replaced version is only kept while a mark counts it" {
     expect replaced_versions() == 1
 
     // Marking it again moves a mark to the new words, even if the verdict is the same.
-    expect mark(bo, id, "useful") == 204 and texts(bo.get("/filter/word"), "items") == ["draft4"]
+    expect mark(bo, id, "useful") == 204
+      and listed(bo.get("/filter/word"), "items", "text") == ["draft4"]
     expect edit_post(bo, id, paper("last")).status() == 200
     expect undo(ann, id) == 204
     wait(1m)
@@ -1038,17 +957,12 @@ test "the heads are listed, and one can't remove a later one" {
     _ = appoint("next")
     expect log_in("head").delete("/members/next").status() == 403
     lab = log_in("head").get("/members")
-    listed = List.filled_by(lab.int_at("members.size"), i => {
+    roles = List.filled_by(lab.int_at("members.size"), i => {
       "{lab.text_at("members.{i}.name")} {lab.json_at("members.{i}.is_head")}"
     })
 
-    expect listed.sorted() == ["ann false", "head true", "next true"]
+    expect roles.sorted() == ["ann false", "head true", "next true"]
   })
-}
-
-fn member_names(member: TestClient) -> List<Text> {
-  lab = member.get("/members")
-  List.filled_by(lab.int_at("members.size"), i => lab.text_at("members.{i}.name"))
 }
 
 test "a new head removes the former one, who can't come back" {
@@ -1074,7 +988,7 @@ test "a new head removes the former one, who can't come back" {
 
     wait(1m)
     expect join("ann", second.post("/invitations", "").text_at("invitation")).status() == 201
-    expect counts_in(log_in("ann").get("/filter")) == (0, 0)
+    expect counts_in(log_in("ann").get("/filter")) == "0 0"
 
     for name in ["first", "First"] {
       start(["HEAD_NAME={name}", "HEAD_PASSWORD=first password"])
@@ -1140,7 +1054,7 @@ test "anyone who's listed can be mentioned and removed by that name" {
 
     _ = appoint("head@lab.example")
     latest = appoint("latest")
-    for name in member_names(latest).filter(listed => listed != "latest") {
+    for name in member_names(latest).filter(other => other != "latest") {
       expect send_post(latest, paper("Graphs", mentions: [name])).status() == 201
       expect latest.delete("/members/{name.percent_encode()}").status() == 204
     }
@@ -1390,14 +1304,10 @@ test "weights that are changed while marks are made and undone lose nothing" {
     }))
 
     expect statuses.all(status => status == 204) and ann.get("/filter").int_at("lab_weight") == 0
-    shown = (bo.get("/filter").int_at("lab_weight"), pair(bo.get("/filter/word/graph"), "counts"))
+    shown = (bo.get("/filter").int_at("lab_weight"), counts_in(bo.get("/filter/word/graph")))
     expect shown == (25, "1 2.75") or shown == (10, "1 1.7")
-    expect set_weight(bo, 100) == 204 and pair(bo.get("/filter/word/graph"), "counts") == "1 8"
+    expect set_weight(bo, 100) == 204 and counts_in(bo.get("/filter/word/graph")) == "1 8"
   })
-}
-
-fn counts_in(reply: Reply) -> (Int, Int) {
-  (reply.int_at("counts.useful"), reply.int_at("counts.unwanted"))
 }
 
 test "marks that race edits count one version each, and can be undone" {
@@ -1437,7 +1347,7 @@ test "whatever fails, an edit is saved in full or not at all, and a mark can sti
     shown = ann.get("/posts/{id}")
     is_edited = shown.text_at("title") == "yeast"
     if replies.any(reply => reply.end is :status(200)) { expect is_edited }
-    expect texts(shown, "score.decided_by") == [shown.text_at("title")]
+    expect listed(shown, "score.decided_by", "text") == [shown.text_at("title")]
     expect replaced_versions() == if is_edited { 1 } else { 0 }
 
     expect ann.delete("/filter/word/yeast/correction").status() == 200
@@ -1457,7 +1367,7 @@ test "a mark that races its reader's removal doesn't stay in the pool" {
     expect statuses[0] is 204 | 401 | 403 and statuses[1] == 204
     wait(1m)
     bo = sign_up("bo")
-    for path in ["/filter", "/filter/word/graph"] { expect counts_in(bo.get(path)) == (0, 1) }
+    for path in ["/filter", "/filter/word/graph"] { expect counts_in(bo.get(path)) == "0 1" }
   })
 }
 
@@ -1483,7 +1393,7 @@ test "whatever fails, a member either stays with all of their marks or leaves th
     if removal.end is :status(204) { expect has_left }
     bo = sign_up("bo")
     for path in ["/filter", "/filter/word/graph", "/filter/word/w999"] {
-      expect counts_in(bo.get(path)) == (if has_left { 0 } else { 2 }, 0)
+      expect counts_in(bo.get(path)) == if has_left { "0 0" } else { "2 0" }
     }
   })
 }
@@ -1519,7 +1429,8 @@ test "whatever fails, a retried post is saved once, along with its mention" {
     _ = simulate(() => ann.post("/posts", body))
     expect ann.post("/posts", body).status() == 201
     page = bo.get("/pages/today")
-    expect titles(page, "pinned") == ["Graphs"] and titles(page, "uncertain").is_empty()
+    expect listed(page, "pinned", "title") == ["Graphs"]
+      and listed(page, "uncertain", "title").is_empty()
   })
 }
 
@@ -1633,7 +1544,7 @@ fn Lab.act(edit self, edit model: Model, action: Action) {
   }
 }
 
-// Writes hundredths as `pair` should find them.
+// Writes hundredths as `counts_in` should find them.
 fn written(counts: (Int, Int)) -> Text {
   [counts.0, counts.1]
     .map(n => match n % 100 {
@@ -1667,10 +1578,9 @@ fn Lab.expect_same(self, model: Model, member: Int) {
   @expect_same_check(model, member)
   summary = @members[member].get("/filter")
   expect summary.int_at("lab_weight") == model.lab_weight(member)
-  expect pair(summary, "counts") == written(model.learned(member, none))
+  expect counts_in(summary) == written(model.learned(member, none))
   for term in Term.all {
-    expect pair(@members[member].get(path_of(term)), "counts")
-      == written(model.counts(member, term))
+    expect counts_in(@members[member].get(path_of(term))) == written(model.counts(member, term))
   }
 
   page = @members[member].get("/pages/today")
