@@ -9,41 +9,19 @@ import server/scenarios { TestClient, anonymous, checkpoint, kill, start, wait }
 import server/two_worlds
 import ./model { Model, ModelMark, ModelPost, Term }
 import ./scenes/replies {
-  counts_in, listed, member_names, misplaced, pinned, placing, points, reasons, sorting,
-  whole_filter, word_count,
+  counts_in, listed, misplaced, pinned, placing, points, reasons, sorting, whole_filter, word_count,
 }
 import ./scenes/requests {
-  appoint, correct, edit_post, invite, join, log_in, mark, paper, post, send_post, set_weight,
-  sign_up, undo,
+  appoint, correct, edit_post, invite, log_in, mark, paper, post, send_post, set_weight, sign_up,
+  undo,
 }
 import ./scenes/setups { Outvoted, prefer_yeast, train }
 
 with scenarios
 
-fn with_server(scene: fn()) {
-  scenarios.run(main, settings: ["HEAD_NAME=head", "HEAD_PASSWORD=head password"], scene)
-}
-
-test "an invitation from the head lets one person join, within a week" {
-  with_server(() => {
-    (first, second) = (invite(), invite())
-    expect join("ann", "guess").status() == 403
-    expect join("head", "guess").status() == 403  // A stranger can't tell that the name is taken.
-    expect join("head", first).status() == 409
-    expect join("ann", first).status() == 201
-    expect join("bo", first).status() == 403
-    expect log_in("ann").post("/invitations", "").status() == 403
-    wait(168h)
-    expect join("bo", second).status() == 403
-  })
-}
-
-test "when two people use one invitation at once, only one gets in" {
-  with_server(() => {
-    code = invite()
-    statuses = simulate(only: [], () => tasks.map_index(2, i => join("member{i}", code).status()))
-    expect statuses.sorted() == [201, 403]
-  })
+// Starts a new lab, whose only member is its head.
+pub fn with_server(head: Str = "head", scene: fn()) {
+  scenarios.run(main, settings: ["HEAD_NAME={head}", "HEAD_PASSWORD={head} password"], scene)
 }
 
 test "a member can post a paper, and a stranger can't" {
@@ -911,174 +889,6 @@ test "leaving posts unopened teaches the filter nothing, and nor does opening th
   })
 }
 
-test "a removed member is shut out and their marks leave the pool, but their posts stay" {
-  with_server(() => {
-    (ann, bo, head) = (sign_up("ann"), sign_up("bo"), log_in("head"))
-    id = post(ann, "Graphs", mentions: ["ann"])
-    expect mark(ann, id, "useful") == 204 and mark(bo, id, "unwanted") == 204
-    expect bo.delete("/members/ann").status() == 403
-    expect head.delete("/members/ann").status() == 204
-    expect ann.get("/pages/today").status() == 401
-
-    wait(1m)
-    expect sign_up("cy").get("/filter/word/graphs").json_at("counts") == `{"useful":0,"unwanted":1}`
-    expect bo.get("/posts/{id}").text_at("posted_by") == "ann"
-    expect bo.get("/members").int_at("members.size") == 3
-
-    // Whoever takes the name next gets nothing of hers.
-    expect pinned(sign_up("ann")).is_empty()
-  })
-}
-
-test "a head's invitations lapse when they leave" {
-  with_server(() => {
-    code = invite()
-    expect log_in("head").delete("/me").status() == 204
-    expect join("ann", code).status() == 403
-  })
-}
-
-test "logging out ends a session, and an old session can't close the account by itself" {
-  with_server(() => {
-    (ann, spare) = (sign_up("ann"), log_in("ann"))
-    expect spare.post("/logout", "").status() == 204 and spare.get("/marks").status() == 401
-    wait(11m)
-    expect ann.delete("/me").status() == 403
-    expect ann.call("DELETE", "/me", `{"password":"a wrong guess"}`).status() == 403
-    expect ann.get("/marks").status() == 200
-    expect ann.call("DELETE", "/me", `{"password":"ann password"}`).status() == 204
-    expect ann.get("/marks").status() == 401
-  })
-}
-
-test "the heads are listed, and one can't remove a later one" {
-  with_server(() => {
-    _ = sign_up("ann")
-    _ = appoint("next")
-    expect log_in("head").delete("/members/next").status() == 403
-    lab = log_in("head").get("/members")
-    roles = List.filled_by(lab.int_at("members.size"), i => {
-      "{lab.text_at("members.{i}.name")} {lab.json_at("members.{i}.is_head")}"
-    })
-
-    expect roles.sorted() == ["ann false", "head true", "next true"]
-  })
-}
-
-test "a new head removes the former one, who can't come back" {
-  scenarios.run(main, settings: ["HEAD_NAME=first", "HEAD_PASSWORD=first password"], () => {
-    first = log_in("first")
-    id = post(first, "Graphs")
-    expect mark(first, id, "useful") == 204
-      and first.put("/posts/{id}/required", "").status() == 204
-    unused = first.post("/invitations", "").text_at("invitation")
-
-    second = appoint("second")
-    for head in [first, second] {
-      refusal = head.delete("/members/second")
-      expect refusal.status() == 403 and refusal.text_at("error") == "outranked"
-    }
-
-    expect second.delete("/members/first").status() == 204
-    expect first.get("/pages/today").status() == 401
-    lapsed = join("ann", unused)
-    expect lapsed.status() == 403 and lapsed.text_at("error") == "bad_invitation"
-    expect pinned(second) == ["Graphs"]
-    expect second.get("/pages/today").text_at("pinned.0.pin") == "required"
-
-    wait(1m)
-    expect join("ann", second.post("/invitations", "").text_at("invitation")).status() == 201
-    expect counts_in(log_in("ann").get("/filter")) == "0 0"
-
-    for name in ["first", "First"] {
-      start(["HEAD_NAME={name}", "HEAD_PASSWORD=first password"])
-      expect anonymous().post("/login", `{"name":"first","password":"first password"}`).status()
-        == 401
-      expect member_names(second) == ["second", "ann"]
-    }
-  })
-}
-
-// The names aren't in the order of seniority, and nor are the dates if the clock is set back.
-test "a head can remove just the members and the earlier heads" {
-  set_time_limit(2m)
-  (heads, others) = (["head", "zed", "abe"], ["ann", "bo"])
-  (caller, target) = (each("head", "zed", "abe", "bo"), each("head", "zed", "abe", "ann", "bo"))
-  clock_step = each(0s, -48h)
-  with_server(() => {
-    for i, name in others {
-      _ = sign_up(name)
-      scenarios.move_clock(clock_step)
-      _ = appoint(heads[i + 1])
-    }
-
-    is_allowed = heads.find(caller) is some(at) and not heads[at..].has(target)
-    client = log_in(caller)
-    before = member_names(client)
-    reply = client.delete("/members/{target}")
-    expect reply.status() == if is_allowed { 204 } else { 403 }
-    if heads.has(caller) and not is_allowed { expect reply.text_at("error") == "outranked" }
-    expect member_names(client) == before.filter(name => not is_allowed or name != target)
-  })
-}
-
-test "a member whose name is an email address can be mentioned and removed" {
-  at_sign = each("@", "%40")
-  with_server(() => {
-    names: List<Text> = ["ann@lab.example", "cy@lab", "eve@"]
-    (bo, head, named) = (sign_up("bo"), log_in("head"), names.map(name => sign_up(name)))
-    expect send_post(bo, paper("Graphs", mentions: names)).status() == 201
-    for member in named {
-      expect member.get("/pages/today").text_at("pinned.0.pin") == "mention"
-    }
-
-    expect send_post(bo, paper("Graphs", mentions: ["ANN@lab.example"])).status() == 201
-    expect pinned(named[0]).size == 2
-    expect send_post(bo, paper("Graphs", mentions: ["dee@lab.example"])).status() == 400
-
-    for i, name in names {
-      expect head.delete("/members/{name.replace("@", at_sign)}").status() == 204
-      expect named[i].get("/pages/today").status() == 401
-    }
-  })
-}
-
-test "anyone who's listed can be mentioned and removed by that name" {
-  set_time_limit(2m)
-  with_server(() => {
-    // Some of these names are refused, and so aren't listed.
-    parts = ["ann", "@lab.example", "@", ".", " ", "/", "%40", "?", "+", "İ", "e\u{301}"]
-    for first in parts {
-      for second in parts { _ = join(first + second, invite()) }
-    }
-
-    _ = appoint("head@lab.example")
-    latest = appoint("latest")
-    for name in member_names(latest).filter(other => other != "latest") {
-      expect send_post(latest, paper("Graphs", mentions: [name])).status() == 201
-      expect latest.delete("/members/{name.percent_encode()}").status() == 204
-    }
-
-    expect member_names(latest) == ["latest"]
-  })
-}
-
-test "when heads remove each other at once, the latest one stays" {
-  with_server(() => {
-    (first, second, third) = (log_in("head"), appoint("second"), appoint("third"))
-    statuses = simulate(only: [], () => tasks.map_index(4, i => match i {
-      0 => first.delete("/members/second").status()
-      1 => second.delete("/members/third").status()
-      2 => second.delete("/members/head").status()
-      else => third.delete("/members/second").status()
-    }))
-
-    expect statuses[0] is 401 | 403 | 404 and statuses[1] is 401 | 403
-    expect statuses[2] is 204 | 401 | 403 and statuses[3] == 204
-    expect member_names(third).join(" ") == if statuses[2] == 204 { "third" } else { "head third" }
-  })
-}
-
 test "a lab that everyone has left still restarts, and a new head finds its posts" {
   with_server(() => {
     head = log_in("head")
@@ -1352,49 +1162,6 @@ test "whatever fails, an edit is saved in full or not at all, and a mark can sti
 
     expect ann.delete("/filter/word/yeast/correction").status() == 200
     expect undo(ann, id) == 204 and whole_filter(ann) == before
-  })
-}
-
-test "a mark that races its reader's removal doesn't stay in the pool" {
-  with_server(() => {
-    (ann, head) = (sign_up("ann"), log_in("head"))
-    id = post(ann, "Graph")
-    expect mark(head, id, "unwanted") == 204
-    statuses = simulate(only: [], () => tasks.map_index(2, i => {
-      if i == 0 { mark(ann, id, "useful") } else { head.delete("/members/ann").status() }
-    }))
-
-    expect statuses[0] is 204 | 401 | 403 and statuses[1] == 204
-    wait(1m)
-    bo = sign_up("bo")
-    for path in ["/filter", "/filter/word/graph"] { expect counts_in(bo.get(path)) == "0 1" }
-  })
-}
-
-test "whatever fails, a member either stays with all of their marks or leaves the pool" {
-  with_server(() => {
-    (ann, head) = (sign_up("ann"), log_in("head"))
-
-    // Each of these posts fills one of the batches in which she's deleted.
-    abstract = List.filled_by(1_000, i => "w{i}").join(" ")
-    for _ in 0..2 {
-      id = send_post(ann, paper("Graph", abstract)).text_at("id")
-      expect mark(ann, id, "useful") == 204
-    }
-
-    removal = simulate(() => {
-      reply = head.delete("/members/ann")
-      wait(1s)
-      reply
-    })
-
-    wait(10m)
-    has_left = ann.get("/marks").status() == 401
-    if removal.end is :status(204) { expect has_left }
-    bo = sign_up("bo")
-    for path in ["/filter", "/filter/word/graph", "/filter/word/w999"] {
-      expect counts_in(bo.get(path)) == if has_left { "0 0" } else { "2 0" }
-    }
   })
 }
 
