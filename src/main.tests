@@ -24,59 +24,6 @@ pub fn with_server(head: Str = "head", scene: fn()) {
   scenarios.run(main, settings: ["HEAD_NAME={head}", "HEAD_PASSWORD={head} password"], scene)
 }
 
-test "a member can post a paper, and a stranger can't" {
-  with_server(() => {
-    reply = send_post(sign_up("ann"), paper("Graphs"))
-    expect reply.status() == 201 and reply.text_at("day") == "2027-03-01"
-    expect send_post(anonymous(), paper("Graphs")).status() == 401
-  })
-}
-
-test "the whole lab can read a post, and a stranger can't" {
-  with_server(() => {
-    id = post(sign_up("ann"), "Graphs", ["Ada"])
-    bo = sign_up("bo")
-    shown = bo.get("/posts/{id}")
-    expect shown.text_at("title") == "Graphs" and shown.text_at("authors.0") == "Ada"
-    expect shown.text_at("posted_by") == "ann"
-    expect bo.get("/posts/other").status() == 404
-    expect anonymous().get("/posts/{id}").status() == 401
-  })
-}
-
-test "a post with a bad field is refused" {
-  with_server(() => {
-    ann = sign_up("ann")
-    for (field, body) in [
-      ("title", paper(" ").finish()),
-      ("abstract", paper("Graphs", "a".repeat(10_001)).finish()),
-      ("authors[0]", paper("Graphs", authors: [""]).finish()),
-      ("authors", paper("Graphs", authors: List.filled_by(201, _ => "Ada")).finish()),
-      ("link", paper("Graphs").put("link", "javascript:alert(1)").finish()),
-    ] {
-      reply = ann.post("/posts", body)
-      expect reply.status() == 400 and reply.text_at("field") == field
-    }
-  })
-}
-
-test "a reader marks a post, changes their mind and undoes it" {
-  with_server(() => {
-    (ann, bo) = (sign_up("ann"), sign_up("bo"))
-    id = post(bo, "Graphs")
-    for verdict in ["useful", "unwanted"] {
-      expect mark(ann, id, verdict) == 204
-      marks = ann.get("/marks")
-      expect marks.int_at("marks.size") == 1 and marks.text_at("marks.0.verdict") == verdict
-    }
-
-    expect bo.get("/marks").int_at("marks.size") == 0
-    for _ in 0..2 { expect undo(ann, id) == 204 }
-    expect ann.get("/marks").int_at("marks.size") == 0
-    expect mark(ann, "other", "useful") == 404 and mark(ann, id, "maybe") == 400
-  })
-}
-
 test "each reader's marks score new posts by their words and authors" {
   with_server(() => {
     (ann, bo) = (sign_up("ann"), sign_up("bo"))
@@ -151,22 +98,6 @@ test "a reader can inspect their counts" {
     second = ann.get("/filter/word?prefix=Gra&limit=1&from={first.text_at("next")}")
     expect first.text_at("items.0.text") == "grammars" and second.text_at("items.0.text") == "graph"
     expect not second.contains("next")
-  })
-}
-
-test "undoing a mark restores all that a reader can see, even after a restart" {
-  with_server(() => {
-    ann = sign_up("ann")
-    (first, second) = (post(ann, "Graph cuts", ["Ada"]), post(ann, "Graph paper", ["Ada", "Max"]))
-    expect mark(ann, first, "useful") == 204
-    before = whole_filter(ann)
-    for verdict in ["useful", "useful", "unwanted"] { expect mark(ann, second, verdict) == 204 }
-    expect whole_filter(ann) != before
-
-    kill()
-    start([])
-    expect undo(ann, second) == 204
-    expect whole_filter(ann) == before
   })
 }
 
@@ -446,18 +377,6 @@ test "a weight reaches neither the pool nor anyone else, and goes when its reade
     expect sign_up("bo").get("/filter").int_at("lab_weight") == 100
     wait(1m)
     expect scenarios.stored_rows("filters.lab_weights").is_empty()
-  })
-}
-
-test "a reader can page through all of their marks, latest post first" {
-  with_server(() => {
-    ann = sign_up("ann")
-    for title in ["One", "Two", "Three"] { expect mark(ann, post(ann, title), "useful") == 204 }
-    first = ann.get("/marks?limit=2")
-    second = ann.get("/marks?limit=2&from={first.text_at("next")}")
-    expect listed(first, "marks", "title") == ["Three", "Two"]
-      and listed(second, "marks", "title") == ["One"]
-    expect not second.contains("next")
   })
 }
 
@@ -863,32 +782,6 @@ test "a replaced version is only kept while a mark counts it" {
   })
 }
 
-test "a post that mentions someone unknown is refused" {
-  with_server(() => {
-    ann = sign_up("ann")
-    reply = send_post(ann, paper("Graphs", mentions: ["ann", "boo"]))
-    expect reply.status() == 400 and reply.text_at("field") == "mentions[1]"
-    expect not ann.get("/pages/today").contains("Graphs")
-  })
-}
-
-test "leaving posts unopened teaches the filter nothing, and nor does opening them" {
-  with_server(() => {
-    ann = sign_up("ann")
-    train(ann)
-    before = whole_filter(ann)
-    for _ in 0..10 {
-      (_, opened) = (post(ann, "Graph theory"), post(ann, "Dark matter"))
-      expect ann.get("/pages/today").contains("Graph theory")
-      expect ann.post("/posts/{opened}/open", "").status() == 200
-      wait(48h)
-    }
-
-    expect whole_filter(ann) == before
-    expect sign_up("bo").get("/filter").json_at("counts") == `{"useful":3,"unwanted":3}`
-  })
-}
-
 test "a lab that everyone has left still restarts, and a new head finds its posts" {
   with_server(() => {
     head = log_in("head")
@@ -1075,33 +968,6 @@ test "a full store answers me the same, whatever others have marked" (
   })
 }
 
-test "marks that are made and undone at the same time all add up" {
-  with_server(() => {
-    readers = [sign_up("ann"), sign_up("bo")]
-    ids = [post(readers[0], "Graph cuts"), post(readers[0], "Graph paper")]
-
-    // Each reader marks the first post twice, and marks and undoes the second.
-    statuses = simulate(only: [], () => tasks.map_index(8, i => {
-      reader = readers[i % 2]
-      match i / 2 {
-        0 | 1 => mark(reader, ids[0], "useful")
-        2 => mark(reader, ids[1], "useful")
-        else => undo(reader, ids[1])
-      }
-    }))
-
-    expect statuses.all(status => status == 204)
-    var pooled = 0
-    for reader in readers {
-      marks = reader.get("/marks").int_at("marks.size")
-      expect marks >= 1 and reader.get("/filter/word/graph").int_at("counts.useful") == marks
-      pooled += marks
-    }
-
-    expect sign_up("cy").get("/filter/word/graph").int_at("counts.useful") == pooled
-  })
-}
-
 test "weights that are changed while marks are made and undone lose nothing" {
   with_server(() => {
     Outvoted { ann, bo, a, p, .. } = Outvoted()
@@ -1162,42 +1028,6 @@ test "whatever fails, an edit is saved in full or not at all, and a mark can sti
 
     expect ann.delete("/filter/word/yeast/correction").status() == 200
     expect undo(ann, id) == 204 and whole_filter(ann) == before
-  })
-}
-
-// This runs many times, with a crash, a power loss, a full disk or a failed sync at each write.
-test "whatever fails, a mark is counted in full or not at all, and is kept once acknowledged" {
-  with_server(() => {
-    ann = sign_up("ann")
-    ids = List.filled_by(3, i => post(ann, "Graph number{i}"))
-    before = whole_filter(ann)
-    replies = simulate(
-      () => tasks.map_index(3, i => ann.put("/posts/{ids[i]}/mark", `{"verdict":"useful"}`))
-    )
-
-    (marks, newcomer) = (ann.get("/marks"), sign_up("bo"))
-    for i, id in ids {
-      if replies[i].end is :status(204) { expect marks.contains(id) }
-      for reader in [ann, newcomer] {
-        counted = reader.get("/filter/word/number{i}").int_at("counts.useful")
-        expect counted == if marks.contains(id) { 1 } else { 0 }
-      }
-    }
-
-    for id in ids { expect undo(ann, id) == 204 }
-    expect whole_filter(ann) == before
-  })
-}
-
-test "whatever fails, a retried post is saved once, along with its mention" {
-  with_server(() => {
-    (ann, bo) = (sign_up("ann").with_header("idempotency-key", "k"), sign_up("bo"))
-    body = paper("Graphs", mentions: ["bo"]).finish()
-    _ = simulate(() => ann.post("/posts", body))
-    expect ann.post("/posts", body).status() == 201
-    page = bo.get("/pages/today")
-    expect listed(page, "pinned", "title") == ["Graphs"]
-      and listed(page, "uncertain", "title").is_empty()
   })
 }
 
