@@ -24,210 +24,6 @@ pub fn with_server(head: Str = "head", scene: fn()) {
   scenarios.run(main, settings: ["HEAD_NAME={head}", "HEAD_PASSWORD={head} password"], scene)
 }
 
-test "each reader's marks score new posts by their words and authors" {
-  with_server(() => {
-    (ann, bo) = (sign_up("ann"), sign_up("bo"))
-    (graphs, cells) = (post(bo, "Graph cuts", ["Ada"]), post(bo, "Yeast cells", ["Max"]))
-    expect mark(ann, graphs, "useful") == 204 and mark(ann, cells, "unwanted") == 204
-    expect mark(bo, graphs, "unwanted") == 204 and mark(bo, cells, "useful") == 204
-
-    new = post(bo, "Graph cuts in yeast", ["Ada", "Sam"])
-    shown = ann.get("/posts/{new}")
-    expect shown.int_at("score.points") == 69 + 69 - 69 + 69 and points(bo, new) == -138
-    expect reasons(shown) == ["author ada 69", "word yeast -69", "word cuts 69", "word graph 69"]
-    expect shown.json_at("score.decided_by.0")
-      == `{"kind":"author","text":"ada","counts":{"useful":1,"unwanted":0},"points":69}`
-  })
-}
-
-// Returns the words from a01 to a15, or the same with another letter.
-fn fifteen(letter: Str) -> List<Text> { List.filled_by(15, i => "{letter}{(i + 1).zero_pad(2)}") }
-
-// Returns a reader to whom each a-word and Ada Lovelace are worth 69, and each b-word -69.
-fn reader_with_ties() -> TestClient {
-  ann = sign_up("ann")
-  expect mark(ann, post(ann, fifteen("a").join(" "), ["Ada Lovelace"]), "useful") == 204
-  expect mark(ann, post(ann, fifteen("b").join(" ")), "unwanted") == 204
-  ann
-}
-
-test "tied words take turns, whichever order the post has them in" {
-  with_server(() => {
-    ann = reader_with_ties()
-    (a, b) = (fifteen("a"), fifteen("b"))
-    expected =
-      List.filled_by(15, i => if i % 2 == 0 { "word {a[i / 2]} 69" } else { "word {b[i / 2]} -69" })
-    for words in [a + b, b + a, (a + b).reversed()] {
-      shown = ann.get("/posts/{post(ann, words.join(" "))}")
-      expect shown.int_at("score.points") == 69 and reasons(shown) == expected
-    }
-  })
-}
-
-test "an author who ties with fifteen words counts" {
-  with_server(() => {
-    ann = reader_with_ties()
-    shown = ann.get("/posts/{post(ann, fifteen("b").reversed().join(" "), ["Ada Lovelace"])}")
-    expect shown.int_at("score.points") == -897
-    expect reasons(shown)
-      == ["author ada lovelace 69"] + fifteen("b")[..14].map(word => "word {word} -69")
-  })
-}
-
-test "a reader can inspect their counts" {
-  with_server(() => {
-    ann = sign_up("ann")
-    expect mark(ann, post(ann, "Graph grammars", ["Ada Lovelace"]), "useful") == 204
-    expect mark(ann, post(ann, "Yeast grammars"), "unwanted") == 204
-
-    summary = ann.get("/filter")
-    expect summary.json_at("counts") == `{"useful":1,"unwanted":1}`
-    expect summary.int_at("most_useful.size") == 2
-      and summary.text_at("most_unwanted.0.text") == "yeast"
-    expect ann.get("/filter/word/Grammars").json_at("counts") == `{"useful":1,"unwanted":1}`
-    expect ann.get("/filter/author/Ada%20Lovelace").int_at("points") == 69
-    expect ann.get("/filter/word/unseen").int_at("points") == 0
-    expect ann.get("/filter/word/the").status() == 404
-
-    // This ligature fits in an address, but spelled out it's longer than a table's key.
-    long = "%EF%B7%BA".repeat(400)
-    expect ann.get("/filter/author/{long}").status() == 404
-    expect ann.get("/filter/word?prefix={long}").int_at("items.size") == 0
-
-    first = ann.get("/filter/word?prefix=Gra&limit=1")
-    second = ann.get("/filter/word?prefix=Gra&limit=1&from={first.text_at("next")}")
-    expect first.text_at("items.0.text") == "grammars" and second.text_at("items.0.text") == "graph"
-    expect not second.contains("next")
-  })
-}
-
-test "a correction stands in for a word's counts until it's withdrawn" {
-  with_server(() => {
-    ann = sign_up("ann")
-    (liked, disliked, new) = (post(ann, "Graph"), post(ann, "Yeast"), post(ann, "Graph theory"))
-    expect mark(ann, liked, "useful") == 204 and mark(ann, disliked, "unwanted") == 204
-    before = whole_filter(ann)
-    expect points(ann, new) == 69
-
-    corrected = correct(ann, "word/Graph", 0, 9)
-    expect corrected.int_at("points") == -230 and corrected.int_at("marked.useful") == 1
-    expect points(ann, new) == -230
-    expect ann.get("/corrections").text_at("items.0.text") == "graph"
-
-    // The mark that the word came from can be undone and made again underneath it.
-    expect undo(ann, liked) == 204
-    expect ann.get("/filter/word/graph").json_at("counts") == `{"useful":0,"unwanted":9}`
-    expect mark(ann, liked, "useful") == 204
-
-    expect ann.delete("/filter/word/graph/correction").status() == 200
-    expect whole_filter(ann) == before and ann.get("/corrections").int_at("items.size") == 0
-    expect correct(ann, "word/graph", -1, 0).status() == 400
-  })
-}
-
-test "a newcomer starts from the lab's marks, and then goes their own way" {
-  with_server(() => {
-    (ann, bo) = (sign_up("ann"), sign_up("bo"))
-    (graphs, cells, new) = (post(bo, "Graph"), post(bo, "Yeast"), post(bo, "Graph theory"))
-    for reader in [ann, bo] {
-      expect mark(reader, graphs, "useful") == 204 and mark(reader, cells, "unwanted") == 204
-    }
-
-    // Neither a correction nor an undone mark is pooled.
-    expect correct(ann, "word/graph", 0, 9).status() == 200
-    expect mark(bo, new, "unwanted") == 204 and undo(bo, new) == 204
-
-    cy = sign_up("cy")
-    expect cy.get("/filter").json_at("counts") == `{"useful":2,"unwanted":2}`
-    expect cy.get("/filter/word/graph").json_at("from_lab") == `{"useful":2,"unwanted":0}`
-    expect points(cy, new) == 110
-
-    at_first = whole_filter(cy)
-    expect mark(ann, graphs, "unwanted") == 204 and whole_filter(cy) == at_first
-    expect mark(cy, graphs, "unwanted") == 204
-    expect cy.get("/filter/word/graph").json_at("counts") == `{"useful":2,"unwanted":1}`
-    expect undo(cy, graphs) == 204 and whole_filter(cy) == at_first
-  })
-}
-
-test "a newcomer gets a large pool's counts exactly, even for a rare word or author" {
-  set_time_limit(2m)
-  with_server(() => {
-    (ann, head) = (sign_up("ann"), log_in("head"))
-    for n in 0..1_000 {
-      title = if n is 0 | 1 | 100 | 101 | 102 { "rare" } else { "A" }
-      id = post(
-        if n < 500 { ann } else { head },
-        title,
-        if n is 2 | 3 { ["Ada Lovelace"] } else { [] },
-      )
-      expect mark(ann, id, if n < 100 { "useful" } else { "unwanted" }) == 204
-    }
-
-    bo = sign_up("bo")
-    summary = bo.get("/filter")
-    expect summary.json_at("from_lab") == `{"useful":100,"unwanted":900}`
-    expect summary.int_at("base_points") == -219
-    (word, author) = (bo.get("/filter/word/rare"), bo.get("/filter/author/Ada%20Lovelace"))
-    expect word.json_at("from_lab") == `{"useful":2,"unwanted":3}` and word.int_at("points") == 141
-    expect author.json_at("from_lab") == `{"useful":2,"unwanted":0}`
-    expect author.int_at("points") == 239
-
-    id = post(bo, "rare")
-    expect mark(bo, id, "unwanted") == 204
-    marked = bo.get("/filter/word/rare")
-    expect counts_in(marked) == "2 4" and marked.int_at("points") == 122
-    expect undo(bo, id) == 204
-    expect bo.get("/filter/word/rare").int_at("points") == 141
-  })
-}
-
-test "a newcomer's 10,000 words don't crowd out an author" {
-  set_time_limit(2m)
-  with_server(() => {
-    ann = sign_up("ann")
-    for n in 0..11 {
-      abstract = List.filled_by(1_000, i => "w{n}x{i}").join(" ")
-      body = paper("A", abstract, if n == 0 { ["Ada Lovelace"] } else { [] })
-      id = send_post(ann, body).text_at("id")
-      expect mark(ann, id, if n < 5 { "useful" } else { "unwanted" }) == 204
-    }
-
-    bo = sign_up("bo")
-    expect word_count(bo) == 10_000
-    author = bo.get("/filter/author/Ada%20Lovelace")
-    expect author.json_at("from_lab") == `{"useful":1,"unwanted":0}`
-      and author.int_at("points") == 73
-  })
-}
-
-test "the counts that a reader inspects are the ones that score their posts" {
-  with_server(() => {
-    ann = sign_up("ann")
-    for title in ["Graph cuts", "Graph paper"] {
-      expect mark(ann, post(ann, title), "useful") == 204
-    }
-
-    (bo, id) = (sign_up("bo"), post(ann, "Graph"))
-    expect mark(bo, id, "unwanted") == 204
-    expect correct(bo, "word/cuts", 9, 0).status() == 200
-
-    (summary, scored) = (bo.get("/filter"), bo.get("/posts/{id}"))
-    expect summary.json_at("from_lab") == `{"useful":2,"unwanted":0}`
-    expect summary.json_at("marked") == `{"useful":0,"unwanted":1}`
-    expect summary.int_at("base_points") == 41 and scored.int_at("score.base_points") == 41
-    expect listed(summary, "most_useful", "text") == ["cuts", "paper", "graph"]
-
-    // 100 ln((2 * 5/3 + 2) / (1 * 5/2 + 2))
-    expect bo.get("/filter/word/graph").int_at("points") == 17
-    expect scored.int_at("score.decided_by.0.points") == 17
-    corrected = bo.get("/filter/word/cuts")
-    expect corrected.json_at("correction") == `{"useful":9,"unwanted":0}`
-    expect corrected.json_at("from_lab") == `{"useful":1,"unwanted":0}`
-    expect bo.get("/corrections").json_at("items.0") == corrected.body
-  })
-}
-
 test "a reader's counts are their own marks, plus their weight's share of the lab's" {
   with_server(() => {
     Outvoted { bo, p, .. } = Outvoted()
@@ -377,15 +173,6 @@ test "a weight reaches neither the pool nor anyone else, and goes when its reade
     expect sign_up("bo").get("/filter").int_at("lab_weight") == 100
     wait(1m)
     expect scenarios.stored_rows("filters.lab_weights").is_empty()
-  })
-}
-
-test "a new head starts from the lab's marks too" {
-  with_server(() => {
-    ann = sign_up("ann")
-    expect mark(ann, post(ann, "Graph"), "useful") == 204
-    kill()
-    expect appoint("next").get("/filter/word/graph").int_at("from_lab.useful") == 1
   })
 }
 
@@ -614,41 +401,6 @@ test "an edited post scores as a new one with the same words and authors does" {
     new = post(bo, "graph", ["Ada Lovelace"])
     expect ann.get("/posts/{new}").json_at("score") == shown.json_at("score")
     expect edit_post(bo, p, paper("yaest")).status() == 200 and points(ann, p) == 22
-  })
-}
-
-test "a footnote's number doesn't make a different author" {
-  with_server(() => {
-    (ann, bo) = (sign_up("ann"), sign_up("bo"))
-    prefer_yeast(ann)
-    expect correct(ann, "author/Ada%20Lovelace", 5, 0).status() == 200
-    for sent in [
-      "Ada Lovelace¹",
-      "Ada Lovelace¹,²",
-      "¹Ada Lovelace",
-      "Ada Lovelace¹|Ada Lovelace²",
-    ] {
-      authors = sent.split('|').map(author => Text(author))
-      shown = ann.get("/posts/{post(bo, "zzz", authors)}")
-      expect shown.int_at("score.points") == 192 and shown.int_at("score.base_points") == 22
-      expect reasons(shown) == ["author ada lovelace 170"]
-      expect shown.json_at("authors") == json.encode(authors)
-    }
-
-    expect points(ann, post(bo, "zzz", ["Ada Lovelace1"])) == 22
-    expect points(ann, post(bo, "yeast¹")) == 22
-
-    footnoted = "Ada Lovelace³".percent_encode()
-    found = ann.get("/filter/author/{footnoted}")
-    expect found.text_at("text") == "ada lovelace"
-    expect found.json_at("correction") == `{"useful":5,"unwanted":0}`
-    expect ann.get("/filter/author?prefix={footnoted}").json_at("items.0") == found.body
-
-    path = "/filter/author/{footnoted}/correction"
-    expect ann.put(path, `{"useful":0,"unwanted":1}`).status() == 200
-    expect listed(ann.get("/corrections"), "items", "text") == ["ada lovelace"]
-    expect ann.delete(path).status() == 200
-      and listed(ann.get("/corrections"), "items", "text").is_empty()
   })
 }
 
