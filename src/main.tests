@@ -15,165 +15,13 @@ import ./scenes/requests {
   appoint, correct, edit_post, invite, log_in, mark, paper, post, send_post, set_weight, sign_up,
   undo,
 }
-import ./scenes/setups { Outvoted, prefer_yeast, train }
+import ./scenes/setups { prefer_yeast, train }
 
 with scenarios
 
 // Starts a new lab, whose only member is its head.
 pub fn with_server(head: Str = "head", scene: fn()) {
   scenarios.run(main, settings: ["HEAD_NAME={head}", "HEAD_PASSWORD={head} password"], scene)
-}
-
-test "a reader's counts are their own marks, plus their weight's share of the lab's" {
-  with_server(() => {
-    Outvoted { bo, p, .. } = Outvoted()
-    expect bo.get("/filter").int_at("lab_weight") == 100 and points(bo, p) == -94
-    for (weight, total, base, graph, graph_points, score) in [
-      (25, "4.25 3.75", 10, "2 1.75", 2, 12),
-      (10, "2.9 2.7", 5, "2 0.7", 54, 59),
-      (1, "2.09 2.07", 1, "2 0.07", 103, 104),
-      (0, "2 2", 0, "2 0", 110, 110),
-      (100, "11 9", 18, "2 7", -112, -94),
-    ] {
-      expect set_weight(bo, weight) == 204
-      summary = bo.get("/filter")
-      expect summary.int_at("lab_weight") == weight and summary.int_at("base_points") == base
-      expect counts_in(summary) == total and counts_in(summary, "from_lab") == "9 7"
-      side = if graph_points > 0 { "most_useful" } else { "most_unwanted" }
-      expect listed(summary, side, "text").has("graph")
-
-      word = bo.get("/filter/word/graph")
-      expect counts_in(word) == graph and word.int_at("points") == graph_points
-      expect counts_in(word, "from_lab") == "0 7" and counts_in(word, "marked") == "2 0"
-      words = bo.get("/filter/word")
-      expect listed(words, "items", "text") == ["graph", "yeast"]
-      expect words.json_at("items.0") == word.body
-
-      shown = bo.get("/posts/{p}")
-      expect shown.int_at("score.points") == score
-      expect counts_in(shown, "score.decided_by.0.counts") == graph
-    }
-  })
-}
-
-test "a check scores each marked post as if its mark had been undone" {
-  with_server(() => {
-    Outvoted { bo, a, b, c, d, .. } = Outvoted()
-    report = bo.get("/filter/check")
-    expect report.int_at("lab_weight") == 100 and sorting(report) == [0, 2, 2, 0]
-    expect misplaced(report) == [(d, 170), (c, 170), (b, -135), (a, -135)]
-    expect report.text_at("misplaced.0.title") == "yeast"
-      and report.text_at("misplaced.0.verdict") == "unwanted"
-    expect report.text_at("misplaced.2.title") == "graph"
-      and report.text_at("misplaced.2.verdict") == "useful"
-    expect report.int_at("misplaced.2.score.base_points") == 10
-    expect report.json_at("misplaced.2.score.decided_by")
-      == `[{"kind":"word","text":"graph","counts":{"useful":1,"unwanted":7},"points":-145}]`
-
-    // Pins make no difference to it.
-    expect log_in("head").put("/posts/{b}/required", "").status() == 204
-    expect bo.get("/filter/check").body == report.body
-    expect anonymous().get("/filter/check").status() == 401
-
-    expect undo(bo, b) == 204
-    expect bo.get("/posts/{b}").json_at("score") == report.json_at("misplaced.2.score")
-  })
-}
-
-test "a check with a trial weight is the one that setting it gives, and saves nothing" {
-  with_server(() => {
-    Outvoted { bo, c, d, .. } = Outvoted()
-    before = whole_filter(bo)
-    tenth = bo.get("/filter/check?lab_weight=10")
-    expect tenth.int_at("lab_weight") == 10 and sorting(tenth) == [2, 0, 2, 0]
-    expect misplaced(tenth) == [(d, 14), (c, 14)]
-    for i in 0..2 {
-      expect tenth.int_at("misplaced.{i}.score.base_points") == 37
-      expect tenth.json_at("misplaced.{i}.score.decided_by")
-        == `[{"kind":"word","text":"yeast","counts":{"useful":0.9,"unwanted":1},"points":-23}]`
-    }
-
-    ignored = bo.get("/filter/check?lab_weight=0")
-    expect sorting(ignored) == [2, 0, 0, 2] and misplaced(ignored).is_empty()
-    expect whole_filter(bo) == before and bo.get("/filter").int_at("lab_weight") == 100
-    expect set_weight(bo, 10) == 204 and bo.get("/filter/check").body == tenth.body
-  })
-}
-
-test "a check covers the first 1,000 marks, and lists 20 misplaced posts" {
-  set_time_limit(2m)
-  with_server(() => {
-    (reader, posters) = (sign_up("ann"), List.filled_by(3, i => sign_up("member{i}")))
-    expect reader.get("/filter/check").body
-      == `{"lab_weight":100,"useful":{"likely":0,"rest":0},"unwanted":{"likely":0,"rest":0},"misplaced":[]}`
-
-    ids = List.filled_by(1_001, i => post(posters[i % 3], "paper"))
-    for i, id in ids {
-      expect mark(reader, id, if i < 31 { "useful" } else { "unwanted" }) == 204
-    }
-
-    report = reader.get("/filter/check")
-    expect sorting(report) == [0, 30, 0, 970]
-    expect misplaced(report) == ids[11..31].reversed().map(id => (id, -347))
-    for i in 0..20 {
-      at = "misplaced.{i}.score.decided_by.0"
-      expect report.text_at("{at}.text") == "paper" and counts_in(report, "{at}.counts") == "30 970"
-    }
-  })
-}
-
-test "a correction isn't weighted, and changing the weight back loses nothing" {
-  with_server(() => {
-    Outvoted { bo, a, b, p, .. } = Outvoted()
-    before = whole_filter(bo)
-    expect set_weight(bo, 10) == 204
-    corrected = correct(bo, "word/graph", 0, 5)
-    expect counts_in(corrected) == "0 5" and points(bo, p) == -176
-    expect bo.get("/corrections").json_at("items.0") == corrected.body
-    expect set_weight(bo, 0) == 204 and points(bo, p) == -179
-    expect misplaced(bo.get("/filter/check")) == [(b, -205), (a, -205)]
-
-    expect bo.delete("/filter/word/graph/correction").status() == 200
-    expect mark(bo, p, "useful") == 204 and set_weight(bo, 25) == 204
-    expect undo(bo, p) == 204 and set_weight(bo, 100) == 204
-    expect whole_filter(bo) == before and points(bo, p) == -94
-  })
-}
-
-test "a bad weight changes nothing, and a good one outlasts a restart" {
-  with_server(() => {
-    Outvoted { bo, p, .. } = Outvoted()
-    expect set_weight(bo, 25) == 204
-    for percent in ["101", "-1", "2.5", `"25"`, "null"] {
-      expect bo.put("/filter/lab_weight", "\{\"percent\":{percent}}").status() == 400
-    }
-
-    for body in [`{}`, ""] { expect bo.put("/filter/lab_weight", body).status() == 400 }
-    expect set_weight(anonymous(), 50) == 401
-
-    kill()
-    start([])
-    expect bo.get("/filter").int_at("lab_weight") == 25 and points(bo, p) == 12
-  })
-}
-
-test "a weight reaches neither the pool nor anyone else, and goes when its reader leaves" {
-  with_server(() => {
-    Outvoted { ann, bo, .. } = Outvoted()
-    paths = ["/pages/today", "/filter", "/filter/check"]
-    before = paths.map(path => ann.get(path).body)
-    expect set_weight(bo, 0) == 204 and bo.get("/filter/check?lab_weight=10").status() == 200
-    expect paths.map(path => ann.get(path).body) == before
-
-    newcomer = sign_up("cy").get("/filter")
-    expect newcomer.int_at("lab_weight") == 100 and counts_in(newcomer, "from_lab") == "11 9"
-
-    expect scenarios.stored_rows("filters.lab_weights").size == 1
-    expect bo.delete("/me").status() == 204
-    expect sign_up("bo").get("/filter").int_at("lab_weight") == 100
-    wait(1m)
-    expect scenarios.stored_rows("filters.lab_weights").is_empty()
-  })
 }
 
 test "a day's page separates likely reads from the rest, and says why" {
@@ -211,36 +59,6 @@ test "a mention is pinned whatever the filter thinks, and stays until it's opene
     expect pinned(ann) == ["Yeast cells again"]
     expect ann.post("/posts/{id}/open", "").json_at("is_opened") == "true"
     expect pinned(ann).is_empty() and pinned(ann, "2027-03-01") == ["Yeast cells again"]
-  })
-}
-
-test "a page with a trial weight is the one that setting it gives, and saves nothing" {
-  path = "/pages/{each("today", "2027-03-01")}"
-  with_server(() => {
-    Outvoted { ann, bo, p, .. } = Outvoted()
-    mention = post(ann, "yeast", mentions: ["bo"])
-    at_first = bo.get(path)
-    expect placing(at_first, p) == "rest -94" and placing(at_first, mention) == "pinned 124"
-
-    tried = bo.get("{path}?lab_weight=0")
-    expect placing(tried, p) == "likely 110" and placing(tried, mention) == "pinned -110"
-    expect bo.get(path).body == at_first.body
-    expect set_weight(bo, 0) == 204 and bo.get(path).body == tried.body
-    expect bo.get("{path}?lab_weight=100").body == at_first.body
-    expect bo.get("/filter").int_at("lab_weight") == 0
-  })
-}
-
-test "a trial weight has to be a whole number from 0 to 100" {
-  with_server(() => {
-    ann = sign_up("ann")
-    for path in ["/pages/today", "/pages/2027-03-01", "/filter/check"] {
-      for weight in [
-        "101", "half", "-1", "2.5", "", "25%25", "1e1", "99999999999999999999", "1&lab_weight=101",
-      ] {
-        expect ann.get("{path}?lab_weight={weight}").status() == 400
-      }
-    }
   })
 }
 
@@ -717,24 +535,6 @@ test "a full store answers me the same, whatever others have marked" (
     ]) else panic("there are two posts")
 
     expect with_secret == without and without[3] == 204
-  })
-}
-
-test "weights that are changed while marks are made and undone lose nothing" {
-  with_server(() => {
-    Outvoted { ann, bo, a, p, .. } = Outvoted()
-    statuses = simulate(only: [], () => tasks.map_index(5, i => match i {
-      0 => set_weight(bo, 25)
-      1 => set_weight(bo, 10)
-      2 => set_weight(ann, 0)
-      3 => mark(bo, p, "unwanted")
-      else => undo(bo, a)
-    }))
-
-    expect statuses.all(status => status == 204) and ann.get("/filter").int_at("lab_weight") == 0
-    shown = (bo.get("/filter").int_at("lab_weight"), counts_in(bo.get("/filter/word/graph")))
-    expect shown == (25, "1 2.75") or shown == (10, "1 1.7")
-    expect set_weight(bo, 100) == 204 and counts_in(bo.get("/filter/word/graph")) == "1 8"
   })
 }
 
