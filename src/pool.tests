@@ -4,6 +4,7 @@ fn Pool.start_of(self, text: Str) -> Counts? {
   Map.of_pairs(@starting_counts(:word)).get(word(text))
 }
 
+// An earlier release scaled a pool of over 200 marks down.
 test "a pool of any size is copied as it is" {
   var pool = Pool {}
   marks = each(199, 2_000)

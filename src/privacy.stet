@@ -1,6 +1,6 @@
 // Proves that what one reader marks, corrects, weights or opens makes no difference to what another
 // is shown of a post or a word. Nothing calls this. Replies that walk a reader's rows, such as
-// lists and whole pages, are left to the tests in main.tests that compare two worlds.
+// lists and whole pages, are left to scenes/privacy.tests, which compares two worlds.
 import error
 import ./counts { Counts, Percent, Verdict }
 import ./features { Feature }
