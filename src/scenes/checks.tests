@@ -51,6 +51,26 @@ test "a check with a trial weight is the one that setting it gives, and saves no
   })
 }
 
+// So a check flatters a high weight, as README.md warns.
+test "a check still counts a colleague's earlier mark on the same post" {
+  with_server(() => {
+    ann = sign_up("ann")
+    id = post(ann, "zebrafish")
+    expect mark(ann, id, "useful") == 204
+    bo = sign_up("bo")
+    expect mark(bo, id, "useful") == 204
+
+    in_full = bo.get("/filter/check?lab_weight=100")
+    expect sorting(in_full) == [1, 0, 0, 0] and misplaced(in_full).is_empty()
+    ignored = bo.get("/filter/check?lab_weight=0")
+    expect sorting(ignored) == [0, 1, 0, 0] and misplaced(ignored) == [(id, 0)]
+
+    expect undo(bo, id) == 204
+    shown = bo.get("/posts/{id}")
+    expect shown.int_at("score.points") == 125 and shown.int_at("score.base_points") == 69
+  })
+}
+
 test "a check covers the first 1,000 marks, and lists 20 misplaced posts" {
   set_time_limit(2m)
   with_server(() => {

@@ -60,6 +60,23 @@ test "the counts that a reader inspects are the ones that score their posts" {
   })
 }
 
+test "a filter's summary has the 20 strongest words each way, strongest first" {
+  with_server(() => {
+    ann = sign_up("ann")
+    for n in 1..=25 {
+      expect correct(ann, "word/up{n}", n, 0).status() == 200
+      expect correct(ann, "word/down{n}", 0, n).status() == 200
+    }
+
+    summary = ann.get("/filter")
+    for (side, prefix, sign) in [("most_useful", "up", 1), ("most_unwanted", "down", -1)] {
+      expect listed(summary, side, "text") == List.filled_by(20, i => "{prefix}{25 - i}")
+      expect summary.int_at("{side}.0.points") == sign * 326
+      expect summary.int_at("{side}.19.points") == sign * 195
+    }
+  })
+}
+
 test "a correction stands in for a word's counts until it's withdrawn" {
   with_server(() => {
     ann = sign_up("ann")
@@ -81,5 +98,13 @@ test "a correction stands in for a word's counts until it's withdrawn" {
     expect ann.delete("/filter/word/graph/correction").status() == 200
     expect whole_filter(ann) == before and ann.get("/corrections").int_at("items.size") == 0
     expect correct(ann, "word/graph", -1, 0).status() == 400
+  })
+}
+
+test "a corrected count can be up to 1,000,000,000" {
+  with_server(() => {
+    ann = sign_up("ann")
+    expect correct(ann, "word/graph", 1_000_000_000, 0).status() == 200
+    expect correct(ann, "word/graph", 1_000_000_001, 0).status() == 400
   })
 }

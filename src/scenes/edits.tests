@@ -123,6 +123,16 @@ test "an edit by anyone else, or with a bad body, changes nothing" {
   })
 }
 
+test "an edit with a bad body gets 400, even if the post is unknown or someone else's" {
+  with_server(() => {
+    (ann, bo) = (sign_up("ann"), sign_up("bo"))
+    for (id, refusal) in [(post(bo, "Graphs"), 403), ("other", 404)] {
+      expect edit_post(ann, id, paper(" ")).status() == 400
+      expect edit_post(ann, id, paper("Yeast")).status() == refusal
+    }
+  })
+}
+
 test "an edit doesn't count toward the daily limit" {
   set_time_limit(2m)
   with_server(() => {

@@ -71,6 +71,19 @@ test "nobody can add to a full store by any route, and its other writes still wo
   })
 }
 
+test "a full store refuses an addition before it looks anything up, but after it reads the body" {
+  with_server(() => {
+    (ann, bo) = (sign_up("ann"), sign_up("bo"))
+    id = post(bo, "Graphs")
+    runtime.simulate_memory_shortage(true)
+    expect mark(ann, "other", "useful") == 507
+    expect edit_post(ann, id, paper("Yeast")).status() == 507
+    expect send_post(ann, paper("Yeast", mentions: ["dee"])).status() == 507
+    expect undo(ann, "other") == 404
+    expect send_post(ann, paper(" ")).status() == 400
+  })
+}
+
 test "a repeat of a post gets its first reply, even if the store has filled since" {
   with_server(() => {
     ann = sign_up("ann").with_header("idempotency-key", "k")

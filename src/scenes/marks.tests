@@ -37,6 +37,28 @@ test "a reader can page through all of their marks, latest post first" {
   })
 }
 
+test "marks and words are listed 100 at a time, or by a limit from 1 to 1,000" {
+  with_server(() => {
+    ann = sign_up("ann")
+    for n in 1..=101 {
+      expect mark(ann, post(ann, "w{n.zero_pad(3)}"), "useful") == 204
+    }
+
+    for (path, list, field, last) in [
+      ("/marks", "marks", "title", "w001"),
+      ("/filter/word", "items", "text", "w101"),
+    ] {
+      first = ann.get(path)
+      expect first.int_at("{list}.size") == 100
+      second = ann.get("{path}?from={first.text_at("next")}")
+      expect listed(second, list, field) == [last] and not second.contains("next")
+      for (limit, status) in [(1_000, 200), (0, 400), (1_001, 400)] {
+        expect ann.get("{path}?limit={limit}").status() == status
+      }
+    }
+  })
+}
+
 test "undoing a mark restores all that a reader can see, even after a restart" {
   with_server(() => {
     ann = sign_up("ann")

@@ -61,6 +61,10 @@ test "a removed member is shut out and their marks leave the pool, but their pos
   })
 }
 
+test "removing someone who hasn't joined gets 404" {
+  with_server(() => { expect log_in("head").delete("/members/dee").status() == 404 })
+}
+
 test "a member whose name is an email address can be mentioned and removed" {
   at_sign = each("@", "%40")
   with_server(() => {

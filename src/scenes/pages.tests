@@ -2,7 +2,7 @@
 import json
 import server/scenarios { wait }
 import ../main { with_server }
-import ./replies { listed, pinned, points }
+import ./replies { listed, pinned, placing, points }
 import ./requests { log_in, mark, paper, post, send_post, sign_up }
 import ./setups { train }
 
@@ -70,6 +70,14 @@ test "a mention is pinned whatever the filter thinks, and stays until it's opene
     expect pinned(ann) == ["Yeast cells again"]
     expect ann.post("/posts/{id}/open", "").json_at("is_opened") == "true"
     expect pinned(ann).is_empty() and pinned(ann, "2027-03-01") == ["Yeast cells again"]
+  })
+}
+
+test "an @name in a post's text isn't a mention" {
+  with_server(() => {
+    (ann, bo) = (sign_up("ann"), sign_up("bo"))
+    id = post(bo, "For @ann")
+    expect pinned(ann).is_empty() and placing(ann.get("/pages/today"), id) == "uncertain 0"
   })
 }
 

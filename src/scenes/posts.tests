@@ -42,6 +42,17 @@ test "a post with a bad field is refused" {
   })
 }
 
+test "a link can have up to 2,000 bytes, and an author 200" {
+  with_server(() => {
+    ann = sign_up("ann")
+    for (extra, status) in [(0, 201), (1, 400)] {
+      link = "https://example.com/".pad_end(2_000 + extra, 'x')
+      expect send_post(ann, paper("Graphs").put("link", link)).status() == status
+      expect send_post(ann, paper("Graphs", authors: ["x".repeat(200 + extra)])).status() == status
+    }
+  })
+}
+
 test "a post that mentions someone unknown is refused" {
   with_server(() => {
     ann = sign_up("ann")

@@ -75,6 +75,14 @@ test "a bad weight changes nothing, and a good one outlasts a restart" {
   })
 }
 
+test "a weight of 25.0 is taken as 25" {
+  with_server(() => {
+    ann = sign_up("ann")
+    expect ann.put("/filter/lab_weight", `{"percent": 25.0}`).status() == 204
+    expect ann.get("/filter").json_at("lab_weight") == "25"
+  })
+}
+
 test "a weight reaches neither the pool nor anyone else, and goes when its reader leaves" {
   with_server(() => {
     Outvoted { ann, bo, .. } = Outvoted()
