@@ -1,5 +1,5 @@
 // Each reader's marks, the counts that those add up to, and the weight that they give the lab's.
-part filter_sums
+part filter_proofs, filter_sums
 
 import error
 import server/saved_state { Tx }
@@ -34,6 +34,10 @@ pub fn Tally.counts(self, lab_weight: Percent) -> Weighted {
   }
 
   @correction?.in_full() else @from_lab.weighted(lab_weight).plus(@marked.in_full())
+}
+
+fn Tally.remarked(self, from: Verdict?, to: Verdict?) -> Tally {
+  Tally { ..self, marked: @marked.remarked(from, to) }
 }
 
 // A mark counts the features of the version of its post that was marked.
@@ -110,6 +114,12 @@ pub fn Filters.tally(self, reader: Reader, feature: Feature) -> Tally {
   @tallies.get(tally_key(reader, feature)) else Tally {}
 }
 
+pub fn Filters.total(self, reader: Reader) -> Tally { @totals.get(reader.id) else Tally {} }
+
+pub fn Filters.lab_weight(self, reader: Reader) -> Percent {
+  @lab_weights.get(reader.id) else starting_lab_weight
+}
+
 // Returns the `n` features with the fewest points and the `n` with the most, in rising order.
 pub fn Filters.extremes(self, reader: Reader, n: Size) -> List<(Feature, Tally)> {
   weight = @lab_weight(reader)
@@ -148,12 +158,6 @@ pub fn Filters.tallies_page(
 pub fn Filters.corrected_tallies(self, reader: Reader) -> List<(Feature, Tally)> {
   rows = @tallies.all_with_key(it => it.corrected_by, reader.id).to_list()
   rows.map((((_, kind, text), tally)) => (features.from_key(kind, text), tally))
-}
-
-pub fn Filters.total(self, reader: Reader) -> Tally { @totals.get(reader.id) else Tally {} }
-
-pub fn Filters.lab_weight(self, reader: Reader) -> Percent {
-  @lab_weights.get(reader.id) else starting_lab_weight
 }
 
 // To leave a mark out of the counts, pass it as `undone`, with the features that it `counted`.
@@ -244,72 +248,6 @@ pub fn Filters.score_unmarked(
   scoring.score(scoring.base_points(totals), @evidence(reader, found, undone, counted))
 }
 
-// The reader's filter is the earlier one, less their mark on a post and what that had counted.
-pub spec fn Filters.has_undone(
-  self,
-  earlier: Filters,
-  reader: Reader,
-  post_id: Str,
-  counted: Set<Feature>,
-) -> Bool {
-  was = earlier.mark(reader, post_id)
-  @lab_weight(reader) == earlier.lab_weight(reader)
-    and is_remarked(earlier.total(reader), @total(reader), was, none)
-    and every feature: Feature {
-      from = if counted.has(feature) { was } else { none }
-      is_remarked(earlier.tally(reader, feature), @tally(reader, feature), from, none)
-    }
-}
-
-// This is here for its claim: that's just the score once the mark is undone.
-pub fn unmarked_is_undone(
-  before: Filters,
-  after: Filters,
-  reader: Reader,
-  post_id: Str,
-  found: Set<Feature>,
-  counted: Set<Feature>,
-) -> Bool {
-  proved require after.has_undone(before, reader, post_id, counted)
-  claim result
-
-  foreseen = before.score_unmarked(reader, post_id, found, counted)
-  spec was = before.mark(reader, post_id)
-  prove after.total(reader) == before.total(reader).remarked(was, none)
-  prove every feature in found {
-    after.tally(reader, feature)
-      == before.tally(reader, feature).remarked(if counted.has(feature) { was } else { none }, none)
-  }
-
-  spec unmarked = before.evidence(reader, found, was, counted)
-  spec undone = after.evidence(reader, found)
-  prove every i in 0..undone.size { unmarked[i] == undone[i] }
-  foreseen == after.score(reader, found)
-}
-
-// Nothing calls this, which is here for its claim: two posts with the same words and authors get
-// the same score and the same explanation. Sets are equal whatever order their items are in.
-pub fn order_is_ignored(
-  filters: Filters,
-  reader: Reader,
-  a: Set<Feature>,
-  b: Set<Feature>,
-) -> Bool {
-  require a == b
-  claim result
-
-  (first, second) = (filters.score(reader, a), filters.score(reader, b))
-  spec from_a = filters.evidence(reader, a)
-  spec from_b = filters.evidence(reader, b)
-  prove a.size == b.size and every feature in b { a.has(feature) }
-  prove every item: Evidence { from_a.count_of(item) <= 1 and from_b.count_of(item) <= 1 }
-  prove every item in from_a { from_b.has(item) }
-  prove every item in from_b { from_a.has(item) }
-  prove is_permutation(from_a, from_b)
-  proof scoring.order_is_ignored(first.base_points, from_a, from_b)
-  first == second
-}
-
 fn Filters.set_tally(edit self, reader: Reader, feature: Feature, tally: Tally) {
   key = tally_key(reader, feature)
   if tally == Tally {} { @tallies.remove(key) } else { @tallies.put(key, tally) }
@@ -317,10 +255,6 @@ fn Filters.set_tally(edit self, reader: Reader, feature: Feature, tally: Tally) 
 
 fn Filters.set_total(edit self, reader: Reader, total: Tally) {
   if total == Tally {} { @totals.remove(reader.id) } else { @totals.put(reader.id, total) }
-}
-
-spec fn is_started(before: Tally, after: Tally, is_newcomer: Bool) -> Bool {
-  after == if is_newcomer { Tally { ..before, from_lab: after.from_lab } } else { before }
 }
 
 // Gives a newcomer their copy of the lab's pooled counts.
@@ -355,16 +289,6 @@ pub fn Filters.start(edit self, reader: Reader) {
   for (feature, from_lab) in @pool.starting_counts(:word) + @pool.starting_counts(:author) {
     @set_tally(reader, feature, Tally { ..@tally(reader, feature), from_lab })
   }
-}
-
-fn Tally.remarked(self, from: Verdict?, to: Verdict?) -> Tally {
-  Tally { ..self, marked: @marked.remarked(from, to) }
-}
-
-spec fn is_remarked(before: Tally, after: Tally, from: Verdict?, to: Verdict?) -> Bool {
-  is_moved(before.marked, after.marked, from, to)
-    and after.from_lab == before.from_lab
-    and after.correction == before.correction
 }
 
 // Gives this version of the post a mark, in place of any that it had. To undo a mark, pass none.
@@ -444,44 +368,6 @@ pub fn Filters.set_mark(
   }
 }
 
-// Nothing calls this, which is here for its claim: if a mark is made, changed and then undone,
-// every count is as if it had never been made, even though anyone's mark of another post came
-// between.
-pub fn undoing_leaves_no_trace(
-  start: Filters,
-  reader: Reader,
-  post_id: Str,
-  version: Version,
-  found: Set<Feature>,
-  first: Verdict,
-  second: Verdict,
-  other_reader: Reader,
-  other_id: Str,
-  other_version: Version,
-  other_found: Set<Feature>,
-  other_mark: Verdict?,
-) -> ProofOnly<Bool> {
-  require start.mark(reader, post_id) is none
-  require other_reader.id != reader.id or other_id != post_id
-  claim result
-
-  var undone = copy start, never_marked = copy start
-
-  // allow(lost-edit): the copies are only compared
-  undone.set_mark(reader, post_id, version, found, first)
-  undone.set_mark(other_reader, other_id, other_version, other_found, other_mark)
-  undone.set_mark(reader, post_id, version, found, second)
-  undone.set_mark(reader, post_id, version, found, none)
-
-  // allow(lost-edit): as above
-  never_marked.set_mark(other_reader, other_id, other_version, other_found, other_mark)
-  proof_only(
-    undone.total(reader) == never_marked.total(reader) and every feature: Feature {
-      undone.tally(reader, feature) == never_marked.tally(reader, feature)
-    },
-  )
-}
-
 // Scores the feature by these counts in place of its own. To withdraw a correction, pass none.
 pub fn Filters.correct(edit self, reader: Reader, feature: Feature, correction: Counts?) {
   // It sets this one correction, and changes nothing else.
@@ -512,10 +398,6 @@ pub fn Filters.correct(edit self, reader: Reader, feature: Feature, correction: 
   @set_tally(reader, feature, Tally { ..tally, correction })
 }
 
-pub spec fn Filters.differs_only_in_weights(self, other: Filters) -> Bool {
-  identical(self, Filters { ..other, lab_weights: @lab_weights })
-}
-
 pub fn Filters.set_lab_weight(edit self, reader: Reader, weight: Percent) {
   // It sets this reader's weight, and changes nothing else.
   claim @differs_only_in_weights(old self)
@@ -533,45 +415,6 @@ pub fn Filters.set_lab_weight(edit self, reader: Reader, weight: Percent) {
   } else {
     @lab_weights.put(reader.id, weight)
   }
-}
-
-pub type Step = mark(Text, Version, Set<Feature>, Verdict?) | correction(Feature, Counts?)
-
-fn Filters.apply(edit self, reader: Reader, step: Step) {
-  match step {
-    :mark(id, version, found, verdict) => @set_mark(reader, id, version, found, verdict)
-    :correction(feature, counts) => @correct(reader, feature, counts) catch _ {}
-  }
-}
-
-// Nothing calls this, which is here for its claim: if a weight is changed and then changed back,
-// the filter is as if it had never been touched, even though a mark, an undoing or a correction
-// came between.
-pub fn weighting_loses_nothing(
-  start: Filters,
-  reader: Reader,
-  weight: Percent,
-  step: Step,
-) -> ProofOnly<Bool> {
-  claim result
-
-  var weighted = copy start, untouched = copy start
-
-  // allow(lost-edit): the copies are only compared
-  weighted.set_lab_weight(reader, weight)
-  weighted.apply(reader, step)
-  weighted.set_lab_weight(reader, start.lab_weight(reader))
-
-  // allow(lost-edit): as above
-  untouched.apply(reader, step)
-  proof_only(
-    weighted.lab_weight(reader) == untouched.lab_weight(reader)
-      and weighted.total(reader) == untouched.total(reader)
-      and (every id: Text { weighted.mark(reader, id) == untouched.mark(reader, id) })
-      and every feature: Feature {
-        weighted.tally(reader, feature) == untouched.tally(reader, feature)
-      }
-  )
 }
 
 // Deletes up to `limit` of a removed member's tallies, and returns whether there were any.
