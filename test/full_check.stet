@@ -4,7 +4,7 @@ import error
 import exec
 import json { Json }
 import settings
-import ./run { Entry, Posted, edit_post, join, largest_post, log_in, mark, put, start, undo }
+import ./harness { Entry, Posted, edit_post, join, largest_post, log_in, mark, put, start, undo }
 
 data Summary is Json { lab_weight: Int }
 data Sorted is Json { likely: Int, rest: Int }

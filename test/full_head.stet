@@ -4,7 +4,7 @@ import exec
 import json
 import settings
 import tasks
-import ./run {
+import ./harness {
   Draft, Posted, delete, fill, is_refused, join, largest_post, log_in, mark, post, put, start,
   store, undo, words,
 }

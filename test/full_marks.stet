@@ -3,7 +3,7 @@ import exec
 import json { Json }
 import settings
 import web
-import ./run {
+import ./harness {
   Counts, Draft, Posted, edit_post, fill, is_refused, join, largest_post, log_in, mark, post, start,
   store, undo, words,
 }

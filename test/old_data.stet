@@ -5,7 +5,7 @@ import io
 import json { Json }
 import settings
 import web
-import ./run { Counts, Draft, Entry, Posted, delete, edit_post, log_in, mark, start, undo }
+import ./harness { Counts, Draft, Entry, Posted, delete, edit_post, log_in, mark, start, undo }
 
 // Ann has marked nine posts titled "yeast" useful, and seven titled "graph" unwanted. Bo has then
 // posted P, titled "yaest".

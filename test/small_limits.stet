@@ -4,7 +4,7 @@ import io
 import json { Json }
 import settings
 import tasks
-import ./run {
+import ./harness {
   Counts, Draft, delete, fill, join, largest_post, log_in, mark, post, program, start, store, undo,
 }
 
