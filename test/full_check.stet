@@ -1,10 +1,12 @@
 // Has the built server check a reader's marks, change a weight and undo a mark on an edited post,
 // in a store that's full.
-import error
 import exec
 import json { Json }
 import settings
-import ./harness { Entry, Posted, edit_post, join, largest_post, log_in, mark, put, start, undo }
+import ./harness {
+  Entry, edit_post, fill, join, join_posters, largest_post, log_in, mark, post, put, start, store,
+  undo,
+}
 
 data Summary is Json { lab_weight: Int }
 data Sorted is Json { likely: Int, rest: Int }
@@ -13,30 +15,18 @@ data Report is Json { useful: Sorted, unwanted: Sorted, misplaced: List<Entry> }
 // The head marks this many of the largest posts, and checks them once more posts have filled
 // `memory`. slow/largest_check.stet does this with 1,000.
 pub fn try_a_check_when_full(url: Url, marks: Size, memory: Setting) {
-  server = start([
-    exec.EnvVar { name: "DATA", value: "checked" },
-    exec.EnvVar { name: "STET_MEMORY", value: memory },
-  ])
-
+  server = start(store("checked", memory))
   head = log_in(url, "head")
-  posters = List.filled_by(4, i => join(url, head, "member{i}"))
-  edited = posters[1].post_json<Posted>("/posts", json.encode(largest_post(0)))
-  mark(posters[0], edited, true)
+  (ann, posters) = (join(url, head, "ann"), join_posters(url, head))
+  edited = post(posters[1], largest_post(0, mentions: ["head", "ann"]))
+  mark(ann, edited, true)
   edit_post(posters[1], edited.id, largest_post(5_000))
 
-  var count = 0
-  loop {
-    draft = json.encode(largest_post(count))
-    posted = posters[count % 4].post_json<Posted>(
-      "/posts",
-      draft,
-    ) catch error.Error { code: "507", .. } {
-      break
-    }
-
-    if count < marks { mark(head, posted, count % 3 == 0) }
-    count += 1
+  for i in 0..marks {
+    mark(head, post(posters[i % 4], largest_post(i, mentions: ["ann"])), i % 3 == 0)
   }
+
+  _ = fill(posters, i => largest_post(marks + i, mentions: ["ann"]))
 
   for weight in [100, 25] {
     started = Clock.monotonic()
@@ -50,10 +40,10 @@ pub fn try_a_check_when_full(url: Url, marks: Size, memory: Setting) {
     if misplaced.size != 20 { panic("the check didn't list 20 misplaced posts") }
   }
 
-  // The head's changes may use the store's reserve, so these are a member's.
-  undo(posters[0], edited.id)
-  put(posters[0], "/filter/lab_weight", json.object().put("percent", 25))
-  if posters[0].get_json<Summary>("/filter").lab_weight != 25 { panic("the weight wasn't saved") }
+  // The library lets a head's changes past its own limit, so a member's are the harder case.
+  undo(ann, edited.id)
+  put(ann, "/filter/lab_weight", json.object().put("percent", 25))
+  if ann.get_json<Summary>("/filter").lab_weight != 25 { panic("the weight wasn't saved") }
   _ = exec.stop(server, :kill, 0s)
 }
 

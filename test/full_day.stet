@@ -5,8 +5,8 @@ import settings
 import unix
 import web
 import ./harness {
-  Counts, Draft, Entry, Posted, edit_post, fill, join, largest_post, log_in, mark, start, store,
-  words,
+  Counts, Draft, Entry, Posted, edit_post, fill, join, join_posters, largest_post, log_in, mark,
+  post, start, store, words,
 }
 
 data Page is Json {
@@ -21,6 +21,11 @@ data Summary is Json { counts: Counts }
 const posts_in_a_day = 2_000
 const marked_posts = 100
 const edited_posts = 20
+
+// Every post mentions Ann, and the first mentions the head too.
+fn days_post(number: Int) -> Draft {
+  largest_post(number, mentions: if number == 0 { ["head", "ann"] } else { ["ann"] })
+}
 
 fn expect_all_marks(reader: web.Client) {
   counts = reader.get_json<Summary>("/filter").counts
@@ -37,36 +42,32 @@ fn expect_all_marks(reader: web.Client) {
   }
 }
 
-// The first post mentions the head.
 fn expect_whole_page(head: web.Client, posts: [Posted]) {
   // Midnight may have passed while it was posting.
   day = posts[0].day
   page = head.get_json<Page>("/pages/{day}")
   shown = page.pinned.size + page.likely.size + page.uncertain.size + page.rest.size
-  if shown != posts.count(post => post.day == day) { panic("posts are missing from the page") }
+  if shown != posts.count(posted => posted.day == day) { panic("posts are missing from the page") }
   if page.pinned != [Entry { id: posts[0].id }] { panic("the mention isn't pinned") }
 }
 
-// Every post mentions this reader, who has opened none.
-fn expect_whole_backlog(reader: web.Client, posts: [Posted]) {
-  pinned = reader.get_json<Page>("/pages/9999-12-31").pinned
-  if pinned != posts.map(post => Entry { id: post.id }) { panic("a later page lacks mentions") }
+fn expect_whole_backlog(ann: web.Client, posts: [Posted]) {
+  pinned = ann.get_json<Page>("/pages/9999-12-31").pinned
+  if pinned != posts.map(posted => Entry { id: posted.id }) { panic("a later page lacks mentions") }
 }
 
 fn try_a_full_day(url: Url) {
   var server = start()
   head = log_in(url, "head")
-  posters = List.filled_by(4, i => join(url, head, "member{i}"))
-  posts = List.filled_by(posts_in_a_day, i => {
-    posters[i % 4].post_json<Posted>("/posts", json.encode(largest_post(i)))
-  })
+  (ann, posters) = (join(url, head, "ann"), join_posters(url, head))
+  posts = List.filled_by(posts_in_a_day, i => post(posters[i % 4], days_post(i)))
 
-  for i, post in posts.first_items(marked_posts) { mark(head, post, i < marked_posts / 2) }
+  for i, posted in posts.first_items(marked_posts) { mark(head, posted, i < marked_posts / 2) }
 
   // These get words and authors that none of them had, and the head marks half of them again.
-  for i, post in posts.first_items(edited_posts) {
-    edit_post(posters[i % 4], post.id, largest_post(5_000 + i))
-    if i % 2 == 0 { mark(head, post, true) }
+  for i, posted in posts.first_items(edited_posts) {
+    edit_post(posters[i % 4], posted.id, largest_post(5_000 + i))
+    if i % 2 == 0 { mark(head, posted, true) }
   }
 
   // All of that is really on the disk.
@@ -75,7 +76,7 @@ fn try_a_full_day(url: Url) {
   expect_all_marks(head)
   expect_all_marks(join(url, head, "newcomer"))
   expect_whole_page(head, posts)
-  expect_whole_backlog(posters[0], posts)
+  expect_whole_backlog(ann, posts)
 
   // On Windows, :term is a kill.
   stopped = exec.stop(server, :term, 10s)
@@ -89,7 +90,8 @@ fn try_a_full_day(url: Url) {
 fn try_a_full_store(url: Url) {
   server = start(store("full", "300M"))
   head = log_in(url, "head")
-  posts = fill(url, head, number => Draft { ..largest_post(number), title: "Short", authors: [] })
+  _ = join(url, head, "ann")
+  posts = fill(join_posters(url, head), i => Draft { ..days_post(i), title: "Short", authors: [] })
   expect_whole_page(head, posts)
   _ = exec.stop(server, :kill, 0s)
 }

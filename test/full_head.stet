@@ -5,8 +5,8 @@ import json
 import settings
 import tasks
 import ./harness {
-  Draft, Posted, delete, fill, is_refused, join, largest_post, log_in, mark, post, put, start,
-  store, undo, words,
+  Draft, Posted, delete, fill, is_refused, join, join_posters, largest_post, log_in, mark, post,
+  put, start, store, undo, words,
 }
 
 fn expect_ann_is_served(url: Url, marked: Posted, weight: Int) {
@@ -19,14 +19,17 @@ fn try_adding_to_a_full_store(url: Url) {
   var server = start(store("full", "300M"))
   head = log_in(url, "head")
   (ann, _) = (join(url, head, "ann"), join(url, head, "cy"))
-  marked = List.filled_by(4, i => post(ann, Draft { ..largest_post(i), mentions: [] }))
+  marked = List.filled_by(4, i => post(ann, largest_post(i)))
   for posted in marked { mark(ann, posted, true) }
 
-  posts = fill(url, head, largest_post)
-  for i in 0..100 { _ = is_refused(() => _ = post(head, largest_post(i))) }
+  posts = fill(join_posters(url, head), i => largest_post(i, mentions: ["ann"]))
+  for i in 0..100 {
+    _ = is_refused(() => _ = post(head, largest_post(i, mentions: ["ann"])))
+  }
+
   for posted in posts[..100] { _ = is_refused(() => mark(head, posted, true)) }
   for i in 0..450 {
-    ordinary = Draft { title: "A", abstract: words(i, 200), authors: [], mentions: [] }
+    ordinary = Draft { title: "A", abstract: words(i, 200), authors: [] }
     _ = is_refused(() => _ = post(head, ordinary))
   }
 
@@ -48,18 +51,19 @@ fn try_many_posts_at_once(url: Url) {
   // These take the most memory to undo. Each ligature is spelled out in 33 bytes.
   marked = List.filled_by(30, n => {
     authors = List.filled_by(200, i => "{n} {i} " + "\u{fdfa}".repeat(64))
-    post(ann, Draft { ..largest_post(n), authors, mentions: [] })
+    post(ann, Draft { ..largest_post(n), authors })
   })
 
   for posted in marked { mark(ann, posted, true) }
 
-  poster = join(url, head, "member0")
-  for i in 0..140 { _ = post(poster, largest_post(i)) }
+  bo = join(url, head, "bo")
+  for i in 0..140 { _ = post(bo, largest_post(i, mentions: ["ann"])) }
   tasks.each_index(200, i => {
-    _ = post(head, largest_post(i)) catch error.Error { code: "503" | "507", .. } {}
+    _ = post(head, largest_post(i, mentions: ["ann"])) catch error.Error { code: "503"
+      | "507", .. } {}
   })
 
-  while not is_refused(() => _ = post(ann, largest_post(1))) {}
+  while not is_refused(() => _ = post(ann, largest_post(1, mentions: ["ann"]))) {}
   expect_ann_is_served(url, marked[0], 25)
   tasks.each_index(marked.size, i => undo(ann, marked[i].id))
   _ = exec.stop(server, :kill, 0s)

@@ -4,8 +4,8 @@ import json { Json }
 import settings
 import web
 import ./harness {
-  Counts, Draft, Posted, edit_post, fill, is_refused, join, largest_post, log_in, mark, post, start,
-  store, undo, words,
+  Counts, Draft, Posted, edit_post, fill, is_refused, join, join_posters, largest_post, log_in,
+  mark, post, start, store, undo, words,
 }
 
 data Summary is Json { marked: Counts }
@@ -13,7 +13,7 @@ data Summary is Json { marked: Counts }
 type OtherMark = nobody | before_edit | after_edit
 
 fn draft(first_word: Int, count: Size) -> Draft {
-  Draft { title: "A", abstract: words(first_word, count), authors: [], mentions: [] }
+  Draft { title: "A", abstract: words(first_word, count), authors: [] }
 }
 
 fn expect_all_refused(reader: web.Client, posts: [Posted]) {
@@ -53,7 +53,7 @@ fn main() {
     own
   })
 
-  _ = fill(url, head, largest_post)
+  _ = fill(join_posters(url, head), i => largest_post(i, mentions: ["ann"]))
   expect_all_refused(eve, eves)
   for group in anns.chunks(OtherMark.all.size) { expect_all_refused(ann, group) }
 

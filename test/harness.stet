@@ -9,7 +9,14 @@ data Login is Json { name: Text, password: Text }
 data Join is Json { name: Text, password: Text, invitation: Text }
 data Invited is Json { invitation: Text }
 data Joined is Json { token: Text }
-pub data Draft is Json { title: Text, abstract: Text, authors: List<Text>, mentions: List<Text> }
+
+pub data Draft is Json {
+  title: Text,
+  abstract: Text,
+  authors: List<Text>,
+  mentions: List<Text> = [],
+}
+
 pub data Posted is Json { id: Text, day: Text }
 pub data Entry is Json { id: Text }
 pub data Counts is Json { useful: Int, unwanted: Int }
@@ -59,17 +66,27 @@ pub fn join(url: Url, head: web.Client, name: Str) -> web.Client {
   )
 }
 
-// Returns distinct words of three characters, which fill four bytes each.
-pub fn words(first: Int, count: Size) -> Text {
-  List.filled_by(count, i => "{(13_000 + first + i).to_radix(36, 3)} ").join("")
+// At 500 posts each, it takes four members to make a full day's.
+pub fn join_posters(url: Url, head: web.Client) -> List<web.Client> {
+  List.filled_by(4, i => join(url, head, "poster{i}"))
 }
 
-pub fn largest_post(number: Int) -> Draft {
+// In base 36 this is "a14". From there on, every word begins with a letter, so none is a plain
+// number, which a filter would ignore.
+const first_word = 13_000
+
+// Returns distinct words of three characters, which fill four bytes each.
+pub fn words(skipped: Int, count: Size) -> Text {
+  List.filled_by(count, i => "{(first_word + skipped + i).to_radix(36, 3)} ").join("")
+}
+
+// The title, the abstract and the authors are all as long as they may be.
+pub fn largest_post(number: Int, mentions: List<Text> = []) -> Draft {
   Draft {
     title: words(number, 250),
     abstract: words(number + 250, 2_500),
     authors: List.filled_by(200, i => "{number} {i} ".pad_end(200, 'x')),
-    mentions: if number == 0 { ["head", "member0"] } else { ["member0"] },
+    mentions,
   }
 }
 
@@ -83,11 +100,12 @@ pub fn is_refused(write: fn() fails error.Error) -> Bool {
   false
 }
 
-// Has new members post these drafts until one is refused, and returns the posts that were made.
-pub fn fill(url: Url, head: web.Client, draft: fn(Int) -> Draft) -> List<Posted> {
-  posters = List.filled_by(4, i => join(url, head, "member{i}"))
+// Has them post these drafts in turn until one is refused, and returns the posts that were made.
+pub fn fill(posters: [web.Client], draft: fn(Int) -> Draft) -> List<Posted> {
   var posts = List<Posted>()
-  while not is_refused(() => posts.push(post(posters[posts.size % 4], draft(posts.size)))) {}
+  while not is_refused(
+    () => posts.push(post(posters[posts.size % posters.size], draft(posts.size)))
+  ) {}
   posts
 }
 

@@ -5,7 +5,9 @@ import io
 import json { Json }
 import settings
 import web
-import ./harness { Counts, Draft, Entry, Posted, delete, edit_post, log_in, mark, start, undo }
+import ./harness {
+  Counts, Draft, Entry, Posted, delete, edit_post, log_in, mark, post, start, undo,
+}
 
 // Ann has marked nine posts titled "yeast" useful, and seven titled "graph" unwanted. Bo has then
 // posted P, titled "yaest".
@@ -37,7 +39,7 @@ fn whole_filter(reader: web.Client) -> List<json.RawJson> {
 }
 
 fn retitle(poster: web.Client, id: Str, title: Str) {
-  edit_post(poster, id, Draft { title, abstract: "On it.", authors: [], mentions: [] })
+  edit_post(poster, id, Draft { title, abstract: "On it.", authors: [] })
 }
 
 // Returns each place that P has on the reader's page.
@@ -83,7 +85,7 @@ fn try_editing(url: Url) {
 
 fn try_an_email_name(url: Url) {
   draft = Draft { title: "yeast", abstract: "On it.", authors: [], mentions: ["ann@lab.example"] }
-  _ = log_in(url, "bo").post_json<Posted>("/posts", json.encode(draft))
+  _ = post(log_in(url, "bo"), draft)
   delete(log_in(url, "head"), "/members/ann@lab.example")
 }
 
@@ -98,7 +100,7 @@ fn try_a_footnoted_author(url: Url) {
   (ann, bo) = (log_in(url, "ann"), log_in(url, "bo"))
   if lovelace_counts(ann) != [1, 0] { panic("an old mark lost its spelling") }
 
-  draft = Draft { title: "zzz", abstract: "On it.", authors: ["Ada Lovelace¹"], mentions: [] }
+  draft = Draft { title: "zzz", abstract: "On it.", authors: ["Ada Lovelace¹"] }
   edit_post(bo, footnoted, draft)
   if lovelace_counts(ann) != [1, 0] { panic("an edit moved some counts") }
 

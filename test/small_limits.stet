@@ -5,7 +5,8 @@ import json { Json }
 import settings
 import tasks
 import ./harness {
-  Counts, Draft, delete, fill, join, largest_post, log_in, mark, post, program, start, store, undo,
+  Counts, delete, fill, join, join_posters, largest_post, log_in, mark, post, program, start, store,
+  undo,
 }
 
 // Opening this would upgrade it.
@@ -17,13 +18,13 @@ fn try_the_least_limit(url: Url) {
   var server = start(store("least", "256M"))
   head = log_in(url, "head")
   (ann, bo) = (join(url, head, "ann"), join(url, head, "bo"))
-  marked = List.filled_by(12, i => post(ann, Draft { ..largest_post(i), mentions: [] }))
+  marked = List.filled_by(12, i => post(ann, largest_post(i)))
   for posted in marked {
     mark(ann, posted, true)
     mark(bo, posted, false)
   }
 
-  _ = fill(url, head, largest_post)
+  _ = fill(join_posters(url, head), i => largest_post(i, mentions: ["ann"]))
   ann_again = log_in(url, "ann")
   for posted in marked[..4] { undo(ann_again, posted.id) }
   delete(head, "/members/bo")
