@@ -1,14 +1,11 @@
 // Has the built server check a reader's marks, change a weight and undo a mark on an edited post,
 // in a store that's full.
-import exec
 import json { Json }
-import settings
 import ./harness {
-  Entry, edit_post, fill, join, join_posters, largest_post, log_in, mark, post, put, start, store,
-  undo,
+  Entry, edit_post, fill, join, join_posters, kill, largest_post, log_in, mark, post, server_url,
+  set_weight, start, store, summary, undo,
 }
 
-data Summary is Json { lab_weight: Int }
 data Sorted is Json { likely: Int, rest: Int }
 data Report is Json { useful: Sorted, unwanted: Sorted, misplaced: List<Entry> }
 
@@ -19,11 +16,11 @@ pub fn try_a_check_when_full(url: Url, marks: Size, memory: Setting) {
   head = log_in(url, "head")
   (ann, posters) = (join(url, head, "ann"), join_posters(url, head))
   edited = post(posters[1], largest_post(0, mentions: ["head", "ann"]))
-  mark(ann, edited, true)
+  mark(ann, edited.id, true)
   edit_post(posters[1], edited.id, largest_post(5_000))
 
   for i in 0..marks {
-    mark(head, post(posters[i % 4], largest_post(i, mentions: ["ann"])), i % 3 == 0)
+    mark(head, post(posters[i % 4], largest_post(i, mentions: ["ann"])).id, i % 3 == 0)
   }
 
   _ = fill(posters, i => largest_post(marks + i, mentions: ["ann"]))
@@ -42,11 +39,9 @@ pub fn try_a_check_when_full(url: Url, marks: Size, memory: Setting) {
 
   // The library lets a head's changes past its own limit, so a member's are the harder case.
   undo(ann, edited.id)
-  put(ann, "/filter/lab_weight", json.object().put("percent", 25))
-  if ann.get_json<Summary>("/filter").lab_weight != 25 { panic("the weight wasn't saved") }
-  _ = exec.stop(server, :kill, 0s)
+  set_weight(ann, 25)
+  if summary(ann).lab_weight != 25 { panic("the weight wasn't saved") }
+  kill(server)
 }
 
-fn main() {
-  try_a_check_when_full(settings.url("URL") else panic("URL isn't set"), 250, "300M")
-}
+fn main() { try_a_check_when_full(server_url(), 250, "300M") }

@@ -1,12 +1,11 @@
 // Runs the built server on real sockets and files, with a full day of the largest posts.
 import exec
 import json { Json }
-import settings
 import unix
 import web
 import ./harness {
-  Counts, Draft, Entry, Posted, edit_post, fill, join, join_posters, largest_post, log_in, mark,
-  post, start, store, words,
+  Counts, Draft, Entry, Posted, edit_post, fill, join, join_posters, kill, largest_post, log_in,
+  mark, post, server_url, start, store, summary, tally, words,
 }
 
 data Page is Json {
@@ -15,8 +14,6 @@ data Page is Json {
   uncertain: List<Entry>,
   rest: List<Entry>,
 }
-
-data Summary is Json { counts: Counts }
 
 const posts_in_a_day = 2_000
 const marked_posts = 100
@@ -28,15 +25,14 @@ fn days_post(number: Int) -> Draft {
 }
 
 fn expect_all_marks(reader: web.Client) {
-  counts = reader.get_json<Summary>("/filter").counts
-  if counts != Counts { useful: 50, unwanted: 50 } { panic("marks are lost") }
+  if summary(reader).counts != Counts { useful: 50, unwanted: 50 } { panic("marks are lost") }
 
   // Every marked post had the first of these words, and every edited post has the second.
   for (word, expected) in [
     (words(1_000, 1), Counts { useful: 40, unwanted: 50 }),
     (words(6_000, 1), Counts { useful: 10, unwanted: 0 }),
   ] {
-    if reader.get_json<Summary>("/filter/word/{word.trim()}").counts != expected {
+    if tally(reader, "word", word.trim()).counts != expected {
       panic("a mark counts the wrong version of its post")
     }
   }
@@ -62,16 +58,16 @@ fn try_a_full_day(url: Url) {
   (ann, posters) = (join(url, head, "ann"), join_posters(url, head))
   posts = List.filled_by(posts_in_a_day, i => post(posters[i % 4], days_post(i)))
 
-  for i, posted in posts.first_items(marked_posts) { mark(head, posted, i < marked_posts / 2) }
+  for i, posted in posts.first_items(marked_posts) { mark(head, posted.id, i < marked_posts / 2) }
 
   // These get words and authors that none of them had, and the head marks half of them again.
   for i, posted in posts.first_items(edited_posts) {
     edit_post(posters[i % 4], posted.id, largest_post(5_000 + i))
-    if i % 2 == 0 { mark(head, posted, true) }
+    if i % 2 == 0 { mark(head, posted.id, true) }
   }
 
   // All of that is really on the disk.
-  _ = exec.stop(server, :kill, 0s)
+  kill(server)
   server = start()
   expect_all_marks(head)
   expect_all_marks(join(url, head, "newcomer"))
@@ -93,11 +89,11 @@ fn try_a_full_store(url: Url) {
   _ = join(url, head, "ann")
   posts = fill(join_posters(url, head), i => Draft { ..days_post(i), title: "Short", authors: [] })
   expect_whole_page(head, posts)
-  _ = exec.stop(server, :kill, 0s)
+  kill(server)
 }
 
 fn main() {
-  url = settings.url("URL") else panic("URL isn't set")
+  url = server_url()
   try_a_full_day(url)
   try_a_full_store(url)
 }

@@ -1,18 +1,15 @@
 // Has the head try to overfill the built server's store, which mustn't lock its members out.
 import error
-import exec
-import json
-import settings
 import tasks
 import ./harness {
-  Draft, Posted, delete, fill, is_refused, join, join_posters, largest_post, log_in, mark, post,
-  put, start, store, undo, words,
+  Draft, Posted, delete, fill, is_refused, join, join_posters, kill, largest_post, log_in, mark,
+  post, server_url, set_weight, start, store, undo, words,
 }
 
 fn expect_ann_is_served(url: Url, marked: Posted, weight: Int) {
   ann = log_in(url, "ann")
   undo(ann, marked.id)
-  put(ann, "/filter/lab_weight", json.object().put("percent", weight))
+  set_weight(ann, weight)
 }
 
 fn try_adding_to_a_full_store(url: Url) {
@@ -20,14 +17,14 @@ fn try_adding_to_a_full_store(url: Url) {
   head = log_in(url, "head")
   (ann, _) = (join(url, head, "ann"), join(url, head, "cy"))
   marked = List.filled_by(4, i => post(ann, largest_post(i)))
-  for posted in marked { mark(ann, posted, true) }
+  for posted in marked { mark(ann, posted.id, true) }
 
   posts = fill(join_posters(url, head), i => largest_post(i, mentions: ["ann"]))
   for i in 0..100 {
     _ = is_refused(() => _ = post(head, largest_post(i, mentions: ["ann"])))
   }
 
-  for posted in posts[..100] { _ = is_refused(() => mark(head, posted, true)) }
+  for posted in posts[..100] { _ = is_refused(() => mark(head, posted.id, true)) }
   for i in 0..450 {
     ordinary = Draft { title: "A", abstract: words(i, 200), authors: [] }
     _ = is_refused(() => _ = post(head, ordinary))
@@ -36,10 +33,10 @@ fn try_adding_to_a_full_store(url: Url) {
   expect_ann_is_served(url, marked[0], 25)
   delete(head, "/members/cy")
 
-  _ = exec.stop(server, :kill, 0s)
+  kill(server)
   server = start(store("full", "300M"))
   expect_ann_is_served(url, marked[1], 50)
-  _ = exec.stop(server, :kill, 0s)
+  kill(server)
 }
 
 // These all arrive while there's room for just some of them.
@@ -54,7 +51,7 @@ fn try_many_posts_at_once(url: Url) {
     post(ann, Draft { ..largest_post(n), authors })
   })
 
-  for posted in marked { mark(ann, posted, true) }
+  for posted in marked { mark(ann, posted.id, true) }
 
   bo = join(url, head, "bo")
   for i in 0..140 { _ = post(bo, largest_post(i, mentions: ["ann"])) }
@@ -66,11 +63,11 @@ fn try_many_posts_at_once(url: Url) {
   while not is_refused(() => _ = post(ann, largest_post(1, mentions: ["ann"]))) {}
   expect_ann_is_served(url, marked[0], 25)
   tasks.each_index(marked.size, i => undo(ann, marked[i].id))
-  _ = exec.stop(server, :kill, 0s)
+  kill(server)
 }
 
 fn main() {
-  url = settings.url("URL") else panic("URL isn't set")
+  url = server_url()
   try_many_posts_at_once(url)
   try_adding_to_a_full_store(url)
 }

@@ -1,14 +1,9 @@
 // Marks edited posts again in a full store, whose answers mustn't show what others have marked.
-import exec
-import json { Json }
-import settings
 import web
 import ./harness {
-  Counts, Draft, Posted, edit_post, fill, is_refused, join, join_posters, largest_post, log_in,
-  mark, post, start, store, undo, words,
+  Counts, Draft, Posted, edit_post, fill, is_refused, join, join_posters, kill, largest_post,
+  log_in, mark, post, server_url, start, store, summary, undo, words,
 }
-
-data Summary is Json { marked: Counts }
 
 type OtherMark = nobody | before_edit | after_edit
 
@@ -17,13 +12,13 @@ fn draft(first_word: Int, count: Size) -> Draft {
 }
 
 fn expect_all_refused(reader: web.Client, posts: [Posted]) {
-  answers = posts.map(posted => is_refused(() => mark(reader, posted, true)))
+  answers = posts.map(posted => is_refused(() => mark(reader, posted.id, true)))
   if Set.of(answers).size != 1 { panic("a refusal shows who has marked a post") }
   if not answers[0] { panic("a full store took a mark") }
 }
 
 fn main() {
-  url = settings.url("URL") else panic("URL isn't set")
+  url = server_url()
   server = start(store("data", "300M"))
   head = log_in(url, "head")
   (ann, bo) = (join(url, head, "ann"), join(url, head, "bo"))
@@ -35,10 +30,10 @@ fn main() {
     for other in OtherMark.all {
       first = 2_500 * anns.size
       posted = post(bo, draft(first, 1_000))
-      mark(ann, posted, true)
-      if other is :before_edit { mark(cy, posted, true) }
+      mark(ann, posted.id, true)
+      if other is :before_edit { mark(cy, posted.id, true) }
       edit_post(bo, posted.id, draft(first + 1_000, Size(new_words)))
-      if other is :after_edit { mark(cy, posted, true) }
+      if other is :after_edit { mark(cy, posted.id, true) }
       anns.push(posted)
     }
   }
@@ -47,8 +42,8 @@ fn main() {
   eves = List.filled_by(2, i => {
     first = 25_000 + 200 * i
     (own, copied) = (post(eve, draft(first, 40)), post(bo, draft(first + 40, 100)))
-    if i == 0 { mark(cy, copied, true) }
-    mark(eve, own, true)
+    if i == 0 { mark(cy, copied.id, true) }
+    mark(eve, own.id, true)
     edit_post(eve, own.id, draft(first + 40, 100))
     own
   })
@@ -58,9 +53,9 @@ fn main() {
   for group in anns.chunks(OtherMark.all.size) { expect_all_refused(ann, group) }
 
   for posted in anns { undo(ann, posted.id) }
-  if ann.get_json<Summary>("/filter").marked != Counts { useful: 0, unwanted: 0 } {
+  if summary(ann).marked != Counts { useful: 0, unwanted: 0 } {
     panic("undoing the marks left some counts")
   }
 
-  _ = exec.stop(server, :kill, 0s)
+  kill(server)
 }

@@ -21,7 +21,13 @@ pub data Posted is Json { id: Text, day: Text }
 pub data Entry is Json { id: Text }
 pub data Counts is Json { useful: Int, unwanted: Int }
 
+// Parts of a whole filter, and of one word or author. A weight mustn't leave `counts` a fraction.
+pub data Summary is Json { lab_weight: Int, counts: Counts, from_lab: Counts, marked: Counts }
+pub data Tally is Json { counts: Counts, marked: Counts }
+
 const password = "a long password"
+
+pub fn server_url() -> Url { settings.url("URL") else panic("URL isn't set") }
 
 pub fn program() -> exec.Command { settings.program("PROGRAM") else panic("PROGRAM isn't set") }
 
@@ -44,6 +50,9 @@ pub fn start(more_settings: [exec.EnvVar] = [], head_name: Setting = "head") -> 
   server
 }
 
+pub fn kill(server: exec.Child) { _ = exec.stop(server, :kill, 0s) }
+
+// The settings for a store in this folder, with this memory limit.
 pub fn store(folder: Setting, memory: Setting) -> List<exec.EnvVar> {
   [exec.EnvVar { name: "DATA", value: folder }, exec.EnvVar { name: "STET_MEMORY", value: memory }]
 }
@@ -109,13 +118,13 @@ pub fn fill(posters: [web.Client], draft: fn(Int) -> Draft) -> List<Posted> {
   posts
 }
 
-pub fn put(reader: web.Client, path: Url, take body: json.Writer) {
-  _ = reader.request(path, web.Request { method: "PUT", body: :json(body.finish()) })
+fn put(caller: web.Client, path: Url, take body: json.Writer) {
+  _ = caller.request(path, web.Request { method: "PUT", body: :json(body.finish()) })
 }
 
-pub fn mark(reader: web.Client, post: Posted, is_useful: Bool) {
+pub fn mark(reader: web.Client, id: Str, is_useful: Bool) {
   verdict = if is_useful { "useful" } else { "unwanted" }
-  put(reader, "/posts/{post.id}/mark", json.object().put("verdict", verdict))
+  put(reader, "/posts/{id}/mark", json.object().put("verdict", verdict))
 }
 
 pub fn delete(caller: web.Client, path: Url) {
@@ -127,4 +136,14 @@ pub fn undo(reader: web.Client, id: Str) { delete(reader, "/posts/{id}/mark") }
 pub fn edit_post(poster: web.Client, id: Str, draft: Draft) {
   body = json.object().put("title", draft.title).put("abstract", draft.abstract)
   put(poster, "/posts/{id}", body.put("authors", draft.authors))
+}
+
+pub fn set_weight(reader: web.Client, percent: Int) {
+  put(reader, "/filter/lab_weight", json.object().put("percent", percent))
+}
+
+pub fn summary(reader: web.Client) -> Summary { reader.get_json<Summary>("/filter") }
+
+pub fn tally(reader: web.Client, kind: Str, text: Str) -> Tally {
+  reader.get_json<Tally>("/filter/{kind}/{text}")
 }

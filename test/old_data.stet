@@ -3,10 +3,9 @@ import arrays
 import exec
 import io
 import json { Json }
-import settings
 import web
 import ./harness {
-  Counts, Draft, Entry, Posted, delete, edit_post, log_in, mark, post, start, undo,
+  Draft, Entry, delete, edit_post, kill, log_in, mark, post, server_url, start, tally, undo,
 }
 
 // Ann has marked nine posts titled "yeast" useful, and seven titled "graph" unwanted. Bo has then
@@ -32,7 +31,6 @@ data Shown is Json {
 
 data Page is Json { likely: List<Shown>, uncertain: List<Shown>, rest: List<Shown> }
 data Marks is Json { marks: List<Entry> }
-data Tally is Json { marked: Counts }
 
 fn whole_filter(reader: web.Client) -> List<json.RawJson> {
   [reader.get_json<json.RawJson>("/filter"), reader.get_json<json.RawJson>("/filter/word")]
@@ -74,13 +72,13 @@ fn try_editing(url: Url) {
   // The old marks go on counting the words that their posts had.
   marks = ann.get_json<Marks>("/marks").marks
   for marked in marks { retitle(ann, marked.id, "quark") }
-  _ = exec.stop(server, :kill, 0s)
+  kill(server)
   server = start()
   if places(ann) != [("likely", mended)] { panic("an edit was lost, or moved some counts") }
 
   for marked in marks { undo(ann, marked.id) }
   if whole_filter(ann) != whole_filter(bo) { panic("undoing the old marks left some counts") }
-  _ = exec.stop(server, :kill, 0s)
+  kill(server)
 }
 
 fn try_an_email_name(url: Url) {
@@ -91,9 +89,10 @@ fn try_an_email_name(url: Url) {
 
 // Returns the reader's useful marks for the author's old spelling, and for her new one.
 fn lovelace_counts(reader: web.Client) -> [Int; 2] {
-  arrays.map(["ada lovelace1", "ada lovelace"], author => {
-    reader.get_json<Tally>("/filter/author/{author}").marked.useful
-  })
+  arrays.map(
+    ["ada lovelace1", "ada lovelace"],
+    author => tally(reader, "author", author).marked.useful,
+  )
 }
 
 fn try_a_footnoted_author(url: Url) {
@@ -104,7 +103,7 @@ fn try_a_footnoted_author(url: Url) {
   edit_post(bo, footnoted, draft)
   if lovelace_counts(ann) != [1, 0] { panic("an edit moved some counts") }
 
-  mark(ann, Posted { id: footnoted, day: "2027-01-09" }, true)
+  mark(ann, footnoted, true)
   if lovelace_counts(ann) != [0, 1] { panic("a new mark doesn't count the new spelling") }
 
   undo(ann, footnoted)
@@ -112,7 +111,7 @@ fn try_a_footnoted_author(url: Url) {
 }
 
 fn main() {
-  url = settings.url("URL") else panic("URL isn't set")
+  url = server_url()
   try_editing(url)
 
   io.make_folders("later")
@@ -120,5 +119,5 @@ fn main() {
   server = start([exec.EnvVar { name: "DATA", value: "later" }])
   try_an_email_name(url)
   try_a_footnoted_author(url)
-  _ = exec.stop(server, :kill, 0s)
+  kill(server)
 }

@@ -1,18 +1,14 @@
 // The built server has to serve a full store at the least memory limit, and not start with less.
 import exec
 import io
-import json { Json }
-import settings
 import tasks
 import ./harness {
-  Counts, delete, fill, join, join_posters, largest_post, log_in, mark, post, program, start, store,
-  undo,
+  Counts, delete, fill, join, join_posters, kill, largest_post, log_in, mark, post, program,
+  server_url, start, store, summary, undo,
 }
 
 // Opening this would upgrade it.
 const old_journal: [u8] = embed "data/before_edits.journal"
-
-data Summary is Json { from_lab: Counts }
 
 fn try_the_least_limit(url: Url) {
   var server = start(store("least", "256M"))
@@ -20,8 +16,8 @@ fn try_the_least_limit(url: Url) {
   (ann, bo) = (join(url, head, "ann"), join(url, head, "bo"))
   marked = List.filled_by(12, i => post(ann, largest_post(i)))
   for posted in marked {
-    mark(ann, posted, true)
-    mark(bo, posted, false)
+    mark(ann, posted.id, true)
+    mark(bo, posted.id, false)
   }
 
   _ = fill(join_posters(url, head), i => largest_post(i, mentions: ["ann"]))
@@ -31,11 +27,11 @@ fn try_the_least_limit(url: Url) {
   _ = tasks.sleep(10s)
 
   // A new head copies the pool before any more of Bo's marks can be taken out.
-  _ = exec.stop(server, :kill, 0s)
+  kill(server)
   server = start(store("least", "1G"), "next")
-  pool = log_in(url, "next").get_json<Summary>("/filter").from_lab
+  pool = summary(log_in(url, "next")).from_lab
   if pool != Counts { useful: 8, unwanted: 0 } { panic("a leaver's marks are still in the pool") }
-  _ = exec.stop(server, :kill, 0s)
+  kill(server)
 }
 
 fn try_too_little(memory: Setting) {
@@ -54,7 +50,7 @@ fn try_too_little(memory: Setting) {
 }
 
 fn main() {
-  url = settings.url("URL") else panic("URL isn't set")
+  url = server_url()
   io.make_folders("old")
   io.save("old/state.1", old_journal)
   too_little: List<Setting> = ["268435455", "255M", "192M", "128M", "112M", "100M", "64M", "16M"]
