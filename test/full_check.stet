@@ -20,7 +20,8 @@ pub fn try_a_check_when_full(url: Url, marks: Size, memory: Setting) {
   edit_post(posters[1], edited.id, largest_post(5_000))
 
   for i in 0..marks {
-    mark(head, post(posters[i % 4], largest_post(i, mentions: ["ann"])).id, i % 3 == 0)
+    posted = post(posters[i % 4], largest_post(i, mentions: ["ann"]))
+    mark(head, posted.id, i % 3 == 0)
   }
 
   _ = fill(posters, i => largest_post(marks + i, mentions: ["ann"]))
@@ -37,7 +38,7 @@ pub fn try_a_check_when_full(url: Url, marks: Size, memory: Setting) {
     if misplaced.size != 20 { panic("the check didn't list 20 misplaced posts") }
   }
 
-  // The library lets a head's changes past its own limit, so a member's are the harder case.
+  // These are a member's, since the library is stricter with those than with a head's.
   undo(ann, edited.id)
   set_weight(ann, 25)
   if summary(ann).lab_weight != 25 { panic("the weight wasn't saved") }

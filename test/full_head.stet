@@ -56,8 +56,8 @@ fn try_many_posts_at_once(url: Url) {
   bo = join(url, head, "bo")
   for i in 0..140 { _ = post(bo, largest_post(i, mentions: ["ann"])) }
   tasks.each_index(200, i => {
-    _ = post(head, largest_post(i, mentions: ["ann"])) catch error.Error { code: "503"
-      | "507", .. } {}
+    draft = largest_post(i, mentions: ["ann"])
+    _ = post(head, draft) catch error.Error { code: "503" | "507", .. } {}
   })
 
   while not is_refused(() => _ = post(ann, largest_post(1, mentions: ["ann"]))) {}

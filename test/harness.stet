@@ -112,10 +112,10 @@ pub fn is_refused(write: fn() fails error.Error) -> Bool {
 // Has them post these drafts in turn until one is refused, and returns the posts that were made.
 pub fn fill(posters: [web.Client], draft: fn(Int) -> Draft) -> List<Posted> {
   var posts = List<Posted>()
-  while not is_refused(
-    () => posts.push(post(posters[posts.size % posters.size], draft(posts.size)))
-  ) {}
-  posts
+  loop {
+    poster = posters[posts.size % posters.size]
+    if is_refused(() => posts.push(post(poster, draft(posts.size)))) { return posts }
+  }
 }
 
 fn put(caller: web.Client, path: Url, take body: json.Writer) {
