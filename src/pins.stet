@@ -11,8 +11,12 @@ import ./readers { Reader }
 pub type Pin = required | mention
 pub Pin is Json
 
-// What `Pins.required` and `Pins.rounds` had for the post when the reader last opened it. So if the
-// head requires a post that they opened earlier, it comes back, even if the clock hasn't moved.
+// What `Pins.required` and `Pins.rounds` had for the post when the reader last opened it. If either
+// differs now, the head has required it since, and it comes back.
+//
+// Both are needed. The time alone would miss a post that's dropped and required again while the
+// clock stands still. The round alone would miss one in data from before rounds were counted, where
+// every post and opening is in round 0.
 data Opening { required_at: Moment? = none, round: Size = 0 }
 
 pub type Pins {

@@ -24,7 +24,9 @@ pub fn add_routes(edit router: http.Router<Text>) {
   router.write("POST /posts/:id/open", open)
   router.write("PUT /posts/:id/required", add_required)
   router.write("DELETE /posts/:id/required", remove_required)
-  router.background(() => jobs.when_due(database, state => state.posts.reviews(), review))
+  router.background(
+    () => jobs.when_due(database, state => state.posts.sweep_times(), sweep_replaced)
+  )
 }
 
 type Mentions = List<Text> where it.size <= 1_000
@@ -138,8 +140,8 @@ fn save_edit(edit state: State, tx: Tx, id: Str, paper: Paper) {
   proof filters.only_marked_versions_matter(state.filters, (old state).posts, state.posts)
 }
 
-fn review(edit state: State, edit _tx: Tx, replaced: (Text, Version)) {
-  state.review(replaced.0, replaced.1)
+fn sweep_replaced(edit state: State, edit _tx: Tx, replaced: (Text, Version)) {
+  state.sweep_replaced(replaced.0, replaced.1)
 }
 
 fn open(caller: SignedIn<Text>, request: Request, id: Str) -> Response {

@@ -57,7 +57,9 @@ pub PostIndexes is store.Indexes<Text, Post> {
   }
 }
 
-// A version that an edit has replaced. It stays for as long as a mark counts it.
+// A version that an edit has replaced. It stays for as long as a mark counts it. `review_at` is
+// when it's due to be swept, or none once a sweep has found it marked. That field and its index
+// keep the names that they're saved under.
 pub data Replaced { features: Set<Feature>, review_at: Moment? }
 
 pub data ReplacedIndexes { reviews: store.Due }
@@ -137,8 +139,9 @@ pub fn Posts.add(edit self, id: Str, take post: Post) {
   @by_id.insert(id, post)
 }
 
-// Makes a new version of the post. The one that it replaces is kept until it's reviewed, marked or
-// not. If only marked ones were, a full store's 507 would tell the poster that there's a mark.
+// Makes a new version of the post. An edit never looks at marks, so that nothing about it can tell
+// the poster that there is one. It always keeps the version that it replaces, and leaves it to
+// `State.sweep_replaced` to delete an unmarked one.
 pub fn Posts.revise(edit self, editor_id: Str, id: Str, paper: Paper, now: Moment) {
   // The poster can always edit it, and nobody else can. A refusal changes nothing.
   claim succeeds == ((old self).get(id)?.poster_id == editor_id)
@@ -165,9 +168,10 @@ pub fn Posts.revise(edit self, editor_id: Str, id: Str, paper: Paper, now: Momen
   @by_id.put(id, Post { ..as_new, version: post.version + 1 })
 }
 
-pub fn Posts.reviews(self) -> store.Times<(Text, Version)> { @replaced.times(it => it.reviews) }
+// When each replaced version is due to be swept.
+pub fn Posts.sweep_times(self) -> store.Times<(Text, Version)> { @replaced.times(it => it.reviews) }
 
-pub fn Posts.keep_replaced(edit self, id: Str, version: Version) {
+pub fn Posts.cancel_sweep(edit self, id: Str, version: Version) {
   _ = @replaced.update((id, version), row => { row.review_at = none })
 }
 

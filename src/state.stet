@@ -34,12 +34,13 @@ pub fn State.trying(self, reader: Reader, lab_weight: Percent?) -> State {
   tried
 }
 
-// Deletes a version that an edit has replaced, unless a mark still counts it.
-pub fn State.review(edit self, id: Str, version: Version) {
+// A job calls this soon after an edit, to delete the version that it replaced. If a mark still
+// counts that version, it stays, and `set_mark` deletes it with the last such mark.
+pub fn State.sweep_replaced(edit self, id: Str, version: Version) {
   claim if (old self).adds_up() { @adds_up() }
 
   if @filters.is_marked(id, version) {
-    @posts.keep_replaced(id, version)
+    @posts.cancel_sweep(id, version)
   } else {
     @posts.drop_replaced(id, version)
   }
@@ -77,6 +78,9 @@ pub fn State.set_mark(edit self, reader: Reader, id: Str, to: Verdict?) {
   claim if (old self).adds_up() { @adds_up() }
 
   post = @posts.existing(id)
+
+  // `Filters.set_mark` moves the counts of just one version's features. So a mark on an earlier
+  // version is undone first, by that version's, and then the present one is marked afresh.
   if @filters.marked_version(reader, id) is some(marked) and marked != post.version {
     @filters.set_mark(reader, id, marked, @posts.features_of(id, marked), none)
     if not @filters.is_marked(id, marked) { @posts.drop_replaced(id, marked) }
