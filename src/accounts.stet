@@ -7,7 +7,7 @@ import server/members
 import server/rules
 import server/saved_state
 import server/verbs { Verbs }
-import ./invitations { head_role }
+import ./heads { head_role }
 import ./readers
 import ./room
 import ./state { database, State }

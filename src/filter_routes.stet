@@ -9,11 +9,10 @@ import ./counts { Counts, Percent, Weighted }
 import ./features { Feature, Kind }
 import ./filter_check { Report }
 import ./filters { Tally }
-import ./mark_routes { PageSize }
-import ./page_routes { long_read, Trial }
 import ./readers { Reader }
-import ./scoring { Points }
+import ./reads { PageSize, Trial, long_read }
 import ./room
+import ./scoring { Points }
 import ./state { database, State }
 
 const strongest_shown = 20

@@ -1,9 +1,11 @@
-// The order in which the lab's heads were appointed. They all have the same role, and the order in
-// which server/members lists them follows the clock, which may have been set back.
+// The lab's heads, who all have the same role. This keeps the order in which they were appointed,
+// since server/members lists them by the clock, which may have been set back.
 import server/members { Member }
 import server/saved_state { Tx }
 import server/store
-import ./invitations { head_role }
+
+// The role that server/members stores for the lab head. Everyone else has 0.
+pub const head_role = 1
 
 // The first head is number 1. A head's row stays after they leave, so no number is given twice.
 pub type Heads { numbers: store.Table<Text, Int> = store.Table() }

@@ -5,9 +5,7 @@ import sha256
 import server/members
 import server/saved_state { Tx }
 import server/store
-
-// The role that server/members stores for the lab head. Everyone else has 0.
-pub const head_role = 1
+import ./heads { head_role }
 
 const lifetime = 168h  // a week
 

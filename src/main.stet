@@ -13,8 +13,7 @@ import server/saved_state
 import ./accounts
 import ./filter_routes
 import ./filters
-import ./heads
-import ./invitations { head_role }
+import ./heads { head_role }
 import ./mark_routes
 import ./page_routes
 import ./pins

@@ -7,6 +7,7 @@ import server/saved_state { Tx }
 import server/verbs { Verbs }
 import ./counts { Verdict }
 import ./readers
+import ./reads { PageSize }
 import ./room
 import ./state { database, State }
 
@@ -33,8 +34,6 @@ fn save_mark(edit state: State, tx: Tx, id: Str, verdict: Verdict?) -> Response 
   state.set_mark(readers.of_change(tx), id, verdict)
   http.empty(204)
 }
-
-pub type PageSize = Int where 1 <= it <= 1_000
 
 data Paging is http.Query { from: Text = "", limit: PageSize = 100 }
 data MarkView is Json { id: Text, title: Text, verdict: Verdict }

@@ -3,20 +3,17 @@ import json { Json }
 import time { Date }
 import server/http { Request, Response, SignedIn }
 import server/verbs { Verbs }
-import ./counts { Percent, Verdict }
+import ./counts { Verdict }
 import ./feed
 import ./pages { Entry }
 import ./pins { Pin }
 import ./posts { Authors }
 import ./readers { Reader }
+import ./reads { Trial, long_read }
 import ./scoring { Score }
 import ./state { database, State }
 
 const authors_shown = 5
-
-// For a read that can take seconds. This is the usual time limit, but a route that doesn't set one
-// is also stopped at its CPU limit whenever the store is full.
-pub const long_read = http.Options { time_limit: 30s }
 
 pub fn add_routes(edit router: http.Router<Text>) {
   router.with(long_read, group => {
@@ -24,10 +21,6 @@ pub fn add_routes(edit router: http.Router<Text>) {
     group.read("GET /pages/:day", show)
   })
 }
-
-// A weight to answer by, in place of the reader's own. An empty one gets 400.
-pub data Trial { lab_weight: Percent? }
-pub Trial is http.Query { null_is_none = false }
 
 data EntryView is Json {
   id: Text,

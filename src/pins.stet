@@ -4,7 +4,7 @@ import json { Json }
 import time { Date }
 import server/saved_state { Tx }
 import server/store
-import ./invitations { head_role }
+import ./heads { head_role }
 import ./posts { Posts }
 import ./readers { Reader }
 

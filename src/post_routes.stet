@@ -9,7 +9,7 @@ import server/saved_state { Tx }
 import server/verbs { Verbs }
 import ./counts { Verdict }
 import ./filters
-import ./invitations { head_role }
+import ./heads { head_role }
 import ./pins { Pin }
 import ./posts { Abstract, Authors, Link, Paper, Post, Title, Version }
 import ./readers { Reader }
