@@ -40,16 +40,29 @@ pub data TallyView is Json {
   correction: Counts?,
 }
 
-fn view(feature: Feature, tally: Tally, total: Tally, weight: Percent) -> TallyView {
+// What all of a reader's tallies are weighted and scored by. A reply looks it up once.
+data Scale { total: Tally, weight: Percent }
+
+fn Scale.new(state: State, reader: Reader) -> Scale {
+  Scale { total: state.filters.total(reader), weight: state.filters.lab_weight(reader) }
+}
+
+fn Scale.totals(self) -> Weighted { @total.counts(@weight) }
+
+fn Scale.view(self, feature: Feature, tally: Tally) -> TallyView {
   TallyView {
     kind: feature.kind,
     text: feature.text,
-    counts: tally.counts(weight),
-    points: scoring.word_points(tally.counts(weight), total.counts(weight)),
+    counts: tally.counts(@weight),
+    points: scoring.word_points(tally.counts(@weight), @totals()),
     from_lab: tally.from_lab,
     marked: tally.marked,
     correction: tally.correction,
   }
+}
+
+fn Scale.views(self, rows: [(Feature, Tally)]) -> List<TallyView> {
+  rows.map(((feature, tally)) => @view(feature, tally))
 }
 
 data Summary is Json {
@@ -65,15 +78,14 @@ data Summary is Json {
 fn summarize(caller: SignedIn<Text>, request: Request) -> Summary {
   database.read(request, state => {
     reader = readers.of_caller(caller)
-    (total, weight) = (state.filters.total(reader), state.filters.lab_weight(reader))
-    extremes = state.filters.extremes(reader, strongest_shown)
-    views = extremes.map(((feature, tally)) => view(feature, tally, total, weight))
+    scale = Scale(state, reader)
+    views = scale.views(state.filters.extremes(reader, strongest_shown))
     Summary {
-      lab_weight: weight,
-      counts: total.counts(weight),
-      from_lab: total.from_lab,
-      marked: total.marked,
-      base_points: scoring.base_points(total.counts(weight)),
+      lab_weight: scale.weight,
+      counts: scale.totals(),
+      from_lab: scale.total.from_lab,
+      marked: scale.total.marked,
+      base_points: scoring.base_points(scale.totals()),
       most_useful: views.last_items(strongest_shown).reversed().filter(item => item.points > 0),
       most_unwanted: views.first_items(strongest_shown).filter(item => item.points < 0),
     }
@@ -86,13 +98,9 @@ data TallyList is Json { items: List<TallyView>, next: Text? }
 fn list(caller: SignedIn<Text>, request: Request, kind: Kind, search: Search) -> TallyList {
   database.read(request, state => {
     reader = readers.of_caller(caller)
-    (total, weight) = (state.filters.total(reader), state.filters.lab_weight(reader))
     start = Feature { kind, text: features.spelling(kind, search.prefix) }
     page = state.filters.tallies_page(reader, start, search.from, search.limit)
-    TallyList {
-      items: page.items.map(((feature, tally)) => view(feature, tally, total, weight)),
-      next: page.next,
-    }
+    TallyList { items: Scale(state, reader).views(page.items), next: page.next }
   })
 }
 
@@ -107,8 +115,7 @@ fn show(caller: SignedIn<Text>, request: Request, kind: Kind, text: Str) -> Tall
 }
 
 pub fn tally_view(state: State, reader: Reader, feature: Feature) -> TallyView {
-  (total, weight) = (state.filters.total(reader), state.filters.lab_weight(reader))
-  view(feature, state.filters.tally(reader, feature), total, weight)
+  Scale(state, reader).view(feature, state.filters.tally(reader, feature))
 }
 
 type CorrectedCount = Int where 0 <= it <= 1_000_000_000
@@ -142,12 +149,8 @@ fn save_correction(edit state: State, tx: Tx, feature: Feature, correction: Coun
 fn list_corrections(caller: SignedIn<Text>, request: Request) -> TallyList {
   database.read(request, state => {
     reader = readers.of_caller(caller)
-    (total, weight) = (state.filters.total(reader), state.filters.lab_weight(reader))
     corrected = state.filters.corrected_tallies(reader)
-    TallyList {
-      items: corrected.map(((feature, tally)) => view(feature, tally, total, weight)),
-      next: none,
-    }
+    TallyList { items: Scale(state, reader).views(corrected), next: none }
   })
 }
 
