@@ -39,6 +39,10 @@ data NewPost is Json {
   mentions: Mentions = [],  // members' names
 }
 
+fn NewPost.paper(self) -> Paper {
+  Paper { title: @title, abstract: @abstract, authors: @authors, link: @link }
+}
+
 data Posted is Json { id: Text, day: Date }
 
 fn create(caller: SignedIn<Text>, request: Request, new: NewPost) -> Response {
@@ -61,10 +65,9 @@ fn save_post(edit state: State, edit tx: Tx, new: NewPost) -> Posted {
   claim if succeeds and (old state).adds_up() { state.adds_up() }
   claim if succeeds and (old state).has_valid_pins() { state.has_valid_pins() }
 
-  paper = Paper { title: new.title, abstract: new.abstract, authors: new.authors, link: new.link }
   poster = tx.members.get(tx.user_id) else panic("a signed-in caller is a member")
   (id, day) = (tx.new_id(), time.date(tx.now))
-  state.posts.add(id, Post(paper, poster.id, poster.name, day))
+  state.posts.add(id, Post(new.paper(), poster.id, poster.name, day))
   for i, name in new.mentions {
     // A misspelled name is refused, or its owner would silently miss the post.
     member = error.check_field("mentions[{i}]", tx.members.any_by_name(name), "isn't in the lab")
@@ -119,11 +122,8 @@ fn show(caller: SignedIn<Text>, request: Request, id: Str) -> PostView {
   database.read(request, state => view(state, readers.of_caller(caller), id))
 }
 
-// Mentions can't be changed. Like any field that isn't listed here, they get 400.
-data EditedPost is Json { title: Title, abstract: Abstract, authors: Authors, link: Link? = none }
-
-fn edit_post(caller: SignedIn<Text>, request: Request, id: Str, new: EditedPost) -> Response {
-  paper = Paper { title: new.title, abstract: new.abstract, authors: new.authors, link: new.link }
+// Mentions can't be changed. Like any field that a Paper doesn't have, they get 400.
+fn edit_post(caller: SignedIn<Text>, request: Request, id: Str, paper: Paper) -> Response {
   room.add(request, caller, (state, tx) => {
     save_edit(edit state, tx, id, paper)
     http.json_of(200, view(state, readers.of_change(tx), id))

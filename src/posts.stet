@@ -1,5 +1,6 @@
 // The papers that members recommend to the lab.
 import error
+import json { Json }
 import time { Date }
 import unicode
 import server/saved_state { Tx }
@@ -26,7 +27,9 @@ pub type Link = Text
   where it.size <= 2_000 and (it.starts_with("https://") or it.starts_with("http://")),
     "must be an http or https address of up to 2,000 bytes"
 
+// What a poster writes. It's the body of an edit too, so they can set any field that's added here.
 pub data Paper { title: Title, abstract: Abstract, authors: Authors, link: Link? = none }
+pub Paper is Json
 
 // How many times a post had been edited.
 pub type Version = Size
