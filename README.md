@@ -1,8 +1,10 @@
 # A Reading Feed That Learns
 
-An HTTP service for one research lab. Members post papers, and mark the ones that they find useful
-or unwanted. Each reader's own naive Bayes filter then sorts their daily page, and shows the words
-and authors that placed each post.
+The members of a research lab recommend more papers than any of them can read. This HTTP service
+keeps those posts, and gives each member a daily page that separates their likely reads from the
+rest. It learns from the posts that they mark as useful or unwanted, with a naive Bayes filter of
+their own. The page shows the words and authors that placed each post, and a reader can correct the
+counts behind them. Posts that mention you, and the lab head's required reading, are always shown.
 
 ## Running it
 
@@ -14,86 +16,60 @@ It listens on 127.0.0.1:8080, and keeps its data in data/. `HOST`, `PORT` and `D
 another head, start it with a name that hasn't been used. The new head can then remove the former
 one.
 
-The head logs in, and invites Ann, who posts a paper, marks it and looks at what that taught:
+## A first page
+Run these in another shell, with curl and Python. First the head logs in, and invites Ann:
 
     U=127.0.0.1:8080
     field() { python3 -c "import json, sys; print(json.load(sys.stdin)['$1'])"; }
     HEAD=$(curl -s $U/login --json '{"name": "grace", "password": "a long password"}' | field token)
     CODE=$(curl -s -X POST $U/invitations --oauth2-bearer $HEAD | field invitation)
     ANN=$(curl -s $U/join --json '{"name": "ann", "password": "another long one", "invitation": "'$CODE'"}' | field token)
-    ID=$(curl -s $U/posts --oauth2-bearer $ANN --json '{"title": "Graph cuts", "abstract": "We cut graphs.", "authors": ["Ada Lovelace"], "mentions": ["grace"]}' | field id)
-    curl -X PUT $U/posts/$ID/mark --oauth2-bearer $ANN --json '{"verdict": "useful"}'
-    curl $U/pages/today --oauth2-bearer $ANN
-    curl $U/filter/author/Ada%20Lovelace --oauth2-bearer $ANN
-    curl -X PUT $U/filter/word/graph/correction --oauth2-bearer $ANN --json '{"useful": 0, "unwanted": 5}'
 
-### Editing a post
-Whoever made a post can put it right, on any day, by sending the whole of it again without its
-mentions:
+The head posts two papers. Ann marks one as useful, and the other as unwanted:
 
-    curl -X PUT $U/posts/$ID --oauth2-bearer $ANN --json '{"title": "Minimum cuts", "abstract": "We cut graphs.", "authors": ["Ada Lovelace"]}'
+    post() { curl -s $U/posts --oauth2-bearer $HEAD --json "$1" | field id; }
+    CUTS=$(post '{"title": "Graph cuts", "abstract": "We segment images.", "authors": ["Ada Lovelace"]}')
+    GENES=$(post '{"title": "Yeast genes", "abstract": "We sequence strains.", "authors": ["Louis Pasteur"]}')
+    curl -s -X PUT $U/posts/$CUTS/mark --oauth2-bearer $ANN --json '{"verdict": "useful"}'
+    curl -s -X PUT $U/posts/$GENES/mark --oauth2-bearer $ANN --json '{"verdict": "unwanted"}'
 
-Everyone then sees the new text, scored by its new words. **An edit changes nobody's counts.** A mark
-goes on counting the words and authors that the post had when it was marked, and undoing it takes
-back just those. To have your filter learn the new ones in their place, mark the post again.
+Three more papers arrive, and Ann reads her page. It's JSON, so this prints a line for each post:
 
-**Nothing shows that a post was edited,** even if it's required reading or you've just read it. So if
-it's edited between your reading and your marking it, your mark counts text that you never saw.
+    FLOWS=$(post '{"title": "Graph flows", "abstract": "We segment images.", "authors": ["Ada Lovelace"]}')
+    CELLS=$(post '{"title": "Yeast cells", "abstract": "We sequence strains.", "authors": ["Louis Pasteur"]}')
+    STARS=$(post '{"title": "Dark matter", "abstract": "We weigh galaxies.", "authors": ["Vera Rubin"]}')
+    curl -s $U/pages/today --oauth2-bearer $ANN | python3 -c "
+    import json, sys
+    page = json.load(sys.stdin)
+    for section in 'pinned', 'likely', 'uncertain', 'rest':
+        for post in page[section]:
+            words = [reason['text'] for reason in post['score']['decided_by']]
+            print(section, post['title'], post.get('mark', 'unmarked'), post['score']['points'], words, sep=' | ')"
 
-Data from before posts could be edited is upgraded as it's opened. The earlier release then refuses
-it, so take a backup first if you may want to go back.
+Her filter has sorted two of them by their words and authors, and offers the third to learn from:
 
-### Choosing a lab weight
-A newcomer starts from a copy of the lab's counts, which can outvote their own marks if their
-interests differ. Their lab weight says how much of that copy counts, from 0 to 100 percent, and
-starts at 100. Once you've marked some posts each way, check a few weights, try the best on a page,
-and then set it:
+```text
+likely | Graph cuts | useful | 345 | ['ada lovelace', 'cuts', 'graph', 'images', 'segment']
+likely | Graph flows | unmarked | 276 | ['ada lovelace', 'graph', 'images', 'segment']
+uncertain | Dark matter | unmarked | 0 | []
+rest | Yeast cells | unmarked | -276 | ['louis pasteur', 'sequence', 'strains', 'yeast']
+rest | Yeast genes | unwanted | -345 | ['louis pasteur', 'genes', 'sequence', 'strains', 'yeast']
+```
 
-    for N in 100 50 25 10 0; do curl "$U/filter/check?lab_weight=$N" --oauth2-bearer $ANN; echo; done
-    curl "$U/pages/today?lab_weight=25" --oauth2-bearer $ANN
-    curl -X PUT $U/filter/lab_weight --oauth2-bearer $ANN --json '{"percent": 25}'
+She does want to read about yeast, so she corrects that word's counts:
 
-A good weight has most of `useful` in `likely`, and most of `unwanted` in `rest`. Trying one saves
-nothing, and setting one loses nothing, so you can always go back.
+    curl -s -X PUT $U/filter/word/yeast/correction --oauth2-bearer $ANN --json '{"useful": 5, "unwanted": 0}'
 
-The check takes the first 1,000 posts that `GET /marks` lists, and scores each as if you'd undone its
-mark. Above 0 is `likely`, and anything else is `rest`, pinned or not. `misplaced` has up to 20 that
-fell on the wrong side, farthest from 0 first, with the words that you might correct.
+The reply shows what the word is now worth, where it was -69 points:
 
-**The check only knows the posts that you marked.** If a post that you'd have wanted went to `rest`
-and you never marked it, the check can't count that against the filter. So mark some from `rest` too.
-
-### When the store is full
-All the data is kept in memory, and posts are never deleted to make room. One member's 500 a day can
-take 190 MB, and contrived text can take more: it was 400 MB with authors made of ligatures. An
-edited post's old words stay for as long as a mark counts them.
-
-The store is full once it comes within 16 MB of 70% of the server's memory limit, and stays full
-until 4 MB has been freed. Posting, editing, marking, correcting, opening, requiring, inviting and
-joining then get 507, for the head too, and a page of several megabytes may get 503. Members can
-still log in, undo marks, withdraw corrections, change their weight, check their filter, leave, and
-read posts and most pages. The head can still drop required reading and remove members, whose marks
-leave the pool. A store that an earlier release overfilled, or whose limit you've lowered, may need
-more memory first.
-
-Every mark is refused alike, so a refusal doesn't show what others have marked. But everyone's data
-takes room, so **the moment when the store fills, or has room again, isn't private**.
-
-To give it more memory, restart it with a larger `STET_MEMORY`, as in `STET_MEMORY=4G tmp/main`.
-Without that setting, the limit is the container's, or else all of the machine's memory. **The limit
-has to be at least 256M.** With less, the server says so and exits, without touching the data.
-
-### When a page has too many mentions
-`pinned` is one list with no cap, but one request gets 30 seconds and 256 MB. On a four-core machine,
-a page with 70,000 ordinary unopened mentions was sent, and one with 100,000 got 507. One with 14,000
-of the largest posts took about 25 seconds. One member can add 500 a day.
-
-The way out is to ask for an earlier day's page, which has only the mentions up to that day, and
-open its pinned posts with `POST /posts/ID/open`. They then leave every later page.
+```text
+{"kind":"word","text":"yeast","counts":{"useful":5,"unwanted":0},"points":179,"from_lab":{"useful":0,"unwanted":0},"marked":{"useful":0,"unwanted":1},"correction":{"useful":5,"unwanted":0}}
+```
 
 ## Routes
 All but joining, logging in and `GET /healthz` need a bearer token. `KIND` is `word` or `author`. A
-list that has more returns `next`, which you pass back as `?from=`, with an optional `limit`.
+list has 100 items at a time, or your `limit` of 1 to 1,000. If there are more, it returns `next`,
+which you pass back as `?from=`. Members and corrections are listed whole.
 
 | Route | What it does |
 |-|-|
@@ -115,15 +91,16 @@ list that has more returns `next`, which you pass back as `?from=`, with an opti
 | `GET /filter/KIND?prefix=`, `/filter/KIND/TEXT` | Your `counts`: `marked` plus your weight's share of `from_lab`, unless there's a `correction` |
 | `PUT`, `DELETE /filter/KIND/TEXT/correction` | Sets `useful` and `unwanted` counts in place of those, unweighted, or withdraws them |
 
-A member's name may be an email address. **Names may look alike:** someone can join as "grаce", with
-a Cyrillic "а", and their posts will seem to be grace's.
-
 ## How a page is sorted
-- `pinned` has required reading and the posts that mention you. They come back each day until you
-  open them.
-- `uncertain` has up to three unmarked posts, those whose scores are closest to 0.
+- `pinned` has required reading and the posts that mention you, earliest first. They come back each
+  day until you open them. A post that's required on a later day is on that day's page too, and
+  comes back until you open it again.
+- `uncertain` has up to three unmarked posts that score within 220 points of 0, closest first. If
+  too few do, the closest are still offered, one for every five unmarked posts that aren't pinned.
 - `likely` has the other posts that score above 0, and `rest` has what's left. Your own mark on a
   post overrules its score.
+
+Any day's page is sorted by your filter as it is now.
 
 A score uses your `counts`, which aren't rounded, so at a weight of 25 the lab's 7 count as 1.75.
 
@@ -141,11 +118,96 @@ digits and raised letters are part of a name,** so "Ada Lovelace1" and "Ada Love
 people. In a word, a raised digit is a digit, so "yeast¹" is "yeast1". Circled letters count as
 letters, so "TaqManⓇ" is a different word from "TaqMan" and "TaqMan®".
 
-## What a newcomer can see
-A newcomer starts from a copy of the lab's pooled counts, and may inspect all of it. It names no
-reader, but **it can reveal people's marks**. In a lab of two, it shows what the other member has
-marked. In any lab, a head can join twice under spare names, and compare the two copies to see how a
-post was marked in between.
+## What a newcomer starts from
+A newcomer, or a new head, gets a copy of the lab's pooled counts, which are the sum of its members'
+marks. It has the pool's total, its 10,000 commonest words and its 10,000 commonest authors.
+
+They may inspect all of it. It names no reader, but **it can reveal people's marks**. In a lab of
+two, it shows what the other member has marked. In any lab, a head can join twice under spare names,
+and compare the two copies to see how a post was marked in between.
+
+### Choosing a lab weight
+That copy can outvote your own marks if your interests differ. Your lab weight says how much of it
+counts, from 0 to 100 percent, and starts at 100. Once you've marked some posts each way, check a
+few weights, try the best on a page, and then set it:
+
+    for N in 100 50 25 10 0; do curl -s "$U/filter/check?lab_weight=$N" --oauth2-bearer $ANN; echo; done
+    curl -s "$U/pages/today?lab_weight=25" --oauth2-bearer $ANN
+    curl -s -X PUT $U/filter/lab_weight --oauth2-bearer $ANN --json '{"percent": 25}'
+
+A good weight has most of `useful` in `likely`, and most of `unwanted` in `rest`. Trying one saves
+nothing, and setting one loses nothing, so you can always go back.
+
+The check takes the first 1,000 posts that `GET /marks` lists, and scores each as if you'd undone its
+mark. Above 0 is `likely`, and anything else is `rest`, pinned or not. `misplaced` has up to 20 that
+fell on the wrong side, farthest from 0 first, with the words that you might correct.
+
+**The check only knows the posts that you marked.** If a post that you'd have wanted went to `rest`
+and you never marked it, the check can't count that against the filter. So mark some from `rest` too.
+
+**A check flatters a high weight if colleagues marked the same posts before you joined.** It undoes
+only your own mark, and theirs stay in `from_lab`.
+
+## Editing a post
+Whoever made a post can put it right, on any day, by sending the whole of it again without its
+mentions:
+
+    curl -s -X PUT $U/posts/$CUTS --oauth2-bearer $HEAD --json '{"title": "Minimum cuts", "abstract": "We segment images.", "authors": ["Ada Lovelace"]}'
+
+Everyone then sees the new text, scored by its new words. **An edit changes nobody's counts.** A mark
+goes on counting the words and authors that the post had when it was marked, for you and in the
+pool, and undoing it takes back just those. To count the new ones in their place, mark the post
+again, with either verdict.
+
+**Nothing shows that a post was edited,** even if it's required reading or you've just read it, and
+a pinned post that you've opened doesn't come back. So if it's edited between your reading and your
+marking it, your mark counts text that you never saw.
+
+## Limits
+A member may post 500 times a day, and the lab 2,000. A post may have 1,000 bytes of title, 10,000
+of abstract, 2,000 of link, 200 authors of 200 bytes each and 1,000 mentions. A page shows the first
+five authors. A reader may have 10,000 corrections, with counts of up to 1,000,000,000.
+
+A member's name may be an email address, but nothing checks that it's theirs. **Names may look
+alike:** someone can join as "grаce", with a Cyrillic "а", and their posts will seem to be grace's.
+
+### When the store is full
+All the data is kept in memory, and posts are never deleted to make room. One member's 500 a day can
+take 190 MB, and contrived text can take more: it was 400 MB with authors made of ligatures. An
+edited post's old words stay for as long as a mark counts them.
+
+The store is full once it comes within 16 MB of 70% of the server's memory limit, and stays full
+until 4 MB has been freed. Posting, editing, marking, correcting, opening, requiring, inviting and
+joining then get 507, for the head too, and a page of several megabytes may get 503. Members can
+still log in, undo marks, withdraw corrections, change their weight, check their filter, leave, and
+read posts and most pages. The head can still drop required reading and remove members, whose marks
+leave the pool. A store that an earlier release overfilled, or whose limit you've lowered, may need
+more memory first.
+
+Open connections take memory too, so a large enough burst of them may make a full store refuse an
+undoing for a while.
+
+Every mark is refused alike, so a refusal doesn't show what others have marked. But everyone's data
+takes room, so **the moment when the store fills, or has room again, isn't private**.
+
+To give it more memory, restart it with a larger `STET_MEMORY`, as in `STET_MEMORY=4G tmp/main`.
+Without that setting, the limit is the container's, or else all of the machine's memory. **The limit
+has to be at least 256M.** With less, the server says so and exits, without touching the data.
+
+At 256M, joining gets 500 once the pool has 10,000 of the longest authors made of ligatures. Joining
+such a lab takes more memory.
+
+### When a page has too many mentions
+`pinned` is one list with no cap, but one request gets 30 seconds and 256 MB. On a four-core machine,
+a page with 70,000 ordinary unopened mentions was sent, and one with 100,000 got 507. One with 14,000
+of the largest posts took about 25 seconds. One member can add 500 a day.
+
+The way out is to ask for an earlier day's page, which has only the mentions up to that day, and
+open its pinned posts with `POST /posts/ID/open`. They then leave every later page.
+
+### Upgrading
+Data from before posts could be edited is upgraded as it's opened. The earlier release then refuses
+it, so take a backup first if you may want to go back.
 
 ## What's proved, and what isn't
 The numbers are those of the rules in NOTES.md. The proofs trust the libraries that store the data
