@@ -210,19 +210,21 @@ Data from before posts could be edited is upgraded as it's opened. The earlier r
 it, so take a backup first if you may want to go back.
 
 ## What's proved, and what isn't
-The numbers are those of the rules in NOTES.md. The proofs trust the libraries that store the data
-and keep the accounts. They say what a request does if it goes through, and **not that it will go
-through**: it could still panic, run out of memory or be refused by a full store.
+In short, the counting, the pins and the sums behind a score are proved. The handling of requests,
+text and memory is only tested. The numbers below are those of the rules in NOTES.md.
+
+The proofs trust the libraries that store the data and keep the accounts. They say what a request
+does if it goes through, and **not that it will go through**: it could still panic, run out of
+memory or be refused by a full store.
 
 ### Proved for every route and job
-- A reader's marked counts, and the pool's, are the sum of the marks that stand. Each mark counts the
-  words and authors that its post had when it was marked. So undoing a mark restores the counts,
-  whatever came between (1, 6).
+- Your marked counts, and the pool's, are the sum of the marks that stand, each by the words and
+  authors that its post had when it was marked. So undoing a mark restores them, whatever came
+  between (1, 6).
 - Every mark and pin is on a post, and a mention has its post's day (3).
 - While you're in the lab, nobody else changes your filter or opens a post for you, and your
   mentions stay.
-- Nobody posts as you, or changes a post of yours (11). A post is never removed, and keeps its poster
-  and its day.
+- Nobody posts as you, or changes a post of yours (11). A post stays, with its poster and its day.
 - Only a head invites people or requires reading, and a head's number in the order of appointments
   never changes.
 
@@ -231,85 +233,62 @@ already saved. The other three, and that the pool's total follows the marks, are
 every change.
 
 ### Proved of the functions that the routes call
-- **Marks (1, 2).** Making, changing or undoing one moves that reader's and the pool's totals, and
-  their counts for the post's words and authors, by exactly one. It moves no other count. If the post
-  has been edited, the words that are taken back are those of the version that was marked, and the
-  ones that are added are those that it has now.
-- **Edits (1, 2, 11, 12).** The poster may edit a post, and anyone else's edit changes nothing. An
-  edited post has the text that was sent, and exactly the words and authors that a new post of that
-  text would be scored by. No other post changes, nor any mark, count, pin or opening, nor the words
-  that a mark counts.
-- **Corrections (2).** One changes only that reader's correction for that word or author. It stands
-  in for the whole count, at any weight. The limit of 10,000 never stops you from changing or
-  withdrawing one.
-- **Weights (2, 8).** Without a correction, a count is exactly `marked` plus the weight's percentage
-  of `from_lab`. Setting a weight changes only that reader's weight, and marking, correcting and
-  joining change nobody's. Change it, make or undo a mark or a correction, and change it back, and
-  the filter is as if only that step had been taken. Longer sequences are tested.
-- **Trials (9).** Trying a weight uses the saved posts, marks and counts, with that weight in place
-  of your own.
-- **Checks (9).** A post's score in a check, with its explanation, is exactly its score once its
-  mark has been undone, even if it was edited since. Each post that's checked is counted once, in
-  `likely` or `rest` by that score. Each post in `misplaced` was checked, and is on the wrong side.
-  The 20 farthest from 0 are chosen for that list, farthest first, but it's only tested that the
-  reply has them all, in that order.
-- **Newcomers (6).** They get exactly the pool's total, and exactly its counts for the 10,000
-  commonest words and the 10,000 commonest authors. That changes no mark, correction or other
-  filter.
-- **Leaving (2, 6).** Deleting a member's data doesn't finish while one of their marks stands.
-- **Mentions (3).** A post that's accepted mentions every member that it names. Finding a member by
-  name, to mention or remove them, is only tested (13).
-- **Pages (3, 4).** A day's page has each of that day's posts, and no post twice. Those that are
-  required or mention the reader are pinned, whatever they score. So are all of the reader's
-  unopened mentions from earlier days. So is required reading, on the day that it was required and
-  then until it's opened, unless the head drops it. Nothing else from another day is on the page.
-- **Coming back (3).** Opening a post stops no other from coming back, for anyone. Requiring or
-  dropping one leaves the other required reading as it was. A post that's required after it was
-  opened does come back.
-- **Scores (5).** A post has this reader's own score and mark, on a page or by itself. A score is
-  their base points plus the points of the words that are shown. Those are the post's strongest,
-  each once, with the reader's own counts. The order of its words and authors makes no difference to
-  its score or to what's shown.
+- **Marks (1, 2).** A mark moves your counts and the pool's by exactly one, in total and for its
+  post's words and authors. It moves no others.
+- **Edits (1, 2, 11, 12).** Only the poster can edit a post. It then has the words and authors that
+  a new post of that text would, and no mark, count, pin or other post changes.
+- **Corrections (2).** One stands in for your whole count for its word or author, at any weight, and
+  changes nothing else. The limit of 10,000 never stops you from changing or withdrawing one.
+- **Weights (2, 8, 9).** Without a correction, a count is exactly `marked` plus your weight's share
+  of `from_lab`. Setting or trying a weight changes nothing else. Changing it back loses nothing, if
+  one mark, undoing or correction came between.
+- **Checks (9).** A post gets exactly the score and explanation that undoing its mark would give. It's
+  counted once, by that score, and is only in `misplaced` if that's on the wrong side of 0.
+- **Newcomers and leavers (6).** A newcomer gets exactly the pool's counts, in total and for its
+  commonest words and authors. Deleting a leaver's data doesn't finish while a mark of theirs stands.
+- **Pages (3, 4).** A day's page has each of that day's posts once, and from other days only the
+  pinned posts that are due. Mentions and required reading are pinned whatever they score, and come
+  back until they're opened, or the head drops the reading. A post mentions everyone that it names.
+- **Scores (5).** A score is your base points plus the points of the words that are shown. Those are
+  the post's strongest, by your own counts, and their order in the post makes no difference.
 - **Privacy (7, 10).** Another reader's mark, correction, weight or opening makes no difference to a
   post as you're shown it, to its score, mark and pin on your page, or to your counts for one word
-  or author. Three things aren't covered: the copy of the pool that you get on joining, how long a
-  reply takes, and whether a full store refuses a write. The first is meant to depend on earlier
-  marks, and the last is tested.
+  or author. That doesn't cover the copy of the pool that you get on joining, how long a reply
+  takes, or whether a full store refuses a write.
 
-The compiler checks who calls those functions. Only marking, undoing and leaving set a mark, only
-a newcomer or a new head gets a copy of the pool, only the two correction routes correct, and only
-`POST /posts/ID/open` opens a post. So showing, ignoring or editing a post teaches a filter nothing
-(2). Only `PUT /filter/lab_weight` saves a weight. Only pages and the check try one, and they can't
-save anything (9, 10). Only undoing a mark, withdrawing a correction, setting a weight, dropping
-required reading and removing a member use the write that a full store lets through (14).
+The compiler also checks who calls those functions, by the list at the top of src/main.stet. So
+showing, ignoring or editing a post teaches a filter nothing (2), and a trial weight is never saved
+(9, 10). Only the routes that are listed there use the write that a full store lets through (14).
 
 ### Only tested
-- That each handler does call those functions, with its own caller, day and body. So it's only
-  tested that everyone who joins gets the copy of the pool.
-- That a valid request is accepted, how the limits on posts and corrections are counted, and the
-  JSON that's sent, including the name in `posted_by`.
-- Splitting text into words, spelling authors, the formula for points, that ties are ranked as
-  described above, and the choice of uncertain posts.
-- That pinned posts come earliest first.
-- That an edit's new text is in every reply, that its own reply shows nothing of another reader's
-  marks (7), and that old words are deleted once no mark counts them.
-- That data from earlier releases opens, with its members, marks and authors' spellings.
-- That a full store refuses every addition, whatever others have marked (15), and still serves
-  logins, undoing, weights and leaving (14). The built program is filled at 256M and 300M, and has to
-  refuse to start with less. A full disk is another matter, and those two rules aren't tested for it.
-- That a whole page or check with a trial weight is the one that setting it gives (9). That a check
-  gets the first 1,000 marks, and keeps ties in order.
-- That strangers are refused, and that lists, the filter's summary, checks and whole pages show
-  nothing of another reader's (7, 10). A test runs the server with and without a secret, and
-  compares its replies.
-- Who can remove whom, that a leaver's data and weight are deleted soon, and races, crashes and restarts.
+- **Requests.** Each handler calls those functions with its own caller, day and body, so that
+  everyone who joins gets the copy of the pool. A valid request is accepted, the limits on posts and
+  corrections are counted rightly, and the JSON is right, including `posted_by` and an edit's text.
+- **Words and order.** Text is split, authors are spelled, points are worked out, ties are ranked
+  and uncertain posts are chosen as described. Pinned posts come earliest first.
+- **Weights and checks (8, 9).** Longer sequences of steps lose nothing. A whole page or check with
+  a trial weight is the one that setting it gives. A check gets the first 1,000 marks, and its reply
+  has all of the 20 worst, in order.
+- **Members (13).** They're found by name, only the right people can remove them, and a leaver's
+  data and weight are deleted soon.
+- **Privacy (7, 10).** Strangers are refused. Lists, the filter's summary, checks, whole pages and
+  an edit's reply show nothing of another reader's.
+- **A full store (14, 15).** It refuses every addition, whatever others have marked, and still
+  serves logins, undoing, weights and leaving. The built program is filled at 256M and 300M, and
+  refuses to start with less. **A full disk is another matter, and those two rules aren't tested
+  for it.**
+- **Saved data.** It survives races, crashes and restarts, and data from earlier releases opens. An
+  edited post's old words are deleted once no mark counts them.
 
-The tests also compare the server with a plain model, which has words, authors, edits, weights,
-checks and pools of up to 400 marks. They run a full day of the largest posts through the built
-program, edit some, and read them all as one reader's unopened mentions. In a store that's full, they
-read a page, check 250 of the largest posts, change a weight and undo a mark on an edited post.
+### Running the proofs and the tests
 
-A check of 1,000 of the largest posts took 1.5 to 4 seconds on a four-core machine. The gate leaves
-that test out, since it's slow to set up. To run it, after `stet build`:
+    stet prove --thorough
+    stet test --thorough --scripts
+
+The tests compare the server with a plain model of the lab, with pools of up to 400 marks. They also
+run a full day of the largest posts through the built program, and check 250 of them in a full store.
+
+A check of 1,000 of the largest posts took 1.5 to 4 seconds on a four-core machine. Those commands
+leave that test out, since it's slow to set up. To run it, after `stet build`:
 
     P=$PWD; (cd $(mktemp -d) && PROGRAM=$P/tmp/main PORT=8099 URL=http://127.0.0.1:8099 stet run $P/slow/largest_check.stet)
