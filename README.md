@@ -224,7 +224,7 @@ memory or be refused by a full store.
 - Every mark and pin is on a post, and a mention has its post's day (3).
 - While you're in the lab, nobody else changes your filter or opens a post for you, and your
   mentions stay.
-- Nobody posts as you, or changes a post of yours (11). A post stays, with its poster and its day.
+- Nobody posts as you, or changes a post of yours (10). A post stays, with its poster and its day.
 - Only a head invites people or requires reading, and a head's number in the order of appointments
   never changes.
 
@@ -235,7 +235,7 @@ every change.
 ### Proved of the functions that the routes call
 - **Marks (1, 2).** A mark moves your counts and the pool's by exactly one, in total and for its
   post's words and authors. It moves no others.
-- **Edits (1, 2, 11, 12).** Only the poster can edit a post. It then has the words and authors that
+- **Edits (1, 2, 5, 10).** Only the poster can edit a post. It then has the words and authors that
   a new post of that text would, and no mark, count, pin or other post changes.
 - **Corrections (2).** One stands in for your whole count for its word or author, at any weight, and
   changes nothing else. The limit of 10,000 never stops you from changing or withdrawing one.
@@ -251,14 +251,14 @@ every change.
   back until they're opened, or the head drops the reading. A post mentions everyone that it names.
 - **Scores (5).** A score is your base points plus the points of the words that are shown. Those are
   the post's strongest, by your own counts, and their order in the post makes no difference.
-- **Privacy (7, 10).** Another reader's mark, correction, weight or opening makes no difference to a
+- **Privacy (7).** Another reader's mark, correction, weight or opening makes no difference to a
   post as you're shown it, to its score, mark and pin on your page, or to your counts for one word
   or author. That doesn't cover the copy of the pool that you get on joining, how long a reply
   takes, or whether a full store refuses a write.
 
 The compiler also checks who calls those functions, by the list at the top of src/main.stet. So
 showing, ignoring or editing a post teaches a filter nothing (2), and a trial weight is never saved
-(9, 10). Only the routes that are listed there use the write that a full store lets through (14).
+(7, 9). Only the routes that are listed there use the write that a full store lets through (12).
 
 ### Only tested
 - **Requests.** Each handler calls those functions with its own caller, day and body, so that
@@ -269,11 +269,11 @@ showing, ignoring or editing a post teaches a filter nothing (2), and a trial we
 - **Weights and checks (8, 9).** Longer sequences of steps lose nothing. A whole page or check with
   a trial weight is the one that setting it gives. A check gets the first 1,000 marks, and its reply
   has all of the 20 worst, in order.
-- **Members (13).** They're found by name, only the right people can remove them, and a leaver's
+- **Members (11).** They're found by name, only the right people can remove them, and a leaver's
   data and weight are deleted soon.
-- **Privacy (7, 10).** Strangers are refused. Lists, the filter's summary, checks, whole pages and
+- **Privacy (7).** Strangers are refused. Lists, the filter's summary, checks, whole pages and
   an edit's reply show nothing of another reader's.
-- **A full store (14, 15).** It refuses every addition, whatever others have marked, and still
+- **A full store (12, 13).** It refuses every addition, whatever others have marked, and still
   serves logins, undoing, weights and leaving. The built program is filled at 256M and 300M, and
   refuses to start with less. **A full disk is another matter, and those two rules aren't tested
   for it.**
