@@ -51,8 +51,8 @@ None.
 
 ### Posts and pins
 - Only `mentions` makes a mention, and not an @name in the text. An unknown name refuses the post.
-- Neither marking a pinned post nor fetching it by `GET` counts as opening it. Once it's opened, it's
-  still pinned on the page of the day that it was posted.
+- Neither marking a pinned post nor fetching it by `GET` counts as opening it. Once it's opened,
+  it's still pinned on the page of the day that it was posted.
 - Newcomers get all of the required reading.
 - An edit with a bad body gets 400, even if the post is unknown or someone else's.
 

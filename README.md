@@ -105,9 +105,9 @@ Any day's page is sorted by your filter as it is now.
 A score uses your `counts`, which aren't rounded, so at a weight of 25 the lab's 7 count as 1.75.
 
 Let U and W be your useful and unwanted totals, each plus one, and N be U + W. A post starts with
-100 ln(U / W) `base_points`. A word or author that was in u useful posts and w unwanted ones is worth
-100 ln((uN/U + 2) / (wN/W + 2)) points. The post's 15 strongest are added to its score, and are all
-listed in `decided_by`, strongest first. Among those of equal strength, a positive one and a
+100 ln(U / W) `base_points`. A word or author that was in u useful posts and w unwanted ones is
+worth 100 ln((uN/U + 2) / (wN/W + 2)) points. The post's 15 strongest are added to its score, and
+are all listed in `decided_by`, strongest first. Among those of equal strength, a positive one and a
 negative one take turns, positive first, until one sign runs out and the rest follow. Within a sign,
 authors come before words, and each go in the byte order of their `text`. That ranking also chooses
 the 15.
@@ -138,12 +138,13 @@ few weights, try the best on a page, and then set it:
 A good weight has most of `useful` in `likely`, and most of `unwanted` in `rest`. Trying one saves
 nothing, and setting one loses nothing, so you can always go back.
 
-The check takes the first 1,000 posts that `GET /marks` lists, and scores each as if you'd undone its
-mark. Above 0 is `likely`, and anything else is `rest`, pinned or not. `misplaced` has up to 20 that
-fell on the wrong side, farthest from 0 first, with the words that you might correct.
+The check takes the first 1,000 posts that `GET /marks` lists, and scores each as if you'd undone
+its mark. Above 0 is `likely`, and anything else is `rest`, pinned or not. `misplaced` has up to 20
+that fell on the wrong side, farthest from 0 first, with the words that you might correct.
 
 **The check only knows the posts that you marked.** If a post that you'd have wanted went to `rest`
-and you never marked it, the check can't count that against the filter. So mark some from `rest` too.
+and you never marked it, the check can't count that against the filter. So mark some from `rest`
+too.
 
 **A check flatters a high weight if colleagues marked the same posts before you joined.** It undoes
 only your own mark, and theirs stay in `from_lab`.
@@ -154,8 +155,8 @@ mentions:
 
     curl -s -X PUT $U/posts/$CUTS --oauth2-bearer $HEAD --json '{"title": "Minimum cuts", "abstract": "We segment images.", "authors": ["Ada Lovelace"]}'
 
-Everyone then sees the new text, scored by its new words. **An edit changes nobody's counts.** A mark
-goes on counting the words and authors that the post had when it was marked, for you and in the
+Everyone then sees the new text, scored by its new words. **An edit changes nobody's counts.** A
+mark goes on counting the words and authors that the post had when it was marked, for you and in the
 pool, and undoing it takes back just those. To count the new ones in their place, mark the post
 again, with either verdict.
 
@@ -198,9 +199,9 @@ At 256M, joining gets 500 once the pool has 10,000 of the longest authors made o
 such a lab takes more memory.
 
 ### When a page has too many mentions
-`pinned` is one list with no cap, but one request gets 30 seconds and 256 MB. On a four-core machine,
-a page with 70,000 ordinary unopened mentions was sent, and one with 100,000 got 507. One with 14,000
-of the largest posts took about 25 seconds. One member can add 500 a day.
+`pinned` is one list with no cap, but one request gets 30 seconds and 256 MB. On a four-core
+machine, a page with 70,000 ordinary unopened mentions was sent, and one with 100,000 got 507. One
+with 14,000 of the largest posts took about 25 seconds. One member can add 500 a day.
 
 The way out is to ask for an earlier day's page, which has only the mentions up to that day, and
 open its pinned posts with `POST /posts/ID/open`. They then leave every later page.
@@ -233,8 +234,8 @@ already saved. The other three, and that the pool's total follows the marks, are
 every change.
 
 ### Proved of the functions that the routes call
-- **Marks (1, 2).** A mark moves your counts and the pool's by exactly one, in total and for its
-  post's words and authors. It moves no others.
+- **Marks (1, 2).** A mark moves your `marked` counts and the pool's by exactly one, in total and
+  for its post's words and authors. It moves no others.
 - **Edits (1, 2, 5, 10).** Only the poster can edit a post. It then has the words and authors that
   a new post of that text would, and no mark, count, pin or other post changes.
 - **Corrections (2).** One stands in for your whole count for its word or author, at any weight, and
@@ -242,13 +243,16 @@ every change.
 - **Weights (2, 8, 9).** Without a correction, a count is exactly `marked` plus your weight's share
   of `from_lab`. Setting or trying a weight changes nothing else. Changing it back loses nothing, if
   one mark, undoing or correction came between.
-- **Checks (9).** A post gets exactly the score and explanation that undoing its mark would give. It's
-  counted once, by that score, and is only in `misplaced` if that's on the wrong side of 0.
+- **Checks (9).** A checked post gets exactly the score and explanation that undoing its mark would
+  give. It's counted once, by that score, and is only in `misplaced` if that's on the wrong side of
+  0.
 - **Newcomers and leavers (6).** A newcomer gets exactly the pool's counts, in total and for its
-  commonest words and authors. Deleting a leaver's data doesn't finish while a mark of theirs stands.
+  commonest words and authors. Deleting a leaver's data doesn't finish while a mark of theirs
+  stands.
 - **Pages (3, 4).** A day's page has each of that day's posts once, and from other days only the
   pinned posts that are due. Mentions and required reading are pinned whatever they score, and come
-  back until they're opened, or the head drops the reading. A post mentions everyone that it names.
+  back until they're opened, or the head drops the reading. Opening one stops no other from coming
+  back. A post that's accepted mentions every member in its `mentions`.
 - **Scores (5).** A score is your base points plus the points of the words that are shown. Those are
   the post's strongest, by your own counts, and their order in the post makes no difference.
 - **Privacy (7).** Another reader's mark, correction, weight or opening makes no difference to a
@@ -286,7 +290,8 @@ showing, ignoring or editing a post teaches a filter nothing (2), and a trial we
     stet test --thorough --scripts
 
 The tests compare the server with a plain model of the lab, with pools of up to 400 marks. They also
-run a full day of the largest posts through the built program, and check 250 of them in a full store.
+run a full day of the largest posts through the built program, and check 250 of them in a full
+store.
 
 A check of 1,000 of the largest posts took 1.5 to 4 seconds on a four-core machine. Those commands
 leave that test out, since it's slow to set up. To run it, after `stet build`:

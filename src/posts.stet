@@ -62,7 +62,7 @@ pub PostIndexes is store.Indexes<Text, Post> {
 
 // A version that an edit has replaced. It stays for as long as a mark counts it. `review_at` is
 // when it's due to be swept, or none once a sweep has found it marked. That field and its index
-// keep the names that they're saved under.
+// keep the names that are recorded in saved/.
 pub data Replaced { features: Set<Feature>, review_at: Moment? }
 
 pub data ReplacedIndexes { reviews: store.Due }
